@@ -1,11 +1,13 @@
 // Who is calling, and what their role lets them do.
 
+import error
 import json { Json }
 import keys
 import sql { Row }
 import server/auth
-import server/http { Staff }
-import server/tables
+import server/db { Tx }
+import server/http { SignedIn, Staff }
+import server/verbs
 
 // In order of rank, since the library knows a role by its number.
 pub type Role = clerk | officer | supervisor
@@ -29,12 +31,33 @@ pub fn sign_in(request: http.SignInRequest, admin_token: keys.Key) -> auth.SignI
   }
 
   auth.by_hash(request.bearer(), hash => {
-    owner = Accounts.whole().find_by_token<TokenOwner>("token_hash", hash) else return :unknown
+    owner = db.one<TokenOwner>("select id, role from account where token_hash = {hash}")
+      else return :unknown
     :found("{owner.id}", Int(owner.role))
   })
 }
 
-pub type Accounts {}
-Accounts is tables.Shared { name = "account" }
+pub type AccountId = distinct Int
 
-pub fn accounts_for_admin(_: Admin) -> sql.Writable<Accounts, sql.Everyone> { Accounts.rows() }
+// Someone who works in the office, and whose role has at least the rank `least`.
+pub check Official<least> { pub id: AccountId }
+
+pub type Clerk = Official<0>       // reads the records, and proposes changes
+pub type Officer = Official<1>     // also approves and rejects
+pub type Supervisor = Official<2>  // also sees the backlog, and adds villages
+
+pub Official<least> is verbs.Caller<Text> {
+  checks = ["admin"] + Role.all.filter(role => Int(role) < least).map(role => role.name)
+
+  fn admit(take by: SignedIn<Text>, _given: (), edit tx: Tx) -> Official<least> {
+    // The admin can get a token for any account, so they take no part in the office's work.
+    if by.role == admin_rank { fail error.forbidden("the admin only manages accounts") }
+
+    // This is read again in the request's transaction, in case the token has just been revoked.
+    id = by.id.to_int() else panic("sign_in names an account by its number")
+    role = tx.one<Role>("select role from account where id = {id} and token_hash is not null")
+      else fail error.new(401, "that token has been revoked")
+    if Int(role) < least { fail error.forbidden("that takes a higher role") }
+    Official { id: AccountId(id) }
+  }
+}

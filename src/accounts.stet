@@ -8,15 +8,31 @@ import server/verbs { Verbs }
 import ./access { Admin, Role }
 import ./names { Name }
 
-pub fn add_routes(edit router: http.Router<Text>) { router.change("POST /accounts", add_account) }
+pub fn add_routes(edit router: http.Router<Text>) {
+  // A token is never stored, so a repeat can't be sent the same one. It gets 409, or a new one.
+  router.change("POST /accounts", add_account)
+  router.change("POST /accounts/:id/token", replace_token, key: :ignored)
+  router.change("DELETE /accounts/:id/token", revoke_token, key: :ignored)
+}
 
 data NewAccount is Json { name: Name, role: Role }
 
-fn add_account(admin: Admin, edit tx: Tx, new: NewAccount) -> http.Response {
+fn add_account(_: Admin, edit tx: Tx, new: NewAccount) -> http.Response {
   token = auth.new_token()
   id = row.required(tx.execute_one<Int>("""
-    insert into {access.accounts_for_admin(admin)} (name, role, token_hash)
+    insert into account (name, role, token_hash)
     values ({new.name}, {new.role}, {token.hash}) returning id
     """))
   http.json(201, json.object().put("id", id).finish()).with_token("token", token)
+}
+
+fn replace_token(_: Admin, edit tx: Tx, id: Int) -> http.Response {
+  token = auth.new_token()
+  tx.must_change("update account set token_hash = {token.hash} where id = {id}")
+  http.json_with_token(201, "token", token)
+}
+
+// The account stays, since its proposals and approvals name it.
+fn revoke_token(_: Admin, edit tx: Tx, id: Int) {
+  tx.must_change("update account set token_hash = null where id = {id}")
 }

@@ -21,5 +21,9 @@ pub Migrations is db.Schema {
           token_hash bytea unique)
         """,
     ),
+    db.step(
+      "create_village",
+      "create table village (id bigserial primary key, name text not null unique)",
+    ),
   ]
 }

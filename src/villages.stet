@@ -1,0 +1,32 @@
+// The district's villages. One is never renamed or removed, so no proposal has to rely on it.
+import error
+import json { Json }
+import sql { Row }
+import server/db { Page, Tx }
+import server/http { Created }
+import server/owned
+import server/verbs { Verbs }
+import ./access { Clerk, Supervisor }
+import ./names { Name }
+
+pub fn add_routes(edit router: http.Router<Text>) {
+  router.query("GET /villages", list_villages)
+  router.change("POST /villages", add_village)
+}
+
+data Village is Json, Row { id: Int, name: Text }
+
+fn list_villages(_: Clerk, edit tx: Tx, paging: owned.Wanted<200>) -> Page<Village> {
+  villages: sql.Rows<Village> = "select id, name from village"
+  tx.page<Village>(villages, "id", paging.page())
+}
+
+data NewVillage is Json { name: Name }
+data Added is Json, Row { id: Int }
+
+fn add_village(_: Supervisor, edit tx: Tx, new: NewVillage) -> Created<Added> {
+  added = tx.execute_one<Added>("""
+    insert into village (name) values ({new.name}) on conflict (name) do nothing returning id
+    """)
+  Created(added else fail error.conflict("a village has that name already", code: "name_taken"))
+}
