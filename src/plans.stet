@@ -1,0 +1,78 @@
+// A plan is what a proposal comes down to: the values that it relies on, and what it makes of them.
+import ./records { Records, Slot, Value }
+
+// `was` is none if the file didn't exist, and `becomes` is none if the value is left as it is.
+pub data Reliance { was: Value?, becomes: Value? }
+
+// A plan has one entry for both, so it can't change a value without relying on it.
+pub type Plan = Map<Slot, Reliance>
+
+pub spec fn holds(plan: Plan, live: Records) -> Bool {
+  every slot, reliance in plan { live.get(slot) == reliance.was }
+}
+
+// The value that the plan puts in this slot, if it changes it.
+pub spec fn new_value(plan: Plan, slot: Slot) -> Value? {
+  if plan.get(slot) is some(reliance) { reliance.becomes } else { none }
+}
+
+// Whether `after` has all of the plan's changes, and is otherwise the same as `before`.
+pub spec fn is_applied(plan: Plan, before: Records, after: Records) -> Bool {
+  every slot: Slot {
+    after.get(slot)
+      == if new_value(plan, slot) is none { before.get(slot) } else { new_value(plan, slot) }
+  }
+}
+
+// Returns the records with the plan's changes, or none if a value that it relies on has changed.
+pub fn applied(plan: Plan, live: Records) -> Records? {
+  claim (result is not none) == holds(plan, live)
+  claim if result is some(after) { is_applied(plan, live, after) }
+
+  var after = copy live
+  for slot, reliance in plan {
+    if live.get(slot) != reliance.was { return none }
+    if reliance.becomes is some(value) { after[slot] = value }
+  }
+
+  after
+}
+
+// Neither plan changes a value that the other relies on.
+pub spec fn are_unrelated(a: Plan, b: Plan) -> Bool {
+  every slot, _ in a {
+    if b.has(slot) { new_value(a, slot) is none and new_value(b, slot) is none }
+  }
+}
+
+fn both_applied(first: Plan, second: Plan, live: Records) -> Records? {
+  applied(second, try applied(first, live))
+}
+
+// Unrelated plans both apply, whichever is first, and they leave the same records.
+pub proof fn order_is_irrelevant(a: Plan, b: Plan, live: Records) {
+  require are_unrelated(a, b), holds(a, live), holds(b, live)
+
+  claim both_applied(a, b, live) is not none
+  claim both_applied(a, b, live) == both_applied(b, a, live)
+}
+
+// A plan that's being worked out. It's the only way for a change to see the records, and it notes
+// each value that it gives out, so a change can't use a value without relying on it.
+pub type Draft { live: read Records, pub readonly plan: Plan = Map() }
+  claim holds(@plan, @live)
+
+pub fn Draft.new(live: Records) -> Draft { Draft { live } }
+
+// Returns the slot's value, as the draft's earlier changes have left it.
+pub fn Draft.get(edit self, slot: Slot) -> Value? {
+  if @plan.get(slot) is some(reliance) { return reliance.becomes else reliance.was }
+  @plan[slot] = Reliance { was: @live.get(slot), becomes: none }
+  @live.get(slot)
+}
+
+// Setting a value to what it was isn't a change, so it won't send other proposals back.
+pub fn Draft.set(edit self, slot: Slot, take value: Value) {
+  was: Value? = copy @live.get(slot)
+  @plan[slot] = Reliance { was, becomes: if was == value { none } else { value } }
+}
