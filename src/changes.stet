@@ -1,0 +1,216 @@
+// The changes that a clerk can propose, and the plan that a list of them comes to.
+import json { Json }
+import ./plans { Draft, Plan }
+import ./records {
+  CloseReason, FileNumber, IdNumber, Nominee, Pensioner, Records, Slot, Status, VillageId,
+}
+
+pub type Change =
+  | open(Opening)
+  | add_nominee(Nomination)
+  | remove_nominee(Removal)
+  | move(Move)
+  | merge(Merge)
+  | close(Closure)
+
+pub Change is Json {
+  tag = :member("type")
+  is_saved = true
+}
+
+pub data Opening { file: FileNumber, pensioner: Pensioner, village: VillageId }
+pub data Nomination { file: FileNumber, nominee: Nominee }
+pub data Removal { file: FileNumber, id_number: IdNumber }
+pub data Move { file: FileNumber, village: VillageId }
+pub data Merge { duplicate: FileNumber, survivor: FileNumber }
+pub data Closure { file: FileNumber, reason: CloseReason }
+
+pub table Problem   | message: Literal {
+  number_taken      | "a file has that number already"
+  no_such_file      | "no file has that number"
+  file_closed       | "the file is closed"
+  file_merged       | "the file has been merged into another"
+  already_nominated | "that person is a nominee already"
+  not_nominated     | "that person isn't a nominee"
+  shares_too_large  | "the nominees' shares would come to more than 100"
+  shares_differ     | "a nominee has a different share in each file"
+  already_there     | "the pensioner is in that village already"
+  same_file         | "a file can't be merged into itself"
+  survivor_merged   | "merge each duplicate straight into the file that survives"
+}
+
+// The change at this index can't be made.
+pub data Refusal { index: Int, problem: Problem }
+
+pub fn Change.files(self) -> List<FileNumber> {
+  match self {
+    :open(opening) => [opening.file]
+    :add_nominee(nomination) => [nomination.file]
+    :remove_nominee(removal) => [removal.file]
+    :move(move) => [move.file]
+    :merge(merge) => [merge.duplicate, merge.survivor]
+    :close(closure) => [closure.file]
+  }
+}
+
+// The village that this change puts a file in.
+pub fn Change.destination(self) -> VillageId? {
+  match self {
+    :open(opening) => opening.village
+    :move(move) => move.village
+    :add_nominee(_) | :remove_nominee(_) | :merge(_) | :close(_) => none
+  }
+}
+
+// Makes the changes in order, each on what the earlier ones left. `live` has to have every file
+// that they name.
+pub fn plan_for(changes: [Change], live: Records) -> Plan {
+  claim if succeeds { plans.holds(result, live) }
+
+  var draft = Draft(live)
+  for index, change in changes {
+    make(edit draft, change) catch problem { fail Refusal { index, problem } }
+  }
+
+  draft.plan
+}
+
+fn make(edit draft: Draft, change: Change) {
+  match change {
+    :open(opening) => open_file(edit draft, opening)
+    :add_nominee(nomination) => add_nominee(edit draft, nomination)
+    :remove_nominee(removal) => remove_nominee(edit draft, removal)
+    :move(move) => move_file(edit draft, move)
+    :merge(merge) => merge_files(edit draft, merge)
+    :close(closure) => close_file(edit draft, closure)
+  }
+}
+
+fn open_file(edit draft: Draft, opening: Opening) {
+  file = opening.file
+  if status_of(edit draft, file) is not none { fail Problem.number_taken }
+  draft.set(Slot { file, field: :status }, :status(:open))
+  draft.set(Slot { file, field: :pensioner }, :pensioner(opening.pensioner))
+  draft.set(Slot { file, field: :village }, :village(opening.village))
+  draft.set(Slot { file, field: :nominees }, :nominees([]))
+}
+
+fn add_nominee(edit draft: Draft, nomination: Nomination) {
+  file = nomination.file
+  check_open(edit draft, file)
+  current = nominees_of(edit draft, file)
+  if current.any(each => each.id_number == nomination.nominee.id_number) {
+    fail Problem.already_nominated
+  }
+
+  draft.set(Slot { file, field: :nominees }, :nominees(combined(current, [nomination.nominee])))
+}
+
+fn remove_nominee(edit draft: Draft, removal: Removal) {
+  file = removal.file
+  check_open(edit draft, file)
+  current = nominees_of(edit draft, file)
+  rest = current.filter(each => each.id_number != removal.id_number)
+  if rest.size == current.size { fail Problem.not_nominated }
+  draft.set(Slot { file, field: :nominees }, :nominees(rest))
+}
+
+fn move_file(edit draft: Draft, move: Move) {
+  check_open(edit draft, move.file)
+  slot = Slot { file: move.file, field: :village }
+  if draft.get(slot) is some(:village(current)) and current == move.village {
+    fail Problem.already_there
+  }
+
+  draft.set(slot, :village(move.village))
+}
+
+// The survivor keeps its own pensioner and village, and takes over the duplicate's nominees.
+fn merge_files(edit draft: Draft, merge: Merge) {
+  Merge { duplicate, survivor } = merge
+  if duplicate == survivor { fail Problem.same_file }
+
+  for file in [duplicate, survivor] {
+    check_open(edit draft, file)
+
+    // The clerk compared these to decide that it's one person, and which file is right. If a move
+    // of the duplicate were approved in the meantime, the merge would silently undo it.
+    _ = draft.get(Slot { file, field: :pensioner })
+    _ = draft.get(Slot { file, field: :village })
+  }
+
+  // So the proposals that are waiting on a duplicate are never more than one step from its
+  // survivor.
+  if draft.plan.any(
+    (_, each) => each.becomes is some(:status(:merged_into(into))) and into == duplicate
+  ) {
+    fail Problem.survivor_merged
+  }
+
+  nominees = combined(nominees_of(edit draft, survivor), nominees_of(edit draft, duplicate))
+  draft.set(Slot { file: survivor, field: :nominees }, :nominees(nominees))
+  draft.set(Slot { file: duplicate, field: :nominees }, :nominees([]))
+  draft.set(Slot { file: duplicate, field: :status }, :status(:merged_into(survivor)))
+}
+
+fn close_file(edit draft: Draft, closure: Closure) {
+  check_open(edit draft, closure.file)
+  draft.set(Slot { file: closure.file, field: :status }, :status(:closed(closure.reason)))
+}
+
+spec fn keeps_share(nominees: [Nominee], nominee: Nominee) -> Bool {
+  any each in nominees {
+    each.id_number == nominee.id_number and each.share == nominee.share
+  }
+}
+
+// Returns `kept` with each of `added` who isn't there yet.
+fn combined(kept: [Nominee], added: [Nominee]) -> List<Nominee> {
+  // Nobody loses their share, nobody else gains one, and no more than the pension is shared out.
+  claim if succeeds {
+    every nominee in kept { result.has(nominee) }
+  }
+
+  claim if succeeds {
+    every nominee in added { keeps_share(result, nominee) }
+  }
+
+  claim if succeeds {
+    every nominee in result { kept.has(nominee) or added.has(nominee) }
+  }
+
+  claim if succeeds { result.sum(nominee => nominee.share) <= 100 }
+
+  var all = copy kept
+  for nominee in added {
+    if all.first_where(each => each.id_number == nominee.id_number) is some(listed) {
+      if listed.share != nominee.share { fail Problem.shares_differ }
+    } else {
+      all.push(nominee)
+    }
+  }
+
+  all.sort_by(nominee => nominee.id_number[..])
+  if all.sum(nominee => Int(nominee.share)) > 100 { fail Problem.shares_too_large }
+  all
+}
+
+fn check_open(edit draft: Draft, file: FileNumber) {
+  match status_of(edit draft, file) else fail Problem.no_such_file {
+    :open => {}
+    :closed(_) => fail Problem.file_closed
+    :merged_into(_) => fail Problem.file_merged
+  }
+}
+
+fn status_of(edit draft: Draft, file: FileNumber) -> Status? {
+  value = try draft.get(Slot { file, field: :status })
+  :status(status) = value else panic("a file's status is a status")
+  status
+}
+
+fn nominees_of(edit draft: Draft, file: FileNumber) -> List<Nominee> {
+  value = draft.get(Slot { file, field: :nominees }) else panic("a file has every field")
+  :nominees(nominees) = value else panic("a file's nominees are a list")
+  nominees
+}

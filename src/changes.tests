@@ -1,0 +1,92 @@
+import ./records { Field, Value }
+import ./samples { close, merge, move, nominate, nominee, open, records_after, remove }
+
+fn value_of(live: Records, file: FileNumber, field: Field) -> Value { live[Slot { file, field }] }
+
+// Each field that the plan relies on, with a star if it also changes it.
+fn footprint(change: Change) -> Text {
+  plan = plan_for([change], records_after([open("A"), open("B"), nominate("A", "N1", 40)]))
+  plan
+    .map(
+      (slot, each) => "{slot.file}.{slot.field.name}{if each.becomes is none { "" } else { "*" }}"
+    )
+    .sorted()
+    .join(" ")
+}
+
+expect footprint(open("C")) == "C.nominees* C.pensioner* C.status* C.village*"
+expect footprint(nominate("A", "N2", 10)) == "A.nominees* A.status"
+expect footprint(remove("A", "N1")) == "A.nominees* A.status"
+expect footprint(move("A", 2)) == "A.status A.village*"
+expect footprint(close("A")) == "A.status*"
+
+expect footprint(merge("B", "A"))
+  == "A.nominees A.pensioner A.status A.village B.nominees B.pensioner B.status* B.village"
+
+test "a merge moves the nominees, and counts one who is in both files once" {
+  live = records_after([
+    open("A", village: 1),
+    nominate("A", "N2", 30),
+    nominate("A", "N3", 50),
+    open("B", village: 2),
+    nominate("B", "N1", 20),
+    nominate("B", "N2", 30),
+    merge("B", "A"),
+  ])
+  expect value_of(live, "A", :nominees)
+    == :nominees([nominee("N1", 20), nominee("N2", 30), nominee("N3", 50)])
+  expect value_of(live, "A", :village) == :village(1)
+  expect value_of(live, "B", :nominees) == :nominees([])
+  expect value_of(live, "B", :status) == :status(:merged_into("A"))
+}
+
+fn problem_with(list: [Change]) -> Problem? {
+  live = records_after([
+    open("A"),
+    nominate("A", "N1", 60),
+    open("B"),
+    open("C"),
+    open("CLOSED"),
+    close("CLOSED"),
+    open("MERGED"),
+    merge("MERGED", "A"),
+  ])
+  _ = plan_for(list, live) catch refusal {
+    expect refusal.index == list.size - 1
+    return refusal.problem
+  }
+
+  none
+}
+
+expect problem_with([open(each("A", "CLOSED", "MERGED"))]) == :number_taken
+expect problem_with([open("D"), open("D")]) == :number_taken
+expect problem_with([nominate("A", "N1", 10)]) == :already_nominated
+expect problem_with([nominate("A", "N2", 40)]) is none
+expect problem_with([nominate("A", "N2", 41)]) == :shares_too_large
+expect problem_with([remove("A", "N2")]) == :not_nominated
+expect problem_with([remove("A", "N1"), nominate("A", "N1", 100)]) is none
+expect problem_with([move("A", 1)]) == :already_there
+expect problem_with([merge("A", "A")]) == :same_file
+expect problem_with([nominate("B", "N2", 41), merge("B", "A")]) == :shares_too_large
+expect problem_with([nominate("B", "N1", 30), merge("B", "A")]) == :shares_differ
+expect problem_with([merge("C", "B"), merge("B", "A")]) == :survivor_merged
+expect problem_with([merge("C", "A"), merge("B", "A")]) is none
+expect problem_with([close("A"), move("A", 2)]) == :file_closed
+
+test "only an open file can be changed" {
+  (file, problem) = each(
+    ("D", Problem.no_such_file),
+    ("CLOSED", Problem.file_closed),
+    ("MERGED", Problem.file_merged),
+  )
+  change = each(
+    nominate(file, "N2", 1),
+    remove(file, "N1"),
+    move(file, 2),
+    close(file),
+    merge(file, "B"),
+    merge("B", file),
+  )
+  expect problem_with([change]) == problem
+}
