@@ -42,7 +42,7 @@ pub table Problem   | message: Literal {
 // The change at this index can't be made.
 pub data Refusal { index: Int, problem: Problem }
 
-pub fn Change.files(self) -> List<FileNumber> {
+fn Change.files(self) -> List<FileNumber> {
   match self {
     :open(opening) => [opening.file]
     :add_nominee(nomination) => [nomination.file]
@@ -50,6 +50,25 @@ pub fn Change.files(self) -> List<FileNumber> {
     :move(move) => [move.file]
     :merge(merge) => [merge.duplicate, merge.survivor]
     :close(closure) => [closure.file]
+  }
+}
+
+// Each file that the changes name, once.
+pub fn files_of(changes: [Change]) -> List<FileNumber> {
+  Set.of(changes.flat_map(change => change.files())).keys()
+}
+
+// The same change, to other files.
+pub fn Change.renamed(self, rename: fn(FileNumber) -> FileNumber) -> Change {
+  match self {
+    :open(opening) => :open(Opening { ..opening, file: rename(opening.file) })
+    :add_nominee(nomination) =>
+      :add_nominee(Nomination { ..nomination, file: rename(nomination.file) })
+    :remove_nominee(removal) => :remove_nominee(Removal { ..removal, file: rename(removal.file) })
+    :move(move) => :move(Move { ..move, file: rename(move.file) })
+    :merge(merge) =>
+      :merge(Merge { duplicate: rename(merge.duplicate), survivor: rename(merge.survivor) })
+    :close(closure) => :close(Closure { ..closure, file: rename(closure.file) })
   }
 }
 

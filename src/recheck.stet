@@ -1,0 +1,124 @@
+// What becomes of a waiting proposal when the records change under it.
+import json { Json }
+import ./changes { Change, Merge }
+import ./plans { Plan }
+import ./records { Field, FileNumber, Records, Slot, Value }
+
+pub type Verdict = still_applies | redirected(Redirection) | returned(List<Reason>)
+
+// The proposal as it reads with each merged file's survivor in its place.
+pub data Redirection { changes: List<Change>, plan: Plan }
+
+// Why a proposal went back to its author.
+pub type Reason =
+  | value_changed(Difference)
+  | files_joined(Merge)          // It treats these as two people, and they're now one.
+  | error_closure_merged(Merge)  // It says that the duplicate was opened in error.
+
+pub Reason is Json {
+  tag = :member("type")
+  is_saved = true
+}
+
+// If the file has been merged, `now` is the survivor's value.
+pub data Difference {
+  file: FileNumber,
+  merged_into: FileNumber?,
+  field: Field,
+  was: Value?,
+  now: Value?,
+}
+
+// What the same person's file now has in this field.
+spec fn surviving_value(live: Records, slot: Slot) -> Value? {
+  match live.get(Slot { file: slot.file, field: :status }) {
+    some(:status(:merged_into(file))) => live.get(Slot { file, field: slot.field })
+    else => live.get(slot)
+  }
+}
+
+// Whether the change says that a file was opened in error, and that file has since been merged.
+spec fn is_stale_error(change: Change, live: Records) -> Bool {
+  change is :close(closure)
+    and closure.reason == :opened_in_error
+    and live.get(Slot { file: closure.file, field: :status }) is some(:status(:merged_into(_)))
+}
+
+// `live` has to have every file that the changes name, and any that those were merged into.
+pub fn verdict(list: [Change], plan: Plan, live: Records) -> Verdict {
+  claim (result is :still_applies) == plans.holds(plan, live)
+  claim if result is :redirected(new) { plans.holds(new.plan, live) }
+  claim if result is :redirected(_) {
+    every slot, reliance in plan { surviving_value(live, slot) == reliance.was }
+  }
+
+  // A pension isn't stopped because its duplicate was a mistake.
+  claim if result is :redirected(_) {
+    every change in list { not is_stale_error(change, live) }
+  }
+
+  if plan.all((slot, reliance) => live.get(slot) == reliance.was) { return :still_applies }
+
+  reasons = differences(plan, live) + error_closures(list, live) + joined_files(list, live)
+  if not reasons.is_empty() { return :returned(reasons) }
+
+  followed = list.map(change => change.renamed(file => survivor_of(file, live)))
+  new_plan = changes.plan_for(followed, live) catch _ {
+    panic("the same changes can be made to as many files with the same values")
+  }
+
+  :redirected(Redirection { changes: followed, plan: new_plan })
+}
+
+fn merged_into(file: FileNumber, live: Records) -> FileNumber? {
+  some(:status(:merged_into(survivor))) = live.get(Slot { file, field: :status }) else return none
+  survivor
+}
+
+fn survivor_of(file: FileNumber, live: Records) -> FileNumber { merged_into(file, live) else file }
+
+fn differences(plan: Plan, live: Records) -> List<Reason> {
+  claim result.is_empty()
+    == every slot, reliance in plan { surviving_value(live, slot) == reliance.was }
+
+  var found = List<Reason>()
+  for slot, reliance in plan {
+    Slot { file, field } = slot
+    now: Value? = copy live.get(Slot { file: survivor_of(file, live), field })
+    if now != reliance.was {
+      found.push(:value_changed(Difference {
+        file,
+        merged_into: merged_into(file, live),
+        field,
+        was: reliance.was,
+        now,
+      }))
+    }
+  }
+
+  found
+}
+
+// Every other reason to close a file is about the person, and so it's true of the survivor too.
+fn error_closures(list: [Change], live: Records) -> List<Reason> {
+  claim result.is_empty() == every change in list { not is_stale_error(change, live) }
+
+  var found = List<Reason>()
+  for change in list {
+    :close(closure) = change else continue
+    if closure.reason == :opened_in_error and merged_into(closure.file, live) is some(survivor) {
+      found.push(:error_closure_merged(Merge { duplicate: closure.file, survivor }))
+    }
+  }
+
+  found
+}
+
+fn joined_files(list: [Change], live: Records) -> List<Reason> {
+  files = changes.files_of(list)
+  files.filter_map(duplicate => {
+    survivor = try merged_into(duplicate, live)
+    if files.count(file => survivor_of(file, live) == survivor) == 1 { return none }
+    Reason.files_joined(Merge { duplicate, survivor })
+  })
+}

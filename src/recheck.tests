@@ -1,0 +1,73 @@
+import ./samples { close, merge, move, nominate, open, records_after }
+
+// What becomes of `waiting` when `approved` gets in first. FAR is in another village, and FULL has
+// a nominee.
+fn outcome(waiting: [Change], approved: [Change]) -> Verdict {
+  before = records_after([
+    open("A"),
+    open("B"),
+    open("C"),
+    open("FAR", village: 9),
+    open("FULL"),
+    nominate("FULL", "N9", 50),
+  ])
+  verdict(waiting, changes.plan_for(waiting, before), records_after(approved, before))
+}
+
+fn redirected_to(waiting: [Change], approved: [Change]) -> List<Change> {
+  :redirected(new) = outcome(waiting, approved) else panic("it wasn't redirected")
+  new.changes
+}
+
+fn reasons_for(waiting: [Change], approved: [Change]) -> Text {
+  :returned(reasons) = outcome(waiting, approved) else panic("it wasn't returned")
+  reasons
+    .map(reason => match reason {
+      :value_changed(difference) => "{difference.file}.{difference.field.name}"
+      :files_joined(pair) => "{pair.duplicate} joined {pair.survivor}"
+      :error_closure_merged(pair) => "{pair.duplicate} in error"
+    })
+    .join(", ")
+}
+
+test "a proposal still applies after a change to other fields or files" {
+  expect outcome([move("A", 2)], [nominate("A", "N1", 50), move("B", 2)]) is :still_applies
+  expect outcome([close("A")], [move("A", 2)]) is :still_applies
+  expect outcome([move("A", 2)], [merge("FULL", "A")]) is :still_applies
+  expect outcome([nominate("A", "N1", 50)], [merge("B", "A")]) is :still_applies
+  expect outcome([merge("C", "A")], [merge("B", "A")]) is :still_applies
+  expect outcome([move("A", 2)], [move("A", 3), move("A", 1)]) is :still_applies
+}
+
+test "a proposal is returned when a value that it relied on changes" {
+  expect reasons_for([move("A", 2)], [move("A", each(2, 3))]) == "A.village"
+  expect reasons_for([move("B", 2), move("A", 2)], [close("A")]) == "A.status"
+  expect reasons_for([nominate("A", "N1", 10)], [nominate("A", "N2", 10)]) == "A.nominees"
+  expect reasons_for([nominate("A", "N1", 10)], [merge("FULL", "A")]) == "A.nominees"
+  expect reasons_for([merge("B", "A")], [move("B", 2)]) == "B.village"
+  expect reasons_for([open("D")], [open("D"), merge("D", "A")])
+    == "D.status, D.pensioner, D.village, D.nominees"
+}
+
+test "a proposal follows a merge if the survivor has the values that it relied on" {
+  expect redirected_to([move("B", 2), move("C", 2)], [merge("B", "FULL")])
+    == [move("FULL", 2), move("C", 2)]
+  expect redirected_to([nominate("FULL", "N1", 50)], [merge("FULL", "FAR")])
+    == [nominate("FAR", "N1", 50)]
+  expect redirected_to([close("B")], [merge("B", "FAR")]) == [close("FAR")]
+  expect redirected_to([merge("C", "B")], [merge("B", "A")]) == [merge("C", "A")]
+}
+
+test "it's returned if the survivor has others" {
+  expect reasons_for([move("B", 2)], [merge("B", "FAR")]) == "B.village"
+  expect reasons_for([nominate("B", "N1", 10)], [merge("B", "FULL")]) == "B.nominees"
+  expect reasons_for([move("B", 2)], [merge("B", "A"), close("A")]) == "B.status"
+}
+
+test "it's returned if following the merge would change what it means" {
+  expect reasons_for([close("B", :opened_in_error)], [merge("B", "A")]) == "B in error"
+  expect reasons_for([each(merge("A", "B"), merge("B", "A"))], [merge("B", "A")]) == "B joined A"
+  expect reasons_for([move("A", 2), close("B")], [merge("B", "A")]) == "B joined A"
+  expect reasons_for([move("B", 2), move("C", 3)], [merge("B", "A"), merge("C", "A")])
+    == "B joined A, C joined A"
+}
