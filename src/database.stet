@@ -1,5 +1,6 @@
 // The tables, and the rules that the database keeps whichever route or program writes to it.
 import server/db
+import server/db_rules
 import server/idempotency_sql
 
 pub type Migrations {}
@@ -24,6 +25,72 @@ pub Migrations is db.Schema {
     db.step(
       "create_village",
       "create table village (id bigserial primary key, name text not null unique)",
+    ),
+    db.step(
+      "create_files",
+      """
+        create table pension_file (
+          number text primary key,
+          name text not null,
+          born_on date not null,
+          village_id bigint not null references village,
+          close_reason text,
+          merged_into text references pension_file check (merged_into <> number),
+          check (close_reason is null or merged_into is null));
+        create index file_by_village on pension_file (village_id, number);
+        create table nominee (
+          file_number text not null references pension_file,
+          id_number text not null,
+          name text not null,
+          relation text not null,
+          share integer not null check (share between 1 and 100),
+          primary key (file_number, id_number))
+        """,
+    ),
+    db_rules.always(
+      "shares_fit",
+      "pension_file",
+      "(select coalesce(sum(share), 0) from nominee where file_number = pension_file.number) <= 100",
+    ),
+    db_rules.on_update(
+      "only_open_files_change",
+      "pension_file",
+      "old.close_reason is null and old.merged_into is null",
+    ),
+    // A reliance has no foreign key to its file, since it may rely on there being none.
+    db.step(
+      "create_proposals",
+      """
+        create table proposal (
+          id bigserial primary key,
+          author_id bigint not null references account,
+          state text not null
+            check (state in ('waiting', 'returned', 'approved', 'rejected', 'withdrawn')),
+          revision bigint not null,
+          changes jsonb not null,
+          destinations bigint[] not null,
+          return_reasons jsonb not null,
+          decided_by bigint references account,
+          proposed_at timestamptz not null default now(),
+          constraint decided_by_another check (decided_by <> author_id),
+          constraint decided_by_someone
+            check ((state in ('approved', 'rejected')) = (decided_by is not null)));
+        create index proposal_by_state on proposal (state, id);
+        create index proposal_by_author on proposal (author_id, id);
+        create table reliance (
+          proposal_id bigint not null references proposal,
+          file_number text not null,
+          field text not null,
+          was jsonb,
+          becomes jsonb,
+          primary key (proposal_id, file_number, field));
+        create index reliance_by_file on reliance (file_number, field)
+        """,
+    ),
+    db_rules.on_update(
+      "decisions_are_final",
+      "proposal",
+      "old.state in ('waiting', 'returned') and new.author_id = old.author_id",
     ),
   ]
 }

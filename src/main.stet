@@ -11,11 +11,13 @@ import server/http
 import ./access
 import ./accounts
 import ./database
+import ./proposal_routes
 import ./villages
 
 fn add_routes(edit router: http.Router<Text>) {
   accounts.add_routes(edit router)
   villages.add_routes(edit router)
+  proposal_routes.add_routes(edit router)
   router.health("/healthz", () => true)
 }
 

@@ -3,8 +3,9 @@
 import json
 import keys { FakeKeys }
 import server/db { Schema }
-import server/scenarios { TestClient, as_user }
+import server/scenarios { Reply, TestClient, as_user }
 import server/test_db
+import ./changes { Change }
 import ./database
 import ./main
 
@@ -26,4 +27,33 @@ pub fn admin() -> TestClient { with_token("admin", admin_token) }
 pub fn hire(name: Str, role: Str) -> TestClient {
   body = json.object().text("name", name).text("role", role).finish()
   with_token(name, admin().post("/accounts", body).text_at("token"))
+}
+
+// Their accounts are 1, 2 and 3.
+pub data Office { clerk: TestClient, officer: TestClient, supervisor: TestClient }
+
+// Also adds the villages 1, 2 and 3.
+pub fn with_office(scene: fn(Office)) {
+  with_server(() => {
+    office = Office {
+      clerk: hire("chand", "clerk"),
+      officer: hire("omar", "officer"),
+      supervisor: hire("sita", "supervisor"),
+    }
+
+    for name in ["Amlapur", "Belgaon", "Chikhli"] {
+      expect office.supervisor.post("/villages", json.object().text("name", name).finish()).status()
+        == 201
+    }
+
+    scene(office)
+  })
+}
+
+pub fn try_to_propose(author: TestClient, list: [Change]) -> Reply {
+  author.post("/proposals", json.object().put("changes", list).finish())
+}
+
+pub fn propose(author: TestClient, list: [Change]) -> Int {
+  try_to_propose(author, list).int_at("id")
 }

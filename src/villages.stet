@@ -30,3 +30,7 @@ fn add_village(_: Supervisor, edit tx: Tx, new: NewVillage) -> Created<Added> {
     """)
   Created(added else fail error.conflict("a village has that name already", code: "name_taken"))
 }
+
+pub fn exists(edit tx: Tx, id: Int) -> Bool {
+  tx.one<Int>("select id from village where id = {id}") is not none
+}

@@ -1,0 +1,91 @@
+// The routes that write proposals and decide them.
+import error
+import json { Json }
+import server/db { Tx }
+import server/http { Created }
+import server/verbs { Verbs }
+import ./access { AccountId, Clerk }
+import ./changes { Change }
+import ./file_store
+import ./plans { Plan }
+import ./proposal_store
+import ./proposals { Proposal, State }
+import ./recheck { Reason }
+import ./records { Field, FileNumber, Value }
+import ./villages
+
+pub fn add_routes(edit router: http.Router<Text>) {
+  router.change("POST /proposals", add_proposal)
+  router.query("GET /proposals/:id", show_proposal)
+}
+
+type Changes = List<Change> where 1 <= it.size <= 10, "must have 1 to 10 changes"
+
+// Where a proposal stands after a request.
+data Receipt is Json { id: Int, state: State, revision: Int }
+
+fn receipt_for(proposal: Proposal) -> Receipt {
+  Receipt { id: proposal.id, state: proposal.state, revision: proposal.revision }
+}
+
+data NewProposal is Json { changes: Changes }
+
+fn add_proposal(clerk: Clerk, edit tx: Tx, new: NewProposal) -> Created<Receipt> {
+  plan = checked_plan(edit tx, new.changes)
+  Created(receipt_for(proposal_store.add(edit tx, clerk.id, new.changes, plan)))
+}
+
+// Refuses changes that couldn't be approved as the records are now.
+fn checked_plan(edit tx: Tx, list: [Change]) -> Plan {
+  for index, change in list {
+    if change.destination() is some(village) and not villages.exists(edit tx, village) {
+      fail about_change(index, error.conflict("there's no such village", code: "no_such_village"))
+    }
+
+    if change is :open(opening) and opening.pensioner.born_on.start_of_day() > Clock.now() {
+      fail about_change(index, error.bad_request("the date of birth is in the future"))
+    }
+  }
+
+  live = file_store.load(edit tx, changes.files_of(list))
+  changes.plan_for(list, live) catch refusal {
+    problem = refusal.problem
+    fail about_change(refusal.index, error.conflict("{problem.message}", code: "{problem}"))
+  }
+}
+
+fn about_change(index: Int, take e: error.Error) -> error.Error {
+  error.with_field(e, "changes[{index}]")
+}
+
+data ShownReliance { file: FileNumber, field: Field, was: Value?, becomes: Value? }
+
+data ShownProposal is Json {
+  id: Int,
+  author: AccountId,
+  state: State,
+  revision: Int,
+  changes: List<Change>,
+  relies_on: List<ShownReliance>,
+  return_reasons: List<Reason>,
+  decided_by: AccountId?,
+}
+
+fn show_proposal(_: Clerk, edit tx: Tx, id: Int) -> ShownProposal {
+  Proposal { id: _, author, state, revision, changes: list, plan, return_reasons, decided_by } =
+    proposal_store.load(edit tx, id)
+  relies_on = plan.map((slot, each) => {
+    ShownReliance { file: slot.file, field: slot.field, was: each.was, becomes: each.becomes }
+  })
+
+  ShownProposal {
+    id,
+    author,
+    state,
+    revision,
+    changes: list,
+    relies_on,
+    return_reasons,
+    decided_by,
+  }
+}

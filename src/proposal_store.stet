@@ -1,0 +1,82 @@
+// Keeps proposals in their tables. A plan has a row for each value that it relies on, so that the
+// proposals on a file can be found.
+import error
+import json { AsText }
+import sql { Row }
+import server/db { Tx }
+import server/row
+import ./access { AccountId }
+import ./changes { Change }
+import ./plans { Plan, Reliance }
+import ./proposals { Proposal, State }
+import ./recheck { Reason }
+import ./records { Field, FileNumber, Slot, Value }
+
+data ProposalRow is Row {
+  id: Int,
+  author_id: AccountId,
+  state: State,
+  revision: Int,
+  changes: AsText<List<Change>>,
+  return_reasons: AsText<List<Reason>>,
+  decided_by: AccountId?,
+}
+
+data RelianceRow is Row {
+  proposal_id: Int,
+  file_number: FileNumber,
+  field: Field,
+  was: AsText<Value>?,
+  becomes: AsText<Value>?,
+}
+
+// Fails with 404 if there's no such proposal.
+pub fn load(edit tx: Tx, id: Int) -> Proposal {
+  var found = load_all(edit tx, [id])
+  error.found(found.pop())
+}
+
+pub fn load_all(edit tx: Tx, ids: [Int]) -> List<Proposal> {
+  var plan_of = Map<Int, Plan>()
+  reliances = tx.all<RelianceRow>(
+    "select * from reliance where proposal_id = any({ids}) order by file_number, field"
+  )
+  for each in reliances {
+    plan_of.get_or_insert(each.proposal_id, Map())[
+      Slot { file: each.file_number, field: each.field }
+    ] = Reliance { was: each.was?.value, becomes: each.becomes?.value }
+  }
+
+  tx.all<ProposalRow>("select * from proposal where id = any({ids}) order by id")
+    .map(each => Proposal {
+      id: each.id,
+      author: each.author_id,
+      state: each.state,
+      revision: each.revision,
+      changes: each.changes.value,
+      plan: plan_of.swap_remove(each.id) else panic("every change relies on something"),
+      return_reasons: each.return_reasons.value,
+      decided_by: each.decided_by,
+    })
+}
+
+pub fn add(edit tx: Tx, author: AccountId, take list: List<Change>, take plan: Plan) -> Proposal {
+  id = row.required(tx.execute_one<Int>("""
+    insert into proposal (author_id, state, revision, changes, destinations, return_reasons)
+    values ({author}, 'waiting', 1, {AsText(list)}, {destinations(list)}::bigint[], '[]')
+    returning id
+    """))
+  add_reliances(edit tx, id, plan)
+  Proposal { id, author, changes: list, plan }
+}
+
+fn destinations(list: [Change]) -> List<Int> { list.filter_map(change => change.destination()) }
+
+fn add_reliances(edit tx: Tx, id: Int, plan: Plan) {
+  for slot, each in plan {
+    tx.execute("""
+      insert into reliance (proposal_id, file_number, field, was, becomes)
+      values ({id}, {slot.file}, {slot.field}, {json.as_text(each.was)}, {json.as_text(each.becomes)})
+      """)
+  }
+}
