@@ -1,10 +1,12 @@
 // Keeps the live records in their tables.
 import sql { Row }
 import server/db { Tx }
-import ./records {
-  BirthDate, CloseReason, FileNumber, Nominee, Pensioner, Records, Slot, Status, VillageId,
-}
 import ./names { Name }
+import ./plans
+import ./proposals { Approval }
+import ./records {
+  BirthDate, CloseReason, File, FileNumber, Nominee, Pensioner, Records, Slot, Status, VillageId,
+}
 
 data FileRow is Row {
   number: FileNumber,
@@ -49,4 +51,35 @@ pub fn load(edit tx: Tx, numbers: [FileNumber]) -> Records {
   }
 
   live
+}
+
+// This is the only function that writes the live records.
+pub fn apply(edit tx: Tx, approval: Approval) {
+  files = plans.changed_files(approval.proposal.plan).map(number => {
+    records.file_in(approval.after, number) else panic("no change erases a file")
+  })
+
+  // A duplicate refers to its survivor, which may be a new file, so the duplicates go last.
+  for file in files.sorted_by(file => file.status is :merged_into(_)) { write(edit tx, file) }
+}
+
+fn write(edit tx: Tx, file: File) {
+  close_reason: CloseReason? = if file.status is :closed(reason) { reason } else { none }
+  merged_into: FileNumber? = if file.status is :merged_into(survivor) { survivor } else { none }
+  tx.execute("""
+    insert into pension_file (number, name, born_on, village_id, close_reason, merged_into)
+    values ({file.number}, {file.pensioner.name}, {file.pensioner.born_on}, {file.village},
+      {close_reason}, {merged_into})
+    on conflict (number) do update set name = excluded.name, born_on = excluded.born_on,
+      village_id = excluded.village_id, close_reason = excluded.close_reason,
+      merged_into = excluded.merged_into
+    """)
+
+  tx.execute("delete from nominee where file_number = {file.number}")
+  for nominee in file.nominees {
+    tx.execute("""
+      insert into nominee (file_number, id_number, name, relation, share)
+      values ({file.number}, {nominee.id_number}, {nominee.name}, {nominee.relation}, {nominee.share})
+      """)
+  }
 }

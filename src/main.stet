@@ -11,12 +11,14 @@ import server/http
 import ./access
 import ./accounts
 import ./database
+import ./file_routes
 import ./proposal_routes
 import ./villages
 
 fn add_routes(edit router: http.Router<Text>) {
   accounts.add_routes(edit router)
   villages.add_routes(edit router)
+  file_routes.add_routes(edit router)
   proposal_routes.add_routes(edit router)
   router.health("/healthz", () => true)
 }

@@ -1,5 +1,5 @@
 // A plan is what a proposal comes down to: the values that it relies on, and what it makes of them.
-import ./records { Records, Slot, Value }
+import ./records { FileNumber, Records, Slot, Value }
 
 // `was` is none if the file didn't exist, and `becomes` is none if the value is left as it is.
 pub data Reliance { was: Value?, becomes: Value? }
@@ -36,6 +36,10 @@ pub fn applied(plan: Plan, live: Records) -> Records? {
   }
 
   after
+}
+
+pub fn changed_files(plan: Plan) -> List<FileNumber> {
+  Set.of(plan.filter_map((slot, reliance) => reliance.becomes.map(_ => copy slot.file))).keys()
 }
 
 // Neither plan changes a value that the other relies on.

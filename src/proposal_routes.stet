@@ -4,7 +4,7 @@ import json { Json }
 import server/db { Tx }
 import server/http { Created }
 import server/verbs { Verbs }
-import ./access { AccountId, Clerk }
+import ./access { AccountId, Clerk, Officer }
 import ./changes { Change }
 import ./file_store
 import ./plans { Plan }
@@ -17,6 +17,7 @@ import ./villages
 pub fn add_routes(edit router: http.Router<Text>) {
   router.change("POST /proposals", add_proposal)
   router.query("GET /proposals/:id", show_proposal)
+  router.change("POST /proposals/:id/approve", approve_proposal)
 }
 
 type Changes = List<Change> where 1 <= it.size <= 10, "must have 1 to 10 changes"
@@ -56,6 +57,24 @@ fn checked_plan(edit tx: Tx, list: [Change]) -> Plan {
 
 fn about_change(index: Int, take e: error.Error) -> error.Error {
   error.with_field(e, "changes[{index}]")
+}
+
+data Assent is Json { revision: Int }
+
+fn approve_proposal(officer: Officer, edit tx: Tx, id: Int, assent: Assent) -> Receipt {
+  proposal = proposal_store.load(edit tx, id)
+  live = file_store.load(edit tx, changes.files_of(proposal.changes))
+  outcome = proposal.approval(officer.id, assent.revision, live) catch denial {
+    fail denial.error()
+  }
+
+  approval =
+    outcome else fail error.conflict("a value that it relied on has changed", code: "out_of_date")
+
+  approved = approval.approved()
+  file_store.apply(edit tx, approval)
+  proposal_store.save(edit tx, approved)
+  receipt_for(approved)
 }
 
 data ShownReliance { file: FileNumber, field: Field, was: Value?, becomes: Value? }

@@ -1,8 +1,8 @@
 import keys
 import server/scenarios { anonymous }
 import server/test_db
-import ./samples { move, nominate, open }
-import ./scenes { admin, propose, try_to_propose, with_office }
+import ./samples { close, merge, move, nominate, open }
+import ./scenes { admin, approve, hire, propose, try_to_propose, with_office }
 
 with scenarios
 with Keys, keys.KeyChecks = scenes.fake_keys()
@@ -49,5 +49,43 @@ test "a malformed proposal gets 400" {
 
     expect try_to_propose(office.clerk, []).status() == 400
     expect try_to_propose(office.clerk, List.filled(11, open("A"))).status() == 400
+  })
+}
+
+test "an approval makes all of a proposal's changes, once" {
+  with_office(office => {
+    id = propose(office.clerk, [
+      open("B"),
+      nominate("B", "N1", 40),
+      open("A"),
+      merge("B", "A"),
+      move("A", 2),
+    ])
+    expect office.file("A").status() == 404
+    expect approve(office.officer, id).text_at("state") == "approved"
+    expect office.file("A").int_at("village") == 2
+    expect office.file("A").text_at("nominees.0.id_number") == "N1"
+    expect office.file("B").text_at("status.merged_into") == "A"
+
+    expect approve(office.supervisor, id).text_at("code") == "not_waiting"
+    expect office.proposal(id).int_at("decided_by") == 2
+  })
+}
+
+test "it takes a second officer, who has read this revision" {
+  with_office(office => {
+    for author in [office.officer, office.supervisor] {
+      refused = approve(author, propose(author, [open("A")]))
+      expect refused.status() == 403 and refused.text_at("code") == "own_proposal"
+    }
+
+    id = propose(office.clerk, [open("A")])
+    for caller in [office.clerk, hire("chitra", "clerk"), admin()] {
+      expect approve(caller, id).status() == 403
+    }
+
+    expect approve(office.officer, id, revision: 2).text_at("code") == "stale_revision"
+    expect office.officer.post("/proposals/{id}/approve", "\{}").status() == 400
+    expect office.file("A").status() == 404
   })
 }

@@ -70,6 +70,13 @@ pub fn add(edit tx: Tx, author: AccountId, take list: List<Change>, take plan: P
   Proposal { id, author, changes: list, plan }
 }
 
+pub fn save(edit tx: Tx, proposal: Proposal) {
+  tx.must_change("""
+    update proposal set state = {proposal.state}, decided_by = {proposal.decided_by}
+    where id = {proposal.id}
+    """)
+}
+
 fn destinations(list: [Change]) -> List<Int> { list.filter_map(change => change.destination()) }
 
 fn add_reliances(edit tx: Tx, id: Int, plan: Plan) {

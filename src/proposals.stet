@@ -1,10 +1,12 @@
 // A proposal, and who may take it from one state to the next.
+import error
 import json { Json }
 import sql { Row }
 import ./access { AccountId }
 import ./changes { Change }
 import ./plans { Plan }
 import ./recheck { Reason }
+import ./records { Records }
 
 pub type State = waiting | returned | approved | rejected | withdrawn
 pub State is Json, Row
@@ -18,4 +20,51 @@ pub data Proposal {
   plan: Plan,
   return_reasons: List<Reason> = [],
   decided_by: AccountId? = none,
+}
+
+pub table Denial | status: u16 | message: Literal {
+  own_proposal   | 403         | "another officer has to decide your own proposal"
+  not_waiting    | 409         | "the proposal isn't waiting for approval"
+  stale_revision | 409         | "the proposal has changed since that revision, so read it again"
+}
+
+pub fn Denial.error(self) -> error.Error { error.new(@status, "{@message}", code: "{self}") }
+
+// A second officer's approval. Only one of these can change the live records.
+pub type Approval {
+  pub readonly proposal: Proposal,  // as the officer found it
+  pub readonly officer: AccountId,
+  pub readonly revision_read: Int,
+  pub readonly before: Records,
+  pub readonly after: Records,
+}
+  claim @officer != @proposal.author
+  claim @proposal.state == :waiting and @proposal.revision == @revision_read
+  claim plans.holds(@proposal.plan, @before)
+  claim plans.is_applied(@proposal.plan, @before, @after)
+
+// Returns none if a value that the proposal relied on has changed.
+pub fn Proposal.approval(self, officer: AccountId, revision_read: Int, live: Records) -> Approval? {
+  claim succeeds == (officer != @author and @state == :waiting and revision_read == @revision)
+  claim if succeeds { (result is not none) == plans.holds(@plan, live) }
+  claim if succeeds and result is some(approval) {
+    identical(approval.proposal, self)
+      and approval.officer == officer
+      and identical(approval.before, live)
+  }
+
+  if officer == @author { fail Denial.own_proposal }
+  if @state != :waiting { fail Denial.not_waiting }
+  if revision_read != @revision { fail Denial.stale_revision }
+  Approval {
+    proposal: self,
+    officer,
+    revision_read,
+    before: live,
+    after: try plans.applied(@plan, live),
+  }
+}
+
+pub fn Approval.approved(self) -> Proposal {
+  Proposal { ..@proposal, state: :approved, decided_by: @officer }
 }

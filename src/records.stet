@@ -46,4 +46,27 @@ pub data Slot { file: FileNumber, field: Field }
 // The live values of some files. A file that exists has all four, and any other has none.
 pub type Records = Map<Slot, Value>
 
+// All of one file's values.
+pub data File is Json {
+  number: FileNumber,
+  status: Status,
+  pensioner: Pensioner,
+  village: VillageId,
+  nominees: List<Nominee>,
+}
+
+pub fn file_in(live: Records, number: FileNumber) -> File? {
+  match Field.all.filter_map(field => copy live.get(Slot { file: number, field })) {
+    [] => none
+    [:status(status), :pensioner(pensioner), :village(village), :nominees(nominees)] => File {
+      number,
+      status,
+      pensioner,
+      village,
+      nominees,
+    }
+    else => panic("a file has a value of the right kind in every field")
+  }
+}
+
 expect is_code("PPO-2027-1") and not is_code(each("", "ppo-1", "PPO 1", "1".repeat(33)))

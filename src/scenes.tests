@@ -57,3 +57,18 @@ pub fn try_to_propose(author: TestClient, list: [Change]) -> Reply {
 pub fn propose(author: TestClient, list: [Change]) -> Int {
   try_to_propose(author, list).int_at("id")
 }
+
+pub fn approve(officer: TestClient, id: Int, revision: Int = 1) -> Reply {
+  officer.post("/proposals/{id}/approve", json.object().put("revision", revision).finish())
+}
+
+// The clerk proposes the changes, and the officer approves them.
+pub fn Office.enact(self, list: [Change]) -> Reply {
+  reply = approve(@officer, propose(@clerk, list))
+  expect reply.status() == 200
+  reply
+}
+
+pub fn Office.proposal(self, id: Int) -> Reply { @clerk.get("/proposals/{id}") }
+
+pub fn Office.file(self, number: Str) -> Reply { @clerk.get("/files/{number}") }
