@@ -5,6 +5,7 @@ import server/db { Tx }
 import server/http { Created }
 import server/verbs { Verbs }
 import ./access { AccountId, Clerk, Officer }
+import ./approvals { Rechecked }
 import ./changes { Change }
 import ./file_store
 import ./plans { Plan }
@@ -61,20 +62,19 @@ fn about_change(index: Int, take e: error.Error) -> error.Error {
 
 data Assent is Json { revision: Int }
 
-fn approve_proposal(officer: Officer, edit tx: Tx, id: Int, assent: Assent) -> Receipt {
-  proposal = proposal_store.load(edit tx, id)
-  live = file_store.load(edit tx, changes.files_of(proposal.changes))
-  outcome = proposal.approval(officer.id, assent.revision, live) catch denial {
-    fail denial.error()
-  }
+data Approved is Json { id: Int, state: State, revision: Int, rechecked: List<Rechecked> }
 
-  approval =
-    outcome else fail error.conflict("a value that it relied on has changed", code: "out_of_date")
-
-  approved = approval.approved()
-  file_store.apply(edit tx, approval)
-  proposal_store.save(edit tx, approved)
-  receipt_for(approved)
+fn approve_proposal(
+  officer: Officer,
+  edit tx: Tx,
+  id: Int,
+  assent: Assent,
+) -> http.Attempt<Approved> {
+  (approved, rechecked) = approvals.approve(edit tx, officer.id, id, assent.revision)
+    else return :refused(
+      error.conflict("a value that it relied on has changed", code: "out_of_date")
+    )
+  :passed(Approved { id, state: approved.state, revision: approved.revision, rechecked })
 }
 
 data ShownReliance { file: FileNumber, field: Field, was: Value?, becomes: Value? }

@@ -1,7 +1,7 @@
 import keys
 import server/scenarios { anonymous }
 import server/test_db
-import ./samples { close, merge, move, nominate, open }
+import ./samples { merge, move, nominate, open }
 import ./scenes { admin, approve, hire, propose, try_to_propose, with_office }
 
 with scenarios

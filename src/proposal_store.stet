@@ -70,10 +70,26 @@ pub fn add(edit tx: Tx, author: AccountId, take list: List<Change>, take plan: P
   Proposal { id, author, changes: list, plan }
 }
 
-pub fn save(edit tx: Tx, proposal: Proposal) {
+pub fn save(edit tx: Tx, before: Proposal, after: Proposal) {
   tx.must_change("""
-    update proposal set state = {proposal.state}, decided_by = {proposal.decided_by}
-    where id = {proposal.id}
+    update proposal set state = {after.state}, revision = {after.revision},
+      changes = {AsText(after.changes)}, destinations = {destinations(after.changes)}::bigint[],
+      return_reasons = {AsText(after.return_reasons)}, decided_by = {after.decided_by}
+    where id = {before.id}
+    """)
+
+  if after.plan != before.plan {
+    tx.execute("delete from reliance where proposal_id = {before.id}")
+    add_reliances(edit tx, before.id, after.plan)
+  }
+}
+
+// The ids of the proposals that are waiting on any of these files, oldest first.
+pub fn waiting_on(edit tx: Tx, files: [FileNumber]) -> List<Int> {
+  tx.all<Int>("""
+    select id from proposal
+    where state = 'waiting' and id in (select proposal_id from reliance where file_number = any({files}))
+    order by id
     """)
 }
 

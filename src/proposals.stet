@@ -68,3 +68,35 @@ pub fn Proposal.approval(self, officer: AccountId, revision_read: Int, live: Rec
 pub fn Approval.approved(self) -> Proposal {
   Proposal { ..@proposal, state: :approved, decided_by: @officer }
 }
+
+pub type Outcome = still_applies | redirected | returned
+pub Outcome is Json
+
+pub fn Proposal.recheck(edit self, live: Records) -> Outcome {
+  require @state == :waiting
+
+  // It's left alone if nothing that it relied on has changed, and it never waits on an old value.
+  claim (result == :still_applies) == plans.holds(old @plan, live)
+  claim if result == :still_applies { identical(self, old self) }
+  claim @state == if result == :returned { State.returned } else { State.waiting }
+  claim if @state == :waiting { plans.holds(@plan, live) }
+
+  // An approval of what it said before can't count for what it says now.
+  claim if result == :redirected { @revision > old @revision }
+  claim @author == old @author
+
+  match take recheck.verdict(@changes, @plan, live) {
+    :still_applies => :still_applies
+    :redirected(new) => {
+      @changes = new.changes
+      @plan = new.plan
+      @revision += 1
+      :redirected
+    }
+    :returned(reasons) => {
+      @state = :returned
+      @return_reasons = reasons
+      :returned
+    }
+  }
+}

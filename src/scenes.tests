@@ -2,7 +2,8 @@
 // and clock.
 import json
 import keys { FakeKeys }
-import server/db { Schema }
+import sql
+import server/db { Db, Schema }
 import server/scenarios { Reply, TestClient, as_user }
 import server/test_db
 import ./changes { Change }
@@ -72,3 +73,12 @@ pub fn Office.enact(self, list: [Change]) -> Reply {
 pub fn Office.proposal(self, id: Int) -> Reply { @clerk.get("/proposals/{id}") }
 
 pub fn Office.file(self, number: Str) -> Reply { @clerk.get("/files/{number}") }
+
+// Sends a statement straight to the database, and returns whether that took it.
+pub fn database_accepts(statement: sql.Statement) -> Bool {
+  with db.Pool = db.new_pool(), Db = test_db.of_scene() {
+    db.transaction(tx => tx.must_change(statement)) catch _ { return false }
+  }
+
+  true
+}

@@ -1,0 +1,54 @@
+// An approval, and what it does to the other proposals. All of that is one transaction, so nobody
+// sees the new records beside a proposal that's still waiting on the old ones.
+import json { Json }
+import server/db { Tx }
+import ./access { AccountId }
+import ./changes
+import ./file_store
+import ./plans
+import ./proposal_store
+import ./proposals { Outcome, Proposal }
+
+pub data Rechecked is Json { id: Int, outcome: Outcome }
+
+// Returns the approved proposal, and what became of each other that was waiting on a file that it
+// changed. Returns none if it was out of date, which takes an edit behind this service's back.
+pub fn approve(
+  edit tx: Tx,
+  officer: AccountId,
+  id: Int,
+  revision: Int,
+) -> (Proposal, List<Rechecked>)? {
+  proposal = proposal_store.load(edit tx, id)
+  live = file_store.load(edit tx, changes.files_of(proposal.changes))
+  outcome = proposal.approval(officer, revision, live) catch denial { fail denial.error() }
+  approval = outcome else {
+    _ = recheck_all(edit tx, [id])
+    return none
+  }
+
+  approved = approval.approved()
+  file_store.apply(edit tx, approval)
+  proposal_store.save(edit tx, proposal, approved)
+
+  others = proposal_store.waiting_on(edit tx, plans.changed_files(proposal.plan))
+  (approved, recheck_all(edit tx, others))
+}
+
+fn recheck_all(edit tx: Tx, ids: [Int]) -> List<Rechecked> {
+  var rechecked = List<Rechecked>()
+
+  // A batch at a time, so that memory doesn't grow with the number that are waiting.
+  for batch in ids.chunks(25) {
+    waiting = proposal_store.load_all(edit tx, batch)
+    live = file_store.load(edit tx, waiting.flat_map(each => changes.files_of(each.changes)))
+    for before in waiting {
+      var after = copy before
+      outcome = after.recheck(live)
+      if outcome != :still_applies { proposal_store.save(edit tx, before, after) }
+      rechecked.push(Rechecked { id: before.id, outcome })
+    }
+  }
+
+  rechecked
+}

@@ -1,0 +1,109 @@
+import keys
+import tasks
+import server/scenarios
+import server/test_db
+import ./samples { close, merge, move, nominate, open }
+import ./scenes { database_accepts, propose, with_office }
+
+with scenarios
+with Keys, keys.KeyChecks = scenes.fake_keys()
+
+test "a merge leaves some proposals alone, redirects some and returns the rest" {
+  with_office(office => {
+    _ = office.enact([open("A"), open("B"), nominate("A", "N1", 50), open("C")])
+    on_survivor = propose(office.clerk, [nominate("A", "N2", 50)])
+    moving = propose(office.clerk, [move("B", 2), move("C", 2)])
+    nominating = propose(office.clerk, [nominate("B", "N3", 100)])
+    _ = office.enact([merge("B", "A")])
+
+    expect office.proposal(nominating).text_at("state") == "returned"
+    reason = office.proposal(nominating)
+    expect reason.int_at("return_reasons.size") == 1
+    expect reason.text_at("return_reasons.0.merged_into") == "A"
+    expect reason.json_at("return_reasons.0.was") == `{"nominees":[]}`
+    expect reason.text_at("return_reasons.0.now.nominees.0.id_number") == "N1"
+    expect scenes.approve(office.officer, nominating).text_at("code") == "not_waiting"
+
+    // An officer who read it before the merge has to read it again.
+    expect office.proposal(moving).json_at("changes") == json.encode([move("A", 2), move("C", 2)])
+    expect scenes.approve(office.officer, moving).text_at("code") == "stale_revision"
+    expect scenes.approve(office.officer, moving, revision: 2).json_at("rechecked")
+      == json.encode([Rechecked { id: on_survivor, outcome: :still_applies }])
+    expect office.file("A").int_at("village") == 2 and office.file("B").int_at("village") == 1
+    expect scenes.approve(office.officer, on_survivor).status() == 200
+  })
+}
+
+test "a proposal follows one merge after another" {
+  with_office(office => {
+    _ = office.enact([open("A"), open("B"), open("C")])
+    id = propose(office.clerk, [close("C")])
+    for (duplicate, survivor) in [("C", "B"), ("B", "A")] {
+      expect office.enact([merge(duplicate, survivor)]).text_at("rechecked.0.outcome")
+        == "redirected"
+    }
+
+    expect scenes.approve(office.officer, id, revision: 3).status() == 200
+    expect office.file("A").text_at("status.closed") == "deceased"
+  })
+}
+
+test "a returned proposal stays returned if the value changes back" {
+  with_office(office => {
+    _ = office.enact([open("A")])
+    id = propose(office.clerk, [move("A", 3)])
+    _ = office.enact([move("A", 2)])
+    _ = office.enact([move("A", 1)])
+    expect office.proposal(id).text_at("state") == "returned"
+  })
+}
+
+test "an edit behind the service's back returns a proposal when it's approved" {
+  with_office(office => {
+    _ = office.enact([open("A"), open("B")])
+    id = propose(office.clerk, [move("A", 2), move("B", 2)])
+    expect database_accepts("update pension_file set village_id = 3 where number = 'B'")
+
+    expect scenes.approve(office.officer, id).text_at("code") == "out_of_date"
+    expect office.proposal(id).text_at("state") == "returned"
+    expect office.file("A").int_at("village") == 1
+  })
+}
+
+test "of two rival proposals that are approved at once, one applies and one is returned" {
+  with_office(office => {
+    _ = office.enact([open("A"), open("B")])
+    ids = [propose(office.clerk, [merge("A", "B")]), propose(office.clerk, [merge("B", "A")])]
+    officers = [office.officer, office.supervisor]
+    statuses = tasks.map_index(2, i => scenes.approve(officers[i], ids[i]).status())
+
+    expect statuses.sorted() == [200, 409]
+    expect ids.map(id => office.proposal(id).text_at("state")).sorted() == ["approved", "returned"]
+    expect test_db.rows("select number from pension_file where merged_into is null").size == 1
+  })
+}
+
+test "whatever fails, an approval happens whole or not at all, and a retry finishes it" {
+  set_time_limit(5m)
+  with_office(office => {
+    _ = office.enact([open("A"), open("B"), nominate("B", "N1", 50)])
+    other = propose(office.clerk, [move("B", 2)])
+    id = propose(office.clerk, [merge("B", "A")])
+    officer = office.officer.with_header("idempotency-key", "k")
+    _ = simulate(() => scenes.approve(officer, id))
+
+    // One statement, so that it's of one moment.
+    seen = test_db.rows("""
+      select state = 'approved',
+        exists (select from pension_file where merged_into = 'A'),
+        exists (select from nominee where file_number = 'A'),
+        not exists (select from nominee where file_number = 'B'),
+        exists (select from reliance where proposal_id = {other} and file_number = 'A')
+      from proposal where id = {id}
+      """)[0]
+    expect seen.all(part => part == seen[0])
+
+    expect scenes.approve(officer, id).text_at("rechecked.0.outcome") == "redirected"
+    expect office.proposal(other).int_at("revision") == 2
+  })
+}
