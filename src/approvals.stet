@@ -5,6 +5,7 @@ import server/db { Tx }
 import ./access { AccountId }
 import ./changes
 import ./file_store
+import ./history { Action, Event }
 import ./plans
 import ./proposal_store
 import ./proposals { Outcome, Proposal }
@@ -23,19 +24,19 @@ pub fn approve(
   live = file_store.load(edit tx, changes.files_of(proposal.changes))
   outcome = proposal.approval(officer, revision, live) catch denial { fail denial.error() }
   approval = outcome else {
-    _ = recheck_all(edit tx, [id])
+    _ = recheck_all(edit tx, [id], officer, cause: none)
     return none
   }
 
   approved = approval.approved()
   file_store.apply(edit tx, approval)
-  proposal_store.save(edit tx, proposal, approved)
+  proposal_store.save(edit tx, proposal, approved, Event { action: :approved, actor: officer })
 
   others = proposal_store.waiting_on(edit tx, plans.changed_files(proposal.plan))
-  (approved, recheck_all(edit tx, others))
+  (approved, recheck_all(edit tx, others, officer, cause: id))
 }
 
-fn recheck_all(edit tx: Tx, ids: [Int]) -> List<Rechecked> {
+fn recheck_all(edit tx: Tx, ids: [Int], actor: AccountId, cause: Int?) -> List<Rechecked> {
   var rechecked = List<Rechecked>()
 
   // A batch at a time, so that memory doesn't grow with the number that are waiting.
@@ -45,8 +46,14 @@ fn recheck_all(edit tx: Tx, ids: [Int]) -> List<Rechecked> {
     for before in waiting {
       var after = copy before
       outcome = after.recheck(live)
-      if outcome != :still_applies { proposal_store.save(edit tx, before, after) }
       rechecked.push(Rechecked { id: before.id, outcome })
+      action: Action = match outcome {
+        :still_applies => continue
+        :redirected => :redirected
+        :returned => :returned
+      }
+
+      proposal_store.save(edit tx, before, after, Event { action, actor, cause })
     }
   }
 

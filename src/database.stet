@@ -92,5 +92,21 @@ pub Migrations is db.Schema {
       "proposal",
       "old.state in ('waiting', 'returned') and new.author_id = old.author_id",
     ),
+    db.step(
+      "create_history",
+      """
+        create table history (
+          id bigserial primary key,
+          proposal_id bigint not null references proposal,
+          at timestamptz not null default now(),
+          action text not null,
+          actor bigint not null references account,
+          cause bigint references proposal,
+          revision bigint not null,
+          changes jsonb not null,
+          return_reasons jsonb not null);
+        create index history_by_proposal on history (proposal_id, id)
+        """,
+    ),
   ]
 }

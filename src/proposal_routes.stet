@@ -1,13 +1,15 @@
 // The routes that write proposals and decide them.
 import error
 import json { Json }
-import server/db { Tx }
+import server/db { Page, Tx }
 import server/http { Created }
+import server/owned
 import server/verbs { Verbs }
 import ./access { AccountId, Clerk, Officer }
 import ./approvals { Rechecked }
 import ./changes { Change }
 import ./file_store
+import ./history
 import ./plans { Plan }
 import ./proposal_store
 import ./proposals { Proposal, State }
@@ -18,6 +20,7 @@ import ./villages
 pub fn add_routes(edit router: http.Router<Text>) {
   router.change("POST /proposals", add_proposal)
   router.query("GET /proposals/:id", show_proposal)
+  router.query("GET /proposals/:id/history", show_history)
   router.change("POST /proposals/:id/approve", approve_proposal)
 }
 
@@ -107,4 +110,9 @@ fn show_proposal(_: Clerk, edit tx: Tx, id: Int) -> ShownProposal {
     return_reasons,
     decided_by,
   }
+}
+
+fn show_history(_: Clerk, edit tx: Tx, id: Int, paging: owned.Wanted<50>) -> Page<history.Entry> {
+  _ = error.found(tx.one<Int>("select id from proposal where id = {id}"))
+  history.page_for(edit tx, id, paging.page())
 }

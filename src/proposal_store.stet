@@ -7,6 +7,7 @@ import server/db { Tx }
 import server/row
 import ./access { AccountId }
 import ./changes { Change }
+import ./history { Event }
 import ./plans { Plan, Reliance }
 import ./proposals { Proposal, State }
 import ./recheck { Reason }
@@ -67,10 +68,13 @@ pub fn add(edit tx: Tx, author: AccountId, take list: List<Change>, take plan: P
     returning id
     """))
   add_reliances(edit tx, id, plan)
-  Proposal { id, author, changes: list, plan }
+  added = Proposal { id, author, changes: list, plan }
+  history.record(edit tx, added, Event { action: :proposed, actor: author })
+  added
 }
 
-pub fn save(edit tx: Tx, before: Proposal, after: Proposal) {
+pub fn save(edit tx: Tx, before: Proposal, after: Proposal, event: Event) {
+  history.record(edit tx, after, event)
   tx.must_change("""
     update proposal set state = {after.state}, revision = {after.revision},
       changes = {AsText(after.changes)}, destinations = {destinations(after.changes)}::bigint[],
