@@ -108,5 +108,6 @@ pub Migrations is db.Schema {
         create index history_by_proposal on history (proposal_id, id)
         """,
     ),
+    db.step("add_history_note", "alter table history add note text"),
   ]
 }

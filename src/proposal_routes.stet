@@ -1,6 +1,7 @@
 // The routes that write proposals and decide them.
 import error
 import json { Json }
+import unicode
 import server/db { Page, Tx }
 import server/http { Created }
 import server/owned
@@ -9,10 +10,10 @@ import ./access { AccountId, Clerk, Officer }
 import ./approvals { Rechecked }
 import ./changes { Change }
 import ./file_store
-import ./history
+import ./history { Event }
 import ./plans { Plan }
 import ./proposal_store
-import ./proposals { Proposal, State }
+import ./proposals { Denial, Proposal, State }
 import ./recheck { Reason }
 import ./records { Field, FileNumber, Value }
 import ./villages
@@ -22,6 +23,9 @@ pub fn add_routes(edit router: http.Router<Text>) {
   router.query("GET /proposals/:id", show_proposal)
   router.query("GET /proposals/:id/history", show_history)
   router.change("POST /proposals/:id/approve", approve_proposal)
+  router.change("POST /proposals/:id/reject", reject_proposal)
+  router.change("POST /proposals/:id/withdraw", withdraw_proposal)
+  router.change("POST /proposals/:id/resubmit", resubmit_proposal)
 }
 
 type Changes = List<Change> where 1 <= it.size <= 10, "must have 1 to 10 changes"
@@ -78,6 +82,41 @@ fn approve_proposal(
       error.conflict("a value that it relied on has changed", code: "out_of_date")
     )
   :passed(Approved { id, state: approved.state, revision: approved.revision, rechecked })
+}
+
+type Note = Text
+  where it.char_count() <= 1000 and not unicode.trim(it).is_empty(),
+    "must be 1 to 1000 characters, and not blank"
+
+data Rejection is Json { revision: Int, note: Note }
+
+fn reject_proposal(officer: Officer, edit tx: Tx, id: Int, rejection: Rejection) -> Receipt {
+  before = proposal_store.load(edit tx, id)
+  after = before.rejected(officer.id, rejection.revision) catch denial { fail denial.error() }
+  event = Event { action: :rejected, actor: officer.id, note: rejection.note }
+  proposal_store.save(edit tx, before, after, event)
+  receipt_for(after)
+}
+
+fn withdraw_proposal(clerk: Clerk, edit tx: Tx, id: Int) -> Receipt {
+  before = proposal_store.load(edit tx, id)
+  after = before.withdrawn(clerk.id) catch denial { fail denial.error() }
+  proposal_store.save(edit tx, before, after, Event { action: :withdrawn, actor: clerk.id })
+  receipt_for(after)
+}
+
+fn resubmit_proposal(clerk: Clerk, edit tx: Tx, id: Int, new: NewProposal) -> Receipt {
+  before = proposal_store.load(edit tx, id)
+  after = before.resubmitted(
+    clerk.id,
+    new.changes,
+    list => checked_plan(edit tx, list),
+  ) catch Denial(denial) {
+    fail denial.error()
+  }
+
+  proposal_store.save(edit tx, before, after, Event { action: :resubmitted, actor: clerk.id })
+  receipt_for(after)
 }
 
 data ShownReliance { file: FileNumber, field: Field, was: Value?, becomes: Value? }

@@ -2,7 +2,9 @@ import keys
 import server/scenarios { anonymous }
 import server/test_db
 import ./samples { merge, move, nominate, open }
-import ./scenes { admin, approve, hire, propose, try_to_propose, with_office }
+import ./scenes {
+  admin, approve, hire, propose, reject, resubmit, try_to_propose, with_office, withdraw,
+}
 
 with scenarios
 with Keys, keys.KeyChecks = scenes.fake_keys()
@@ -87,5 +89,52 @@ test "it takes a second officer, who has read this revision" {
     expect approve(office.officer, id, revision: 2).text_at("code") == "stale_revision"
     expect office.officer.post("/proposals/{id}/approve", "\{}").status() == 400
     expect office.file("A").status() == 404
+  })
+}
+
+test "only its author resubmits a returned proposal, which then relies on the new values" {
+  with_office(office => {
+    _ = office.enact([open("A")])
+    id = propose(office.clerk, [nominate("A", "N1", 60)])
+    expect resubmit(office.clerk, id, [move("A", 2)]).text_at("code") == "not_returned"
+    _ = office.enact([nominate("A", "N2", 50)])
+
+    expect resubmit(office.officer, id, [nominate("A", "N1", 50)]).text_at("code") == "not_author"
+    expect resubmit(office.clerk, id, [nominate("A", "N1", 60)]).text_at("code")
+      == "shares_too_large"
+    expect resubmit(office.clerk, id, [nominate("A", "N1", 50)]).text_at("state") == "waiting"
+    expect office.proposal(id).int_at("return_reasons.size") == 0
+
+    expect approve(office.officer, id, revision: 1).text_at("code") == "stale_revision"
+    expect approve(office.officer, id, revision: 2).status() == 200
+    expect office.file("A").int_at("nominees.size") == 2
+  })
+}
+
+test "a second officer rejects a proposal, with a note for its author" {
+  with_office(office => {
+    id = propose(office.officer, [open("A")])
+    expect reject(office.clerk, id).status() == 403
+    expect reject(office.officer, id).text_at("code") == "own_proposal"
+    expect reject(office.supervisor, id, revision: 2).text_at("code") == "stale_revision"
+    expect office.supervisor.post("/proposals/{id}/reject", `{"revision":1,"note":" "}`).status()
+      == 400
+    expect reject(office.supervisor, id).text_at("state") == "rejected"
+
+    expect office.officer.get("/proposals/{id}/history").text_at("items.1.note") == "No certificate"
+    expect approve(office.supervisor, id).status() == 409
+    expect withdraw(office.officer, id).text_at("code") == "finished"
+    expect office.file("A").status() == 404
+  })
+}
+
+test "only its author withdraws a proposal" {
+  with_office(office => {
+    id = propose(office.clerk, [open("A")])
+    expect withdraw(office.supervisor, id).text_at("code") == "not_author"
+    expect withdraw(office.clerk, id).text_at("state") == "withdrawn"
+    expect approve(office.officer, id).status() == 409
+      and reject(office.officer, id).status() == 409
+    expect office.enact([open("A")]).int_at("rechecked.size") == 0
   })
 }

@@ -24,6 +24,9 @@ pub data Proposal {
 
 pub table Denial | status: u16 | message: Literal {
   own_proposal   | 403         | "another officer has to decide your own proposal"
+  not_author     | 403         | "only its author can do that"
+  finished       | 409         | "the proposal has been approved, rejected or withdrawn"
+  not_returned   | 409         | "only a returned proposal can be resubmitted"
   not_waiting    | 409         | "the proposal isn't waiting for approval"
   stale_revision | 409         | "the proposal has changed since that revision, so read it again"
 }
@@ -99,4 +102,36 @@ pub fn Proposal.recheck(edit self, live: Records) -> Outcome {
       :returned
     }
   }
+}
+
+pub fn State.is_pending(self) -> Bool { self is :waiting | :returned }
+
+// A returned proposal can be rejected too, or one whose author has left would stay for good.
+pub fn Proposal.rejected(self, officer: AccountId, revision_read: Int) -> Proposal {
+  if officer == @author { fail Denial.own_proposal }
+  if not @state.is_pending() { fail Denial.finished }
+  if revision_read != @revision { fail Denial.stale_revision }
+  Proposal { ..self, state: :rejected, decided_by: officer }
+}
+
+pub fn Proposal.withdrawn(self, caller: AccountId) -> Proposal {
+  if caller != @author { fail Denial.not_author }
+  if not @state.is_pending() { fail Denial.finished }
+  Proposal { ..self, state: :withdrawn }
+}
+
+// `plan_of` is only called if the caller may resubmit.
+pub fn Proposal.resubmitted(
+  self,
+  caller: AccountId,
+  list: [Change],
+  plan_of: fn([Change]) -> Plan fails error.Error,
+) -> Proposal {
+  // Otherwise an officer could write changes under another's name, and then approve them.
+  claim if succeeds { caller == @author and result.author == @author }
+  claim if succeeds { @state == :returned and result.revision > @revision }
+
+  if caller != @author { fail Denial.not_author }
+  if @state != :returned { fail Denial.not_returned }
+  Proposal { id: @id, author: @author, revision: @revision + 1, changes: list, plan: plan_of(list) }
 }

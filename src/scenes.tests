@@ -82,3 +82,16 @@ pub fn database_accepts(statement: sql.Statement) -> Bool {
 
   true
 }
+
+pub fn reject(officer: TestClient, id: Int, revision: Int = 1) -> Reply {
+  body = json.object().put("revision", revision).put("note", "No certificate").finish()
+  officer.post("/proposals/{id}/reject", body)
+}
+
+pub fn withdraw(author: TestClient, id: Int) -> Reply {
+  author.post("/proposals/{id}/withdraw", "")
+}
+
+pub fn resubmit(author: TestClient, id: Int, list: [Change]) -> Reply {
+  author.post("/proposals/{id}/resubmit", json.object().put("changes", list).finish())
+}
