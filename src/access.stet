@@ -46,6 +46,8 @@ pub type Clerk = Official<0>       // reads the records, and proposes changes
 pub type Officer = Official<1>     // also approves and rejects
 pub type Supervisor = Official<2>  // also sees the backlog, and adds villages
 
+pub fn approving_roles() -> List<Role> { Role.all.filter(role => Int(role) >= Int(Role.officer)) }
+
 pub Official<least> is verbs.Caller<Text> {
   checks = ["admin"] + Role.all.filter(role => Int(role) < least).map(role => role.name)
 

@@ -109,5 +109,20 @@ pub Migrations is db.Schema {
         """,
     ),
     db.step("add_history_note", "alter table history add note text"),
+    // A proposal is in the village that each of its files is in now, and any that it sends one to.
+    db.step(
+      "create_backlog",
+      """
+        create view backlog as
+          select file.village_id, proposal.id as proposal_id, proposal.state, proposal.proposed_at
+          from proposal
+            join reliance on reliance.proposal_id = proposal.id
+            join pension_file file on file.number = reliance.file_number
+          where proposal.state in ('waiting', 'returned')
+          union
+          select village_id, id, state, proposed_at from proposal, unnest(destinations) village_id
+          where state in ('waiting', 'returned')
+        """,
+    ),
   ]
 }

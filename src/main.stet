@@ -10,6 +10,7 @@ import server/db { Db }
 import server/http
 import ./access
 import ./accounts
+import ./backlog
 import ./database
 import ./file_routes
 import ./proposal_routes
@@ -20,6 +21,7 @@ fn add_routes(edit router: http.Router<Text>) {
   villages.add_routes(edit router)
   file_routes.add_routes(edit router)
   proposal_routes.add_routes(edit router)
+  backlog.add_routes(edit router)
   router.health("/healthz", () => true)
 }
 

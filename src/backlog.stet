@@ -1,0 +1,119 @@
+// What supervisors see: the waiting and returned proposals by village, and what blocks each.
+import error
+import json { AsText, Json }
+import sql { Row }
+import server/db { Page, Tx }
+import server/http
+import server/owned
+import server/verbs { Verbs }
+import ./access { AccountId, Supervisor }
+import ./changes { Change }
+import ./proposals { State }
+import ./recheck { Reason }
+import ./records { Field, FileNumber }
+import ./villages
+
+pub fn add_routes(edit router: http.Router<Text>) {
+  router.query("GET /backlog", show_totals)
+  router.query("GET /backlog/:village", show_village)
+}
+
+data Totals is Json, Row {
+  village: Int,
+  name: Text,
+  waiting: Int,
+  returned: Int,
+  oldest_at: Moment?,
+}
+
+fn show_totals(_: Supervisor, edit tx: Tx, paging: owned.Wanted<200>) -> Page<Totals> {
+  totals: sql.Rows<Totals> = """
+    select village.id as village, village.name,
+      count(*) filter (where backlog.state = 'waiting') as waiting,
+      count(*) filter (where backlog.state = 'returned') as returned,
+      min(backlog.proposed_at) as oldest_at
+    from village left join backlog on backlog.village_id = village.id
+    group by village.id
+    """
+  tx.page<Totals>(totals, "village", paging.page())
+}
+
+type Blocker =
+  | second_officer     // It needs an approval, and there's someone who could give it.
+  | no_second_officer  // Nobody but its author could.
+  | contested(Contest)
+  | returned(Return)
+  | author_has_left  // Nobody can resubmit it, so an officer has to reject it.
+
+Blocker is Json { tag = :member("type") }
+
+// Approving any of these waiting proposals first would change a value that the item relies on, and
+// so return it or redirect it.
+data Contest is Row { file: FileNumber, field: Field, by: List<Int> }
+
+data Return { reasons: List<Reason> }
+
+data Summary is Json, Row {
+  id: Int,
+  author: AccountId,
+  author_name: Text,
+  state: State,
+  revision: Int,
+  proposed_at: Moment,
+  changes: AsText<List<Change>>,
+}
+
+data ItemRow is Row {
+  summary: Summary,
+  return_reasons: AsText<List<Reason>>,
+  is_author_active: Bool,
+  has_second_officer: Bool,
+}
+
+data Item is Json { proposal: Summary, blocked_by: List<Blocker> }
+
+fn show_village(_: Supervisor, edit tx: Tx, village: Int, paging: owned.Wanted<50>) -> Page<Item> {
+  if not villages.exists(edit tx, village) { fail error.not_found() }
+
+  rows: sql.Rows<ItemRow> = """
+    select proposal.*, author.id as author, author.name as author_name,
+      author.token_hash is not null as is_author_active,
+      exists (
+        select from account other
+        where other.id <> author.id and other.token_hash is not null
+          and other.role = any({access.approving_roles()}::text[])
+      ) as has_second_officer
+    from proposal join account author on author.id = proposal.author_id
+    where proposal.id in (select proposal_id from backlog where village_id = {village})
+    """
+  page = tx.page<ItemRow>(rows, "id", paging.page())
+  items =
+    page.items.map(row => Item { proposal: row.summary, blocked_by: blockers_of(edit tx, row) })
+  Page { items, next: page.next }
+}
+
+fn blockers_of(edit tx: Tx, row: ItemRow) -> List<Blocker> {
+  var blockers = List<Blocker>()
+  if row.summary.state == :returned {
+    blockers.push(:returned(Return { reasons: row.return_reasons.value }))
+    if not row.is_author_active { blockers.push(:author_has_left) }
+  } else {
+    blockers.push(if row.has_second_officer { :second_officer } else { :no_second_officer })
+    for contest in contests_of(edit tx, row.summary.id) { blockers.push(:contested(contest)) }
+  }
+
+  blockers
+}
+
+fn contests_of(edit tx: Tx, id: Int) -> List<Contest> {
+  tx.all<Contest>("""
+    select ours.file_number as file, ours.field, array_agg(rival.id order by rival.id) as by
+    from reliance ours
+      join reliance theirs using (file_number, field)
+      join proposal rival on rival.id = theirs.proposal_id
+    where ours.proposal_id = {id} and rival.id <> {id}
+      and rival.state = 'waiting' and theirs.becomes is not null
+    group by ours.file_number, ours.field
+    order by ours.file_number, ours.field
+    """)
+}

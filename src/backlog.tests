@@ -1,0 +1,87 @@
+import keys
+import server/scenarios
+import ./samples { close, move, nominate, open }
+import ./scenes { Office, admin, approve, propose, reject, with_office, withdraw }
+
+with scenarios
+with Keys, keys.KeyChecks = scenes.fake_keys()
+
+// Each village's number of waiting proposals, and of returned ones.
+fn counts(office: Office) -> List<(Int, Int)> {
+  shown = office.supervisor.get("/backlog")
+  [0, 1, 2][..].map(at => (shown.int_at("items.{at}.waiting"), shown.int_at("items.{at}.returned")))
+}
+
+fn blockers(office: Office, at: Int) -> Text {
+  office.supervisor.get("/backlog/1").json_at("items.{at}.blocked_by")
+}
+
+test "a proposal is in the backlog of each village that it touches, until it's finished" {
+  with_office(office => {
+    _ = office.enact([open("A"), open("B")])
+    nominating = propose(office.clerk, [nominate("A", "N1", 10), nominate("B", "N1", 10)])
+    moving = propose(office.clerk, [move("A", 2)])
+    opening = propose(office.clerk, [open("C", village: 3)])
+    expect counts(office) == [(2, 0), (1, 0), (1, 0)]
+    expect office.supervisor.get("/backlog/2").int_at("items.0.proposal.id") == moving
+
+    first = office.supervisor.get("/backlog/1?limit=1")
+    second = office.supervisor.get("/backlog/1?limit=1&after={first.text_at("next")}")
+    expect [first, second].map(page => page.int_at("items.0.proposal.id")) == [nominating, moving]
+
+    // The nomination goes with A to its new village.
+    _ = office.enact([move("A", 3)])
+    expect counts(office) == [(1, 0), (0, 1), (2, 1)]
+
+    _ = (
+      approve(office.officer, nominating),
+      withdraw(office.clerk, moving),
+      reject(office.officer, opening),
+    )
+    expect counts(office) == [(0, 0), (0, 0), (0, 0)]
+  })
+}
+
+test "the backlog names the proposals that would upset an item, and why one was returned" {
+  with_office(office => {
+    _ = office.enact([open("A"), open("B")])
+    for change in [move("A", 2), move("A", 3), close("A"), nominate("B", "N1", 10)] {
+      _ = propose(office.clerk, [change])
+    }
+
+    expect blockers(office, 0)
+      == `[{"type":"second_officer"},{"type":"contested","file":"A","field":"status","by":[4]},`
+        + `{"type":"contested","file":"A","field":"village","by":[3]}]`
+    expect blockers(office, each(2, 3)) == `[{"type":"second_officer"}]`
+
+    _ = approve(office.officer, 4)
+    expect blockers(office, 0)
+      == `[{"type":"returned","reasons":[{"type":"value_changed","file":"A","field":"status",`
+        + `"was":{"status":"open"},"now":{"status":{"closed":"deceased"}}}]}]`
+  })
+}
+
+test "the backlog says when the person who's needed has left" {
+  with_office(office => {
+    _ = office.enact([open("A")])
+    returned = propose(office.clerk, [move("A", 2)])
+    _ = office.enact([close("A")])
+    _ = propose(office.supervisor, [open("B")])
+    _ = admin().delete("/accounts/2/token")
+    expect blockers(office, 1) == `[{"type":"no_second_officer"}]`
+
+    _ = admin().delete("/accounts/1/token")
+    expect blockers(office, 0).ends_with(`{"type":"author_has_left"}]`)
+    expect reject(office.supervisor, returned).status() == 200
+  })
+}
+
+test "only supervisors see the backlog" {
+  with_office(office => {
+    for caller in [office.clerk, office.officer, admin()] {
+      expect caller.get("/backlog").status() == 403 and caller.get("/backlog/1").status() == 403
+    }
+
+    expect office.supervisor.get("/backlog/9").status() == 404
+  })
+}
