@@ -1,18 +1,30 @@
 // The admin adds accounts, and hands out their tokens.
 import json { Json }
+import sql { Row }
 import server/auth
-import server/db { Tx }
+import server/db { Page, Tx }
 import server/http
+import server/owned
 import server/row
 import server/verbs { Verbs }
 import ./access { Admin, Role }
 import ./names { Name }
 
 pub fn add_routes(edit router: http.Router<Text>) {
+  router.query("GET /accounts", list_accounts)
+
   // A token is never stored, so a repeat can't be sent the same one. It gets 409, or a new one.
   router.change("POST /accounts", add_account)
   router.change("POST /accounts/:id/token", replace_token, key: :ignored)
   router.change("DELETE /accounts/:id/token", revoke_token, key: :ignored)
+}
+
+data Account is Json, Row { id: Int, name: Text, role: Role, has_token: Bool }
+
+fn list_accounts(_: Admin, edit tx: Tx, paging: owned.Wanted<200>) -> Page<Account> {
+  rows: sql.Rows<Account> =
+    "select id, name, role, token_hash is not null as has_token from account"
+  tx.page<Account>(rows, "id", paging.page())
 }
 
 data NewAccount is Json { name: Name, role: Role }

@@ -24,6 +24,8 @@ test "a token stops working when it's replaced or revoked" {
 
     expect admin().delete("/accounts/1/token").status() == 204
     expect second.get("/villages").status() == 401
+    expect admin().get("/accounts").json_at("items")
+      == `[{"id":1,"name":"chand","role":"clerk","has_token":false}]`
     expect admin().delete("/accounts/9/token").status() == 404
   })
 }

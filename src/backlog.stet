@@ -6,9 +6,8 @@ import server/db { Page, Tx }
 import server/http
 import server/owned
 import server/verbs { Verbs }
-import ./access { AccountId, Supervisor }
-import ./changes { Change }
-import ./proposals { State }
+import ./access { Supervisor }
+import ./proposal_store { Summary }
 import ./recheck { Reason }
 import ./records { Field, FileNumber }
 import ./villages
@@ -52,16 +51,6 @@ Blocker is Json { tag = :member("type") }
 data Contest is Row { file: FileNumber, field: Field, by: List<Int> }
 
 data Return { reasons: List<Reason> }
-
-data Summary is Json, Row {
-  id: Int,
-  author: AccountId,
-  author_name: Text,
-  state: State,
-  revision: Int,
-  proposed_at: Moment,
-  changes: AsText<List<Change>>,
-}
 
 data ItemRow is Row {
   summary: Summary,

@@ -1,6 +1,7 @@
 // Keeps the live records in their tables.
 import sql { Row }
-import server/db { Tx }
+import server/db { Page, Tx }
+import server/http
 import ./names { Name }
 import ./plans
 import ./proposals { Approval }
@@ -51,6 +52,23 @@ pub fn load(edit tx: Tx, numbers: [FileNumber]) -> Records {
   }
 
   live
+}
+
+// `name` is any part of the pensioner's name.
+pub data Filter is http.Query { village: VillageId? = none, name: Name? = none }
+
+pub fn search(edit tx: Tx, filter: Filter, wanted: db.PageRequest) -> Page<File> {
+  var rows: sql.Rows<FileRow> = "select * from pension_file"
+  if filter.village is some(village) { rows = rows.where("village_id = {village}") }
+  if filter.name is some(part) {
+    rows = rows.where("name ilike '%' || {db.escape_like(part)} || '%'")
+  }
+
+  page = tx.page<FileRow>(rows, "number", wanted)
+  numbers = page.items.map(row => copy row.number)
+  live = load(edit tx, numbers)
+  items = numbers.map(number => records.file_in(live, number) else panic("it has just been listed"))
+  Page { items, next: page.next }
 }
 
 // This is the only function that writes the live records.

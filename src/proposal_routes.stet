@@ -12,7 +12,7 @@ import ./changes { Change }
 import ./file_store
 import ./history { Event }
 import ./plans { Plan }
-import ./proposal_store
+import ./proposal_store { Filter, Summary }
 import ./proposals { Denial, Proposal, State }
 import ./recheck { Reason }
 import ./records { Field, FileNumber, Value }
@@ -20,6 +20,7 @@ import ./villages
 
 pub fn add_routes(edit router: http.Router<Text>) {
   router.change("POST /proposals", add_proposal)
+  router.query("GET /proposals", list_proposals)
   router.query("GET /proposals/:id", show_proposal)
   router.query("GET /proposals/:id/history", show_history)
   router.change("POST /proposals/:id/approve", approve_proposal)
@@ -117,6 +118,15 @@ fn resubmit_proposal(clerk: Clerk, edit tx: Tx, id: Int, new: NewProposal) -> Re
 
   proposal_store.save(edit tx, before, after, Event { action: :resubmitted, actor: clerk.id })
   receipt_for(after)
+}
+
+fn list_proposals(
+  _: Clerk,
+  edit tx: Tx,
+  filter: Filter,
+  paging: owned.Wanted<100>,
+) -> Page<Summary> {
+  proposal_store.search(edit tx, filter, paging.page())
 }
 
 data ShownReliance { file: FileNumber, field: Field, was: Value?, becomes: Value? }

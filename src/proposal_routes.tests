@@ -138,3 +138,20 @@ test "only its author withdraws a proposal" {
     expect office.enact([open("A")]).int_at("rechecked.size") == 0
   })
 }
+
+test "proposals are found by state, author and file" {
+  with_office(office => {
+    _ = office.enact([open("A"), open("B")])
+    _ = (propose(office.clerk, [move("B", 2)]), propose(office.officer, [move("A", 2)]))
+    for (query, ids) in [
+      ("", "123"),
+      ("state=waiting", "23"),
+      ("author=1", "12"),
+      ("file=A&state=waiting", "3"),
+    ] {
+      expect scenes.column(office.clerk.get("/proposals?{query}"), "id").join("") == ids
+    }
+
+    expect office.clerk.get("/proposals?state=lost").status() == 400
+  })
+}

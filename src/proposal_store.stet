@@ -1,9 +1,10 @@
 // Keeps proposals in their tables. A plan has a row for each value that it relies on, so that the
 // proposals on a file can be found.
 import error
-import json { AsText }
+import json { AsText, Json }
 import sql { Row }
-import server/db { Tx }
+import server/db { Page, Tx }
+import server/http
 import server/row
 import ./access { AccountId }
 import ./changes { Change }
@@ -106,4 +107,35 @@ fn add_reliances(edit tx: Tx, id: Int, plan: Plan) {
       values ({id}, {slot.file}, {slot.field}, {json.as_text(each.was)}, {json.as_text(each.becomes)})
       """)
   }
+}
+
+// A proposal as it's shown in a list.
+pub data Summary is Json, Row {
+  id: Int,
+  author: AccountId,
+  author_name: Text,
+  state: State,
+  revision: Int,
+  proposed_at: Moment,
+  changes: AsText<List<Change>>,
+}
+
+pub data Filter is http.Query {
+  state: State? = none,
+  author: Int? = none,
+  file: FileNumber? = none,
+}
+
+pub fn search(edit tx: Tx, filter: Filter, wanted: db.PageRequest) -> Page<Summary> {
+  var rows: sql.Rows<Summary> = """
+    select proposal.*, author.id as author, author.name as author_name
+    from proposal join account author on author.id = proposal.author_id
+    """
+  if filter.state is some(state) { rows = rows.where("state = {state}") }
+  if filter.author is some(author) { rows = rows.where("author = {author}") }
+  if filter.file is some(file) {
+    rows = rows.where("id in (select proposal_id from reliance where file_number = {file})")
+  }
+
+  tx.page<Summary>(rows, "id", wanted)
 }

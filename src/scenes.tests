@@ -95,3 +95,8 @@ pub fn withdraw(author: TestClient, id: Int) -> Reply {
 pub fn resubmit(author: TestClient, id: Int, list: [Change]) -> Reply {
   author.post("/proposals/{id}/resubmit", json.object().put("changes", list).finish())
 }
+
+// The value at this path in each of a page's items, as JSON.
+pub fn column(page: Reply, path: Str) -> List<Text> {
+  List.filled_by(page.int_at("items.size"), at => page.json_at("items.{at}.{path}"))
+}
