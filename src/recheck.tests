@@ -71,3 +71,42 @@ test "it's returned if following the merge would change what it means" {
   expect reasons_for([move("B", 2), move("C", 3)], [merge("B", "A"), merge("C", "A")])
     == "B joined A, C joined A"
 }
+
+// The records' own proof is about plans. This ties it to the changes: a plan that still holds is
+// the one that its changes would be given now, so they used no value without relying on it.
+test "for every pair of changes, one that still applies does what it would if it were new" {
+  before = records_after([
+    open("A"),
+    open("B"),
+    open("C", village: 2),
+    nominate("B", "N1", 60),
+    nominate("C", "N2", 30),
+  ])
+  files: List<FileNumber> = ["A", "B", "C", "D"]
+  all = files.flat_map(file => {
+    [open(file), move(file, 2), move(file, 3), close(file), close(file, :opened_in_error)][..]
+      + [nominate(file, "N1", 60), nominate(file, "N3", 40), samples.remove(file, "N1")]
+      + files.map(other => merge(file, other))
+  })
+
+  possible = all.filter(change => {
+    _ = changes.plan_for([change], before) catch _ { return false }
+    true
+  })
+
+  expect possible.size == 24  // 8 each for A and B, 7 for C, and opening D
+
+  for first in possible {
+    for second in possible {
+      (after, plan) = (records_after([first], before), changes.plan_for([second], before))
+      if verdict([second], plan, after) is not :still_applies { continue }
+      expect changes.plan_for([second], after) == plan
+
+      // If the first wouldn't mind waiting either, the order makes no difference.
+      swapped = records_after([second], before)
+      if verdict([first], changes.plan_for([first], before), swapped) is :still_applies {
+        expect records_after([second], after) == records_after([first], swapped)
+      }
+    }
+  }
+}

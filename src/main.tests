@@ -1,0 +1,106 @@
+// Runs random days at the office on both the server and the model, and compares them.
+import json
+import random { Rng }
+import server/scenarios
+import ./changes { Change }
+import ./model { Edit, Folder, Model }
+import ./records { FileNumber, Status }
+import ./samples
+import ./scenes { Office, approve, column, resubmit, try_to_propose, with_office }
+
+with scenarios
+with Keys, keys.KeyChecks = scenes.fake_keys()
+
+// There are few of everything, so that proposals often meet.
+fn random_edit(edit rng: Rng) -> Edit {
+  file = rng.below(6)
+  match rng.below(12) {
+    0 => :open(file, 1 + rng.below(2))
+    1 | 2 | 3 => :nominate(file, rng.below(3), 30 * (1 + rng.below(2)))
+    4 => :remove(file, rng.below(3))
+    5 | 6 | 7 => :move(file, 1 + rng.below(3))
+    8 => :close(file, rng.below(2) == 0)
+    else => :merge(file, rng.below(6))
+  }
+}
+
+fn number(file: Int) -> FileNumber { "F{file}" }
+
+fn as_changes(edits: [Edit]) -> List<Change> {
+  edits.map(each => match each {
+    :open(file, village) => samples.open(number(file), village)
+    :nominate(file, person, share) => samples.nominate(number(file), "N{person}", share)
+    :remove(file, person) => samples.remove(number(file), "N{person}")
+    :move(file, village) => samples.move(number(file), village)
+    :merge(duplicate, survivor) => samples.merge(number(duplicate), number(survivor))
+    :close(file, is_error) =>
+      samples.close(number(file), if is_error { :opened_in_error } else { :deceased })
+  })
+}
+
+fn status_of(folder: Folder) -> Status {
+  match folder.standing {
+    :open => :open
+    :closed(is_error) => :closed(if is_error { :opened_in_error } else { :deceased })
+    :merged(survivor) => :merged_into(number(survivor))
+  }
+}
+
+fn compare(office: Office, expected: Model) {
+  files = json.parse(office.clerk.get("/files").body).at("items").decode<List<records.File>>()
+  expect files.size == expected.cabinet.size
+  for at, folder in expected.cabinet {
+    file = files.first_where(each => each.number == number(at)) else panic("a file is missing")
+    nominees = folder.shares.keys()
+      .sorted()
+      .map(person => samples.nominee("N{person}", folder.shares[person]))
+    expect (file.status, file.village, file.nominees)
+      == (status_of(folder), folder.village, nominees)
+  }
+
+  listed = office.clerk.get("/proposals")
+  expect column(listed, "state") == expected.papers.map(paper => json.quote(paper.stage.name))
+  expect column(listed, "revision") == expected.papers.map(paper => "{paper.revision}")
+  expect column(listed, "changes")
+    == expected.papers.map(paper => json.encode(as_changes(paper.edits)))
+}
+
+test "the server agrees with a plain model of the office" {
+  set_time_limit(5m)
+  var rng = random.new(each(0..24))
+  with_office(office => {
+    people = [office.officer, office.supervisor]
+    var expected = Model {}
+    opening = List.filled_by(5, file => Edit.open(file, 1))
+    expect expected.propose(0, opening) and expected.approve(0, 1)
+    _ = office.enact(as_changes(opening))
+
+    for step in 0..60 {
+      who = rng.below(2)
+      edits = List.filled_by(1 + rng.below(3) / 2, _ => random_edit(edit rng))
+      at = rng.below(expected.papers.size)
+      paper = copy expected.papers[at]
+      if step < 12 or at == 0 or rng.below(3) == 0 {
+        status = try_to_propose(people[who], as_changes(edits)).status()
+        expect status == if expected.propose(who, edits) { 201 } else { 409 }
+      } else if paper.stage == :returned and rng.below(4) > 0 {
+        status = resubmit(people[who], at + 1, as_changes(edits)).status()
+        expect status
+          == if expected.resubmit(at, who, edits) {
+            200
+          } else if who != paper.author {
+            403
+          } else {
+            409
+          }
+      } else {
+        status = approve(people[who], at + 1, paper.revision).status()
+        expect status
+          == if expected.approve(at, who) { 200 } else if who == paper.author { 403 } else { 409 }
+        if status == 200 { compare(office, expected) }
+      }
+    }
+
+    compare(office, expected)
+  })
+}

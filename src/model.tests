@@ -1,0 +1,153 @@
+// A slow, plain model of the office, written from the rules' words. It has no plans: a proposal
+// keeps a copy of every file as its author found it, and an approval makes its edits afresh. It
+// must share no code with the server.
+
+pub type Edit =
+  | open(file: Int, village: Int)
+  | nominate(file: Int, person: Int, share: Int)
+  | remove(file: Int, person: Int)
+  | move(file: Int, village: Int)
+  | merge(duplicate: Int, survivor: Int)
+  | close(file: Int, is_error: Bool)
+
+pub type Standing = open | closed(is_error: Bool) | merged(Int)
+pub data Folder { standing: Standing = :open, village: Int, shares: Map<Int, Int> = Map() }
+pub type Cabinet = Map<Int, Folder>
+
+pub type Stage = waiting | returned | approved
+
+pub data Paper {
+  author: Int,
+  edits: List<Edit>,
+  found: Cabinet,
+  stage: Stage = :waiting,
+  revision: Int = 1,
+}
+
+pub data Model { cabinet: Cabinet = Map(), papers: List<Paper> = [] }
+
+fn files_in(each: Edit) -> List<Int> {
+  match each {
+    :open(file, _)
+      | :nominate(file, _, _)
+      | :remove(file, _)
+      | :move(file, _)
+      | :close(file, _) => [file]
+    :merge(duplicate, survivor) => [duplicate, survivor]
+  }
+}
+
+// Returns none if one of the edits can't be made.
+fn edited(before: Cabinet, edits: [Edit]) -> Cabinet? {
+  var cabinet = copy before, survivors = List<Int>()
+  for each in edits {
+    if each is not :open(_, _)
+        and files_in(each).any(file => cabinet.get(file)?.standing != Standing.open) {
+      return none
+    }
+
+    match each {
+      :open(file, village) => {
+        if cabinet.has(file) { return none }
+        cabinet[file] = Folder { village }
+      }
+      :nominate(file, person, share) => {
+        if cabinet[file].shares.has(person) { return none }
+        cabinet[file].shares[person] = share
+      }
+      :remove(file, person) => _ = try cabinet[file].shares.swap_remove(person)
+      :move(file, village) => {
+        if cabinet[file].village == village { return none }
+        cabinet[file].village = village
+      }
+      :merge(duplicate, survivor) => {
+        if duplicate == survivor or survivors.has(duplicate) { return none }
+        for person, share in copy cabinet[duplicate].shares {
+          if cabinet[survivor].shares.get_or_insert(person, share) != share { return none }
+        }
+
+        cabinet[duplicate].shares = Map()
+        cabinet[duplicate].standing = :merged(survivor)
+        survivors.push(survivor)
+      }
+      :close(file, is_error) => cabinet[file].standing = :closed(is_error)
+    }
+
+    if cabinet.any((_, folder) => folder.shares.values().sum() > 100) { return none }
+  }
+
+  cabinet
+}
+
+// Whether the two folders are the same in all that this edit relies on.
+fn agree(each: Edit, then: Folder?, now: Folder?) -> Bool {
+  (some(a), some(b)) = (then, now) else return then is none and now is none
+  a.standing == b.standing and match each {
+    :open(_, _) | :merge(_, _) => a == b
+    :nominate(_, _, _) | :remove(_, _) => a.shares == b.shares
+    :move(_, _) => a.village == b.village
+    :close(_, _) => true
+  }
+}
+
+fn heir(cabinet: Cabinet, file: Int) -> Int {
+  if cabinet.get(file) is some(folder) and folder.standing is :merged(survivor) {
+    survivor
+  } else {
+    file
+  }
+}
+
+fn Paper.look_again(edit self, cabinet: Cabinet) {
+  files = @edits.flat_map(files_in)
+  is_same = @edits.all(each => files_in(each).all(file => {
+    agree(each, copy @found.get(file), copy cabinet.get(heir(cabinet, file)))
+  }))
+
+  has_joined = files.any(a => files.any(b => a != b and heir(cabinet, a) == heir(cabinet, b)))
+  is_moot = @edits.any(each => each is :close(file, true) and heir(cabinet, file) != file)
+  if not is_same or has_joined or is_moot {
+    @stage = :returned
+  } else if files.any(file => heir(cabinet, file) != file) {
+    @edits = @edits.map(each => match each {
+      :open(file, village) => Edit.open(heir(cabinet, file), village)
+      :nominate(file, person, share) => :nominate(heir(cabinet, file), person, share)
+      :remove(file, person) => :remove(heir(cabinet, file), person)
+      :move(file, village) => :move(heir(cabinet, file), village)
+      :merge(duplicate, survivor) => :merge(heir(cabinet, duplicate), heir(cabinet, survivor))
+      :close(file, is_error) => :close(heir(cabinet, file), is_error)
+    })
+
+    @found = cabinet
+    @revision += 1
+  }
+}
+
+// Each of these returns whether the office allows it.
+
+pub fn Model.propose(edit self, author: Int, edits: [Edit]) -> Bool {
+  if edited(@cabinet, edits) is none { return false }
+  @papers.push(Paper { author, edits, found: @cabinet })
+  true
+}
+
+pub fn Model.resubmit(edit self, at: Int, caller: Int, edits: [Edit]) -> Bool {
+  paper = @papers[at]
+  if paper.stage != :returned or paper.author != caller or edited(@cabinet, edits) is none {
+    return false
+  }
+
+  @papers[at] = Paper { author: caller, edits, found: @cabinet, revision: paper.revision + 1 }
+  true
+}
+
+pub fn Model.approve(edit self, at: Int, officer: Int) -> Bool {
+  if @papers[at].stage != :waiting or @papers[at].author == officer { return false }
+  @cabinet = edited(@cabinet, @papers[at].edits) else panic("a waiting proposal can be made")
+  @papers[at].stage = :approved
+  for edit paper in @papers {
+    if paper.stage == :waiting { paper.look_again(@cabinet) }
+  }
+
+  true
+}
