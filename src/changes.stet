@@ -25,6 +25,8 @@ pub data Move { file: FileNumber, village: VillageId }
 pub data Merge { duplicate: FileNumber, survivor: FileNumber }
 pub data Closure { file: FileNumber, reason: CloseReason }
 
+const max_nominees = 20
+
 pub table Problem   | message: Literal {
   number_taken      | "a file has that number already"
   no_such_file      | "no file has that number"
@@ -33,6 +35,7 @@ pub table Problem   | message: Literal {
   already_nominated | "that person is a nominee already"
   not_nominated     | "that person isn't a nominee"
   shares_too_large  | "the nominees' shares would come to more than 100"
+  too_many_nominees | "a file can have at most 20 nominees"
   shares_differ     | "a nominee has a different share in each file"
   already_there     | "the pensioner is in that village already"
   same_file         | "a file can't be merged into itself"
@@ -209,6 +212,7 @@ fn combined(kept: [Nominee], added: [Nominee]) -> List<Nominee> {
     }
   }
 
+  if all.size > max_nominees { fail Problem.too_many_nominees }
   all.sort_by(nominee => nominee.id_number[..])
   if all.sum(nominee => Int(nominee.share)) > 100 { fail Problem.shares_too_large }
   all

@@ -90,3 +90,10 @@ test "only an open file can be changed" {
   )
   expect problem_with([change]) == problem
 }
+
+test "a file has at most 20 nominees" {
+  twenty = List.filled_by(20, at => nominate("B", "N{at + 2}", 1))
+  expect problem_with(twenty) is none
+  expect problem_with(twenty + [each(nominate("B", "N1", 1), merge("B", "A"))])
+    == :too_many_nominees
+}

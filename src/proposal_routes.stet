@@ -29,6 +29,8 @@ pub fn add_routes(edit router: http.Router<Text>) {
   router.change("POST /proposals/:id/resubmit", resubmit_proposal)
 }
 
+// These two limits, and the one on nominees, bound the work that one approval can set off.
+const max_waiting_on_a_file = 25
 type Changes = List<Change> where 1 <= it.size <= 10, "must have 1 to 10 changes"
 
 // Where a proposal stands after a request.
@@ -57,7 +59,15 @@ fn checked_plan(edit tx: Tx, list: [Change]) -> Plan {
     }
   }
 
-  live = file_store.load(edit tx, changes.files_of(list))
+  files = changes.files_of(list)
+  if files.any(file => proposal_store.waiting_on(edit tx, [file]).size >= max_waiting_on_a_file) {
+    fail error.conflict(
+      "{max_waiting_on_a_file} proposals are waiting on one of its files",
+      code: "too_many_waiting",
+    )
+  }
+
+  live = file_store.load(edit tx, files)
   changes.plan_for(list, live) catch refusal {
     problem = refusal.problem
     fail about_change(refusal.index, error.conflict("{problem.message}", code: "{problem}"))

@@ -155,3 +155,13 @@ test "proposals are found by state, author and file" {
     expect office.clerk.get("/proposals?state=lost").status() == 400
   })
 }
+
+test "a file takes no more proposals while 25 are waiting on it" {
+  with_office(office => {
+    ids = List.filled_by(25, _ => propose(office.clerk, [open("A")]))
+    expect try_to_propose(office.clerk, [open("B"), open("A")]).text_at("code")
+      == "too_many_waiting"
+    _ = withdraw(office.clerk, ids[0])
+    expect try_to_propose(office.clerk, [open("B"), open("A")]).status() == 201
+  })
+}

@@ -1,0 +1,55 @@
+#!/usr/bin/env python3
+"""One approval of ten merges, with as many of the largest proposals waiting as the limits allow."""
+import collections
+import os
+import sys
+import time
+
+sys.dont_write_bytecode = True
+sys.path.insert(0, os.path.join(os.path.dirname(os.path.abspath(__file__)), "support"))
+from office import Office, every, merge, nominate, ok, open_file, server
+
+LONGEST = "\U00011005" * 100
+
+
+def timed(what, work):
+    start = time.monotonic()
+    result = work()
+    print(f"{what}: {time.monotonic() - start:.2f} s")
+    return result
+
+
+def full_files(office, prefix, count):
+    files = [f"{prefix}{n}".ljust(32, "-") for n in range(count)]
+    office.enact([open_file(file, LONGEST) for file in files])
+    office.enact([nominate(file, f"{n:032}", 5, LONGEST) for file in files for n in range(20)])
+    return files
+
+
+def merges(files):
+    return [merge(files[n], files[n + 1]) for n in range(0, 20, 2)]
+
+
+with server():
+    office = Office()
+    files = full_files(office, "F", 20)
+    first = office.propose(merges(files))
+
+    # Each duplicate gets 24 more proposals, and each of those relies on 19 other full files.
+    for n, duplicate in enumerate(files[::2]):
+        others = full_files(office, f"G{n}-", 19)
+        for _ in range(24):
+            last = office.propose(merges([duplicate] + others))
+
+    for path in ("/files", "/proposals", f"/proposals/{last}", "/backlog", "/backlog/1"):
+        timed(path, lambda: ok(office.supervisor, "GET", path))
+
+    rechecked = timed("the approval", lambda: office.approve(first))["rechecked"]
+    assert collections.Counter(each["outcome"] for each in rechecked) == {"redirected": 240}
+
+    # This returns the 23 that are just like it, each with a reason for every one of its merges.
+    body = {"revision": 2}
+    rechecked = ok(office.officer, "POST", f"/proposals/{last}/approve", body)["rechecked"]
+    assert collections.Counter(each["outcome"] for each in rechecked) == {"returned": 23}
+    items = timed("the whole backlog", lambda: list(every(office.supervisor, "/backlog/1")))
+    assert len(items) == 239
