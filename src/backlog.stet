@@ -76,33 +76,55 @@ fn show_village(_: Supervisor, edit tx: Tx, village: Int, paging: owned.Wanted<5
     where proposal.id in (select proposal_id from backlog where village_id = {village})
     """
   page = tx.page<ItemRow>(rows, "id", paging.page())
-  items =
-    page.items.map(row => Item { proposal: row.summary, blocked_by: blockers_of(edit tx, row) })
+  contests = contests_of(edit tx, page.items.map(row => row.summary.id))
+  items = page.items.map(row => {
+    Item {
+      proposal: row.summary,
+      blocked_by: blockers_of(row, contests.get(row.summary.id) else []),
+    }
+  })
+
   Page { items, next: page.next }
 }
 
-fn blockers_of(edit tx: Tx, row: ItemRow) -> List<Blocker> {
+fn blockers_of(row: ItemRow, contests: [Contest]) -> List<Blocker> {
   var blockers = List<Blocker>()
   if row.summary.state == :returned {
     blockers.push(:returned(Return { reasons: row.return_reasons.value }))
     if not row.is_author_active { blockers.push(:author_has_left) }
   } else {
     blockers.push(if row.has_second_officer { :second_officer } else { :no_second_officer })
-    for contest in contests_of(edit tx, row.summary.id) { blockers.push(:contested(contest)) }
+    for contest in contests { blockers.push(:contested(contest)) }
   }
 
   blockers
 }
 
-fn contests_of(edit tx: Tx, id: Int) -> List<Contest> {
-  tx.all<Contest>("""
-    select ours.file_number as file, ours.field, array_agg(rival.id order by rival.id) as by
-    from reliance ours
-      join reliance theirs using (file_number, field)
-      join proposal rival on rival.id = theirs.proposal_id
-    where ours.proposal_id = {id} and rival.id <> {id}
-      and rival.state = 'waiting' and theirs.becomes is not null
-    group by ours.file_number, ours.field
-    order by ours.file_number, ours.field
+data Relied is Row { proposal_id: Int, file: FileNumber, field: Field }
+
+// Returns the contested values of each of these proposals that has any.
+fn contests_of(edit tx: Tx, ids: [Int]) -> Map<Int, List<Contest>> {
+  relied = tx.all<Relied>("""
+    select proposal_id, file_number as file, field from reliance
+    where proposal_id = any({ids}) order by file, field
     """)
+  pending = tx.all<Contest>("""
+    select file_number as file, field, array_agg(proposal_id order by proposal_id) as by
+    from reliance join proposal on proposal.id = proposal_id
+    where file_number = any({Set.of(relied.map(each => copy each.file)).keys()})
+      and becomes is not null and state = 'waiting'
+    group by file, field
+    """)
+  changers = Map.of(pending, each => ((copy each.file, each.field), copy each.by))
+
+  var contests = Map<Int, List<Contest>>()
+  for each in relied {
+    Relied { proposal_id, file, field } = each
+    by = (changers.get((file, field)) else continue).filter(rival => rival != proposal_id)
+    if not by.is_empty() {
+      contests.get_or_insert(proposal_id, []).push(Contest { file, field, by })
+    }
+  }
+
+  contests
 }
