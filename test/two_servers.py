@@ -1,0 +1,71 @@
+#!/usr/bin/env python3
+"""Eight people propose and approve at once on the same few files, through two copies of the server."""
+import collections
+import concurrent.futures
+import os
+import random
+import sys
+
+sys.dont_write_bytecode = True
+sys.path.insert(0, os.path.join(os.path.dirname(os.path.abspath(__file__)), "support"))
+from office import PORT, Office, call, every, merge, move, nominate, ok, open_file, server
+
+FILES = [f"F{n}" for n in range(12)]
+
+
+def work(office, worker):
+    rng = random.Random(worker)
+    port = PORT + worker % 2
+    token = office.officer if worker < 4 else office.supervisor
+    for step in range(60):
+        file, other = rng.sample(FILES, 2)
+        changes = rng.choices(
+            [
+                [nominate(file, f"N{worker}-{step}", 1)],
+                [move(file, rng.randint(1, 3)), move(other, rng.randint(1, 3))],
+                [merge(file, other)],
+            ],
+            weights=[10, 10, 1],
+        )[0]
+        status, reply = call(token, "POST", "/proposals", {"changes": changes}, port)
+        assert status in (201, 409), (status, reply)
+
+        waiting = ok(token, "GET", "/proposals?state=waiting")["items"]
+        if len(waiting) > 5:
+            chosen = rng.choice(waiting)
+            path, body = f"/proposals/{chosen['id']}/approve", {"revision": chosen["revision"]}
+            status, reply = call(token, "POST", path, body, port)
+            refusals = ("own_proposal", "not_waiting", "stale_revision")
+            assert status == 200 or reply.get("code") in refusals, (status, reply)
+
+
+with server(), server(PORT + 1):
+    office = Office()
+    office.enact([open_file(file) for file in FILES])
+    with concurrent.futures.ThreadPoolExecutor(8) as pool:
+        list(pool.map(lambda worker: work(office, worker), range(8)))
+
+    files = {file["number"]: file for file in every(office.clerk, "/files")}
+    proposals = [
+        ok(office.clerk, "GET", f"/proposals/{each['id']}")
+        for each in every(office.clerk, "/proposals")
+    ]
+    print(collections.Counter(proposal["state"] for proposal in proposals))
+    approved = [proposal for proposal in proposals if proposal["state"] == "approved"]
+    assert len(approved) > 10 and all(each["decided_by"] != each["author"] for each in approved)
+
+    # Every approved nominee is in exactly one file, and nobody else is in any.
+    nominated = [
+        change["nominee"]["id_number"]
+        for proposal in approved
+        for change in proposal["changes"]
+        if change["type"] == "add_nominee"
+    ]
+    listed = [nominee["id_number"] for file in files.values() for nominee in file["nominees"]]
+    assert sorted(listed) == sorted(nominated)
+
+    # No proposal slipped past an approval, to be left waiting on an old value.
+    for proposal in proposals:
+        if proposal["state"] == "waiting":
+            for each in proposal["relies_on"]:
+                assert each["was"] == {each["field"]: files[each["file"]][each["field"]]}, proposal
