@@ -7,3 +7,6 @@ limits src/main.stet
 
   // Every route names a caller from src/access, which has every test of a role.
   nobody may use http.SignedIn.admit, http.Anyone.admit, db.unchecked
+
+  // The live records never change without the other proposals being rechecked.
+  only src/approvals may use src/file_store.apply

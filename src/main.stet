@@ -13,8 +13,22 @@ import ./accounts
 import ./backlog
 import ./database
 import ./file_routes
+import ./file_store
 import ./proposal_routes
+import ./proposal_store
 import ./villages
+
+// Only these functions write to the database. Of them, only file_store.apply names the tables of
+// the live records, and it takes an Approval.
+claim never uses Db.write except [
+  file_store.apply,
+  proposal_store.add,
+  proposal_store.save,
+  villages.add_village,
+  accounts.add_account,
+  accounts.replace_token,
+  accounts.revoke_token,
+]
 
 fn add_routes(edit router: http.Router<Text>) {
   accounts.add_routes(edit router)

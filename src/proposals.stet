@@ -84,6 +84,11 @@ pub fn Proposal.recheck(edit self, live: Records) -> Outcome {
   claim @state == if result == :returned { State.returned } else { State.waiting }
   claim if @state == :waiting { plans.holds(@plan, live) }
 
+  // It follows a merge only if the surviving file has every value that it relied on.
+  claim if result == :redirected {
+    every slot, reliance in old @plan { recheck.surviving_value(live, slot) == reliance.was }
+  }
+
   // An approval of what it said before can't count for what it says now.
   claim if result == :redirected { @revision > old @revision }
   claim @author == old @author

@@ -30,7 +30,7 @@ pub data Difference {
 }
 
 // What the same person's file now has in this field.
-spec fn surviving_value(live: Records, slot: Slot) -> Value? {
+pub spec fn surviving_value(live: Records, slot: Slot) -> Value? {
   match live.get(Slot { file: slot.file, field: :status }) {
     some(:status(:merged_into(file))) => live.get(Slot { file, field: slot.field })
     else => live.get(slot)
