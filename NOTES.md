@@ -9,6 +9,10 @@
 - **When is a proposal redirected, and when is it returned?** A merge changes the duplicate's status,
   which every proposal on it relied on. Here, a proposal follows the merge only if the surviving file
   has every value that it relied on in the duplicate.
+- **Should a proposal rely on what its author saw earlier?** It doesn't. If a file changes between a
+  clerk's reading it and submitting, the proposal relies on the new value, and shows that to its officer.
+- **Who stops one person from holding two accounts?** Only the admin, who can also get a token for any
+  account. To the service, two accounts are two people.
 - **What is a family?** Here, a pensioner's file and the nominees in it. A nominee has no file of
   their own. One proposal may change several files, as when a couple moves.
 
@@ -22,3 +26,27 @@
    meantime has to be read again.
 6. A merge loses no nominee, and a file's nominees never share more than the whole pension.
 7. A closed or merged file never changes again.
+
+## Other rules
+- A file's number and a nominee's id number are 1 to 32 capital letters, digits and hyphens. The clerk
+  chooses a file's, and it's never used again.
+- A date of birth is from 1850 to today, in UTC. No change corrects it or a name: open the right file,
+  and merge the wrong one into it.
+- A share is a whole percentage, and a file's may come to less than 100. To change one, remove the
+  nominee and add them again, which one proposal can do.
+- A proposal that couldn't be approved as the records stand is refused when it's submitted. That
+  includes one that names a merged file, or moves a pensioner to where they are.
+- In a merge, the survivor keeps its pensioner and village, and takes the duplicate's nominees. If one
+  is in both files, the survivor's entry stays, and the merge is refused if their shares differ.
+- Whether two files are one person is the officers' judgment. The service doesn't compare them.
+- One proposal can't merge a file into a second and that into a third.
+- A proposal is returned, and not redirected, if a merge makes two of its files one.
+- A returned proposal stays returned, even if the value changes back. It can be rejected or withdrawn.
+- If someone edits the tables directly, a proposal that relied on the old value is rechecked when an
+  officer tries to approve it, and that request gets 409 `out_of_date`.
+- The backlog has the waiting and the returned proposals, oldest first. Each counts in every village
+  that one of its files is now in, and every village that it would put one in.
+- Everyone in the office sees every file and proposal. An account's role never changes, and revoking
+  its token leaves its waiting proposals open to approval.
+- A proposal has at most 10 changes, and a file at most 20 nominees. A file takes no new proposal while
+  25 are waiting on it, though redirects can bring it more.
