@@ -49,7 +49,9 @@ pub fn main() {
     fail config.invalid("ADMIN_TOKEN", "it's under 16 bytes, so it could be guessed")
   }
 
-  http_config = http.Config { max_body: 65_536, staff_role: access.admin_rank }
+  // The largest approvals and pages read tens of megabytes of JSON, which can take more than the
+  // usual 250 ms on a slow machine.
+  http_config = http.Config { max_body: 65_536, cpu: 2s, staff_role: access.admin_rank }
 
   // Check the settings first, since a migration can't be undone.
   http_config.validate(host)

@@ -53,3 +53,10 @@ with server():
     assert collections.Counter(each["outcome"] for each in rechecked) == {"returned": 23}
     items = timed("the whole backlog", lambda: list(every(office.supervisor, "/backlog/1")))
     assert len(items) == 239
+
+    # These return whole pages of proposals, whose reasons each hold 20 lists of nominees.
+    for n in range(3):
+        files = [f"G{n}-{at}".ljust(32, "-") for at in range(10)]
+        office.enact([{"type": "remove_nominee", "file": file, "id_number": "0" * 32} for file in files])
+    page = timed("the returned", lambda: ok(office.supervisor, "GET", "/backlog/1"))
+    assert [len(item["blocked_by"][0]["reasons"]) for item in page["items"]] == [10] * 50
