@@ -1,3 +1,4 @@
+import time { Date }
 import ./records { Field, Value }
 import ./samples { close, merge, move, nominate, nominee, open, records_after, remove }
 
@@ -38,6 +39,22 @@ test "a merge moves the nominees, and counts one who is in both files once" {
   expect value_of(live, "A", :village) == :village(1)
   expect value_of(live, "B", :nominees) == :nominees([])
   expect value_of(live, "B", :status) == :status(:merged_into("A"))
+}
+
+test "in a merge, the survivor keeps its pensioner, and its entry for a nominee in both files" {
+  before = records_after([open("A"), nominate("A", "N1", 30)])
+  misspelled = Pensioner { name: "Asha Debi", born_on: Date { year: 1905, month: 2, day: 4 } }
+  nephew = Nominee { id_number: "N1", name: "Rabi", relation: "nephew", share: 30 }
+  after = records_after(
+    [
+      :open(Opening { file: "B", pensioner: misspelled, village: 2 }),
+      :add_nominee(Nomination { file: "B", nominee: nephew }),
+      merge("B", "A"),
+    ],
+    before,
+  )
+  expect records.file_in(after, "A") == records.file_in(before, "A")
+  expect value_of(after, "B", :pensioner) == :pensioner(misspelled)
 }
 
 fn problem_with(list: [Change]) -> Problem? {

@@ -1,22 +1,32 @@
 // Runs random days at the office on both the server and the model, and compares them.
 import json
 import random { Rng }
+import time { Date }
 import server/scenarios
-import ./changes { Change }
-import ./model { Edit, Folder, Model }
-import ./records { FileNumber, Status }
+import ./changes { Change, Nomination, Opening }
+import ./model { Edit, Entry, Folder, Holder, Model }
+import ./records { FileNumber, Nominee, Pensioner, Status }
 import ./samples
 import ./scenes { Office, approve, column, resubmit, try_to_propose, with_office }
 
 with scenarios
 with Keys, keys.KeyChecks = scenes.fake_keys()
 
+// Half are alike, since a merge can only follow another if the pensioners are.
+fn random_holder(edit rng: Rng) -> Holder {
+  if rng.below(2) == 0 { Holder {} } else { Holder { name: rng.below(2), born: rng.below(2) } }
+}
+
+fn random_entry(edit rng: Rng) -> Entry {
+  Entry { name: rng.below(2), relation: rng.below(2), share: 30 * (1 + rng.below(2)) }
+}
+
 // There are few of everything, so that proposals often meet.
 fn random_edit(edit rng: Rng) -> Edit {
   file = rng.below(6)
   match rng.below(12) {
-    0 => :open(file, 1 + rng.below(2))
-    1 | 2 | 3 => :nominate(file, rng.below(3), 30 * (1 + rng.below(2)))
+    0 => :open(file, random_holder(edit rng), 1 + rng.below(2))
+    1 | 2 | 3 => :nominate(file, rng.below(3), random_entry(edit rng))
     4 => :remove(file, rng.below(3))
     5 | 6 | 7 => :move(file, 1 + rng.below(3))
     8 => :close(file, rng.below(2) == 0)
@@ -26,10 +36,28 @@ fn random_edit(edit rng: Rng) -> Edit {
 
 fn number(file: Int) -> FileNumber { "F{file}" }
 
+fn as_pensioner(holder: Holder) -> Pensioner {
+  Pensioner {
+    name: "Asha {holder.name}",
+    born_on: Date { year: 1950 + holder.born, month: 4, day: 2 },
+  }
+}
+
+fn as_nominee(person: Int, entry: Entry) -> Nominee {
+  Nominee {
+    id_number: "N{person}",
+    name: "Ravi {entry.name}",
+    relation: "son {entry.relation}",
+    share: entry.share,
+  }
+}
+
 fn as_changes(edits: [Edit]) -> List<Change> {
   edits.map(each => match each {
-    :open(file, village) => samples.open(number(file), village)
-    :nominate(file, person, share) => samples.nominate(number(file), "N{person}", share)
+    :open(file, holder, village) =>
+      Change.open(Opening { file: number(file), pensioner: as_pensioner(holder), village })
+    :nominate(file, person, entry) =>
+      :add_nominee(Nomination { file: number(file), nominee: as_nominee(person, entry) })
     :remove(file, person) => samples.remove(number(file), "N{person}")
     :move(file, village) => samples.move(number(file), village)
     :merge(duplicate, survivor) => samples.merge(number(duplicate), number(survivor))
@@ -51,11 +79,10 @@ fn compare(office: Office, expected: Model) {
   expect files.size == expected.cabinet.size
   for at, folder in expected.cabinet {
     file = files.first_where(each => each.number == number(at)) else panic("a file is missing")
-    nominees = folder.shares.keys()
-      .sorted()
-      .map(person => samples.nominee("N{person}", folder.shares[person]))
-    expect (file.status, file.village, file.nominees)
-      == (status_of(folder), folder.village, nominees)
+    nominees =
+      folder.entries.keys().sorted().map(person => as_nominee(person, folder.entries[person]))
+    expect (file.status, file.pensioner, file.village, file.nominees)
+      == (status_of(folder), as_pensioner(folder.holder), folder.village, nominees)
   }
 
   listed = office.clerk.get("/proposals")
@@ -71,7 +98,13 @@ test "the server agrees with a plain model of the office" {
   with_office(office => {
     people = [office.officer, office.supervisor]
     var expected = Model {}
-    opening = List.filled_by(5, file => Edit.open(file, 1))
+    var opening = List.filled_by(5, file => Edit.open(file, random_holder(edit rng), 1))
+
+    // Some files start with the same nominee, so that merges often find one in both.
+    for file in 0..3 {
+      opening.push(:nominate(file, 0, Entry { ..random_entry(edit rng), share: 30 }))
+    }
+
     expect expected.propose(0, opening) and expected.approve(0, 1)
     _ = office.enact(as_changes(opening))
 

@@ -2,16 +2,27 @@
 // keeps a copy of every file as its author found it, and an approval makes its edits afresh. It
 // must share no code with the server.
 
+// Each number stands for a text or a date.
+pub data Holder { name: Int = 0, born: Int = 0 }
+pub data Entry { name: Int, relation: Int, share: Int }
+
 pub type Edit =
-  | open(file: Int, village: Int)
-  | nominate(file: Int, person: Int, share: Int)
+  | open(file: Int, holder: Holder, village: Int)
+  | nominate(file: Int, person: Int, entry: Entry)
   | remove(file: Int, person: Int)
   | move(file: Int, village: Int)
   | merge(duplicate: Int, survivor: Int)
   | close(file: Int, is_error: Bool)
 
 pub type Standing = open | closed(is_error: Bool) | merged(Int)
-pub data Folder { standing: Standing = :open, village: Int, shares: Map<Int, Int> = Map() }
+
+pub data Folder {
+  standing: Standing = :open,
+  holder: Holder,
+  village: Int,
+  entries: Map<Int, Entry> = Map(),  // by person
+}
+
 pub type Cabinet = Map<Int, Folder>
 
 pub type Stage = waiting | returned | approved
@@ -28,7 +39,7 @@ pub data Model { cabinet: Cabinet = Map(), papers: List<Paper> = [] }
 
 fn files_in(each: Edit) -> List<Int> {
   match each {
-    :open(file, _)
+    :open(file, _, _)
       | :nominate(file, _, _)
       | :remove(file, _)
       | :move(file, _)
@@ -41,39 +52,43 @@ fn files_in(each: Edit) -> List<Int> {
 fn edited(before: Cabinet, edits: [Edit]) -> Cabinet? {
   var cabinet = copy before, survivors = List<Int>()
   for each in edits {
-    if each is not :open(_, _)
+    if each is not :open(_, _, _)
         and files_in(each).any(file => cabinet.get(file)?.standing != Standing.open) {
       return none
     }
 
     match each {
-      :open(file, village) => {
+      :open(file, holder, village) => {
         if cabinet.has(file) { return none }
-        cabinet[file] = Folder { village }
+        cabinet[file] = Folder { holder, village }
       }
-      :nominate(file, person, share) => {
-        if cabinet[file].shares.has(person) { return none }
-        cabinet[file].shares[person] = share
+      :nominate(file, person, entry) => {
+        if cabinet[file].entries.has(person) { return none }
+        cabinet[file].entries[person] = entry
       }
-      :remove(file, person) => _ = try cabinet[file].shares.swap_remove(person)
+      :remove(file, person) => _ = try cabinet[file].entries.swap_remove(person)
       :move(file, village) => {
         if cabinet[file].village == village { return none }
         cabinet[file].village = village
       }
       :merge(duplicate, survivor) => {
         if duplicate == survivor or survivors.has(duplicate) { return none }
-        for person, share in copy cabinet[duplicate].shares {
-          if cabinet[survivor].shares.get_or_insert(person, share) != share { return none }
+        for person, entry in copy cabinet[duplicate].entries {
+          if cabinet[survivor].entries.get_or_insert(person, entry).share != entry.share {
+            return none
+          }
         }
 
-        cabinet[duplicate].shares = Map()
+        cabinet[duplicate].entries = Map()
         cabinet[duplicate].standing = :merged(survivor)
         survivors.push(survivor)
       }
       :close(file, is_error) => cabinet[file].standing = :closed(is_error)
     }
 
-    if cabinet.any((_, folder) => folder.shares.values().sum() > 100) { return none }
+    if cabinet.any((_, folder) => folder.entries.values().sum(entry => entry.share) > 100) {
+      return none
+    }
   }
 
   cabinet
@@ -83,8 +98,8 @@ fn edited(before: Cabinet, edits: [Edit]) -> Cabinet? {
 fn agree(each: Edit, then: Folder?, now: Folder?) -> Bool {
   (some(a), some(b)) = (then, now) else return then is none and now is none
   a.standing == b.standing and match each {
-    :open(_, _) | :merge(_, _) => a == b
-    :nominate(_, _, _) | :remove(_, _) => a.shares == b.shares
+    :open(_, _, _) | :merge(_, _) => a == b
+    :nominate(_, _, _) | :remove(_, _) => a.entries == b.entries
     :move(_, _) => a.village == b.village
     :close(_, _) => true
   }
@@ -110,8 +125,8 @@ fn Paper.look_again(edit self, cabinet: Cabinet) {
     @stage = :returned
   } else if files.any(file => heir(cabinet, file) != file) {
     @edits = @edits.map(each => match each {
-      :open(file, village) => Edit.open(heir(cabinet, file), village)
-      :nominate(file, person, share) => :nominate(heir(cabinet, file), person, share)
+      :open(file, holder, village) => Edit.open(heir(cabinet, file), holder, village)
+      :nominate(file, person, entry) => :nominate(heir(cabinet, file), person, entry)
       :remove(file, person) => :remove(heir(cabinet, file), person)
       :move(file, village) => :move(heir(cabinet, file), village)
       :merge(duplicate, survivor) => :merge(heir(cabinet, duplicate), heir(cabinet, survivor))
