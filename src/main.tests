@@ -7,7 +7,7 @@ import ./changes { Change, Nomination, Opening }
 import ./model { Edit, Entry, Folder, Holder, Model }
 import ./records { FileNumber, Nominee, Pensioner, Status }
 import ./samples
-import ./scenes { Office, approve, column, resubmit, try_to_propose, with_office }
+import ./scenes { Office, approve, column, reject, resubmit, try_to_propose, with_office, withdraw }
 
 with scenarios
 with Keys, keys.KeyChecks = scenes.fake_keys()
@@ -92,6 +92,37 @@ fn compare(office: Office, expected: Model) {
     == expected.papers.map(paper => json.encode(as_changes(paper.edits)))
 }
 
+fn compare_backlog(office: Office, expected: Model) {
+  totals = office.supervisor.get("/backlog")
+  for village in 1..=3 {
+    backlog = expected.backlog(village)
+    for stage in [model.Stage.waiting, :returned] {
+      expect totals.int_at("items.{village - 1}.{stage.name}")
+        == backlog.count(at => expected.papers[at].stage == stage)
+    }
+
+    page = office.supervisor.get("/backlog/{village}")
+    expect column(page, "proposal.id") == backlog.map(at => "{at + 1}")
+    shown = json.parse(page.body)
+    for place, at in backlog {
+      blockers = shown.at("items").item(place).at("blocked_by").decode<List<Blocker>>()
+      expect blockers[0].type
+        == if expected.papers[at].stage == :waiting { "second_officer" } else { "returned" }
+      expect Set.of(blockers.flat_map(each => copy each.by))
+        == Set.of(expected.rivals(at).map(rival => rival + 1))
+    }
+  }
+}
+
+data Blocker is json.Json { type: Text, by: List<Int> = [] }
+
+// The model's two people are the officer and the supervisor.
+fn account_of(person: Int) -> Int { person + 2 }
+
+fn status_for(is_allowed: Bool, is_theirs_to_do: Bool) -> Int {
+  if is_allowed { 200 } else if is_theirs_to_do { 409 } else { 403 }
+}
+
 test "the server agrees with a plain model of the office" {
   set_time_limit(5m)
   var rng = random.new(each(0..24))
@@ -105,35 +136,44 @@ test "the server agrees with a plain model of the office" {
       opening.push(:nominate(file, 0, Entry { ..random_entry(edit rng), share: 30 }))
     }
 
-    expect expected.propose(0, opening) and expected.approve(0, 1)
-    _ = office.enact(as_changes(opening))
+    expect expected.propose(0, opening) and expected.approve(0, 1, revision: 1)
+    expect approve(people[1], scenes.propose(people[0], as_changes(opening))).status() == 200
 
-    for step in 0..60 {
+    for step in 0..70 {
       who = rng.below(2)
       edits = List.filled_by(1 + rng.below(3) / 2, _ => random_edit(edit rng))
       at = rng.below(expected.papers.size)
       paper = copy expected.papers[at]
+      is_author = who == paper.author
+      revision = if rng.below(10) == 0 { paper.revision - 1 } else { paper.revision }
       if step < 12 or at == 0 or rng.below(3) == 0 {
         status = try_to_propose(people[who], as_changes(edits)).status()
         expect status == if expected.propose(who, edits) { 201 } else { 409 }
-      } else if paper.stage == :returned and rng.below(4) > 0 {
+      } else if rng.below(12) == 0 {
+        status = reject(people[who], at + 1, revision).status()
+        expect status
+          == status_for(expected.reject(at, who, revision), is_theirs_to_do: not is_author)
+      } else if rng.below(12) == 0 {
+        status = withdraw(people[who], at + 1).status()
+        expect status == status_for(expected.withdraw(at, who), is_theirs_to_do: is_author)
+      } else if rng.below(12) < if paper.stage == :returned { 9 } else { 1 } {
         status = resubmit(people[who], at + 1, as_changes(edits)).status()
-        expect status
-          == if expected.resubmit(at, who, edits) {
-            200
-          } else if who != paper.author {
-            403
-          } else {
-            409
-          }
+        expect status == status_for(expected.resubmit(at, who, edits), is_theirs_to_do: is_author)
       } else {
-        status = approve(people[who], at + 1, paper.revision).status()
+        status = approve(people[who], at + 1, revision).status()
         expect status
-          == if expected.approve(at, who) { 200 } else if who == paper.author { 403 } else { 409 }
+          == status_for(expected.approve(at, who, revision), is_theirs_to_do: not is_author)
         if status == 200 { compare(office, expected) }
       }
+
+      if step % 14 == 13 { compare_backlog(office, expected) }
     }
 
     compare(office, expected)
+    for at, paper in expected.papers {
+      shown = json.parse(office.proposal(at + 1).body)
+      expect shown.at("author").int() == account_of(paper.author)
+      expect shown.at("decided_by").opt_int() == paper.decider.map(account_of)
+    }
   })
 }

@@ -25,7 +25,7 @@ pub data Folder {
 
 pub type Cabinet = Map<Int, Folder>
 
-pub type Stage = waiting | returned | approved
+pub type Stage = waiting | returned | approved | rejected | withdrawn
 
 pub data Paper {
   author: Int,
@@ -33,6 +33,7 @@ pub data Paper {
   found: Cabinet,
   stage: Stage = :waiting,
   revision: Int = 1,
+  decider: Int? = none,
 }
 
 pub data Model { cabinet: Cabinet = Map(), papers: List<Paper> = [] }
@@ -138,6 +139,33 @@ fn Paper.look_again(edit self, cabinet: Cabinet) {
   }
 }
 
+fn Paper.is_pending(self) -> Bool { @stage is :waiting | :returned }
+
+// The positions of the papers in this village's backlog.
+pub fn Model.backlog(self, village: Int) -> List<Int> {
+  List.filled_by(@papers.size, at => at).filter(at => {
+    @papers[at].is_pending() and @papers[at].edits.any(each => {
+      (each is :open(_, _, to) | :move(_, to) and to == village)
+        or files_in(each).any(file => @cabinet.get(file)?.village == village)
+    })
+  })
+}
+
+// The waiting papers whose approval would return or redirect this one. It tries each of them.
+pub fn Model.rivals(self, at: Int) -> List<Int> {
+  List.filled_by(@papers.size, other => other).filter(other => {
+    if other == at or @papers[at].stage != :waiting or @papers[other].stage != :waiting {
+      return false
+    }
+
+    var paper = copy @papers[at]
+    paper.look_again(
+      edited(@cabinet, @papers[other].edits) else panic("a waiting proposal can be made")
+    )
+    paper.stage != :waiting or paper.revision != @papers[at].revision
+  })
+}
+
 // Each of these returns whether the office allows it.
 
 pub fn Model.propose(edit self, author: Int, edits: [Edit]) -> Bool {
@@ -156,10 +184,34 @@ pub fn Model.resubmit(edit self, at: Int, caller: Int, edits: [Edit]) -> Bool {
   true
 }
 
-pub fn Model.approve(edit self, at: Int, officer: Int) -> Bool {
-  if @papers[at].stage != :waiting or @papers[at].author == officer { return false }
+pub fn Model.reject(edit self, at: Int, officer: Int, revision: Int) -> Bool {
+  edit paper = @papers[at]
+  if not paper.is_pending() or paper.author == officer or paper.revision != revision {
+    return false
+  }
+
+  paper.stage = :rejected
+  paper.decider = officer
+  true
+}
+
+pub fn Model.withdraw(edit self, at: Int, caller: Int) -> Bool {
+  edit paper = @papers[at]
+  if not paper.is_pending() or paper.author != caller { return false }
+  paper.stage = :withdrawn
+  true
+}
+
+pub fn Model.approve(edit self, at: Int, officer: Int, revision: Int) -> Bool {
+  if @papers[at].stage != :waiting
+      or @papers[at].author == officer
+      or @papers[at].revision != revision {
+    return false
+  }
+
   @cabinet = edited(@cabinet, @papers[at].edits) else panic("a waiting proposal can be made")
   @papers[at].stage = :approved
+  @papers[at].decider = officer
   for edit paper in @papers {
     if paper.stage == :waiting { paper.look_again(@cabinet) }
   }
