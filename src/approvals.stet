@@ -20,6 +20,18 @@ pub fn approve(
   id: Int,
   revision: Int,
 ) -> (Proposal, List<Rechecked>)? {
+  // What's written is this officer's approval of this revision, on the records as they were read.
+  claim before file_store.apply(_, written) {
+    written.officer == officer
+      and written.revision_read == revision
+      and (last proposal_store.load(_, id) returned loaded and identical(written.proposal, loaded))
+      and (last file_store.load(_, _) returned found and identical(written.before, found))
+  }
+
+  claim if succeeds {
+    file_store.apply.calls.size == if result is none { 0 } else { 1 }
+  }
+
   proposal = proposal_store.load(edit tx, id)
   live = file_store.load(edit tx, changes.files_of(proposal.changes))
   outcome = proposal.approval(officer, revision, live) catch denial { fail denial.error() }

@@ -88,6 +88,10 @@ fn approve_proposal(
   id: Int,
   assent: Assent,
 ) -> http.Attempt<Approved> {
+  claim before approvals.approve(_, by, which, revision) {
+    by == officer.id and which == id and revision == assent.revision
+  }
+
   (approved, rechecked) = approvals.approve(edit tx, officer.id, id, assent.revision)
     else return :refused(
       error.conflict("a value that it relied on has changed", code: "out_of_date")

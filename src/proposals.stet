@@ -53,6 +53,7 @@ pub fn Proposal.approval(self, officer: AccountId, revision_read: Int, live: Rec
   claim if succeeds and result is some(approval) {
     identical(approval.proposal, self)
       and approval.officer == officer
+      and approval.revision_read == revision_read
       and identical(approval.before, live)
   }
 
@@ -69,6 +70,10 @@ pub fn Proposal.approval(self, officer: AccountId, revision_read: Int, live: Rec
 }
 
 pub fn Approval.approved(self) -> Proposal {
+  // It's on record as it was read, under the name of an officer who didn't write it.
+  claim identical(result, Proposal { ..@proposal, state: :approved, decided_by: @officer })
+  claim result.decided_by != result.author and result.revision == @revision_read
+
   Proposal { ..@proposal, state: :approved, decided_by: @officer }
 }
 
@@ -91,7 +96,7 @@ pub fn Proposal.recheck(edit self, live: Records) -> Outcome {
 
   // An approval of what it said before can't count for what it says now.
   claim if result == :redirected { @revision > old @revision }
-  claim @author == old @author
+  claim @id == old @id and @author == old @author and @decided_by == old @decided_by
 
   match take recheck.verdict(@changes, @plan, live) {
     :still_applies => :still_applies
@@ -113,6 +118,12 @@ pub fn State.is_pending(self) -> Bool { self is :waiting | :returned }
 
 // A returned proposal can be rejected too, or one whose author has left would stay for good.
 pub fn Proposal.rejected(self, officer: AccountId, revision_read: Int) -> Proposal {
+  claim succeeds
+    == (officer != @author and @state is :waiting | :returned and revision_read == @revision)
+  claim if succeeds {
+    identical(result, Proposal { ..self, state: :rejected, decided_by: officer })
+  }
+
   if officer == @author { fail Denial.own_proposal }
   if not @state.is_pending() { fail Denial.finished }
   if revision_read != @revision { fail Denial.stale_revision }
@@ -120,6 +131,9 @@ pub fn Proposal.rejected(self, officer: AccountId, revision_read: Int) -> Propos
 }
 
 pub fn Proposal.withdrawn(self, caller: AccountId) -> Proposal {
+  claim succeeds == (caller == @author and @state is :waiting | :returned)
+  claim if succeeds { identical(result, Proposal { ..self, state: :withdrawn }) }
+
   if caller != @author { fail Denial.not_author }
   if not @state.is_pending() { fail Denial.finished }
   Proposal { ..self, state: :withdrawn }
@@ -135,6 +149,8 @@ pub fn Proposal.resubmitted(
   // Otherwise an officer could write changes under another's name, and then approve them.
   claim if succeeds { caller == @author and result.author == @author }
   claim if succeeds { @state == :returned and result.revision > @revision }
+  claim if succeeds { result.id == @id and result.changes == list }
+  claim if succeeds { result.state == :waiting and result.decided_by is none }
 
   if caller != @author { fail Denial.not_author }
   if @state != :returned { fail Denial.not_returned }
