@@ -124,5 +124,30 @@ pub Migrations is db.Schema {
           where state in ('waiting', 'returned')
         """,
     ),
+    db_rules.on_delete("files_are_kept", "pension_file", "false"),
+    db_rules.on_update("files_keep_their_numbers", "pension_file", "new.number = old.number"),
+    // An approval may change a file's nominees as it closes it, which a step from db_rules can't
+    // tell from a later change. `xmin` is the transaction that last wrote a row, and for a closed
+    // file that's the one that closed it.
+    db.step(
+      "only_open_files_change_nominees",
+      """
+        create function check_nominees_can_change() returns trigger language plpgsql as $$
+        begin
+          if exists (
+            select from (
+              select close_reason, merged_into, xmin as writer from pension_file
+              where number in (old.file_number, new.file_number) for share) file
+            where num_nonnulls(close_reason, merged_into) > 0
+              and writer <> pg_current_xact_id()::xid
+          ) then
+            raise check_violation using constraint = tg_name;
+          end if;
+          return null;
+        end $$;
+        create trigger only_open_files_change_nominees after insert or update or delete on nominee
+          for each row execute function check_nominees_can_change()
+        """,
+    ),
   ]
 }

@@ -74,14 +74,22 @@ pub fn Office.proposal(self, id: Int) -> Reply { @clerk.get("/proposals/{id}") }
 
 pub fn Office.file(self, number: Str) -> Reply { @clerk.get("/files/{number}") }
 
-// Sends a statement straight to the database, and returns whether that took it.
-pub fn database_accepts(statement: sql.Statement) -> Bool {
+// Sends statements straight to the database, in one transaction. If that's refused, returns the
+// error's last word, which is the name of the rule or constraint that they broke.
+pub fn rule_broken_by(statements: [sql.Statement]) -> Text? {
   with db.Pool = db.new_pool(), Db = test_db.of_scene() {
-    db.transaction(tx => tx.must_change(statement)) catch _ { return false }
+    db.transaction(tx => {
+      for statement in statements { tx.must_change(statement) }
+    }) catch e {
+      detail: Text = "{e.detail()}"
+      return detail.trim_suffix(")").cut_last(' ').1 else detail
+    }
   }
 
-  true
+  none
 }
+
+pub fn database_accepts(statement: sql.Statement) -> Bool { rule_broken_by([statement]) is none }
 
 pub fn reject(officer: TestClient, id: Int, revision: Int = 1) -> Reply {
   body = json.object().put("revision", revision).put("note", "No certificate").finish()
