@@ -149,5 +149,34 @@ pub Migrations is db.Schema {
           for each row execute function check_nominees_can_change()
         """,
     ),
+    // A proposal that's written as waiting has to be read again, and no other write alters what it
+    // says.
+    db_rules.on_update(
+      "rewrites_raise_the_revision",
+      "proposal",
+      """
+        case when new.state = 'waiting' then new.revision > old.revision
+        else new.revision = old.revision and new.changes = old.changes
+          and new.destinations = old.destinations end
+        """,
+    ),
+    // So by that rule, a plan is only written in the transaction that gives it a new revision.
+    db.step(
+      "plans_change_with_the_revision",
+      """
+        create function check_plan_can_change() returns trigger language plpgsql as $$
+        begin
+          if exists (
+            select from proposal where id in (old.proposal_id, new.proposal_id)
+              and (state <> 'waiting' or xmin <> pg_current_xact_id()::xid)
+          ) then
+            raise check_violation using constraint = tg_name;
+          end if;
+          return null;
+        end $$;
+        create trigger plans_change_with_the_revision after insert or update or delete on reliance
+          for each row execute function check_plan_can_change()
+        """,
+    ),
   ]
 }

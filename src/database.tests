@@ -1,6 +1,9 @@
+import json { AsText }
 import keys
+import sql
 import server/scenarios
-import ./samples { close, merge, nominate, open, remove }
+import ./changes { Change }
+import ./samples { close, merge, move, nominate, open, remove }
 import ./scenes { database_accepts, propose, rule_broken_by, with_office }
 
 with scenarios
@@ -15,11 +18,12 @@ test "the database refuses a write that breaks a rule, whoever sends it" {
       == "decided_by_another"
     expect rule_broken_by(["update proposal set state = 'approved' where id = 2"])
       == "decided_by_someone"
-    expect rule_broken_by(["update proposal set author_id = 3 where id = 2"])
+    expect rule_broken_by(["update proposal set author_id = 3, revision = 2 where id = 2"])
       == "decisions_are_final"
     expect database_accepts("update proposal set state = 'rejected', decided_by = 2 where id = 2")
-    expect rule_broken_by(["update proposal set state = 'waiting', decided_by = null where id = 2"])
-      == "decisions_are_final"
+    expect rule_broken_by([
+      "update proposal set state = 'waiting', decided_by = null, revision = 2 where id = 2",
+    ]) == "decisions_are_final"
 
     expect rule_broken_by(["insert into nominee values ('A', 'N2', 'Mira', 'wife', 41)"])
       == "shares_fit"
@@ -90,5 +94,48 @@ test "the database never frees a file's number" {
     expect rule_broken_by(["delete from pension_file where number = 'A'"]) == "files_are_kept"
     expect rule_broken_by(["update pension_file set number = 'B' where number = 'A'"])
       == "files_keep_their_numbers"
+  })
+}
+
+test "the database lets nothing that an officer read change under the same revision" {
+  with_office(office => {
+    _ = office.enact([open("A"), open("B")])
+    _ = (propose(office.clerk, [move("A", 2)]), propose(office.clerk, [move("B", 2)]))
+    _ = office.enact([move("B", 3)])  // This returns proposal 3.
+
+    other = AsText<List<Change>>([move("A", 3)])
+    rewrites: List<sql.Statement> = [
+      "update proposal set changes = {other} where id = 2",
+      "update proposal set changes = {other}, revision = 0 where id = 2",
+      "update proposal set changes = {other} where id = 3",
+      "update proposal set state = 'waiting' where id = 3",
+      "update proposal set changes = {other}, state = 'rejected', decided_by = 2 where id = 2",
+      "update proposal set revision = 2, state = 'rejected', decided_by = 2 where id = 2",
+    ]
+    for rewrite in rewrites {
+      expect rule_broken_by([rewrite]) == "rewrites_raise_the_revision"
+    }
+
+    replan: sql.Statement = "update reliance set becomes = jsonb_build_object('village', 3) where proposal_id = 2 and field = 'village'"
+    replans: List<sql.Statement> = [
+      replan,
+      "delete from reliance where proposal_id = 2 and field = 'status'",
+      "delete from reliance where proposal_id = 1",
+      "insert into reliance values (2, 'C', 'status', null, null)",
+    ]
+    for each in replans {
+      expect rule_broken_by([each]) == "plans_change_with_the_revision"
+    }
+
+    expect rule_broken_by(["update proposal set state = state where id = 2", replan])
+      == "rewrites_raise_the_revision"
+    expect rule_broken_by(["update proposal set state = 'returned' where id = 2", replan])
+      == "plans_change_with_the_revision"
+
+    expect rule_broken_by([
+      "update proposal set changes = {other}, revision = 2 where id = 2",
+      replan,
+    ]) is none
+    expect scenes.approve(office.officer, 2).text_at("code") == "stale_revision"
   })
 }
