@@ -178,5 +178,65 @@ pub Migrations is db.Schema {
           for each row execute function check_plan_can_change()
         """,
     ),
+    // `live_value` is a field's value in the JSON of a records.Value, or null if there's no such
+    // file. This checks each write of a proposal, and not of a file, so an edit behind the
+    // service's back is still accepted, and is found when an officer tries to approve what it
+    // upset. A redirected proposal's new plan isn't compared with the records, since reading all of
+    // their files again adds 2 s to the largest approval.
+    db.step(
+      "proposals_agree_with_the_records",
+      """
+        create function live_value(wanted text, field text) returns jsonb language plpgsql stable as $$
+        begin
+          return (
+            select jsonb_build_object(field, case field
+              when 'status' then case
+                when merged_into is not null then jsonb_build_object('merged_into', merged_into)
+                when close_reason is not null then jsonb_build_object('closed', close_reason)
+                else '"open"' end
+              when 'pensioner' then jsonb_build_object('name', name, 'born_on', born_on)
+              when 'village' then to_jsonb(village_id)
+              when 'nominees' then (
+                select coalesce(jsonb_agg(
+                  jsonb_build_object('id_number', id_number, 'name', nominee.name,
+                    'relation', relation, 'share', share)
+                  order by id_number collate "C"), '[]')
+                from nominee where file_number = wanted)
+              end)
+            from pension_file where number = wanted);
+        end $$;
+
+        create function check_proposal_against_records() returns trigger language plpgsql as $$
+        begin
+          if new.state = 'waiting' and old.state is distinct from 'waiting' and exists (
+            select from reliance
+            where proposal_id = new.id and was is distinct from live_value(file_number, field)
+          ) then
+            raise check_violation using constraint = 'proposals_wait_on_live_values';
+          end if;
+
+          if new.state = 'approved' and exists (
+            select from reliance where proposal_id = new.id
+              and coalesce(becomes, was) is distinct from live_value(file_number, field)
+          ) then
+            raise check_violation using constraint = 'approvals_apply_whole';
+          end if;
+
+          if new.state = 'approved' and exists (
+            select from reliance changed
+              join reliance other using (file_number, field)
+              join proposal on proposal.id = other.proposal_id
+            where changed.proposal_id = new.id and changed.becomes is not null
+              and proposal.state = 'waiting' and other.was is distinct from changed.becomes
+          ) then
+            raise check_violation using constraint = 'approvals_leave_nothing_stale';
+          end if;
+
+          return null;
+        end $$;
+        create constraint trigger proposals_agree_with_the_records after insert or update on proposal
+          initially deferred for each row execute function check_proposal_against_records()
+        """,
+    ),
   ]
 }

@@ -102,6 +102,7 @@ test "the database lets nothing that an officer read change under the same revis
     _ = office.enact([open("A"), open("B")])
     _ = (propose(office.clerk, [move("A", 2)]), propose(office.clerk, [move("B", 2)]))
     _ = office.enact([move("B", 3)])  // This returns proposal 3.
+    _ = office.enact([move("B", 1)])  // And this makes its values live again.
 
     other = AsText<List<Change>>([move("A", 3)])
     rewrites: List<sql.Statement> = [
@@ -137,5 +138,32 @@ test "the database lets nothing that an officer read change under the same revis
       replan,
     ]) is none
     expect scenes.approve(office.officer, 2).text_at("code") == "stale_revision"
+  })
+}
+
+test "the database refuses an approval that's partly made, or leaves a proposal on an old value" {
+  with_office(office => {
+    _ = office.enact([open("A"), open("B")])
+    _ = propose(office.clerk, [move("A", 2), nominate("B", "N1", 10)])
+    _ = (propose(office.clerk, [move("A", 3)]), propose(office.clerk, [merge("B", "A")]))
+    _ = propose(office.clerk, [move("B", 3)])  // This one isn't upset.
+
+    // Each step of approving proposal 2, and the rule that's broken if it's left out.
+    steps: List<(sql.Statement, Text)> = [
+      ("update pension_file set village_id = 2 where number = 'A'", "approvals_apply_whole"),
+      ("insert into nominee values ('B', 'N1', 'Ravi', 'son', 10)", "approvals_apply_whole"),
+      ("update proposal set state = 'returned' where id = 3", "approvals_leave_nothing_stale"),
+      ("update proposal set state = 'returned' where id = 4", "approvals_leave_nothing_stale"),
+    ]
+    decide: sql.Statement = "update proposal set state = 'approved', decided_by = 2 where id = 2"
+    for left_out, step in steps {
+      var statements = steps.map(each => copy each.0)
+      statements[left_out] = decide
+      expect rule_broken_by(statements) == step.1
+    }
+
+    expect rule_broken_by(steps.map(each => copy each.0) + [decide]) is none
+    expect rule_broken_by(["update proposal set state = 'waiting', revision = 2 where id = 3"])
+      == "proposals_wait_on_live_values"
   })
 }
