@@ -1,5 +1,6 @@
 // The changes that a clerk can propose, and the plan that a list of them comes to.
 import json { Json }
+import ./meaning { after_all, after_one, allows, allows_all, any_relies_on, relies_on }
 import ./plans { Draft, Plan }
 import ./records {
   CloseReason, FileNumber, IdNumber, Nominee, Pensioner, Records, Slot, Status, VillageId,
@@ -84,26 +85,55 @@ pub fn Change.destination(self) -> VillageId? {
   }
 }
 
+// Whether the plan relies on just the live values that the changes do, and makes of them just what
+// the changes would.
+pub spec fn is_plan_for(plan: Plan, list: [Change], live: Records) -> Bool {
+  plans.holds(plan, live)
+    and (every slot: Slot { plan.has(slot) == any_relies_on(list, slot) })
+    and (every slot: Slot {
+      plans.value_after(plan, live, slot) == after_all(SpecMap.of(live), list).get(slot)
+    })
+    and plans.has_no_idle_change(plan)
+}
+
 // Makes the changes in order, each on what the earlier ones left. `live` has to have every file
 // that they name.
 pub fn plan_for(changes: [Change], live: Records) -> Plan {
-  claim if succeeds { plans.holds(result, live) }
+  claim succeeds == allows_all(SpecMap.of(live), changes)
+  claim if succeeds { is_plan_for(result, changes, live) }
 
   var draft = Draft(live)
   for index, change in changes {
-    make(edit draft, change) catch problem { fail Refusal { index, problem } }
+    invariant identical(draft.start(), SpecMap.of(live))
+    invariant identical(draft.files, after_all(SpecMap.of(live), changes[..index]))
+    invariant allows_all(SpecMap.of(live), changes[..index])
+    invariant every slot: Slot {
+      draft.plan.has(slot) == any_relies_on(changes[..index], slot)
+    }
+
+    make(edit draft, changes[..index], change) catch problem { fail Refusal { index, problem } }
   }
 
   draft.plan
 }
 
-fn make(edit draft: Draft, change: Change) {
+fn make(edit draft: Draft, earlier: [Change], change: Change) {
+  claim succeeds == allows(old draft.files, earlier, change)
+  claim if succeeds { identical(draft.files, after_one(old draft.files, change)) }
+  claim if succeeds {
+    every slot: Slot {
+      draft.plan.has(slot) == (relies_on(change, slot) or (old draft.plan).has(slot))
+    }
+  }
+
+  claim identical(draft.start(), (old draft).start())
+
   match change {
     :open(opening) => open_file(edit draft, opening)
     :add_nominee(nomination) => add_nominee(edit draft, nomination)
     :remove_nominee(removal) => remove_nominee(edit draft, removal)
     :move(move) => move_file(edit draft, move)
-    :merge(merge) => merge_files(edit draft, merge)
+    :merge(merge) => merge_files(edit draft, earlier, merge)
     :close(closure) => close_file(edit draft, closure)
   }
 }
@@ -148,7 +178,7 @@ fn move_file(edit draft: Draft, move: Move) {
 }
 
 // The survivor keeps its own pensioner and village, and takes over the duplicate's nominees.
-fn merge_files(edit draft: Draft, merge: Merge) {
+fn merge_files(edit draft: Draft, earlier: [Change], merge: Merge) {
   Merge { duplicate, survivor } = merge
   if duplicate == survivor { fail Problem.same_file }
 
@@ -163,9 +193,7 @@ fn merge_files(edit draft: Draft, merge: Merge) {
 
   // So the proposals that are waiting on a duplicate are never more than one step from its
   // survivor.
-  if draft.plan.any(
-    (_, each) => each.becomes is some(:status(:merged_into(into))) and into == duplicate
-  ) {
+  if earlier.any(each => each is :merge(other) and other.survivor == duplicate) {
     fail Problem.survivor_merged
   }
 
@@ -188,6 +216,9 @@ spec fn keeps_share(nominees: [Nominee], nominee: Nominee) -> Bool {
 
 // Returns `kept` with each of `added` who isn't there yet.
 fn combined(kept: [Nominee], added: [Nominee]) -> List<Nominee> {
+  claim succeeds == meaning.can_join(kept, added)
+  claim if succeeds { result == meaning.in_order(meaning.joined(kept, added)) }
+
   // Nobody loses their share, nobody else gains one, and no more than the pension is shared out.
   claim if succeeds {
     every nominee in kept { result.has(nominee) }
@@ -204,16 +235,29 @@ fn combined(kept: [Nominee], added: [Nominee]) -> List<Nominee> {
   claim if succeeds { result.sum(nominee => nominee.share) <= 100 }
 
   var all = copy kept
-  for nominee in added {
-    if all.first_where(each => each.id_number == nominee.id_number) is some(listed) {
-      if listed.share != nominee.share { fail Problem.shares_differ }
-    } else {
+  for at, nominee in added {
+    invariant all == meaning.joined(kept, added[..at])
+    invariant meaning.shares_agree(kept, added[..at])
+
+    if kept.all(each => each.id_number != nominee.id_number) {
       all.push(nominee)
+    } else if kept.any(
+      each => each.id_number == nominee.id_number and each.share != nominee.share
+    ) {
+      fail Problem.shares_differ
     }
   }
 
   if all.size > max_nominees { fail Problem.too_many_nominees }
+  prove all == meaning.joined(kept, added)
+  spec unsorted = all
   all.sort_by(nominee => nominee.id_number[..])
+  proof stable_sorts_agree(
+    all,
+    meaning.in_order(unsorted),
+    unsorted,
+    (a, b) => a.id_number < b.id_number,
+  )
   if all.sum(nominee => Int(nominee.share)) > 100 { fail Problem.shares_too_large }
   all
 }

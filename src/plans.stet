@@ -16,12 +16,18 @@ pub spec fn new_value(plan: Plan, slot: Slot) -> Value? {
   if plan.get(slot) is some(reliance) { reliance.becomes } else { none }
 }
 
+pub spec fn value_after(plan: Plan, before: Records, slot: Slot) -> Value? {
+  if new_value(plan, slot) is none { before.get(slot) } else { new_value(plan, slot) }
+}
+
+// It never sets a value to what it was.
+pub spec fn has_no_idle_change(plan: Plan) -> Bool {
+  every _, reliance in plan { reliance.becomes is none or reliance.becomes != reliance.was }
+}
+
 // Whether `after` has all of the plan's changes, and is otherwise the same as `before`.
 pub spec fn is_applied(plan: Plan, before: Records, after: Records) -> Bool {
-  every slot: Slot {
-    after.get(slot)
-      == if new_value(plan, slot) is none { before.get(slot) } else { new_value(plan, slot) }
-  }
+  every slot: Slot { after.get(slot) == value_after(plan, before, slot) }
 }
 
 // Returns the records with the plan's changes, or none if a value that it relies on has changed.
@@ -63,13 +69,27 @@ pub proof fn order_is_irrelevant(a: Plan, b: Plan, live: Records) {
 
 // A plan that's being worked out. It's the only way for a change to see the records, and it notes
 // each value that it gives out, so a change can't use a value without relying on it.
-pub type Draft { live: read Records, pub readonly plan: Plan = Map() }
+pub type Draft {
+  live: read Records,
+  pub readonly plan: Plan = Map(),
+  pub readonly files: ProofOnly<SpecMap<Slot, Value>>,  // as the draft's changes have left them
+}
   claim holds(@plan, @live)
+  claim every slot: Slot { @files.get(slot) == value_after(@plan, @live, slot) }
+  claim has_no_idle_change(@plan)
 
-pub fn Draft.new(live: Records) -> Draft { Draft { live } }
+pub fn Draft.new(live: Records) -> Draft { Draft { live, files: proof_only(SpecMap.of(live)) } }
+
+pub spec fn Draft.start(self) -> SpecMap<Slot, Value> { SpecMap.of(@live) }
 
 // Returns the slot's value, as the draft's earlier changes have left it.
 pub fn Draft.get(edit self, slot: Slot) -> Value? {
+  claim result == @files.get(slot)
+  claim identical(@files, old @files) and identical(@live, old @live)
+  claim every other: Slot {
+    @plan.has(other) == (other == slot or (old @plan).has(other))
+  }
+
   if @plan.get(slot) is some(reliance) { return reliance.becomes else reliance.was }
   @plan[slot] = Reliance { was: @live.get(slot), becomes: none }
   @live.get(slot)
@@ -77,6 +97,12 @@ pub fn Draft.get(edit self, slot: Slot) -> Value? {
 
 // Setting a value to what it was isn't a change, so it won't send other proposals back.
 pub fn Draft.set(edit self, slot: Slot, take value: Value) {
+  claim identical(@files, (old @files).with_entry(slot, value)) and identical(@live, old @live)
+  claim every other: Slot {
+    @plan.has(other) == (other == slot or (old @plan).has(other))
+  }
+
+  @files = proof_only(@files.with_entry(slot, value))
   was: Value? = copy @live.get(slot)
   @plan[slot] = Reliance { was, becomes: if was == value { none } else { value } }
 }

@@ -1,0 +1,121 @@
+// What a list of changes means, in the words of NOTES.md and with no plans. It's only for claims,
+// and it must share no code with src/changes, which is proved against it.
+import ./changes { Change }
+import ./records { FileNumber, IdNumber, Nominee, Slot, Status, Value }
+
+pub spec fn status_in(files: SpecMap<Slot, Value>, file: FileNumber) -> Status? {
+  if files.get(Slot { file, field: :status }) is some(:status(status)) { status } else { none }
+}
+
+pub spec fn is_open(files: SpecMap<Slot, Value>, file: FileNumber) -> Bool {
+  status_in(files, file) is some(:open)
+}
+
+pub spec fn nominees_in(files: SpecMap<Slot, Value>, file: FileNumber) -> [Nominee] {
+  if files.get(Slot { file, field: :nominees }) is some(:nominees(list)) { list } else { [] }
+}
+
+pub spec fn lists(nominees: [Nominee], id_number: IdNumber) -> Bool {
+  any each in nominees { each.id_number == id_number }
+}
+
+// Where a person is in both lists, the entry in `kept` stays.
+pub spec fn joined(kept: [Nominee], added: [Nominee]) -> [Nominee] {
+  kept + added.filter(each => not lists(kept, each.id_number))
+}
+
+pub spec fn shares_agree(kept: [Nominee], added: [Nominee]) -> Bool {
+  every a in kept {
+    every b in added {
+      if a.id_number == b.id_number { a.share == b.share }
+    }
+  }
+}
+
+pub spec fn can_join(kept: [Nominee], added: [Nominee]) -> Bool {
+  shares_agree(kept, added)
+    and joined(kept, added).size <= 20
+    and joined(kept, added).sum(each => each.share) <= 100
+}
+
+// By id number. A longer list is never allowed, and leaving it out lets the result fit in a Value.
+pub spec fn in_order(nominees: [Nominee]) -> [Nominee] {
+  if nominees.size > 20 { return [] }
+  nominees.sorted_by(each => each.id_number[..])
+}
+
+// Whether the change can be made to these files, after the proposal's `earlier` changes.
+pub spec fn allows(files: SpecMap<Slot, Value>, earlier: [Change], change: Change) -> Bool {
+  match change {
+    :open(it) => files.get(Slot { file: it.file, field: :status }) is none
+    :add_nominee(it) => is_open(files, it.file)
+      and not lists(nominees_in(files, it.file), it.nominee.id_number)
+      and can_join(nominees_in(files, it.file), [it.nominee])
+    :remove_nominee(it) =>
+      is_open(files, it.file) and lists(nominees_in(files, it.file), it.id_number)
+    :move(it) => is_open(files, it.file)
+      and files.get(Slot { file: it.file, field: :village }) != Value.village(it.village)
+    :merge(it) => it.duplicate != it.survivor
+      and is_open(files, it.duplicate)
+      and is_open(files, it.survivor)
+      and can_join(nominees_in(files, it.survivor), nominees_in(files, it.duplicate))
+      and not any each in earlier { each is :merge(other) and other.survivor == it.duplicate }
+    :close(it) => is_open(files, it.file)
+  }
+}
+
+// The files after a change that they allow.
+pub spec fn after_one(files: SpecMap<Slot, Value>, change: Change) -> SpecMap<Slot, Value> {
+  match change {
+    :open(it) => files
+      .with_entry(Slot { file: it.file, field: :status }, :status(:open))
+      .with_entry(Slot { file: it.file, field: :pensioner }, :pensioner(it.pensioner))
+      .with_entry(Slot { file: it.file, field: :village }, :village(it.village))
+      .with_entry(Slot { file: it.file, field: :nominees }, :nominees([]))
+    :add_nominee(it) => files.with_entry(
+      Slot { file: it.file, field: :nominees },
+      :nominees(in_order(joined(nominees_in(files, it.file), [it.nominee]))),
+    )
+    :remove_nominee(it) => files.with_entry(
+      Slot { file: it.file, field: :nominees },
+      :nominees(nominees_in(files, it.file).filter(each => each.id_number != it.id_number)),
+    )
+    :move(it) => files.with_entry(Slot { file: it.file, field: :village }, :village(it.village))
+    :merge(it) => files
+      .with_entry(
+        Slot { file: it.survivor, field: :nominees },
+        :nominees(
+          in_order(joined(nominees_in(files, it.survivor), nominees_in(files, it.duplicate)))
+        ),
+      )
+      .with_entry(Slot { file: it.duplicate, field: :nominees }, :nominees([]))
+      .with_entry(Slot { file: it.duplicate, field: :status }, :status(:merged_into(it.survivor)))
+    :close(it) =>
+      files.with_entry(Slot { file: it.file, field: :status }, :status(:closed(it.reason)))
+  }
+}
+
+pub spec fn after_all(files: SpecMap<Slot, Value>, list: [Change]) -> SpecMap<Slot, Value> {
+  last = list.last() else return files
+  after_one(after_all(files, list[..list.size - 1]), last)
+}
+
+pub spec fn allows_all(files: SpecMap<Slot, Value>, list: [Change]) -> Bool {
+  every at in 0..list.size { allows(after_all(files, list[..at]), list[..at], list[at]) }
+}
+
+// README.md's table of the values that each change relies on.
+pub spec fn relies_on(change: Change, slot: Slot) -> Bool {
+  match change {
+    :open(it) => slot.file == it.file
+    :add_nominee(it) => slot.file == it.file and slot.field is :status | :nominees
+    :remove_nominee(it) => slot.file == it.file and slot.field is :status | :nominees
+    :move(it) => slot.file == it.file and slot.field is :status | :village
+    :merge(it) => slot.file == it.duplicate or slot.file == it.survivor
+    :close(it) => slot.file == it.file and slot.field is :status
+  }
+}
+
+pub spec fn any_relies_on(list: [Change], slot: Slot) -> Bool {
+  any change in list { relies_on(change, slot) }
+}
