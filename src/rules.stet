@@ -1,0 +1,108 @@
+// The rules in NOTES.md, proved of what any list of changes means.
+import ./changes { Change, is_plan_for }
+import ./meaning {
+  after_all, after_one, allows, allows_all, any_relies_on, nominees_in, relies_on, status_in,
+}
+import ./plans { Plan }
+import ./records { FileNumber, Records, Slot, Value }
+
+// The changes leave alone all that they don't rely on.
+pub proof fn nothing_else_changes(files: SpecMap<Slot, Value>, list: [Change]) {
+  claim every slot: Slot {
+    if not any_relies_on(list, slot) { after_all(files, list).get(slot) == files.get(slot) }
+  }
+
+  if not list.is_empty() { nothing_else_changes(files, list[..list.size - 1]) }
+}
+
+spec fn agree_for(list: [Change], a: SpecMap<Slot, Value>, b: SpecMap<Slot, Value>) -> Bool {
+  every slot: Slot {
+    if any_relies_on(list, slot) { a.get(slot) == b.get(slot) }
+  }
+}
+
+proof fn one_change_agrees(
+  a: SpecMap<Slot, Value>,
+  b: SpecMap<Slot, Value>,
+  earlier: [Change],
+  change: Change,
+) {
+  require every slot: Slot {
+    if relies_on(change, slot) { a.get(slot) == b.get(slot) }
+  }
+
+  claim allows(a, earlier, change) == allows(b, earlier, change)
+  claim every slot: Slot {
+    if a.get(slot) == b.get(slot) {
+      after_one(a, change).get(slot) == after_one(b, change).get(slot)
+    }
+  }
+}
+
+// No other value has a say in whether the changes are allowed, or in what they do.
+pub proof fn nothing_else_matters(
+  a: SpecMap<Slot, Value>,
+  b: SpecMap<Slot, Value>,
+  list: [Change],
+) {
+  require agree_for(list, a, b), allows_all(a, list)
+
+  claim allows_all(b, list)
+  claim every slot: Slot {
+    if a.get(slot) == b.get(slot) { after_all(a, list).get(slot) == after_all(b, list).get(slot) }
+  }
+
+  if list.last() is some(last) {
+    earlier = list[..list.size - 1]
+    nothing_else_matters(a, b, earlier)
+    one_change_agrees(after_all(a, earlier), after_all(b, earlier), earlier, last)
+  }
+}
+
+// Rules 2 and 3. However long a proposal has waited, if its plan still holds then its changes are
+// still allowed, and would be given the same plan now.
+pub proof fn a_plan_that_holds_is_current(plan: Plan, list: [Change], then: Records, now: Records) {
+  require allows_all(SpecMap.of(then), list), is_plan_for(plan, list, then), plans.holds(plan, now)
+
+  claim allows_all(SpecMap.of(now), list)
+  claim is_plan_for(plan, list, now)
+
+  nothing_else_matters(SpecMap.of(then), SpecMap.of(now), list)
+  nothing_else_changes(SpecMap.of(now), list)
+}
+
+// The first changes no value that the second relies on.
+spec fn spares(files: SpecMap<Slot, Value>, first: [Change], second: [Change]) -> Bool {
+  agree_for(second, files, after_all(files, first))
+}
+
+// Rule 4. Each is still allowed after the other, and they leave the same records.
+pub proof fn unrelated_changes_commute(files: SpecMap<Slot, Value>, a: [Change], b: [Change]) {
+  require allows_all(files, a), allows_all(files, b), spares(files, a, b), spares(files, b, a)
+
+  claim allows_all(after_all(files, a), b) and allows_all(after_all(files, b), a)
+  claim every slot: Slot {
+    after_all(after_all(files, a), b).get(slot) == after_all(after_all(files, b), a).get(slot)
+  }
+
+  nothing_else_matters(files, after_all(files, a), b)
+  nothing_else_matters(files, after_all(files, b), a)
+  nothing_else_changes(files, a)
+  nothing_else_changes(files, b)
+  nothing_else_changes(after_all(files, a), b)
+  nothing_else_changes(after_all(files, b), a)
+}
+
+// Nor does approving either of them send the other back.
+pub proof fn unrelated_changes_have_unrelated_plans(
+  live: Records,
+  a: [Change],
+  b: [Change],
+  plan_a: Plan,
+  plan_b: Plan,
+) {
+  require is_plan_for(plan_a, a, live), is_plan_for(plan_b, b, live)
+  require spares(SpecMap.of(live), a, b), spares(SpecMap.of(live), b, a)
+
+  claim plans.are_unrelated(plan_a, plan_b)
+}
