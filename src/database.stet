@@ -156,8 +156,7 @@ pub Migrations is db.Schema {
       "proposal",
       """
         case when new.state = 'waiting' then new.revision > old.revision
-        else new.revision = old.revision and new.changes = old.changes
-          and new.destinations = old.destinations end
+        else new.revision = old.revision and new.changes = old.changes end
         """,
     ),
     // So by that rule, a plan is only written in the transaction that gives it a new revision.

@@ -138,6 +138,7 @@ test "the database lets nothing that an officer read change under the same revis
       replan,
     ]) is none
     expect scenes.approve(office.officer, 2).text_at("code") == "stale_revision"
+    expect scenes.reject(office.officer, 2, revision: 2).status() == 200
   })
 }
 
