@@ -1,7 +1,10 @@
+import json { AsText }
 import keys
+import sim
 import tasks
 import server/scenarios
 import server/test_db
+import ./changes { Change }
 import ./samples { close, merge, move, nominate, open }
 import ./scenes { database_accepts, propose, with_office }
 
@@ -67,6 +70,20 @@ test "an edit behind the service's back returns a proposal when it's approved" {
     expect scenes.approve(office.officer, id).text_at("code") == "out_of_date"
     expect office.proposal(id).text_at("state") == "returned"
     expect office.file("A").int_at("village") == 1
+  })
+}
+
+test "a proposal whose plan doesn't do what its changes say is never approved" {
+  sim.allow_panics(1)
+  with_office(office => {
+    _ = office.enact([open("A")])
+    id = propose(office.clerk, [move("A", 2)])
+    shown = AsText<List<Change>>([move("A", each(1, 3))])
+    expect database_accepts("update proposal set changes = {shown}, revision = 2 where id = {id}")
+
+    expect scenes.approve(office.officer, id, revision: 2).status() == 500
+    expect office.file("A").int_at("village") == 1
+    expect scenes.reject(office.officer, id, revision: 2).status() == 200
   })
 }
 

@@ -4,9 +4,10 @@ import json { Json }
 import sql { Row }
 import ./access { AccountId }
 import ./changes { Change }
+import ./meaning
 import ./plans { Plan }
 import ./recheck { Reason }
-import ./records { Records }
+import ./records { Records, Slot }
 
 pub type State = waiting | returned | approved | rejected | withdrawn
 pub State is Json, Row
@@ -46,6 +47,12 @@ pub type Approval {
   claim plans.holds(@proposal.plan, @before)
   claim plans.is_applied(@proposal.plan, @before, @after)
 
+  // It does all that the changes which the officer read say, and nothing else.
+  claim meaning.allows_all(SpecMap.of(@before), @proposal.changes)
+  claim every slot: Slot {
+    @after.get(slot) == meaning.after_all(SpecMap.of(@before), @proposal.changes).get(slot)
+  }
+
 // Returns none if a value that the proposal relied on has changed.
 pub fn Proposal.approval(self, officer: AccountId, revision_read: Int, live: Records) -> Approval? {
   claim succeeds == (officer != @author and @state == :waiting and revision_read == @revision)
@@ -60,13 +67,14 @@ pub fn Proposal.approval(self, officer: AccountId, revision_read: Int, live: Rec
   if officer == @author { fail Denial.own_proposal }
   if @state != :waiting { fail Denial.not_waiting }
   if revision_read != @revision { fail Denial.stale_revision }
-  Approval {
-    proposal: self,
-    officer,
-    revision_read,
-    before: live,
-    after: try plans.applied(@plan, live),
-  }
+  after = try plans.applied(@plan, live)
+
+  // The officer read the changes, and the plan is stored apart from them. These can only fail if
+  // one was altered without the other (see rules.a_plan_that_holds_is_current).
+  fresh = changes.plan_for(@changes, live) catch _ { panic("a plan that holds can be made again") }
+  if fresh != @plan { panic("a proposal's plan is the plan for its changes") }
+
+  Approval { proposal: self, officer, revision_read, before: live, after }
 }
 
 pub fn Approval.approved(self) -> Proposal {

@@ -66,6 +66,9 @@ pub proof fn a_plan_that_holds_is_current(plan: Plan, list: [Change], then: Reco
 
   claim allows_all(SpecMap.of(now), list)
   claim is_plan_for(plan, list, now)
+  claim every other: Plan {
+    if is_plan_for(other, list, now) { other == plan }
+  }
 
   nothing_else_matters(SpecMap.of(then), SpecMap.of(now), list)
   nothing_else_changes(SpecMap.of(now), list)
