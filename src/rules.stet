@@ -1,10 +1,12 @@
 // The rules in NOTES.md, proved of what any list of changes means.
+part proofs/rules
+
 import ./changes { Change, is_plan_for }
 import ./meaning {
   after_all, after_one, allows, allows_all, any_relies_on, nominees_in, relies_on, status_in,
 }
 import ./plans { Plan }
-import ./records { FileNumber, Records, Slot, Value }
+import ./records { Field, FileNumber, Nominee, Records, Slot, Value }
 
 // The changes leave alone all that they don't rely on.
 pub proof fn nothing_else_changes(files: SpecMap<Slot, Value>, list: [Change]) {
@@ -18,24 +20,6 @@ pub proof fn nothing_else_changes(files: SpecMap<Slot, Value>, list: [Change]) {
 spec fn agree_for(list: [Change], a: SpecMap<Slot, Value>, b: SpecMap<Slot, Value>) -> Bool {
   every slot: Slot {
     if any_relies_on(list, slot) { a.get(slot) == b.get(slot) }
-  }
-}
-
-proof fn one_change_agrees(
-  a: SpecMap<Slot, Value>,
-  b: SpecMap<Slot, Value>,
-  earlier: [Change],
-  change: Change,
-) {
-  require every slot: Slot {
-    if relies_on(change, slot) { a.get(slot) == b.get(slot) }
-  }
-
-  claim allows(a, earlier, change) == allows(b, earlier, change)
-  claim every slot: Slot {
-    if a.get(slot) == b.get(slot) {
-      after_one(a, change).get(slot) == after_one(b, change).get(slot)
-    }
   }
 }
 
@@ -108,4 +92,105 @@ pub proof fn unrelated_changes_have_unrelated_plans(
   require spares(SpecMap.of(live), a, b), spares(SpecMap.of(live), b, a)
 
   claim plans.are_unrelated(plan_a, plan_b)
+}
+
+spec fn has_ended(files: SpecMap<Slot, Value>, file: FileNumber) -> Bool {
+  status_in(files, file) is some(:closed(_) | :merged_into(_))
+}
+
+// Rule 7.
+pub proof fn ended_files_never_change(
+  files: SpecMap<Slot, Value>,
+  list: [Change],
+  file: FileNumber,
+) {
+  require allows_all(files, list), has_ended(files, file)
+
+  claim every field: Field {
+    after_all(files, list).get(Slot { file, field }) == files.get(Slot { file, field })
+  }
+
+  if not list.is_empty() { ended_files_never_change(files, list[..list.size - 1], file) }
+}
+
+// No change, not even a merge, makes a file another person's or takes it away.
+pub proof fn files_keep_their_pensioners(
+  files: SpecMap<Slot, Value>,
+  list: [Change],
+  file: FileNumber,
+) {
+  require allows_all(files, list), status_in(files, file) is not none
+
+  claim status_in(after_all(files, list), file) is not none
+  claim after_all(files, list).get(Slot { file, field: :pensioner })
+    == files.get(Slot { file, field: :pensioner })
+
+  if not list.is_empty() {
+    files_keep_their_pensioners(files, list[..list.size - 1], file)
+  }
+}
+
+spec fn shared_out(files: SpecMap<Slot, Value>, file: FileNumber) -> Int {
+  nominees_in(files, file).sum(each => each.share)
+}
+
+// Rule 6.
+pub proof fn shares_never_pass_the_whole(
+  files: SpecMap<Slot, Value>,
+  list: [Change],
+  file: FileNumber,
+) {
+  require allows_all(files, list), shared_out(files, file) <= 100
+
+  claim shared_out(after_all(files, list), file) <= 100
+
+  if list.last() is some(last) {
+    earlier = list[..list.size - 1]
+    shares_never_pass_the_whole(files, earlier, file)
+    one_change_keeps_shares_within(after_all(files, earlier), earlier, last, file)
+  }
+}
+
+// The file that the pension is paid from.
+spec fn paying_file(files: SpecMap<Slot, Value>, file: FileNumber) -> FileNumber {
+  if status_in(files, file) is some(:merged_into(survivor)) { survivor } else { file }
+}
+
+spec fn has_share(nominees: [Nominee], nominee: Nominee) -> Bool {
+  any each in nominees {
+    each.id_number == nominee.id_number and each.share == nominee.share
+  }
+}
+
+spec fn removes(list: [Change], nominee: Nominee) -> Bool {
+  any change in list {
+    change is :remove_nominee(removal) and removal.id_number == nominee.id_number
+  }
+}
+
+// Rule 6. However many merges a proposal has, a nominee whom it doesn't remove by name keeps their
+// share, in their file or in its survivor.
+pub proof fn no_nominee_is_lost(
+  files: SpecMap<Slot, Value>,
+  list: [Change],
+  file: FileNumber,
+  nominee: Nominee,
+) {
+  require allows_all(files, list), meaning.is_open(files, file)
+  require nominees_in(files, file).has(nominee), not removes(list, nominee)
+
+  spec after = after_all(files, list)
+  claim has_share(nominees_in(after, paying_file(after, file)), nominee)
+  claim status_in(after, file) is not none
+  claim status_in(after, paying_file(after, file)) is some(:open | :closed(_))
+  claim if status_in(after, file) is some(:merged_into(survivor)) {
+    any change in list { change is :merge(merge) and merge.survivor == survivor }
+  }
+
+  if list.last() is some(last) {
+    earlier = list[..list.size - 1]
+    no_nominee_is_lost(files, earlier, file, nominee)
+    before = after_all(files, earlier)
+    one_change_keeps_a_share(before, earlier, last, paying_file(before, file), nominee)
+  }
 }

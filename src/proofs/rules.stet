@@ -1,0 +1,84 @@
+// The rules' proofs go a change at a time, and these are their steps.
+part of rules
+
+proof fn one_change_agrees(
+  a: SpecMap<Slot, Value>,
+  b: SpecMap<Slot, Value>,
+  earlier: [Change],
+  change: Change,
+) {
+  require every slot: Slot {
+    if relies_on(change, slot) { a.get(slot) == b.get(slot) }
+  }
+
+  claim allows(a, earlier, change) == allows(b, earlier, change)
+  claim every slot: Slot {
+    if a.get(slot) == b.get(slot) {
+      after_one(a, change).get(slot) == after_one(b, change).get(slot)
+    }
+  }
+}
+
+proof fn one_change_keeps_shares_within(
+  files: SpecMap<Slot, Value>,
+  earlier: [Change],
+  change: Change,
+  file: FileNumber,
+) {
+  require allows(files, earlier, change), shared_out(files, file) <= 100
+
+  claim shared_out(after_one(files, change), file) <= 100 by { cases change }
+
+  match change {
+    :add_nominee(it) => joining_keeps_shares_within(nominees_in(files, it.file), [it.nominee])
+    :merge(it) =>
+      joining_keeps_shares_within(nominees_in(files, it.survivor), nominees_in(files, it.duplicate))
+    else => {}
+  }
+}
+
+proof fn joining_keeps_shares_within(kept: [Nominee], added: [Nominee]) {
+  require meaning.can_join(kept, added)
+
+  spec all = meaning.joined(kept, added)
+  claim meaning.in_order(all).sum(each => each.share) <= 100
+
+  permutation_sum(meaning.in_order(all), all, each => each.share)
+}
+
+proof fn one_change_keeps_a_share(
+  files: SpecMap<Slot, Value>,
+  earlier: [Change],
+  change: Change,
+  file: FileNumber,
+  nominee: Nominee,
+) {
+  require allows(files, earlier, change), status_in(files, file) is some(:open | :closed(_))
+  require has_share(nominees_in(files, file), nominee)
+  require not (change is :remove_nominee(removal) and removal.id_number == nominee.id_number)
+
+  spec after = after_one(files, change)
+  claim has_share(nominees_in(after, paying_file(after, file)), nominee) by { cases change }
+
+  match change {
+    :add_nominee(it) => joining_keeps_a_share(nominees_in(files, it.file), [it.nominee], nominee)
+    :merge(it) => joining_keeps_a_share(
+      nominees_in(files, it.survivor),
+      nominees_in(files, it.duplicate),
+      nominee,
+    )
+    else => {}
+  }
+}
+
+proof fn joining_keeps_a_share(kept: [Nominee], added: [Nominee], nominee: Nominee) {
+  require meaning.can_join(kept, added)
+
+  claim if has_share(kept, nominee) or has_share(added, nominee) {
+    has_share(meaning.in_order(meaning.joined(kept, added)), nominee)
+  }
+
+  prove if has_share(kept, nominee) or has_share(added, nominee) {
+    has_share(meaning.joined(kept, added), nominee)
+  }
+}
