@@ -59,6 +59,8 @@ fn Change.files(self) -> List<FileNumber> {
 
 // Each file that the changes name, once.
 pub fn files_of(changes: [Change]) -> List<FileNumber> {
+  claim every file: FileNumber { result.has(file) == meaning.names(changes, file) }
+
   Set.of(changes.flat_map(change => change.files())).keys()
 }
 

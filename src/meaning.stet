@@ -116,6 +116,10 @@ pub spec fn relies_on(change: Change, slot: Slot) -> Bool {
   }
 }
 
+pub spec fn names(list: [Change], file: FileNumber) -> Bool {
+  any_relies_on(list, Slot { file, field: :status })
+}
+
 pub spec fn any_relies_on(list: [Change], slot: Slot) -> Bool {
   any change in list { relies_on(change, slot) }
 }

@@ -45,6 +45,11 @@ pub fn applied(plan: Plan, live: Records) -> Records? {
 }
 
 pub fn changed_files(plan: Plan) -> List<FileNumber> {
+  claim every file: FileNumber {
+    result.has(file)
+      == any slot, reliance in plan { slot.file == file and reliance.becomes is not none }
+  }
+
   Set.of(plan.filter_map((slot, reliance) => reliance.becomes.map(_ => copy slot.file))).keys()
 }
 

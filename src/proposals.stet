@@ -102,6 +102,17 @@ pub fn Proposal.recheck(edit self, live: Records) -> Outcome {
     every slot, reliance in old @plan { recheck.surviving_value(live, slot) == reliance.was }
   }
 
+  claim if result == :redirected {
+    @changes == (old @changes).map(change => recheck.following(change, live))
+      and changes.is_plan_for(@plan, @changes, live)
+  }
+
+  // A returned proposal says what it did, and why it's back.
+  claim if result == :returned {
+    identical(self, Proposal { ..old self, state: :returned, return_reasons: @return_reasons })
+      and not @return_reasons.is_empty()
+  }
+
   // An approval of what it said before can't count for what it says now.
   claim if result == :redirected { @revision > old @revision }
   claim @id == old @id and @author == old @author and @decided_by == old @decided_by

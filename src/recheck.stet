@@ -1,6 +1,7 @@
 // What becomes of a waiting proposal when the records change under it.
 import json { Json }
-import ./changes { Change, Merge }
+import ./changes { Change, Closure, Merge, Move, Nomination, Opening, Removal }
+import ./meaning
 import ./plans { Plan }
 import ./records { Field, FileNumber, Records, Slot, Value }
 
@@ -37,6 +38,40 @@ pub spec fn surviving_value(live: Records, slot: Slot) -> Value? {
   }
 }
 
+spec fn surviving_file(live: Records, file: FileNumber) -> FileNumber {
+  match live.get(Slot { file, field: :status }) {
+    some(:status(:merged_into(survivor))) => survivor
+    else => file
+  }
+}
+
+// The same change, with each merged file's survivor in its place.
+pub spec fn following(change: Change, live: Records) -> Change {
+  match change {
+    :open(it) => :open(Opening { ..it, file: surviving_file(live, it.file) })
+    :add_nominee(it) => :add_nominee(Nomination { ..it, file: surviving_file(live, it.file) })
+    :remove_nominee(it) => :remove_nominee(Removal { ..it, file: surviving_file(live, it.file) })
+    :move(it) => :move(Move { ..it, file: surviving_file(live, it.file) })
+    :merge(it) => :merge(Merge {
+      duplicate: surviving_file(live, it.duplicate),
+      survivor: surviving_file(live, it.survivor),
+    })
+    :close(it) => :close(Closure { ..it, file: surviving_file(live, it.file) })
+  }
+}
+
+// Whether a merge has made one file of two that the changes name.
+spec fn has_joined_files(list: [Change], live: Records) -> Bool {
+  any a: FileNumber {
+    any b: FileNumber {
+      meaning.names(list, a)
+        and meaning.names(list, b)
+        and a != b
+        and surviving_file(live, a) == surviving_file(live, b)
+    }
+  }
+}
+
 // Whether the change says that a file was opened in error, and that file has since been merged.
 spec fn is_stale_error(change: Change, live: Records) -> Bool {
   change is :close(closure)
@@ -56,6 +91,20 @@ pub fn verdict(list: [Change], plan: Plan, live: Records) -> Verdict {
   claim if result is :redirected(_) {
     every change in list { not is_stale_error(change, live) }
   }
+
+  // It's redirected whenever it can be, and then says the same of the surviving files.
+  claim (result is :redirected(_))
+    == (not plans.holds(plan, live)
+      and (every slot, reliance in plan { surviving_value(live, slot) == reliance.was })
+      and (every change in list { not is_stale_error(change, live) })
+      and not has_joined_files(list, live))
+
+  claim if result is :redirected(new) {
+    new.changes == list.map(change => following(change, live))
+      and changes.is_plan_for(new.plan, new.changes, live)
+  }
+
+  claim if result is :returned(reasons) { not reasons.is_empty() }
 
   if plan.all((slot, reliance) => live.get(slot) == reliance.was) { return :still_applies }
 
@@ -115,10 +164,23 @@ fn error_closures(list: [Change], live: Records) -> List<Reason> {
 }
 
 fn joined_files(list: [Change], live: Records) -> List<Reason> {
+  claim result.is_empty() == not has_joined_files(list, live)
+
   files = changes.files_of(list)
-  files.filter_map(duplicate => {
-    survivor = try merged_into(duplicate, live)
-    if files.count(file => survivor_of(file, live) == survivor) == 1 { return none }
-    Reason.files_joined(Merge { duplicate, survivor })
-  })
+  var found = List<Reason>()
+  for at, duplicate in files {
+    invariant found.is_empty() == every earlier in files[..at] {
+      surviving_file(live, earlier) == earlier or every file in files {
+        file == earlier or surviving_file(live, file) != surviving_file(live, earlier)
+      }
+    }
+
+    survivor = survivor_of(duplicate, live)
+    if survivor != duplicate
+        and files.any(file => file != duplicate and survivor_of(file, live) == survivor) {
+      found.push(:files_joined(Merge { duplicate, survivor }))
+    }
+  }
+
+  found
 }
