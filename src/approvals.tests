@@ -100,6 +100,31 @@ test "of two rival proposals that are approved at once, one applies and one is r
   })
 }
 
+test "an approval that races a withdrawal and a new proposal applies or doesn't, and misses nothing" {
+  set_time_limit(2m)
+  with_office(office => {
+    _ = office.enact([open("A")])
+    id = propose(office.clerk, [move("A", 2)])
+    replies = simulate(only: [], () => tasks.map_index(3, at => match at {
+      0 => scenes.approve(office.officer, id)
+      1 => scenes.withdraw(office.clerk, id)
+      else => scenes.try_to_propose(office.supervisor, [move("A", 3)])
+    }))
+
+    is_approved = replies[0].status() == 200
+    expect replies.map(reply => reply.status())
+      == if is_approved { [200, 409, 201] } else { [409, 200, 201] }
+    expect office.proposal(id).text_at("state")
+      == if is_approved { "approved" } else { "withdrawn" }
+    village = office.file("A").int_at("village")
+    expect village == if is_approved { 2 } else { 1 }
+
+    late = office.proposal(replies[2].int_at("id"))
+    expect late.text_at("state")
+      == if late.int_at("relies_on.1.was.village") == village { "waiting" } else { "returned" }
+  })
+}
+
 test "whatever fails, an approval happens whole or not at all, and a retry finishes it" {
   set_time_limit(5m)
   with_office(office => {
