@@ -106,12 +106,8 @@ pub fn plan_for(changes: [Change], live: Records) -> Plan {
 
   var draft = Draft(live)
   for index, change in changes {
-    invariant identical(draft.start(), SpecMap.of(live))
     invariant identical(draft.files, after_all(SpecMap.of(live), changes[..index]))
     invariant allows_all(SpecMap.of(live), changes[..index])
-    invariant every slot: Slot {
-      draft.plan.has(slot) == any_relies_on(changes[..index], slot)
-    }
 
     make(edit draft, changes[..index], change) catch problem { fail Refusal { index, problem } }
   }

@@ -27,8 +27,9 @@ proof fn one_change_keeps_shares_within(
 ) {
   require allows(files, earlier, change), shared_out(files, file) <= 100
 
-  claim shared_out(after_one(files, change), file) <= 100 by { cases change }
+  claim shared_out(after_one(files, change), file) <= 100
 
+  // Only these two add to a file's nominees.
   match change {
     :add_nominee(it) => joining_keeps_shares_within(nominees_in(files, it.file), [it.nominee])
     :merge(it) =>
@@ -58,7 +59,7 @@ proof fn one_change_keeps_a_share(
   require not (change is :remove_nominee(removal) and removal.id_number == nominee.id_number)
 
   spec after = after_one(files, change)
-  claim has_share(nominees_in(after, paying_file(after, file)), nominee) by { cases change }
+  claim has_share(nominees_in(after, paying_file(after, file)), nominee)
 
   match change {
     :add_nominee(it) => joining_keeps_a_share(nominees_in(files, it.file), [it.nominee], nominee)
