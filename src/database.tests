@@ -168,3 +168,25 @@ test "the database refuses an approval that's partly made, or leaves a proposal 
       == "proposals_wait_on_live_values"
   })
 }
+
+test "an approval that the database refuses at the commit gets 500, and leaves no trace" {
+  with_office(office => {
+    id = propose(office.clerk, [open("A")])
+
+    // The server skips a member that it doesn't know, so it won't write all that this plan says.
+    expect rule_broken_by([
+      "update proposal set revision = 2",
+      """
+        update reliance set becomes = jsonb_set(becomes, array['pensioner', 'title'], '"Smt"')
+        where field = 'pensioner'
+        """,
+    ]) is none
+
+    expect scenes.approve(office.officer, id, revision: 2).status() == 500
+    expect office.file("A").status() == 404 and office.proposal(id).text_at("state") == "waiting"
+
+    // Text that Postgres can't store is still the caller's fault.
+    expect office.officer.post("/proposals/{id}/reject", `{"revision":2,"note":"a\u0000"}`).status()
+      == 400
+  })
+}

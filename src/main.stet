@@ -2,6 +2,7 @@
 // number of copies can share the database. NOTES.md lists the rules that must always hold.
 
 import cores
+import error
 import keys
 import settings
 import system
@@ -39,6 +40,16 @@ fn add_routes(edit router: http.Router<Text>) {
   router.health("/healthz", () => true)
 }
 
+// Requests are checked before they reach the database. So if one of its rules refuses a write, the
+// fault is ours, and the usual 400 would blame the caller.
+fn error_reply(request: http.Request, e: error.Error) -> http.Response {
+  if e.cause is :constraint(name) and not name.is_empty() {
+    return http.json_errors(request, error.new(500, "a write broke one of the database's rules"))
+  }
+
+  http.json_errors(request, e)
+}
+
 // HOSTS lists the names that the server answers to, and DATABASE_URL names the database.
 pub fn main() {
   system.private_file_modes()  // so that this machine's other users can't read what it saves
@@ -70,7 +81,7 @@ pub fn main() {
         port,
         http_config,
         request => access.sign_in(request, admin_token),
-        http.json_errors,
+        error_reply,
         add_routes,
       )
     }
