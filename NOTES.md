@@ -44,6 +44,10 @@
 - A returned proposal stays returned, even if the value changes back. It can be rejected or withdrawn.
 - If someone edits the tables directly, a proposal that relied on the old value is rechecked when an
   officer tries to approve it, and that request gets 409 `out_of_date`.
+- A proposal whose stored changes and plan disagree can't be approved, and that request gets 500. It
+  can still be rejected or withdrawn.
+- A write that breaks one of the database's rules is rolled back, and gets 500. The log names the
+  rule, though it may give the status as 400.
 - The backlog has the waiting and the returned proposals, oldest first. Each counts in every village
   that one of its files is now in, and every village that it would put one in.
 - Everyone in the office sees every file and proposal. An account's role never changes, and revoking

@@ -78,23 +78,49 @@ A proposal's changes are made in order. Each relies on the status of the files t
 | `author_has_left` | Its author's token is revoked, so an officer has to reject it |
 
 ## What's proved, and what's tested
-**Proved,** of the functions that decide, for any proposal and any records that they're given:
-- An approval is never by the proposal's author, and is only of a waiting proposal, at the revision
-  that the officer named. Only the author can resubmit, and that or a redirect raises the revision.
-- A proposal that passes those tests is applied exactly when every value that it relied on is
-  unchanged. The result has all of its planned values, and no other difference.
-- A recheck leaves a proposal alone exactly when those values are unchanged. Otherwise it returns it,
-  unless the surviving files have all of them. A closure for `opened_in_error` never follows a merge.
-- If two proposals each apply, and neither changes a value that the other relies on, they both apply
-  in either order and leave the same records.
-- When two lists of nominees are combined, for a merge or a new nominee, everyone keeps their share,
-  nobody else gains one, and the total is at most 100.
+The numbers are those of the rules in NOTES.md.
 
-**Checked by the database on each write:** a proposal isn't decided by its author, a decision is
-final, a file's shares come to at most 100, and a closed or merged file's own row never changes.
+**Proved,** for any proposal and any records. src/meaning.stet says what each kind of change means,
+the code is proved to do just that, and src/rules.stet proves the rules of it.
+- (1, 5) An approval is never by the proposal's author, and is only of a waiting proposal, at the
+  revision that the request named. Only the author can resubmit, and that or a redirect raises the
+  revision.
+- A waiting or returned proposal can be rejected by anyone but its author, at its current revision,
+  and withdrawn by its author alone. No other can be either. A decision doesn't alter what it says.
+- Changes get a plan exactly when the files allow each in turn. It relies on just the values in the
+  table above, and no other value has a say in what they do.
+- (2) An approval's result has every change that the officer read, and no other difference. It goes
+  ahead exactly when the values that it relied on are unchanged. A proof can't see the database, so
+  that the stored plan belongs to the stored changes is checked at each approval.
+- (3) A recheck leaves a proposal alone exactly when those values are unchanged. Otherwise it's
+  redirected exactly when the surviving files have all of them, no two of its files have become one,
+  and it doesn't close a merged file as `opened_in_error`. It then says the same of the surviving
+  files. Any other is returned, with at least one reason.
+- (4) If two proposals each apply, and neither changes a value that the other relies on, they both
+  apply in either order and leave the same records.
+- (6) A nominee whom a proposal doesn't remove keeps their share, in their file or in its survivor.
+  Of one who's in both, the survivor's entry stays. No file's shares go over 100, and no file's
+  pensioner ever changes.
+- (7) No approval's result differs in a closed or merged file, or in its nominees.
 
-**Only tested:** which values each kind of change relies on and sets, and so that the nominees of a
-closed file stay as they are; that a proposal which can follow a merge does, and what it then says;
-finding the proposals to recheck; loading and saving; sign-in and roles; and the backlog. The tests
-compare the server with a plain model, crash it and its connections during an approval, and race two
-real copies. They also run an approval that redirects 240 of the largest proposals, in about 3 s.
+The proofs are about values in memory, and about calls that don't panic. They stop at sign-in and at
+the SQL: they take the caller, and the rows that were loaded, as given.
+
+**Checked by the database,** whoever writes, short of a `truncate` or turning its triggers off:
+- (1) A proposal isn't decided by its author, and a decision is final.
+- (2) When an approval commits, the records have every value in its plan.
+- (3) When an approval commits, no proposal is left waiting on the old value of a field that it
+  changed. A new or resubmitted proposal relies on the live values.
+- (5) A proposal's changes and its plan are only replaced along with a higher revision.
+- (6) A file's shares come to at most 100.
+- (7) A closed or merged file's row and nominees never change. No file is deleted or renumbered.
+
+It doesn't stop someone with access to the tables from editing an open file.
+
+**Only tested:** loading and saving, and so that an approval writes nothing beyond its plan; sign-in
+and roles; which problem a refusal names, and the reasons given for a return; the checks on villages,
+dates of birth and the number waiting; the history; and the backlog. The tests compare the server
+with a plain model on random days of proposing, approving, rejecting, withdrawing and resubmitting,
+backlog included. They crash it and its connections during an approval, race an approval with other
+requests, and race two real copies. They also run an approval that redirects 240 of the largest
+proposals, in about 6 s.
