@@ -106,7 +106,7 @@ the code is proved to do just that, and src/rules.stet proves the rules of it.
 The proofs are about values in memory, and about calls that don't panic. They stop at sign-in and at
 the SQL: they take the caller, and the rows that were loaded, as given.
 
-**Checked by the database,** whoever writes, short of a `truncate` or turning its triggers off:
+**Checked by the database,** whichever route or program writes:
 - (1) A proposal isn't decided by its author, and a decision is final.
 - (2) When an approval commits, the records have every value in its plan.
 - (3) When an approval commits, no proposal is left waiting on the old value of a field that it
@@ -115,7 +115,8 @@ the SQL: they take the caller, and the rows that were loaded, as given.
 - (6) A file's shares come to at most 100.
 - (7) A closed or merged file's row and nominees never change. No file is deleted or renumbered.
 
-It doesn't stop someone with access to the tables from editing an open file.
+These catch mistakes. Someone with access to the tables can still edit an open file, and can get round
+the checks on purpose, as by `truncate` or by deleting a proposal and making it again.
 
 **Only tested:** loading and saving, and so that an approval writes nothing beyond its plan; sign-in
 and roles; which problem a refusal names, and the reasons given for a return; the checks on villages,
