@@ -5,6 +5,7 @@ import tasks
 import server/scenarios
 import server/test_db
 import ./changes { Change }
+import ./records { FileNumber }
 import ./samples { close, merge, move, nominate, open }
 import ./scenes { database_accepts, propose, with_office }
 
@@ -48,6 +49,25 @@ test "a proposal follows one merge after another" {
 
     expect scenes.approve(office.officer, id, revision: 3).status() == 200
     expect office.file("A").text_at("status.closed") == "deceased"
+  })
+}
+
+// Two people notice the same pair of files, and each picks a different one to keep.
+test "closing a file as opened in error is returned once it's the pensioner's only file" {
+  with_office(office => {
+    _ = office.enact([open("A"), open("B"), open("C"), nominate("C", "N1", 100)])
+    closing = propose(office.supervisor, [close("A", :opened_in_error)])
+
+    // Merging B changes none of A's fields.
+    duplicate: FileNumber = each("B", "C")
+    expect office.enact([merge(duplicate, "A")]).json_at("rechecked")
+      == json.encode([Rechecked { id: closing, outcome: :returned }])
+    expect office.proposal(closing).json_at("return_reasons")
+      == `[{"type":"error_closure_merged","duplicate":`
+        + json.quote(duplicate)
+        + `,"survivor":"A"}]`
+    expect scenes.approve(office.officer, closing).text_at("code") == "not_waiting"
+    expect office.file("A").text_at("status") == "open"
   })
 }
 
