@@ -114,6 +114,11 @@ fn heir(cabinet: Cabinet, file: Int) -> Int {
   }
 }
 
+// The other files that merges have made one with this one.
+fn merged_with(cabinet: Cabinet, file: Int) -> Set<Int> {
+  Set.of(cabinet.keys().filter(other => other != file and heir(cabinet, other) == heir(cabinet, file)))
+}
+
 fn Paper.look_again(edit self, cabinet: Cabinet) {
   files = @edits.flat_map(files_in)
   is_same = @edits.all(each => files_in(each).all(file => {
@@ -121,7 +126,12 @@ fn Paper.look_again(edit self, cabinet: Cabinet) {
   }))
 
   has_joined = files.any(a => files.any(b => a != b and heir(cabinet, a) == heir(cabinet, b)))
-  is_moot = @edits.any(each => each is :close(file, true) and heir(cabinet, file) != file)
+
+  // Whoever calls a file a mistake has judged that file, and not any that's joined to it later.
+  is_moot = @edits.any(each => {
+    each is :close(file, true) and merged_with(cabinet, file) != merged_with(@found, file)
+  })
+
   if not is_same or has_joined or is_moot {
     @stage = :returned
   } else if files.any(file => heir(cabinet, file) != file) {
