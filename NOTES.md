@@ -20,12 +20,14 @@
 1. Nobody approves their own proposal.
 2. The live records change only by an approved proposal, which applies completely or leaves no trace.
 3. A proposal is returned to its author if any value that it relied on has changed, and not for a
-   change to anything else.
+   change to anything else, except by rule 8.
 4. Proposals that touch unrelated fields give the same records in either order.
 5. An officer approves only what they read. A proposal that was redirected or rewritten in the
    meantime has to be read again.
 6. A merge loses no nominee, and a file's nominees never share more than the whole pension.
 7. A closed or merged file never changes again.
+8. A waiting proposal that closes a file as `opened_in_error` is returned when a merge joins that file
+   to another, whichever survives, so that a pension isn't stopped because one of two files was a mistake.
 
 ## Other rules
 - A file's number and a nominee's id number are 1 to 32 capital letters, digits and hyphens. The clerk

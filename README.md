@@ -2,9 +2,9 @@
 
 An HTTP service for a district pension office, with its data in Postgres. A clerk proposes changes to
 pensioners' files, and they wait until another officer approves them. In the same transaction as each
-approval, every other proposal on the files that it changed is rechecked. It **still applies**, is
-**redirected** to the file that survived a merge, or is **returned** to its author with the reasons.
-Supervisors see the backlog by village, and what blocks each item.
+approval, every other proposal on the files that it changed or merged is rechecked. It **still
+applies**, is **redirected** to the file that survived a merge, or is **returned** to its author with
+the reasons. Supervisors see the backlog by village, and what blocks each item.
 
 ## Running it
 Build it with `stet release`, which writes the program to out/. It reads `DATABASE_URL` (Postgres 14
@@ -69,11 +69,14 @@ A proposal's changes are made in order. Each relies on the status of the files t
 | `merge` | `duplicate`, `survivor` | Every field of both |
 | `close` | `file`, `reason`: `deceased`, `left_district`, `ineligible` or `opened_in_error` | Nothing else |
 
+Closing a file as `opened_in_error` also relies on no later merge joining it to another, either way.
+
 | An item's `blocked_by` | Means |
 |-|-|
 | `second_officer` | It's waiting for an approval |
 | `no_second_officer` | Nobody but its author could approve it |
 | `contested` | The waiting proposals in `by` would change this `field` of this `file`, so approving one first would return or redirect it |
+| `merge_waiting` | It closes this `file` as `opened_in_error`, and the waiting proposals in `by` would merge another into it, so approving one first would return it |
 | `returned` | It's back with its author, for these `reasons` |
 | `author_has_left` | Its author's token is revoked, so an officer has to reject it |
 
@@ -92,10 +95,11 @@ the code is proved to do just that, and src/rules.stet proves the rules of it.
 - (2) An approval's result has every change that the officer read, and no other difference. It goes
   ahead exactly when the values that it relied on are unchanged. A proof can't see the database, so
   that the stored plan belongs to the stored changes is checked at each approval.
-- (3) A recheck leaves a proposal alone exactly when those values are unchanged. Otherwise it's
-  redirected exactly when the surviving files have all of them, no two of its files have become one,
-  and it doesn't close a merged file as `opened_in_error`. It then says the same of the surviving
-  files. Any other is returned, with at least one reason.
+- (3, 8) A recheck returns a proposal that closes a file as `opened_in_error`, if that file is merged
+  or the approval merged another into it. It leaves any other alone exactly when those values are
+  unchanged. Otherwise that one is redirected exactly when the surviving files have all of them and
+  no two of its files have become one. It then says the same of the surviving files. The rest are
+  returned, with at least one reason.
 - (4) If two proposals each apply, and neither changes a value that the other relies on, they both
   apply in either order and leave the same records.
 - (6) A nominee whom a proposal doesn't remove keeps their share, in their file or in its survivor.

@@ -13,7 +13,8 @@ import ./proposals { Outcome, Proposal }
 pub data Rechecked is Json { id: Int, outcome: Outcome }
 
 // Returns the approved proposal, and what became of each other that was waiting on a file that it
-// changed. Returns none if it was out of date, which takes an edit behind this service's back.
+// changed or merged into. Returns none if it was out of date, which takes an edit behind this
+// service's back.
 pub fn approve(
   edit tx: Tx,
   officer: AccountId,
@@ -44,11 +45,13 @@ pub fn approve(
   file_store.apply(edit tx, approval)
   proposal_store.save(edit tx, proposal, approved, Event { action: :approved, actor: officer })
 
-  others = proposal_store.waiting_on(edit tx, plans.changed_files(proposal.plan))
-  (approved, recheck_all(edit tx, others, officer, cause: id))
+  survivors = proposal.changes.filter_map(change => change.survivor())
+  others = proposal_store.waiting_on(edit tx, plans.changed_files(proposal.plan) + survivors)
+  (approved, recheck_all(edit tx, others, officer, cause: approved))
 }
 
-fn recheck_all(edit tx: Tx, ids: [Int], actor: AccountId, cause: Int?) -> List<Rechecked> {
+// `cause` is the proposal that has just been approved.
+fn recheck_all(edit tx: Tx, ids: [Int], actor: AccountId, cause: Proposal?) -> List<Rechecked> {
   var rechecked = List<Rechecked>()
 
   // A batch at a time, so that memory doesn't grow with the number that are waiting.
@@ -57,7 +60,7 @@ fn recheck_all(edit tx: Tx, ids: [Int], actor: AccountId, cause: Int?) -> List<R
     live = file_store.load(edit tx, waiting.flat_map(each => changes.files_of(each.changes)))
     for before in waiting {
       var after = copy before
-      outcome = after.recheck(live)
+      outcome = after.recheck(live, cause?.changes else [])
       rechecked.push(Rechecked { id: before.id, outcome })
       action: Action = match outcome {
         :still_applies => continue
@@ -65,7 +68,7 @@ fn recheck_all(edit tx: Tx, ids: [Int], actor: AccountId, cause: Int?) -> List<R
         :returned => :returned
       }
 
-      proposal_store.save(edit tx, before, after, Event { action, actor, cause })
+      proposal_store.save(edit tx, before, after, Event { action, actor, cause: cause?.id })
     }
   }
 

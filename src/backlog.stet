@@ -41,6 +41,7 @@ type Blocker =
   | second_officer     // It needs an approval, and there's someone who could give it.
   | no_second_officer  // Nobody but its author could.
   | contested(Contest)
+  | merge_waiting(Mergers)
   | returned(Return)
   | author_has_left  // Nobody can resubmit it, so an officer has to reject it.
 
@@ -49,6 +50,10 @@ Blocker is Json { tag = :member("type") }
 // Approving any of these waiting proposals first would change a value that the item relies on, and
 // so return it or redirect it.
 data Contest is Row { file: FileNumber, field: Field, by: List<Int> }
+
+// The item closes this file as opened in error. These waiting proposals would merge another into
+// it, so approving any of them first would return the item.
+data Mergers is Row { file: FileNumber, by: List<Int> }
 
 data Return { reasons: List<Reason> }
 
@@ -76,18 +81,23 @@ fn show_village(_: Supervisor, edit tx: Tx, village: Int, paging: owned.Wanted<5
     where proposal.id in (select proposal_id from backlog where village_id = {village})
     """
   page = tx.page<ItemRow>(rows, "id", paging.page())
-  contests = contests_of(edit tx, page.items.map(row => row.summary.id))
+  ids = page.items.map(row => row.summary.id)
+  (contests, mergers) = (contests_of(edit tx, ids), mergers_of(edit tx, ids))
   items = page.items.map(row => {
     Item {
       proposal: row.summary,
-      blocked_by: blockers_of(row, contests.get(row.summary.id) else []),
+      blocked_by: blockers_of(
+        row,
+        contests.get(row.summary.id) else [],
+        mergers.get(row.summary.id) else [],
+      ),
     }
   })
 
   Page { items, next: page.next }
 }
 
-fn blockers_of(row: ItemRow, contests: [Contest]) -> List<Blocker> {
+fn blockers_of(row: ItemRow, contests: [Contest], mergers: [Mergers]) -> List<Blocker> {
   var blockers = List<Blocker>()
   if row.summary.state == :returned {
     blockers.push(:returned(Return { reasons: row.return_reasons.value }))
@@ -95,6 +105,7 @@ fn blockers_of(row: ItemRow, contests: [Contest]) -> List<Blocker> {
   } else {
     blockers.push(if row.has_second_officer { :second_officer } else { :no_second_officer })
     for contest in contests { blockers.push(:contested(contest)) }
+    for each in mergers { blockers.push(:merge_waiting(each)) }
   }
 
   blockers
@@ -127,4 +138,25 @@ fn contests_of(edit tx: Tx, ids: [Int]) -> Map<Int, List<Contest>> {
   }
 
   contests
+}
+
+data MergersRow is Row { proposal_id: Int, mergers: Mergers }
+
+// Returns the waiting merges into each file that one of these proposals closes as opened in error.
+fn mergers_of(edit tx: Tx, ids: [Int]) -> Map<Int, List<Mergers>> {
+  rows = tx.all<MergersRow>("""
+    select closure.proposal_id, file_number as file, array_agg(rival.id order by rival.id) as by
+    from reliance closure
+      join reliance other using (file_number, field)
+      join proposal rival on rival.id = other.proposal_id
+    where closure.proposal_id = any({ids})
+      and closure.becomes #>> array['status', 'closed'] = 'opened_in_error'
+      and rival.id <> closure.proposal_id and rival.state = 'waiting'
+      and rival.changes @> jsonb_build_array(jsonb_build_object('survivor', file_number))
+    group by closure.proposal_id, file order by file
+    """)
+
+  var mergers = Map<Int, List<Mergers>>()
+  for row in take rows { mergers.get_or_insert(row.proposal_id, []).push(row.mergers) }
+  mergers
 }

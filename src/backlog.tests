@@ -1,6 +1,6 @@
 import keys
 import server/scenarios
-import ./samples { close, move, nominate, open }
+import ./samples { close, merge, move, nominate, open }
 import ./scenes { Office, admin, approve, propose, reject, with_office, withdraw }
 
 with scenarios
@@ -58,6 +58,18 @@ test "the backlog names the proposals that would upset an item, and why one was 
     expect blockers(office, 0)
       == `[{"type":"returned","reasons":[{"type":"value_changed","file":"A","field":"status",`
         + `"was":{"status":"open"},"now":{"status":{"closed":"deceased"}}}]}]`
+  })
+}
+
+test "the backlog warns of a merge into a file that an item closes as opened in error" {
+  with_office(office => {
+    _ = office.enact([open("A"), open("B")])
+    for change in [close("A", :opened_in_error), close("A"), merge("B", "A")] {
+      _ = propose(office.clerk, [change])
+    }
+
+    expect blockers(office, 0).ends_with(`{"type":"merge_waiting","file":"A","by":[4]}]`)
+    expect blockers(office, 1).ends_with(`"field":"status","by":[2]}]`)
   })
 }
 

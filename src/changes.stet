@@ -87,6 +87,11 @@ pub fn Change.destination(self) -> VillageId? {
   }
 }
 
+// The file that this change merges another into.
+pub fn Change.survivor(self) -> FileNumber? {
+  if self is :merge(merge) { merge.survivor } else { none }
+}
+
 // Whether the plan relies on just the live values that the changes do, and makes of them just what
 // the changes would.
 pub spec fn is_plan_for(plan: Plan, list: [Change], live: Records) -> Bool {

@@ -116,7 +116,9 @@ fn heir(cabinet: Cabinet, file: Int) -> Int {
 
 // The other files that merges have made one with this one.
 fn merged_with(cabinet: Cabinet, file: Int) -> Set<Int> {
-  Set.of(cabinet.keys().filter(other => other != file and heir(cabinet, other) == heir(cabinet, file)))
+  Set.of(
+    cabinet.keys().filter(other => other != file and heir(cabinet, other) == heir(cabinet, file))
+  )
 }
 
 fn Paper.look_again(edit self, cabinet: Cabinet) {

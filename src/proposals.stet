@@ -88,14 +88,19 @@ pub fn Approval.approved(self) -> Proposal {
 pub type Outcome = still_applies | redirected | returned
 pub Outcome is Json
 
-pub fn Proposal.recheck(edit self, live: Records) -> Outcome {
+// `approved` is the changes that have just been made to the records.
+pub fn Proposal.recheck(edit self, live: Records, approved: [Change]) -> Outcome {
   require @state == :waiting
 
   // It's left alone if nothing that it relied on has changed, and it never waits on an old value.
-  claim (result == :still_applies) == plans.holds(old @plan, live)
+  claim (result == :still_applies)
+    == (plans.holds(old @plan, live) and not recheck.has_stale_error(old @changes, live, approved))
   claim if result == :still_applies { identical(self, old self) }
   claim @state == if result == :returned { State.returned } else { State.waiting }
   claim if @state == :waiting { plans.holds(@plan, live) }
+
+  // Nor does it go on calling a file a mistake once a merge has joined that file to another.
+  claim if recheck.has_stale_error(old @changes, live, approved) { result == :returned }
 
   // It follows a merge only if the surviving file has every value that it relied on.
   claim if result == :redirected {
@@ -117,7 +122,7 @@ pub fn Proposal.recheck(edit self, live: Records) -> Outcome {
   claim if result == :redirected { @revision > old @revision }
   claim @id == old @id and @author == old @author and @decided_by == old @decided_by
 
-  match take recheck.verdict(@changes, @plan, live) {
+  match take recheck.verdict(@changes, @plan, live, approved) {
     :still_applies => :still_applies
     :redirected(new) => {
       @changes = new.changes

@@ -14,7 +14,7 @@ pub data Redirection { changes: List<Change>, plan: Plan }
 pub type Reason =
   | value_changed(Difference)
   | files_joined(Merge)          // It treats these as two people, and they're now one.
-  | error_closure_merged(Merge)  // It says that the duplicate was opened in error.
+  | error_closure_merged(Merge)  // It says that one of these was opened in error.
 
 pub Reason is Json {
   tag = :member("type")
@@ -72,31 +72,35 @@ spec fn has_joined_files(list: [Change], live: Records) -> Bool {
   }
 }
 
-// Whether the change says that a file was opened in error, and that file has since been merged.
-spec fn is_stale_error(change: Change, live: Records) -> Bool {
-  change is :close(closure)
-    and closure.reason == :opened_in_error
-    and live.get(Slot { file: closure.file, field: :status }) is some(:status(:merged_into(_)))
+// Whether the changes say that a file was opened in error, and it has since been merged into
+// another, or `approved` has merged another into it.
+pub spec fn has_stale_error(list: [Change], live: Records, approved: [Change]) -> Bool {
+  any change in list {
+    change is :close(closure)
+      and closure.reason == :opened_in_error
+      and (live.get(Slot { file: closure.file, field: :status }) is some(:status(:merged_into(_)))
+        or any other in approved { other is :merge(merge) and merge.survivor == closure.file })
+  }
 }
 
 // `live` has to have every file that the changes name, and any that those were merged into.
-pub fn verdict(list: [Change], plan: Plan, live: Records) -> Verdict {
-  claim (result is :still_applies) == plans.holds(plan, live)
+// `approved` is the changes that have just been made to it.
+pub fn verdict(list: [Change], plan: Plan, live: Records, approved: [Change]) -> Verdict {
+  claim (result is :still_applies)
+    == (plans.holds(plan, live) and not has_stale_error(list, live, approved))
   claim if result is :redirected(new) { plans.holds(new.plan, live) }
   claim if result is :redirected(_) {
     every slot, reliance in plan { surviving_value(live, slot) == reliance.was }
   }
 
-  // A pension isn't stopped because its duplicate was a mistake.
-  claim if result is :redirected(_) {
-    every change in list { not is_stale_error(change, live) }
-  }
+  // A pension isn't stopped because one of its two files was a mistake.
+  claim if has_stale_error(list, live, approved) { result is :returned(_) }
 
   // It's redirected whenever it can be, and then says the same of the surviving files.
   claim (result is :redirected(_))
     == (not plans.holds(plan, live)
       and (every slot, reliance in plan { surviving_value(live, slot) == reliance.was })
-      and (every change in list { not is_stale_error(change, live) })
+      and not has_stale_error(list, live, approved)
       and not has_joined_files(list, live))
 
   claim if result is :redirected(new) {
@@ -106,9 +110,12 @@ pub fn verdict(list: [Change], plan: Plan, live: Records) -> Verdict {
 
   claim if result is :returned(reasons) { not reasons.is_empty() }
 
-  if plan.all((slot, reliance) => live.get(slot) == reliance.was) { return :still_applies }
+  errors = error_closures(list, live, approved)
+  if errors.is_empty() and plan.all((slot, reliance) => live.get(slot) == reliance.was) {
+    return :still_applies
+  }
 
-  reasons = differences(plan, live) + error_closures(list, live) + joined_files(list, live)
+  reasons = differences(plan, live) + errors + joined_files(list, live)
   if not reasons.is_empty() { return :returned(reasons) }
 
   followed = list.map(change => change.renamed(file => survivor_of(file, live)))
@@ -148,15 +155,23 @@ fn differences(plan: Plan, live: Records) -> List<Reason> {
   found
 }
 
-// Every other reason to close a file is about the person, and so it's true of the survivor too.
-fn error_closures(list: [Change], live: Records) -> List<Reason> {
-  claim result.is_empty() == every change in list { not is_stale_error(change, live) }
+// Every other reason to close a file is about the person, and so it's true of both files. A merge
+// may change none of its survivor's fields, so only `approved` can show that there was one.
+fn error_closures(list: [Change], live: Records, approved: [Change]) -> List<Reason> {
+  claim result.is_empty() == not has_stale_error(list, live, approved)
 
   var found = List<Reason>()
   for change in list {
     :close(closure) = change else continue
-    if closure.reason == :opened_in_error and merged_into(closure.file, live) is some(survivor) {
+    if closure.reason != :opened_in_error { continue }
+    if merged_into(closure.file, live) is some(survivor) {
       found.push(:error_closure_merged(Merge { duplicate: closure.file, survivor }))
+    }
+
+    for other in approved {
+      if other is :merge(merge) and merge.survivor == closure.file {
+        found.push(:error_closure_merged(merge))
+      }
     }
   }
 

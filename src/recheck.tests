@@ -11,7 +11,7 @@ fn outcome(waiting: [Change], approved: [Change]) -> Verdict {
     open("FULL"),
     nominate("FULL", "N9", 50),
   ])
-  verdict(waiting, changes.plan_for(waiting, before), records_after(approved, before))
+  verdict(waiting, changes.plan_for(waiting, before), records_after(approved, before), approved)
 }
 
 fn redirected_to(waiting: [Change], approved: [Change]) -> List<Change> {
@@ -25,7 +25,7 @@ fn reasons_for(waiting: [Change], approved: [Change]) -> Text {
     .map(reason => match reason {
       :value_changed(difference) => "{difference.file}.{difference.field.name}"
       :files_joined(pair) => "{pair.duplicate} joined {pair.survivor}"
-      :error_closure_merged(pair) => "{pair.duplicate} in error"
+      :error_closure_merged(pair) => "{pair.duplicate} or {pair.survivor} in error"
     })
     .join(", ")
 }
@@ -33,6 +33,8 @@ fn reasons_for(waiting: [Change], approved: [Change]) -> Text {
 test "a proposal still applies after a change to other fields or files" {
   expect outcome([move("A", 2)], [nominate("A", "N1", 50), move("B", 2)]) is :still_applies
   expect outcome([close("A")], [move("A", 2)]) is :still_applies
+  expect outcome([close("A")], [merge("FULL", "A")]) is :still_applies
+  expect outcome([close("C", :opened_in_error)], [merge("FULL", "A")]) is :still_applies
   expect outcome([move("A", 2)], [merge("FULL", "A")]) is :still_applies
   expect outcome([nominate("A", "N1", 50)], [merge("B", "A")]) is :still_applies
   expect outcome([merge("C", "A")], [merge("B", "A")]) is :still_applies
@@ -65,7 +67,12 @@ test "it's returned if the survivor has others" {
 }
 
 test "it's returned if following the merge would change what it means" {
-  expect reasons_for([close("B", :opened_in_error)], [merge("B", "A")]) == "B in error"
+  expect reasons_for([close(each("A", "B"), :opened_in_error)], [merge("B", "A")])
+    == "B or A in error"
+  expect reasons_for(
+    [close("A", :opened_in_error), move("C", 2)],
+    [merge("B", "A"), merge("C", "FULL")],
+  ) == "B or A in error"
   expect reasons_for([each(merge("A", "B"), merge("B", "A"))], [merge("B", "A")]) == "B joined A"
   expect reasons_for([move("A", 2), close("B")], [merge("B", "A")]) == "B joined A"
   expect reasons_for([move("B", 2), move("C", 3)], [merge("B", "A"), merge("C", "A")])
@@ -99,12 +106,12 @@ test "for every pair of changes, one that still applies does what it would if it
   for first in possible {
     for second in possible {
       (after, plan) = (records_after([first], before), changes.plan_for([second], before))
-      if verdict([second], plan, after) is not :still_applies { continue }
+      if verdict([second], plan, after, [first]) is not :still_applies { continue }
       expect changes.plan_for([second], after) == plan
 
       // If the first wouldn't mind waiting either, the order makes no difference.
       swapped = records_after([second], before)
-      if verdict([first], changes.plan_for([first], before), swapped) is :still_applies {
+      if verdict([first], changes.plan_for([first], before), swapped, [second]) is :still_applies {
         expect records_after([second], after) == records_after([first], swapped)
       }
     }
