@@ -1,6 +1,8 @@
 import keys
-import server/scenarios { anonymous }
-import ./scenes { admin, hire, with_server, with_token }
+import tasks
+import server/scenarios { anonymous, wait }
+import ./samples { open }
+import ./scenes { admin, approve, hire, propose, with_office, with_server, with_token }
 
 with scenarios
 with Keys, keys.KeyChecks = scenes.fake_keys()
@@ -27,5 +29,22 @@ test "a token stops working when it's replaced or revoked" {
     expect admin().get("/accounts").json_at("items")
       == `[{"id":1,"name":"chand","role":"clerk","has_token":false}]`
     expect admin().delete("/accounts/9/token").status() == 404
+  })
+}
+
+test "a token that's replaced while its request is on the way approves nothing" {
+  with_office(office => {
+    id = propose(office.clerk, [open("A")])
+    statuses = tasks.map_index(2, at => {
+      if at == 0 {
+        return approve(office.officer.with_slow_body(2s), id).status()
+      }
+
+      wait(1s)
+      admin().post("/accounts/2/token", "").status()
+    })
+
+    expect statuses == [401, 201]
+    expect office.proposal(id).text_at("state") == "waiting"
   })
 }
