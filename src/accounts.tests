@@ -1,8 +1,12 @@
 import keys
 import tasks
 import server/scenarios { anonymous, wait }
-import ./samples { open }
-import ./scenes { admin, approve, hire, propose, with_office, with_server, with_token }
+import server/test_db
+import ./samples { move, open }
+import ./scenes {
+  admin, approve, hire, propose, reject, resubmit, try_to_propose, with_office, with_server,
+  with_token,
+}
 
 with scenarios
 with Keys, keys.KeyChecks = scenes.fake_keys()
@@ -46,5 +50,46 @@ test "a token that's replaced while its request is on the way approves nothing" 
 
     expect statuses == [401, 201]
     expect office.proposal(id).text_at("state") == "waiting"
+  })
+}
+
+// Each write to a proposal adds to its history.
+fn writes_so_far() -> Text? {
+  test_db.rows("select (select count(*) from history) + (select count(*) from village)")[0][0]
+}
+
+test "a write is saved only if the token that sent it is still its account's" {
+  with_office(office => {
+    _ = office.enact([open("A")])
+    returned = propose(office.supervisor, [move("A", 3)])
+    _ = office.enact([move("A", 2)])
+    waiting = propose(office.clerk, [open("B")])
+    before = writes_so_far()
+
+    (is_revoked, is_replaced, route) = (each(false, true), each(false, true), each(0..6))
+    slow = office.supervisor.with_slow_body(2s)
+    statuses = tasks.map_index(2, at => {
+      if at == 0 {
+        reply = match route {
+          0 => try_to_propose(slow, [open("C")])
+          1 => approve(slow, waiting)
+          2 => reject(slow, waiting)
+          3 => resubmit(slow, returned, [move("A", 3)])
+          4 => slow.post("/proposals/{returned}/withdraw", `{ }`)
+          else => slow.post("/villages", `{"name":"Dapoli"}`)
+        }
+
+        return reply.status()
+      }
+
+      wait(1s)
+      if is_revoked { expect admin().delete("/accounts/3/token").status() == 204 }
+      if is_replaced { expect admin().post("/accounts/3/token", "").status() == 201 }
+      0
+    })
+
+    is_lost = is_revoked or is_replaced
+    expect statuses[0] == if is_lost { 401 } else if route is 0 | 5 { 201 } else { 200 }
+    expect (writes_so_far() == before) == is_lost
   })
 }
