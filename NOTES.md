@@ -54,5 +54,6 @@
   that one of its files is now in, and every village that it would put one in.
 - Everyone in the office sees every file and proposal. An account's role never changes, and revoking
   its token leaves its waiting proposals open to approval.
+- Once a token is revoked or replaced, a request with it that was still arriving is refused.
 - A proposal has at most 10 changes, and a file at most 20 nominees. A file takes no new proposal while
   25 are waiting on it, though redirects can bring it more.

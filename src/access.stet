@@ -14,27 +14,38 @@ pub type Role = clerk | officer | supervisor
 pub Role is Json
 pub Role is Row
 
+// Who sent a request. The token is the one that they sent, which may not be theirs for long.
+pub type Bearer = admin | account(id: Int, token_hash: [u8; 32])
+
+// The name that the log and the idempotency keys go by. It outlasts a token.
+fn Bearer.label(self) -> Text {
+  match self {
+    :admin => "admin"
+    :account(id, _) => "{id}"
+  }
+}
+
 // The admin hands out accounts, and has none. They're the library's `Staff`.
 pub const admin_rank = Role.all.size
-pub type Admin = Staff<Text>
+pub type Admin = Staff<Bearer>
 
 data TokenOwner is Row { id: Int, role: Role }
 
 // The admin's token is a setting. Every other is stored, as its hash.
-pub fn sign_in(request: http.SignInRequest, admin_token: keys.Key) -> auth.SignIn<Text> {
+pub fn sign_in(request: http.SignInRequest, admin_token: keys.Key) -> auth.SignIn<Bearer> {
   proof = auth.verify_key("ADMIN_TOKEN", request.bearer(), admin_token) catch e {
     return auth.key_unavailable(e)
   }
 
   if proof is not none {
-    return auth.by_proof_lookup(proof, _ => :found("admin", admin_rank))
+    return auth.by_proof_lookup_with_id(proof, _ => :found(Bearer.admin, admin_rank), Bearer.label)
   }
 
-  auth.by_hash(request.bearer(), hash => {
+  auth.by_hash_with_id(request.bearer(), hash => {
     owner = db.one<TokenOwner>("select id, role from account where token_hash = {hash}")
       else return :unknown
-    :found("{owner.id}", Int(owner.role))
-  })
+    :found(Bearer.account(owner.id, hash), Int(owner.role))
+  }, Bearer.label)
 }
 
 pub type AccountId = distinct Int
@@ -48,16 +59,16 @@ pub type Supervisor = Official<2>  // also sees the backlog, and adds villages
 
 pub fn approving_roles() -> List<Role> { Role.all.filter(role => Int(role) >= Int(Role.officer)) }
 
-pub Official<least> is verbs.Caller<Text> {
+pub Official<least> is verbs.Caller<Bearer> {
   checks = ["admin"] + Role.all.filter(role => Int(role) < least).map(role => role.name)
 
-  fn admit(take by: SignedIn<Text>, _given: (), edit tx: Tx) -> Official<least> {
+  fn admit(take by: SignedIn<Bearer>, _given: (), edit tx: Tx) -> Official<least> {
     // The admin can get a token for any account, so they take no part in the office's work.
-    if by.role == admin_rank { fail error.forbidden("the admin only manages accounts") }
+    :account(id, token_hash) = by.id else fail error.forbidden("the admin only manages accounts")
 
-    // This is read again in the request's transaction, in case the token has just been revoked.
-    id = by.id.to_int() else panic("sign_in names an account by its number")
-    role = tx.one<Role>("select role from account where id = {id} and token_hash is not null")
+    // This is read again in the request's transaction, in case the token has just been revoked or
+    // replaced.
+    role = tx.one<Role>("select role from account where id = {id} and token_hash = {token_hash}")
       else fail error.new(401, "that token has been revoked")
     if Int(role) < least { fail error.forbidden("that takes a higher role") }
     Official { id: AccountId(id) }

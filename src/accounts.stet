@@ -7,10 +7,10 @@ import server/http
 import server/owned
 import server/row
 import server/verbs { Verbs }
-import ./access { Admin, Role }
+import ./access { Admin, Bearer, Role }
 import ./names { Name }
 
-pub fn add_routes(edit router: http.Router<Text>) {
+pub fn add_routes(edit router: http.Router<Bearer>) {
   router.query("GET /accounts", list_accounts)
 
   // A token is never stored, so a repeat can't be sent the same one. It gets 409, or a new one.

@@ -93,3 +93,11 @@ test "a write is saved only if the token that sent it is still its account's" {
     expect (writes_so_far() == before) == is_lost
   })
 }
+
+test "a write that's retried with a new token isn't done twice" {
+  with_office(office => {
+    first = propose(office.clerk.with_header("idempotency-key", "k"), [open("A")])
+    renewed = with_token("chand", admin().post("/accounts/1/token", "").text_at("token"))
+    expect propose(renewed.with_header("idempotency-key", "k"), [open("A")]) == first
+  })
+}

@@ -6,13 +6,13 @@ import server/db { Page, Tx }
 import server/http
 import server/owned
 import server/verbs { Verbs }
-import ./access { Supervisor }
+import ./access { Bearer, Supervisor }
 import ./proposal_store { Summary }
 import ./recheck { Reason }
 import ./records { Field, FileNumber }
 import ./villages
 
-pub fn add_routes(edit router: http.Router<Text>) {
+pub fn add_routes(edit router: http.Router<Bearer>) {
   router.query("GET /backlog", show_totals)
   router.query("GET /backlog/:village", show_village)
 }

@@ -4,11 +4,11 @@ import server/db { Page, Tx }
 import server/http
 import server/owned
 import server/verbs { Verbs }
-import ./access { Clerk }
+import ./access { Bearer, Clerk }
 import ./file_store { Filter }
 import ./records { File, FileNumber }
 
-pub fn add_routes(edit router: http.Router<Text>) {
+pub fn add_routes(edit router: http.Router<Bearer>) {
   router.query("GET /files", list_files)
   router.query("GET /files/:number", show_file)
 }

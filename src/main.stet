@@ -9,7 +9,7 @@ import system
 import server/config
 import server/db { Db }
 import server/http
-import ./access
+import ./access { Bearer }
 import ./accounts
 import ./backlog
 import ./database
@@ -31,7 +31,7 @@ claim never uses Db.write except [
   accounts.revoke_token,
 ]
 
-fn add_routes(edit router: http.Router<Text>) {
+fn add_routes(edit router: http.Router<Bearer>) {
   accounts.add_routes(edit router)
   villages.add_routes(edit router)
   file_routes.add_routes(edit router)

@@ -6,7 +6,7 @@ import server/db { Page, Tx }
 import server/http { Created }
 import server/owned
 import server/verbs { Verbs }
-import ./access { AccountId, Clerk, Officer }
+import ./access { AccountId, Bearer, Clerk, Officer }
 import ./approvals { Rechecked }
 import ./changes { Change }
 import ./file_store
@@ -18,7 +18,7 @@ import ./recheck { Reason }
 import ./records { Field, FileNumber, Value }
 import ./villages
 
-pub fn add_routes(edit router: http.Router<Text>) {
+pub fn add_routes(edit router: http.Router<Bearer>) {
   router.change("POST /proposals", add_proposal)
   router.query("GET /proposals", list_proposals)
   router.query("GET /proposals/:id", show_proposal)

@@ -6,10 +6,10 @@ import server/db { Page, Tx }
 import server/http { Created }
 import server/owned
 import server/verbs { Verbs }
-import ./access { Clerk, Supervisor }
+import ./access { Bearer, Clerk, Supervisor }
 import ./names { Name }
 
-pub fn add_routes(edit router: http.Router<Text>) {
+pub fn add_routes(edit router: http.Router<Bearer>) {
   router.query("GET /villages", list_villages)
   router.change("POST /villages", add_village)
 }
