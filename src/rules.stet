@@ -6,6 +6,7 @@ import ./meaning {
   after_all, after_one, allows, allows_all, any_relies_on, nominees_in, relies_on, status_in,
 }
 import ./plans { Plan }
+import ./recheck
 import ./records { Field, FileNumber, Nominee, Records, Slot, Value }
 
 // The changes leave alone all that they don't rely on.
@@ -111,6 +112,26 @@ pub proof fn ended_files_never_change(
   }
 
   if not list.is_empty() { ended_files_never_change(files, list[..list.size - 1], file) }
+}
+
+// Rule 8 makes no exception to rule 4: a merge into a file relies on it, and so is never unrelated
+// to closing it.
+pub proof fn unrelated_changes_leave_error_closures_alone(
+  before: Records,
+  after: Records,
+  waiting: [Change],
+  approved: [Change],
+) {
+  require allows_all(SpecMap.of(before), waiting)
+  require spares(SpecMap.of(before), waiting, approved),
+    spares(SpecMap.of(before), approved, waiting)
+  require every slot: Slot {
+    after.get(slot) == after_all(SpecMap.of(before), approved).get(slot)
+  }
+
+  claim not recheck.has_stale_error(waiting, after, approved)
+
+  closing_ends_a_file(SpecMap.of(before), waiting)
 }
 
 // No change, not even a merge, makes a file another person's or takes it away.

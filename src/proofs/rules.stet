@@ -83,3 +83,19 @@ proof fn joining_keeps_a_share(kept: [Nominee], added: [Nominee], nominee: Nomin
     has_share(meaning.joined(kept, added), nominee)
   }
 }
+
+proof fn closing_ends_a_file(files: SpecMap<Slot, Value>, list: [Change]) {
+  require allows_all(files, list)
+
+  claim every file: FileNumber {
+    if has_ended(files, file) { has_ended(after_all(files, list), file) }
+  }
+
+  claim every change in list {
+    if change is :close(closure) {
+      has_ended(after_all(files, list), closure.file) and not has_ended(files, closure.file)
+    }
+  }
+
+  if not list.is_empty() { closing_ends_a_file(files, list[..list.size - 1]) }
+}
