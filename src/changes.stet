@@ -112,7 +112,7 @@ pub fn plan_for(changes: [Change], live: Records) -> Plan {
   var draft = Draft(live)
   for index, change in changes {
     invariant identical(draft.files, after_all(SpecMap.of(live), changes[..index]))
-    invariant allows_all(SpecMap.of(live), changes[..index])
+    invariant allows_all(SpecMap.of(live), changes[..index])  // or it would have failed by now
 
     make(edit draft, changes[..index], change) catch problem { fail Refusal { index, problem } }
   }

@@ -75,7 +75,7 @@ pub proof fn unrelated_changes_commute(files: SpecMap<Slot, Value>, a: [Change],
 
   nothing_else_matters(files, after_all(files, a), b)
   nothing_else_matters(files, after_all(files, b), a)
-  nothing_else_changes(files, a)
+  nothing_else_changes(files, a)  // What only the other relies on is as it was.
   nothing_else_changes(files, b)  // The argument is the same for both orders.
   nothing_else_changes(after_all(files, a), b)
   nothing_else_changes(after_all(files, b), a)
