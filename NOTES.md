@@ -13,6 +13,15 @@
   clerk's reading it and submitting, the proposal relies on the new value, and shows that to its officer.
 - **Who stops one person from holding two accounts?** Only the admin, who can also get a token for any
   account. To the service, two accounts are two people.
+- **Can a file that has taken in a duplicate be closed as `opened_in_error`?** Here it can, if that's
+  proposed after the merge, though it may be the pensioner's only file. It could be refused instead.
+- **Can a closure be undone?** Here it can't. The pensioner needs a new file, under a new number.
+- **When are two names the same?** Here, only if they're typed alike. So "amlapur" can be added beside
+  "Amlapur" and never removed, while two real villages can't share a name. A search ignores case, but
+  not how an accent was typed. A name can be all invisible characters. Names could be normalized instead.
+- **Should a full file still take a closure?** Here, 25 waiting proposals keep out even a report of a
+  death, until an officer decides one. Redirects have no such limit, and a few thousand of the largest
+  proposals on one file would take its merge past the 30 s that a request has.
 - **What is a family?** Here, a pensioner's file and the nominees in it. A nominee has no file of
   their own. One proposal may change several files, as when a couple moves.
 

@@ -122,10 +122,13 @@ the SQL: they take the caller, and the rows that were loaded, as given.
 These catch mistakes. Someone with access to the tables can still edit an open file, and can get round
 the checks on purpose, as by `truncate` or by deleting a proposal and making it again.
 
-**Only tested:** loading and saving, and so that an approval writes nothing beyond its plan; sign-in
-and roles; which problem a refusal names, and the reasons given for a return; the checks on villages,
-dates of birth and the number waiting; the history; and the backlog. The tests compare the server
-with a plain model on random days of proposing, approving, rejecting, withdrawing and resubmitting,
-backlog included. They crash it and its connections during an approval, race an approval with other
-requests, and race two real copies. They also run an approval that redirects 240 of the largest
-proposals, in about 6 s.
+**Only tested:** loading and saving, and so that an approval writes nothing beyond its plan; that it
+finds the proposals to recheck and tells each what was approved, which rule 8 depends on; that an
+author's valid resubmission is accepted; sign-in and roles; which problem a refusal names, and the
+reasons given for a return; the checks on villages, dates of birth and the number waiting; the
+history; and the backlog.
+
+The tests compare the server with a plain model on random days of proposing, approving, rejecting,
+withdrawing and resubmitting, backlog included. They crash it and its connections during an
+approval, race an approval with other requests, and race two real copies. They also run an approval
+that redirects 240 of the largest proposals, in about 6 s.
