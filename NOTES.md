@@ -1,29 +1,14 @@
 # Notes
 
 ## Open questions about the spec
-- **How does a file come to exist?** The spec doesn't say. Here, opening one is a proposal too, so
-  that nothing reaches the live records on one person's word. There's no bulk import.
-- **What does a proposal rely on?** Here, on whole fields of a file (status, pensioner, village,
-  nominees), as they stood when it was submitted. A file's nominees are one field, since their
-  shares add up. So of two proposals that each add a nominee to one file, the second is returned.
-- **When is a proposal redirected, and when is it returned?** A merge changes the duplicate's status,
-  which every proposal on it relied on. Here, a proposal follows the merge only if the surviving file
-  has every value that it relied on in the duplicate.
-- **Should a proposal rely on what its author saw earlier?** It doesn't. If a file changes between a
-  clerk's reading it and submitting, the proposal relies on the new value, and shows that to its officer.
-- **Who stops one person from holding two accounts?** Only the admin, who can also get a token for any
-  account. To the service, two accounts are two people.
 - **Can a file that has taken in a duplicate be closed as `opened_in_error`?** Here it can, if that's
   proposed after the merge, though it may be the pensioner's only file. It could be refused instead.
-- **Can a closure be undone?** Here it can't. The pensioner needs a new file, under a new number.
 - **When are two names the same?** Here, only if they're typed alike. So "amlapur" can be added beside
   "Amlapur" and never removed, while two real villages can't share a name. A search ignores case, but
   not how an accent was typed. A name can be all invisible characters. Names could be normalized instead.
 - **Should a full file still take a closure?** Here, 25 waiting proposals keep out even a report of a
   death, until an officer decides one. Redirects have no such limit, and a few thousand of the largest
   proposals on one file would take its merge past the 30 s that a request has.
-- **What is a family?** Here, a pensioner's file and the nominees in it. A nominee has no file of
-  their own. One proposal may change several files, as when a couple moves.
 
 ## Rules that must always hold
 1. Nobody approves their own proposal.
@@ -39,6 +24,18 @@
    to another, whichever survives, so that a pension isn't stopped because one of two files was a mistake.
 
 ## Other rules
+- A file is opened by a proposal, so that nothing reaches the live records on one person's word.
+  There's no bulk import.
+- A family is one file: a pensioner and the nominees in it. A nominee has no file of their own. One
+  proposal may change several files, as when a couple moves.
+- A closure is final. A pensioner whose file was closed needs a new one, under a new number.
+- A proposal relies on whole fields (status, pensioner, village, nominees), as they stood when it was
+  submitted, which may be after its author read them. So of two proposals that each add a nominee to
+  one file, the second is returned.
+- A proposal follows a merge only if the surviving file has every value that it relied on in the
+  duplicate. `?file=` then finds it only under the files that it now names.
+- The admin is trusted, and so is whoever can edit the tables. The admin can get a token for any
+  account, and to the service two accounts are two people.
 - A file's number and a nominee's id number are 1 to 32 capital letters, digits and hyphens. The clerk
   chooses a file's, and it's never used again.
 - A date of birth is from 1850 to today, in UTC. No change corrects it or a name: open the right file,
@@ -62,7 +59,7 @@
 - The backlog has the waiting and the returned proposals, oldest first. Each counts in every village
   that one of its files is now in, and every village that it would put one in.
 - Everyone in the office sees every file and proposal. An account's role never changes, and revoking
-  its token leaves its waiting proposals open to approval.
+  its token leaves its waiting proposals open to approval, since a second officer judges them.
 - Once a token is revoked or replaced, a request with it that was still arriving is refused.
 - A proposal has at most 10 changes, and a file at most 20 nominees. A file takes no new proposal while
   25 are waiting on it, though redirects can bring it more.
