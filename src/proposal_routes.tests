@@ -1,9 +1,10 @@
 import keys
 import server/scenarios { anonymous }
 import server/test_db
-import ./samples { merge, move, nominate, open }
+import ./samples { close, merge, move, nominate, open }
 import ./scenes {
-  admin, approve, hire, propose, reject, resubmit, try_to_propose, with_office, withdraw,
+  admin, approve, hire, propose, refusal, reject, resubmit, standing, try_to_propose, with_office,
+  withdraw,
 }
 
 with scenarios
@@ -163,5 +164,33 @@ test "a file takes no more proposals while 25 are waiting on it" {
       == "too_many_waiting"
     _ = withdraw(office.clerk, ids[0])
     expect try_to_propose(office.clerk, [open("B"), open("A")]).status() == 201
+  })
+}
+
+test "a file that has taken in a duplicate can't be closed as opened in error" {
+  with_office(office => {
+    _ = office.enact([open("A"), open("B"), open("C"), open("D")])
+    _ = office.enact([merge("B", "A")])
+    expect refusal(try_to_propose(office.clerk, [close("A", :opened_in_error)]))
+      == (409, "file_has_duplicates", "changes[0]")
+    for change in [close("A", :ineligible), close("C", :opened_in_error)] {
+      expect try_to_propose(office.clerk, [change]).status() == 201
+    }
+
+    expect refusal(try_to_propose(office.clerk, [merge("D", "C"), close("C", :opened_in_error)]))
+      == (409, "file_has_duplicates", "changes[1]")
+  })
+}
+
+test "an error closure that a merge returned can only be resubmitted with another reason" {
+  with_office(office => {
+    _ = office.enact([open("A"), open("B")])
+    id = propose(office.clerk, [close("A", :opened_in_error)])
+    _ = office.enact([merge("B", "A")])
+
+    expect refusal(resubmit(office.clerk, id, [close("A", :opened_in_error)]))
+      == (409, "file_has_duplicates", "changes[0]")
+    expect standing(office.proposal(id)) == (200, "returned", 1)
+    expect standing(resubmit(office.clerk, id, [close("A", :left_district)])) == (200, "waiting", 2)
   })
 }

@@ -108,3 +108,34 @@ pub fn resubmit(author: TestClient, id: Int, list: [Change]) -> Reply {
 pub fn column(page: Reply, path: Str) -> List<Text> {
   List.filled_by(page.int_at("items.size"), at => page.json_at("items.{at}.{path}"))
 }
+
+// Runs the server on rows from before the rules on duplicates and look-alike names. The office is
+// the usual one, and its only village is 1, Amlapur.
+pub fn with_old_office(rows: [Sql], scene: fn(Office)) {
+  office: Sql = """
+    insert into account (name, role)
+    values ('chand', 'clerk'), ('omar', 'officer'), ('sita', 'supervisor');
+    insert into village (name) values ('Amlapur')
+    """
+  test_db.run(main.main, database.Migrations.steps[..18], inserts: [office] + rows, () => {
+    scene(Office {
+      clerk: rehire("chand", 1),
+      officer: rehire("omar", 2),
+      supervisor: rehire("sita", 3),
+    })
+  })
+}
+
+fn rehire(name: Str, account: Int) -> TestClient {
+  with_token(name, admin().post("/accounts/{account}/token", "").text_at("token"))
+}
+
+// A refusal's status, code and field.
+pub fn refusal(reply: Reply) -> (Int, Text, Text) {
+  (reply.status(), reply.text_at("code"), reply.text_at("field"))
+}
+
+// A reply's status, and the state and revision of the proposal in it.
+pub fn standing(reply: Reply) -> (Int, Text, Int) {
+  (reply.status(), reply.text_at("state"), reply.int_at("revision"))
+}
