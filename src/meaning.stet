@@ -11,6 +11,12 @@ pub spec fn is_open(files: SpecMap<Slot, Value>, file: FileNumber) -> Bool {
   status_in(files, file) is some(:open)
 }
 
+// Whether this file was merged into one that's closed as opened in error.
+pub spec fn is_stranded(files: SpecMap<Slot, Value>, file: FileNumber) -> Bool {
+  status_in(files, file) is some(:merged_into(survivor))
+    and status_in(files, survivor) is some(:closed(:opened_in_error))
+}
+
 pub spec fn nominees_in(files: SpecMap<Slot, Value>, file: FileNumber) -> [Nominee] {
   if files.get(Slot { file, field: :nominees }) is some(:nominees(list)) { list } else { [] }
 }

@@ -84,7 +84,10 @@ fn edited(before: Cabinet, edits: [Edit]) -> Cabinet? {
         cabinet[duplicate].standing = :merged(survivor)
         survivors.push(survivor)
       }
-      :close(file, is_error) => cabinet[file].standing = :closed(is_error)
+      :close(file, is_error) => {
+        if is_error and not merged_with(cabinet, file).is_empty() { return none }
+        cabinet[file].standing = :closed(is_error)
+      }
     }
 
     if cabinet.any((_, folder) => folder.entries.values().sum(entry => entry.share) > 100) {

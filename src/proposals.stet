@@ -7,7 +7,7 @@ import ./changes { Change }
 import ./meaning
 import ./plans { Plan }
 import ./recheck { Reason }
-import ./records { Records, Slot }
+import ./records { FileNumber, Records, Slot }
 
 pub type State = waiting | returned | approved | rejected | withdrawn
 pub State is Json, Row
@@ -51,6 +51,13 @@ pub type Approval {
   claim meaning.allows_all(SpecMap.of(@before), @proposal.changes)
   claim every slot: Slot {
     @after.get(slot) == meaning.after_all(SpecMap.of(@before), @proposal.changes).get(slot)
+  }
+
+  // It never leaves a duplicate's pensioner with only a file that it has closed as a mistake.
+  claim every duplicate: FileNumber {
+    if meaning.is_stranded(SpecMap.of(@after), duplicate) {
+      meaning.is_stranded(SpecMap.of(@before), duplicate)
+    }
   }
 
 // Returns none if a value that the proposal relied on has changed.
