@@ -1,8 +1,6 @@
 # Notes
 
 ## Open questions about the spec
-- **Can a file that has taken in a duplicate be closed as `opened_in_error`?** Here it can, if that's
-  proposed after the merge, though it may be the pensioner's only file. It could be refused instead.
 - **When are two names the same?** Here, only if they're typed alike. So "amlapur" can be added beside
   "Amlapur" and never removed, while two real villages can't share a name. A search ignores case, but
   not how an accent was typed. A name can be all invisible characters. Names could be normalized instead.
@@ -22,6 +20,8 @@
 7. A closed or merged file never changes again.
 8. A waiting proposal that closes a file as `opened_in_error` is returned when a merge joins that file
    to another, whichever survives, so that a pension isn't stopped because one of two files was a mistake.
+9. No approval closes a file as `opened_in_error` once that file has taken in a duplicate, in whatever
+   order the two were proposed.
 
 ## Other rules
 - A file is opened by a proposal, so that nothing reaches the live records on one person's word.
@@ -52,6 +52,9 @@
 - A returned proposal stays returned, even if the value changes back. It can be rejected or withdrawn.
 - If someone edits the tables directly, a proposal that relied on the old value is rechecked when an
   officer tries to approve it, and that request gets 409 `out_of_date`.
+- A closure that breaks rule 9 may be waiting in a database that an earlier build wrote. Approving it
+  gets 409 `file_has_duplicates`, and it can be rejected or withdrawn. It stays waiting until then, or
+  until another approval on one of its files rechecks it, which returns it by rule 8.
 - A proposal whose stored changes and plan disagree can't be approved, and that request gets 500. It
   can still be rejected or withdrawn.
 - A write that breaks one of the database's rules is rolled back, and gets 500. The log names the

@@ -70,6 +70,8 @@ A proposal's changes are made in order. Each relies on the status of the files t
 | `close` | `file`, `reason`: `deceased`, `left_district`, `ineligible` or `opened_in_error` | Nothing else |
 
 Closing a file as `opened_in_error` also relies on no later merge joining it to another, either way.
+That reason gets 409 `file_has_duplicates` if the file has taken in a duplicate, by an approved
+proposal or earlier in the same one.
 
 | An item's `blocked_by` | Means |
 |-|-|
@@ -91,12 +93,12 @@ the code is proved to do just that, and src/rules.stet proves the rules of it.
 - A waiting or returned proposal can be rejected by anyone but its author, at its current revision,
   and withdrawn by its author alone. No other can be either. A decision doesn't alter what it says.
 - Changes get a plan exactly when the files allow each in turn. It relies on just the values in the
-  table above, and no other value has a say in what they do.
+  table above, and no other value has a say in what they do, apart from a file's duplicates in rule 9.
 - (2) An approval's result has every change that the officer read, and no other difference. It goes
-  ahead exactly when the values that it relied on are unchanged. A proof can't see the database, so
-  that the stored plan belongs to the stored changes is checked at each approval.
+  ahead exactly when the values that it relied on are unchanged and rule 9 allows it. A proof can't see
+  the database, so that the stored plan belongs to the stored changes is checked at each approval.
 - (3, 8) A recheck returns a proposal that closes a file as `opened_in_error`, if that file is merged
-  or the approval merged another into it. It leaves any other alone exactly when those values are
+  or has taken in a duplicate. It leaves any other alone exactly when those values are
   unchanged. Otherwise that one is redirected exactly when the surviving files have all of them and
   no two of its files have become one. It then says the same of the surviving files. The rest are
   returned, with at least one reason.
@@ -106,6 +108,8 @@ the code is proved to do just that, and src/rules.stet proves the rules of it.
   Of one who's in both, the survivor's entry stays. No file's shares go over 100, and no file's
   pensioner ever changes.
 - (7) No approval's result differs in a closed or merged file, or in its nominees.
+- (9) No approval leaves a file merged into one that it closed as `opened_in_error`. Loading a file's
+  duplicates is only tested.
 
 The proofs are about values in memory, and about calls that don't panic. They stop at sign-in and at
 the SQL: they take the caller, and the rows that were loaded, as given.
@@ -123,7 +127,7 @@ These catch mistakes. Someone with access to the tables can still edit an open f
 the checks on purpose, as by `truncate` or by deleting a proposal and making it again.
 
 **Only tested:** loading and saving, and so that an approval writes nothing beyond its plan; that it
-finds the proposals to recheck and tells each what was approved, which rule 8 depends on; that an
+finds the proposals to recheck, which rule 8 depends on; that an
 author's valid resubmission is accepted; sign-in and roles; which problem a refusal names, and the
 reasons given for a return; the checks on villages, dates of birth and the number waiting; the
 history; and the backlog.

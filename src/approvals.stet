@@ -47,11 +47,11 @@ pub fn approve(
 
   survivors = proposal.changes.filter_map(change => change.survivor())
   others = proposal_store.waiting_on(edit tx, plans.changed_files(proposal.plan) + survivors)
-  (approved, recheck_all(edit tx, others, officer, cause: approved))
+  (approved, recheck_all(edit tx, others, officer, cause: id))
 }
 
 // `cause` is the proposal that has just been approved.
-fn recheck_all(edit tx: Tx, ids: [Int], actor: AccountId, cause: Proposal?) -> List<Rechecked> {
+fn recheck_all(edit tx: Tx, ids: [Int], actor: AccountId, cause: Int?) -> List<Rechecked> {
   var rechecked = List<Rechecked>()
 
   // A batch at a time, so that memory doesn't grow with the number that are waiting.
@@ -60,7 +60,7 @@ fn recheck_all(edit tx: Tx, ids: [Int], actor: AccountId, cause: Proposal?) -> L
     live = file_store.load(edit tx, waiting.flat_map(each => changes.files_of(each.changes)))
     for before in waiting {
       var after = copy before
-      outcome = after.recheck(live, cause?.changes else [])
+      outcome = after.recheck(live)
       rechecked.push(Rechecked { id: before.id, outcome })
       action: Action = match outcome {
         :still_applies => continue
@@ -68,7 +68,7 @@ fn recheck_all(edit tx: Tx, ids: [Int], actor: AccountId, cause: Proposal?) -> L
         :returned => :returned
       }
 
-      proposal_store.save(edit tx, before, after, Event { action, actor, cause: cause?.id })
+      proposal_store.save(edit tx, before, after, Event { action, actor, cause })
     }
   }
 

@@ -28,19 +28,20 @@ pub data Closure { file: FileNumber, reason: CloseReason }
 
 const max_nominees = 20
 
-pub table Problem   | message: Literal {
-  number_taken      | "a file has that number already"
-  no_such_file      | "no file has that number"
-  file_closed       | "the file is closed"
-  file_merged       | "the file has been merged into another"
-  already_nominated | "that person is a nominee already"
-  not_nominated     | "that person isn't a nominee"
-  shares_too_large  | "the nominees' shares would come to more than 100"
-  too_many_nominees | "a file can have at most 20 nominees"
-  shares_differ     | "a nominee has a different share in each file"
-  already_there     | "the pensioner is in that village already"
-  same_file         | "a file can't be merged into itself"
-  survivor_merged   | "merge each duplicate straight into the file that survives"
+pub table Problem     | message: Literal {
+  number_taken        | "a file has that number already"
+  no_such_file        | "no file has that number"
+  file_closed         | "the file is closed"
+  file_merged         | "the file has been merged into another"
+  already_nominated   | "that person is a nominee already"
+  not_nominated       | "that person isn't a nominee"
+  shares_too_large    | "the nominees' shares would come to more than 100"
+  too_many_nominees   | "a file can have at most 20 nominees"
+  shares_differ       | "a nominee has a different share in each file"
+  already_there       | "the pensioner is in that village already"
+  same_file           | "a file can't be merged into itself"
+  survivor_merged     | "merge each duplicate straight into the file that survives"
+  file_has_duplicates | "a file that has taken in a duplicate can't be closed as opened in error"
 }
 
 // The change at this index can't be made.
@@ -104,7 +105,7 @@ pub spec fn is_plan_for(plan: Plan, list: [Change], live: Records) -> Bool {
 }
 
 // Makes the changes in order, each on what the earlier ones left. `live` has to have every file
-// that they name.
+// that they name, and any that were merged into those.
 pub fn plan_for(changes: [Change], live: Records) -> Plan {
   claim succeeds == allows_all(SpecMap.of(live), changes)
   claim if succeeds { is_plan_for(result, changes, live) }
@@ -208,6 +209,12 @@ fn merge_files(edit draft: Draft, earlier: [Change], merge: Merge) {
 
 fn close_file(edit draft: Draft, closure: Closure) {
   check_open(edit draft, closure.file)
+
+  // It may be the only file that its duplicate's pensioner has left.
+  if closure.reason == :opened_in_error and draft.has_duplicates(closure.file) {
+    fail Problem.file_has_duplicates
+  }
+
   draft.set(Slot { file: closure.file, field: :status }, :status(:closed(closure.reason)))
 }
 

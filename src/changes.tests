@@ -90,6 +90,10 @@ expect problem_with([nominate("B", "N1", 30), merge("B", "A")]) == :shares_diffe
 expect problem_with([merge("C", "B"), merge("B", "A")]) == :survivor_merged
 expect problem_with([merge("C", "A"), merge("B", "A")]) is none
 expect problem_with([close("A"), move("A", 2)]) == :file_closed
+expect problem_with([close("A", :opened_in_error)]) == :file_has_duplicates
+expect problem_with([merge("C", "B"), close("B", :opened_in_error)]) == :file_has_duplicates
+expect problem_with([close("A", each(:deceased, :left_district, :ineligible))]) is none
+expect problem_with([merge("C", "A"), close("B", :opened_in_error)]) is none
 
 test "only an open file can be changed" {
   (file, problem) = each(

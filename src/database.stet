@@ -237,5 +237,12 @@ pub Migrations is db.Schema {
           initially deferred for each row execute function check_proposal_against_records()
         """,
     ),
+    db.step(
+      "index_file_by_survivor",
+      """
+        create index concurrently if not exists file_by_survivor on pension_file (merged_into)
+        where merged_into is not null
+        """,
+    ),
   ]
 }

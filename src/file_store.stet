@@ -25,11 +25,15 @@ fn FileRow.status(self) -> Status {
   if @close_reason is some(reason) { :closed(reason) } else { :open }
 }
 
-// Returns those of these files that exist, and any that they were merged into.
+// Returns those of these files that exist, any that they were merged into, and any that were merged
+// into them.
 pub fn load(edit tx: Tx, numbers: [FileNumber]) -> Records {
   files = tx.all<FileRow>("""
     select * from pension_file where number = any(
       {numbers}::text[] || array(select merged_into from pension_file where number = any({numbers})))
+    union
+    select * from pension_file where merged_into = any({numbers})
+    order by number
     """)
   rows = tx.all<NomineeRow>("""
     select * from nominee where file_number = any({files.map(file => copy file.number)})

@@ -11,6 +11,10 @@ pub spec fn is_open(files: SpecMap<Slot, Value>, file: FileNumber) -> Bool {
   status_in(files, file) is some(:open)
 }
 
+pub spec fn has_duplicates(files: SpecMap<Slot, Value>, file: FileNumber) -> Bool {
+  any other: FileNumber { status_in(files, other) == Status.merged_into(file) }
+}
+
 // Whether this file was merged into one that's closed as opened in error.
 pub spec fn is_stranded(files: SpecMap<Slot, Value>, file: FileNumber) -> Bool {
   status_in(files, file) is some(:merged_into(survivor))
@@ -67,6 +71,7 @@ pub spec fn allows(files: SpecMap<Slot, Value>, earlier: [Change], change: Chang
       and can_join(nominees_in(files, it.survivor), nominees_in(files, it.duplicate))
       and not any each in earlier { each is :merge(other) and other.survivor == it.duplicate }
     :close(it) => is_open(files, it.file)
+      and not (it.reason == :opened_in_error and has_duplicates(files, it.file))
   }
 }
 

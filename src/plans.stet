@@ -1,4 +1,5 @@
 // A plan is what a proposal comes down to: the values that it relies on, and what it makes of them.
+import ./meaning
 import ./records { FileNumber, Records, Slot, Value }
 
 // `was` is none if the file didn't exist, and `becomes` is none if the value is left as it is.
@@ -73,7 +74,7 @@ pub proof fn order_is_irrelevant(a: Plan, b: Plan, live: Records) {
 }
 
 // A plan that's being worked out. It's the only way for a change to see the records, and it notes
-// each value that it gives out, so a change can't use a value without relying on it.
+// each value that it gives out, so a change can't use a field's value without relying on it.
 pub type Draft {
   live: read Records,
   pub readonly plan: Plan = Map(),
@@ -98,6 +99,18 @@ pub fn Draft.get(edit self, slot: Slot) -> Value? {
   if @plan.get(slot) is some(reliance) { return reliance.becomes else reliance.was }
   @plan[slot] = Reliance { was: @live.get(slot), becomes: none }
   @live.get(slot)
+}
+
+// Whether a file has been merged into this one, in the records or by the draft's earlier changes.
+// That's no one value, so the plan doesn't note it, and src/recheck asks again.
+pub fn Draft.has_duplicates(self, file: FileNumber) -> Bool {
+  claim result == meaning.has_duplicates(@files, file)
+
+  merged = Value.status(:merged_into(file))
+  @plan.any((slot, reliance) => slot.field == :status and reliance.becomes == merged)
+    or @live.any((slot, value) => {
+      slot.field == :status and value == merged and @plan.get(slot)?.becomes is none
+    })
 }
 
 // Setting a value to what it was isn't a change, so it won't send other proposals back.

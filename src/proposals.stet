@@ -8,6 +8,7 @@ import ./meaning
 import ./plans { Plan }
 import ./recheck { Reason }
 import ./records { FileNumber, Records, Slot }
+import ./rules
 
 pub type State = waiting | returned | approved | rejected | withdrawn
 pub State is Json, Row
@@ -23,13 +24,14 @@ pub data Proposal {
   decided_by: AccountId? = none,
 }
 
-pub table Denial | status: u16 | message: Literal {
-  own_proposal   | 403         | "another officer has to decide your own proposal"
-  not_author     | 403         | "only its author can do that"
-  finished       | 409         | "the proposal has been approved, rejected or withdrawn"
-  not_returned   | 409         | "only a returned proposal can be resubmitted"
-  not_waiting    | 409         | "the proposal isn't waiting for approval"
-  stale_revision | 409         | "the proposal has changed since that revision, so read it again"
+pub table Denial      | status: u16 | message: Literal {
+  own_proposal        | 403         | "another officer has to decide your own proposal"
+  not_author          | 403         | "only its author can do that"
+  finished            | 409         | "the proposal has been approved, rejected or withdrawn"
+  not_returned        | 409         | "only a returned proposal can be resubmitted"
+  not_waiting         | 409         | "the proposal isn't waiting for approval"
+  stale_revision      | 409         | "the proposal has changed since that revision, so read it again"
+  file_has_duplicates | 409         | "it closes a file that has taken in a duplicate as opened in error"
 }
 
 pub fn Denial.error(self) -> error.Error { error.new(@status, "{@message}", code: "{self}") }
@@ -62,7 +64,11 @@ pub type Approval {
 
 // Returns none if a value that the proposal relied on has changed.
 pub fn Proposal.approval(self, officer: AccountId, revision_read: Int, live: Records) -> Approval? {
-  claim succeeds == (officer != @author and @state == :waiting and revision_read == @revision)
+  claim succeeds
+    == (officer != @author
+      and @state == :waiting
+      and revision_read == @revision
+      and not (plans.holds(@plan, live) and recheck.has_stale_error(@changes, live)))
   claim if succeeds { (result is not none) == plans.holds(@plan, live) }
   claim if succeeds and result is some(approval) {
     identical(approval.proposal, self)
@@ -76,11 +82,15 @@ pub fn Proposal.approval(self, officer: AccountId, revision_read: Int, live: Rec
   if revision_read != @revision { fail Denial.stale_revision }
   after = try plans.applied(@plan, live)
 
+  // An earlier build let such a closure wait.
+  if not recheck.error_closures(@changes, live).is_empty() { fail Denial.file_has_duplicates }
+
   // The officer read the changes, and the plan is stored apart from them. These can only fail if
   // one was altered without the other (see rules.a_plan_that_holds_is_current).
   fresh = changes.plan_for(@changes, live) catch _ { panic("a plan that holds can be made again") }
   if fresh != @plan { panic("a proposal's plan is the plan for its changes") }
 
+  proof rules.nobody_is_stranded(SpecMap.of(live), @changes)
   Approval { proposal: self, officer, revision_read, before: live, after }
 }
 
@@ -95,19 +105,18 @@ pub fn Approval.approved(self) -> Proposal {
 pub type Outcome = still_applies | redirected | returned
 pub Outcome is Json
 
-// `approved` is the changes that have just been made to the records.
-pub fn Proposal.recheck(edit self, live: Records, approved: [Change]) -> Outcome {
+pub fn Proposal.recheck(edit self, live: Records) -> Outcome {
   require @state == :waiting
 
   // It's left alone if nothing that it relied on has changed, and it never waits on an old value.
   claim (result == :still_applies)
-    == (plans.holds(old @plan, live) and not recheck.has_stale_error(old @changes, live, approved))
+    == (plans.holds(old @plan, live) and not recheck.has_stale_error(old @changes, live))
   claim if result == :still_applies { identical(self, old self) }
   claim @state == if result == :returned { State.returned } else { State.waiting }
   claim if @state == :waiting { plans.holds(@plan, live) }
 
   // Nor does it go on calling a file a mistake once a merge has joined that file to another.
-  claim if recheck.has_stale_error(old @changes, live, approved) { result == :returned }
+  claim if recheck.has_stale_error(old @changes, live) { result == :returned }
 
   // It follows a merge only if the surviving file has every value that it relied on.
   claim if result == :redirected {
@@ -129,7 +138,7 @@ pub fn Proposal.recheck(edit self, live: Records, approved: [Change]) -> Outcome
   claim if result == :redirected { @revision > old @revision }
   claim @id == old @id and @author == old @author and @decided_by == old @decided_by
 
-  match take recheck.verdict(@changes, @plan, live, approved) {
+  match take recheck.verdict(@changes, @plan, live) {
     :still_applies => :still_applies
     :redirected(new) => {
       @changes = new.changes

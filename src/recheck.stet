@@ -72,35 +72,39 @@ spec fn has_joined_files(list: [Change], live: Records) -> Bool {
   }
 }
 
-// Whether the changes say that a file was opened in error, and it has since been merged into
-// another, or `approved` has merged another into it.
-pub spec fn has_stale_error(list: [Change], live: Records, approved: [Change]) -> Bool {
+// Whether a merge joins this file to another. That may be one of the proposal's own changes, if an
+// earlier build accepted it.
+spec fn is_joined(file: FileNumber, list: [Change], live: Records) -> Bool {
+  live.get(Slot { file, field: :status }) is some(:status(:merged_into(_)))
+    or meaning.has_duplicates(SpecMap.of(live), file)
+    or any change in list { change is :merge(merge) and merge.survivor == file }
+}
+
+// Whether the changes say that such a file was opened in error.
+pub spec fn has_stale_error(list: [Change], live: Records) -> Bool {
   any change in list {
     change is :close(closure)
       and closure.reason == :opened_in_error
-      and (live.get(Slot { file: closure.file, field: :status }) is some(:status(:merged_into(_)))
-        or any other in approved { other is :merge(merge) and merge.survivor == closure.file })
+      and is_joined(closure.file, list, live)
   }
 }
 
-// `live` has to have every file that the changes name, and any that those were merged into.
-// `approved` is the changes that have just been made to it.
-pub fn verdict(list: [Change], plan: Plan, live: Records, approved: [Change]) -> Verdict {
-  claim (result is :still_applies)
-    == (plans.holds(plan, live) and not has_stale_error(list, live, approved))
+// `live` has to have every file that the changes name, and any that a merge joined to those.
+pub fn verdict(list: [Change], plan: Plan, live: Records) -> Verdict {
+  claim (result is :still_applies) == (plans.holds(plan, live) and not has_stale_error(list, live))
   claim if result is :redirected(new) { plans.holds(new.plan, live) }
   claim if result is :redirected(_) {
     every slot, reliance in plan { surviving_value(live, slot) == reliance.was }
   }
 
   // A pension isn't stopped because one of its two files was a mistake.
-  claim if has_stale_error(list, live, approved) { result is :returned(_) }
+  claim if has_stale_error(list, live) { result is :returned(_) }
 
   // It's redirected whenever it can be, and then says the same of the surviving files.
   claim (result is :redirected(_))
     == (not plans.holds(plan, live)
       and (every slot, reliance in plan { surviving_value(live, slot) == reliance.was })
-      and not has_stale_error(list, live, approved)
+      and not has_stale_error(list, live)
       and not has_joined_files(list, live))
 
   claim if result is :redirected(new) {
@@ -110,7 +114,7 @@ pub fn verdict(list: [Change], plan: Plan, live: Records, approved: [Change]) ->
 
   claim if result is :returned(reasons) { not reasons.is_empty() }
 
-  errors = error_closures(list, live, approved)
+  errors = error_closures(list, live)
   if errors.is_empty() and plan.all((slot, reliance) => live.get(slot) == reliance.was) {
     return :still_applies
   }
@@ -132,6 +136,15 @@ fn merged_into(file: FileNumber, live: Records) -> FileNumber? {
 }
 
 fn survivor_of(file: FileNumber, live: Records) -> FileNumber { merged_into(file, live) else file }
+
+fn duplicates_of(file: FileNumber, live: Records) -> List<FileNumber> {
+  claim result.is_empty() == not meaning.has_duplicates(SpecMap.of(live), file)
+
+  live.filter_map((slot, value) => {
+    :status(:merged_into(survivor)) = value else return none
+    if slot.field == :status and survivor == file { copy slot.file } else { none }
+  })
+}
 
 fn differences(plan: Plan, live: Records) -> List<Reason> {
   claim result.is_empty()
@@ -155,24 +168,30 @@ fn differences(plan: Plan, live: Records) -> List<Reason> {
   found
 }
 
-// Every other reason to close a file is about the person, and so it's true of both files. A merge
-// may change none of its survivor's fields, so only `approved` can show that there was one.
-fn error_closures(list: [Change], live: Records, approved: [Change]) -> List<Reason> {
-  claim result.is_empty() == not has_stale_error(list, live, approved)
+// Every other reason to close a file is about the person, and so it's true of both files.
+pub fn error_closures(list: [Change], live: Records) -> List<Reason> {
+  claim result.is_empty() == not has_stale_error(list, live)
 
   var found = List<Reason>()
   for change in list {
     :close(closure) = change else continue
     if closure.reason != :opened_in_error { continue }
-    if merged_into(closure.file, live) is some(survivor) {
-      found.push(:error_closure_merged(Merge { duplicate: closure.file, survivor }))
-    }
+    for merge in merges_of(closure.file, list, live) { found.push(:error_closure_merged(merge)) }
+  }
 
-    for other in approved {
-      if other is :merge(merge) and merge.survivor == closure.file {
-        found.push(:error_closure_merged(merge))
-      }
-    }
+  found
+}
+
+// The merges that join this file to another, in the records or among the changes.
+fn merges_of(file: FileNumber, list: [Change], live: Records) -> List<Merge> {
+  claim result.is_empty() == not is_joined(file, list, live)
+
+  var found = List<Merge>()
+  if merged_into(file, live) is some(survivor) { found.push(Merge { duplicate: file, survivor }) }
+
+  for duplicate in duplicates_of(file, live) { found.push(Merge { duplicate, survivor: file }) }
+  for change in list {
+    if change is :merge(merge) and merge.survivor == file { found.push(merge) }
   }
 
   found

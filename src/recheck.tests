@@ -11,7 +11,7 @@ fn outcome(waiting: [Change], approved: [Change]) -> Verdict {
     open("FULL"),
     nominate("FULL", "N9", 50),
   ])
-  verdict(waiting, changes.plan_for(waiting, before), records_after(approved, before), approved)
+  verdict(waiting, changes.plan_for(waiting, before), records_after(approved, before))
 }
 
 fn redirected_to(waiting: [Change], approved: [Change]) -> List<Change> {
@@ -106,12 +106,12 @@ test "for every pair of changes, one that still applies does what it would if it
   for first in possible {
     for second in possible {
       (after, plan) = (records_after([first], before), changes.plan_for([second], before))
-      if verdict([second], plan, after, [first]) is not :still_applies { continue }
+      if verdict([second], plan, after) is not :still_applies { continue }
       expect changes.plan_for([second], after) == plan
 
       // If the first wouldn't mind waiting either, the order makes no difference.
       swapped = records_after([second], before)
-      if verdict([first], changes.plan_for([first], before), swapped, [second]) is :still_applies {
+      if verdict([first], changes.plan_for([first], before), swapped) is :still_applies {
         expect records_after([second], after) == records_after([first], swapped)
       }
     }

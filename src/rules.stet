@@ -3,7 +3,8 @@ part proofs/rules
 
 import ./changes { Change, is_plan_for }
 import ./meaning {
-  after_all, after_one, allows, allows_all, any_relies_on, nominees_in, relies_on, status_in,
+  after_all, after_one, allows, allows_all, any_relies_on, has_duplicates, is_stranded, nominees_in,
+  relies_on, status_in,
 }
 import ./plans { Plan }
 import ./recheck
@@ -24,13 +25,23 @@ spec fn agree_for(list: [Change], a: SpecMap<Slot, Value>, b: SpecMap<Slot, Valu
   }
 }
 
-// No other value has a say in whether the changes are allowed, or in what they do.
+// Whether the changes close as opened in error a file that has a duplicate among these.
+spec fn closes_a_survivor(files: SpecMap<Slot, Value>, list: [Change]) -> Bool {
+  any change in list {
+    change is :close(closure)
+      and closure.reason == :opened_in_error
+      and has_duplicates(files, closure.file)
+  }
+}
+
+// Apart from rule 9, no other value has a say in whether the changes are allowed, or in what they
+// do.
 pub proof fn nothing_else_matters(
   a: SpecMap<Slot, Value>,
   b: SpecMap<Slot, Value>,
   list: [Change],
 ) {
-  require agree_for(list, a, b), allows_all(a, list)
+  require agree_for(list, a, b), allows_all(a, list), not closes_a_survivor(b, list)
 
   claim allows_all(b, list)
   claim every slot: Slot {
@@ -40,14 +51,17 @@ pub proof fn nothing_else_matters(
   if list.last() is some(last) {
     earlier = list[..list.size - 1]
     nothing_else_matters(a, b, earlier)
+    duplicates_come_from_merges(a, earlier)
+    duplicates_come_from_merges(b, earlier)
     one_change_agrees(after_all(a, earlier), after_all(b, earlier), earlier, last)
   }
 }
 
 // Rules 2 and 3. However long a proposal has waited, if its plan still holds then its changes are
-// still allowed, and would be given the same plan now.
+// still allowed, and would be given the same plan now, unless rule 9 has come to forbid them.
 pub proof fn a_plan_that_holds_is_current(plan: Plan, list: [Change], then: Records, now: Records) {
   require allows_all(SpecMap.of(then), list), is_plan_for(plan, list, then), plans.holds(plan, now)
+  require not recheck.has_stale_error(list, now)
 
   claim allows_all(SpecMap.of(now), list)
   claim is_plan_for(plan, list, now)
@@ -73,6 +87,8 @@ pub proof fn unrelated_changes_commute(files: SpecMap<Slot, Value>, a: [Change],
     after_all(after_all(files, a), b).get(slot) == after_all(after_all(files, b), a).get(slot)
   }
 
+  unrelated_changes_close_no_survivor(files, a, b)
+  unrelated_changes_close_no_survivor(files, b, a)
   nothing_else_matters(files, after_all(files, a), b)
   nothing_else_matters(files, after_all(files, b), a)
   nothing_else_changes(files, a)  // What only the other relies on is as it was.
@@ -122,16 +138,30 @@ pub proof fn unrelated_changes_leave_error_closures_alone(
   waiting: [Change],
   approved: [Change],
 ) {
-  require allows_all(SpecMap.of(before), waiting)
+  require allows_all(SpecMap.of(before), waiting), allows_all(SpecMap.of(before), approved)
   require spares(SpecMap.of(before), waiting, approved),
     spares(SpecMap.of(before), approved, waiting)
   require every slot: Slot {
     after.get(slot) == after_all(SpecMap.of(before), approved).get(slot)
   }
 
-  claim not recheck.has_stale_error(waiting, after, approved)
+  claim not recheck.has_stale_error(waiting, after)
 
   closing_ends_a_file(SpecMap.of(before), waiting)
+  error_closures_have_no_duplicates(SpecMap.of(before), waiting)
+  unrelated_changes_close_no_survivor(SpecMap.of(before), approved, waiting)
+}
+
+// Rule 9. In whatever order a merge and a closure come, no file is left merged into one that they
+// closed as opened in error.
+pub proof fn nobody_is_stranded(files: SpecMap<Slot, Value>, list: [Change]) {
+  require allows_all(files, list)
+
+  claim every file: FileNumber {
+    if is_stranded(after_all(files, list), file) { is_stranded(files, file) }
+  }
+
+  if not list.is_empty() { nobody_is_stranded(files, list[..list.size - 1]) }
 }
 
 // No change, not even a merge, makes a file another person's or takes it away.

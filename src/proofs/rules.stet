@@ -11,7 +11,10 @@ proof fn one_change_agrees(
     if relies_on(change, slot) { a.get(slot) == b.get(slot) }
   }
 
-  claim allows(a, earlier, change) == allows(b, earlier, change)
+  claim if closes_a_survivor(a, [change]) == closes_a_survivor(b, [change]) {
+    allows(a, earlier, change) == allows(b, earlier, change)
+  }
+
   claim every slot: Slot {
     if a.get(slot) == b.get(slot) {
       after_one(a, change).get(slot) == after_one(b, change).get(slot)
@@ -98,4 +101,67 @@ proof fn closing_ends_a_file(files: SpecMap<Slot, Value>, list: [Change]) {
   }
 
   if not list.is_empty() { closing_ends_a_file(files, list[..list.size - 1]) }
+}
+
+spec fn merges_into(list: [Change], file: FileNumber) -> Bool {
+  any change in list { change is :merge(merge) and merge.survivor == file }
+}
+
+proof fn duplicates_come_from_merges(files: SpecMap<Slot, Value>, list: [Change]) {
+  require allows_all(files, list)
+
+  claim every file: FileNumber {
+    has_duplicates(after_all(files, list), file)
+      == (has_duplicates(files, file) or merges_into(list, file))
+  }
+
+  if list.last() is some(last) {
+    earlier = list[..list.size - 1]
+    duplicates_come_from_merges(files, earlier)
+    one_change_adds_a_duplicate(after_all(files, earlier), earlier, last)
+  }
+}
+
+proof fn one_change_adds_a_duplicate(
+  files: SpecMap<Slot, Value>,
+  earlier: [Change],
+  change: Change,
+) {
+  require allows(files, earlier, change)
+
+  claim every file: FileNumber {
+    has_duplicates(after_one(files, change), file)
+      == (has_duplicates(files, file) or (change is :merge(merge) and merge.survivor == file))
+  }
+}
+
+proof fn error_closures_have_no_duplicates(files: SpecMap<Slot, Value>, list: [Change]) {
+  require allows_all(files, list)
+
+  claim every change in list {
+    if change is :close(closure) and closure.reason == :opened_in_error {
+      not has_duplicates(files, closure.file) and not merges_into(list, closure.file)
+    }
+  }
+
+  if not list.is_empty() {
+    earlier = list[..list.size - 1]
+    error_closures_have_no_duplicates(files, earlier)
+    duplicates_come_from_merges(files, earlier)
+    closing_ends_a_file(files, earlier)
+  }
+}
+
+proof fn unrelated_changes_close_no_survivor(
+  files: SpecMap<Slot, Value>,
+  first: [Change],
+  second: [Change],
+) {
+  require allows_all(files, first), allows_all(files, second), spares(files, second, first)
+
+  claim not closes_a_survivor(after_all(files, first), second)
+
+  closing_ends_a_file(files, second)
+  error_closures_have_no_duplicates(files, second)
+  duplicates_come_from_merges(files, first)
 }
