@@ -122,6 +122,7 @@ the SQL: they take the caller, and the rows that were loaded, as given.
 - (5) A proposal's changes and its plan are only replaced along with a higher revision.
 - (6) A file's shares come to at most 100.
 - (7) A closed or merged file's row and nominees never change. No file is deleted or renumbered.
+- (9) A file that has a duplicate isn't closed as `opened_in_error`.
 
 These catch mistakes. Someone with access to the tables can still edit an open file, and can get round
 the checks on purpose, as by `truncate` or by deleting a proposal and making it again.

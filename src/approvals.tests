@@ -169,3 +169,22 @@ test "whatever fails, an approval happens whole or not at all, and a retry finis
     expect office.proposal(other).int_at("revision") == 2
   })
 }
+
+test "an error closure that's proposed as a merge is approved never ends up waiting" {
+  set_time_limit(2m)
+  with_office(office => {
+    _ = office.enact([open("A"), open("B")])
+    id = propose(office.clerk, [merge("B", "A")])
+    replies = simulate(only: [], () => tasks.map_index(2, at => match at {
+      0 => scenes.approve(office.officer, id)
+      else => scenes.try_to_propose(office.supervisor, [close("A", :opened_in_error)])
+    }))
+
+    expect replies[0].status() == 200
+    if replies[1].status() == 201 {
+      expect office.proposal(replies[1].int_at("id")).text_at("state") == "returned"
+    } else {
+      expect scenes.refusal(replies[1]) == (409, "file_has_duplicates", "changes[0]")
+    }
+  })
+}

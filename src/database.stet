@@ -244,5 +244,23 @@ pub Migrations is db.Schema {
         where merged_into is not null
         """,
     ),
+    // These check a write, and not every row, since a file may already have been closed that way. A
+    // proposal can open a file and close it, which is one insert.
+    db_rules.on_update(
+      "survivors_are_not_errors",
+      "pension_file",
+      """
+        new.close_reason is distinct from 'opened_in_error'
+        or not exists (select from pension_file other where other.merged_into = new.number)
+        """,
+    ),
+    db_rules.on_insert(
+      "new_survivors_are_not_errors",
+      "pension_file",
+      """
+        new.close_reason is distinct from 'opened_in_error'
+        or not exists (select from pension_file other where other.merged_into = new.number)
+        """,
+    ),
   ]
 }

@@ -88,6 +88,22 @@ test "the database keeps a closed or merged file as it is, with its nominees" {
   })
 }
 
+test "the database lets no file that has a duplicate be closed as opened in error" {
+  with_office(office => {
+    _ = office.enact([open("A"), open("B"), open("C"), merge("B", "A")])
+    expect rule_broken_by([
+      "update pension_file set close_reason = 'opened_in_error' where number = 'A'",
+    ]) == "survivors_are_not_errors"
+    expect rule_broken_by([
+      "insert into pension_file values ('D', 'Asha', '1950-04-02', 1, 'opened_in_error', null)",
+      "update pension_file set merged_into = 'D' where number = 'C'",
+    ]) == "new_survivors_are_not_errors"
+
+    _ = office.enact([close("A", :ineligible), close("C", :opened_in_error)])
+    _ = office.enact([open("D"), close("D", :opened_in_error)])
+  })
+}
+
 test "the database never frees a file's number" {
   with_office(office => {
     _ = office.enact([open("A")])

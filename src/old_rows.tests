@@ -62,3 +62,11 @@ test "such a closure doesn't follow a merge of another of its files, or hold tha
     expect resubmit(office.clerk, 2, [close("C", :opened_in_error)]).status() == 200
   })
 }
+
+test "a file that was closed as opened in error after a merge stays as it is" {
+  closed: Sql = "update pension_file set close_reason = 'opened_in_error' where number = 'A'"
+  with_old_office([files, closed], office => {
+    expect office.file("A").text_at("status.closed") == "opened_in_error"
+    _ = office.enact([merge("D", "C")])
+  })
+}
