@@ -194,3 +194,28 @@ test "an error closure that a merge returned can only be resubmitted with anothe
     expect standing(resubmit(office.clerk, id, [close("A", :left_district)])) == (200, "waiting", 2)
   })
 }
+
+test "a death can be reported, once, on a file that takes no other proposal" {
+  with_office(office => {
+    _ = office.enact([open("A"), open("B")])
+    moves = List.filled_by(25, _ => propose(office.clerk, [move("A", 2)]))
+    others: List<List<Change>> = [
+      [move("A", 3)],
+      [close("A", :ineligible)],
+      [close("A", :deceased), move("B", 2)],
+    ]
+    for list in others {
+      refused = try_to_propose(office.clerk, list)
+      expect refused.status() == 409 and refused.text_at("code") == "too_many_waiting"
+    }
+
+    report = try_to_propose(office.clerk, [close("A", :deceased)])
+    expect report.status() == 201
+    second = try_to_propose(office.clerk, [close("A", :deceased)])
+    expect second.status() == 409 and second.text_at("code") == "too_many_waiting"
+
+    expect approve(office.officer, report.int_at("id")).json_at("rechecked")
+      == json.encode(moves.map(id => Rechecked { id, outcome: :returned }))
+    expect office.file("A").text_at("status.closed") == "deceased"
+  })
+}
