@@ -4,8 +4,8 @@ import random { Rng }
 import time { Date }
 import server/scenarios
 import ./changes { Change, Nomination, Opening }
-import ./model { Edit, Entry, Folder, Holder, Model }
-import ./records { FileNumber, Nominee, Pensioner, Status }
+import ./model { Cause, Edit, Entry, Folder, Holder, Model }
+import ./records { CloseReason, FileNumber, Nominee, Pensioner, Status }
 import ./samples
 import ./scenes { Office, approve, column, reject, resubmit, try_to_propose, with_office, withdraw }
 
@@ -29,7 +29,7 @@ fn random_edit(edit rng: Rng) -> Edit {
     1 | 2 | 3 => :nominate(file, rng.below(3), random_entry(edit rng))
     4 => :remove(file, rng.below(3))
     5 | 6 | 7 => :move(file, 1 + rng.below(3))
-    8 => :close(file, rng.below(2) == 0)
+    8 => :close(file, if rng.below(2) == 0 { :error } else { :death })
     else => :merge(file, rng.below(6))
   }
 }
@@ -52,6 +52,13 @@ fn as_nominee(person: Int, entry: Entry) -> Nominee {
   }
 }
 
+table as_reason(cause: Cause) -> CloseReason {
+  :death      => :deceased
+  :error      => :opened_in_error
+  :left       => :left_district
+  :ineligible => :ineligible
+}
+
 fn as_changes(edits: [Edit]) -> List<Change> {
   edits.map(each => match each {
     :open(file, holder, village) =>
@@ -61,15 +68,14 @@ fn as_changes(edits: [Edit]) -> List<Change> {
     :remove(file, person) => samples.remove(number(file), "N{person}")
     :move(file, village) => samples.move(number(file), village)
     :merge(duplicate, survivor) => samples.merge(number(duplicate), number(survivor))
-    :close(file, is_error) =>
-      samples.close(number(file), if is_error { :opened_in_error } else { :deceased })
+    :close(file, cause) => samples.close(number(file), as_reason(cause))
   })
 }
 
 fn status_of(folder: Folder) -> Status {
   match folder.standing {
     :open => :open
-    :closed(is_error) => :closed(if is_error { :opened_in_error } else { :deceased })
+    :closed(cause) => :closed(as_reason(cause))
     :merged(survivor) => :merged_into(number(survivor))
   }
 }
@@ -175,5 +181,80 @@ test "the server agrees with a plain model of the office" {
       expect shown.at("author").int() == account_of(paper.author)
       expect shown.at("decided_by").opt_int() == paper.decider.map(account_of)
     }
+  })
+}
+
+// Half of these report a death, and a third come with a second change.
+fn random_busy_edits(edit rng: Rng) -> List<Edit> {
+  file = rng.below(3)
+  first: Edit = match rng.below(4) {
+    0 => :move(file, 2)
+    1 => :close(file, Cause.all[rng.below(Cause.all.size)])
+    else => :close(file, :death)
+  }
+
+  other = (file + 1 + rng.below(2)) % 3
+  match rng.below(9) {
+    0 => [first, :move(other, 3)]
+    1 => [:move(file, 3), first]
+    2 => [first, :close(other, :death)]
+    else => [first]
+  }
+}
+
+// The clerk proposes the edits, and this returns whether they were accepted.
+fn propose_to_both(office: Office, edit expected: Model, edits: [Edit]) -> Bool {
+  is_allowed = expected.propose(0, edits)
+  expect try_to_propose(office.clerk, as_changes(edits)).status()
+    == if is_allowed { 201 } else { 409 }
+  is_allowed
+}
+
+fn approve_in_both(office: Office, edit expected: Model, at: Int) {
+  expect expected.approve(at, 1, revision: 1) and approve(office.officer, at + 1).status() == 200
+}
+
+test "the server agrees with the model on which proposals a busy file takes" {
+  set_time_limit(5m)
+  var rng = random.new(each(0..8))
+  with_office(office => {
+    var expected = Model {}
+    opening = List.filled_by(4, file => Edit.open(file, Holder {}, 1))
+    expect propose_to_both(office, edit expected, opening)
+    approve_in_both(office, edit expected, 0)
+
+    // Approving one of these returns the rest, so there are some to resubmit.
+    for _ in 0..12 { expect propose_to_both(office, edit expected, [:move(3, 2)]) }
+    approve_in_both(office, edit expected, 1)
+
+    merging = expected.papers.size
+    expect propose_to_both(office, edit expected, [:merge(1, 0)])
+    for file in 0..2 {
+      for _ in 0..23 {
+        expect propose_to_both(office, edit expected, [:move(file, 2)])
+      }
+    }
+
+    for step in 0..60 {
+      // This redirects file 1's proposals to file 0, and so takes that far past its limit.
+      if step == 30 { approve_in_both(office, edit expected, merging) }
+
+      edits = random_busy_edits(edit rng)
+      match rng.below(6) {
+        0 => {
+          at = expected.papers.size - 1 - rng.below(4)
+          expect withdraw(office.clerk, at + 1).status()
+            == status_for(expected.withdraw(at, 0), is_theirs_to_do: true)
+        }
+        1 | 2 => {
+          at = 2 + rng.below(11)
+          expect resubmit(office.clerk, at + 1, as_changes(edits)).status()
+            == status_for(expected.resubmit(at, 0, edits), is_theirs_to_do: true)
+        }
+        else => _ = propose_to_both(office, edit expected, edits)
+      }
+    }
+
+    compare(office, expected)
   })
 }

@@ -6,15 +6,17 @@
 pub data Holder { name: Int = 0, born: Int = 0 }
 pub data Entry { name: Int, relation: Int, share: Int }
 
+pub type Cause = death | error | left | ineligible
+
 pub type Edit =
   | open(file: Int, holder: Holder, village: Int)
   | nominate(file: Int, person: Int, entry: Entry)
   | remove(file: Int, person: Int)
   | move(file: Int, village: Int)
   | merge(duplicate: Int, survivor: Int)
-  | close(file: Int, is_error: Bool)
+  | close(file: Int, cause: Cause)
 
-pub type Standing = open | closed(is_error: Bool) | merged(Int)
+pub type Standing = open | closed(Cause) | merged(Int)
 
 pub data Folder {
   standing: Standing = :open,
@@ -84,9 +86,9 @@ fn edited(before: Cabinet, edits: [Edit]) -> Cabinet? {
         cabinet[duplicate].standing = :merged(survivor)
         survivors.push(survivor)
       }
-      :close(file, is_error) => {
-        if is_error and not merged_with(cabinet, file).is_empty() { return none }
-        cabinet[file].standing = :closed(is_error)
+      :close(file, cause) => {
+        if cause == :error and not merged_with(cabinet, file).is_empty() { return none }
+        cabinet[file].standing = :closed(cause)
       }
     }
 
@@ -134,7 +136,7 @@ fn Paper.look_again(edit self, cabinet: Cabinet) {
 
   // Whoever calls a file a mistake has judged that file, and not any that's joined to it later.
   is_moot = @edits.any(each => {
-    each is :close(file, true) and merged_with(cabinet, file) != merged_with(@found, file)
+    each is :close(file, :error) and merged_with(cabinet, file) != merged_with(@found, file)
   })
 
   if not is_same or has_joined or is_moot {
@@ -146,7 +148,7 @@ fn Paper.look_again(edit self, cabinet: Cabinet) {
       :remove(file, person) => :remove(heir(cabinet, file), person)
       :move(file, village) => :move(heir(cabinet, file), village)
       :merge(duplicate, survivor) => :merge(heir(cabinet, duplicate), heir(cabinet, survivor))
-      :close(file, is_error) => :close(heir(cabinet, file), is_error)
+      :close(file, cause) => :close(heir(cabinet, file), cause)
     })
 
     @found = cabinet
@@ -181,19 +183,28 @@ pub fn Model.rivals(self, at: Int) -> List<Int> {
   })
 }
 
+// A file on which 25 papers wait takes no more, apart from a lone report of a death if it has none.
+fn Model.has_room(self, edits: [Edit]) -> Bool {
+  edits.flat_map(files_in).all(file => {
+    queue = @papers.filter(paper => paper.stage == :waiting and paper.edits.flat_map(files_in).has(file))
+    queue.size < 25 or (is_death_report(edits) and not queue.any(paper => is_death_report(paper.edits)))
+  })
+}
+
+fn is_death_report(edits: [Edit]) -> Bool { edits is [:close(_, :death)] }
+
 // Each of these returns whether the office allows it.
 
 pub fn Model.propose(edit self, author: Int, edits: [Edit]) -> Bool {
-  if edited(@cabinet, edits) is none { return false }
+  if edited(@cabinet, edits) is none or not @has_room(edits) { return false }
   @papers.push(Paper { author, edits, found: @cabinet })
   true
 }
 
 pub fn Model.resubmit(edit self, at: Int, caller: Int, edits: [Edit]) -> Bool {
   paper = @papers[at]
-  if paper.stage != :returned or paper.author != caller or edited(@cabinet, edits) is none {
-    return false
-  }
+  if paper.stage != :returned or paper.author != caller { return false }
+  if edited(@cabinet, edits) is none or not @has_room(edits) { return false }
 
   @papers[at] = Paper { author: caller, edits, found: @cabinet, revision: paper.revision + 1 }
   true
