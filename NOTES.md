@@ -4,9 +4,6 @@
 - **When are two names the same?** Here, only if they're typed alike. So "amlapur" can be added beside
   "Amlapur" and never removed, while two real villages can't share a name. A search ignores case, but
   not how an accent was typed. A name can be all invisible characters. Names could be normalized instead.
-- **Should a full file still take a closure?** Here, 25 waiting proposals keep out even a report of a
-  death, until an officer decides one. Redirects have no such limit, and a few thousand of the largest
-  proposals on one file would take its merge past the 30 s that a request has.
 
 ## Rules that must always hold
 1. Nobody approves their own proposal.
@@ -22,6 +19,7 @@
    to another, whichever survives, so that a pension isn't stopped because one of two files was a mistake.
 9. No approval closes a file as `opened_in_error` once that file has taken in a duplicate, in whatever
    order the two were proposed.
+10. However many other changes are waiting on an open file, a death can be reported on it.
 
 ## Other rules
 - A file is opened by a proposal, so that nothing reaches the live records on one person's word.
@@ -65,4 +63,7 @@
   its token leaves its waiting proposals open to approval, since a second officer judges them.
 - Once a token is revoked or replaced, a request with it that was still arriving is refused.
 - A proposal has at most 10 changes, and a file at most 20 nominees. A file takes no new proposal while
-  25 are waiting on it, though redirects can bring it more.
+  25 are waiting on it. One whose only change closes it as `deceased` is exempt, unless another such
+  is waiting on it. The same goes for resubmitting.
+- Redirects may take a file past that limit. A few thousand of the largest proposals on one file would
+  take its merge past the 30 s that a request has.

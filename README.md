@@ -130,7 +130,8 @@ the checks on purpose, as by `truncate` or by deleting a proposal and making it 
 **Only tested:** loading and saving, and so that an approval writes nothing beyond its plan; that it
 finds the proposals to recheck, which rule 8 depends on; that an
 author's valid resubmission is accepted; sign-in and roles; which problem a refusal names, and the
-reasons given for a return; the checks on villages, dates of birth and the number waiting; the
+reasons given for a return; the checks on villages, dates of birth and the number waiting, and so
+rule 10; the
 history; and the backlog.
 
 The tests compare the server with a plain model on random days of proposing, approving, rejecting,

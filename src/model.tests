@@ -186,8 +186,10 @@ pub fn Model.rivals(self, at: Int) -> List<Int> {
 // A file on which 25 papers wait takes no more, apart from a lone report of a death if it has none.
 fn Model.has_room(self, edits: [Edit]) -> Bool {
   edits.flat_map(files_in).all(file => {
-    queue = @papers.filter(paper => paper.stage == :waiting and paper.edits.flat_map(files_in).has(file))
-    queue.size < 25 or (is_death_report(edits) and not queue.any(paper => is_death_report(paper.edits)))
+    queue =
+      @papers.filter(paper => paper.stage == :waiting and paper.edits.flat_map(files_in).has(file))
+    queue.size < 25
+      or (is_death_report(edits) and not queue.any(paper => is_death_report(paper.edits)))
   })
 }
 

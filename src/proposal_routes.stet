@@ -60,7 +60,9 @@ fn checked_plan(edit tx: Tx, list: [Change]) -> Plan {
   }
 
   files = changes.files_of(list)
-  if files.any(file => proposal_store.waiting_on(edit tx, [file]).size >= max_waiting_on_a_file) {
+  is_full =
+    files.any(file => proposal_store.waiting_on(edit tx, [file]).size >= max_waiting_on_a_file)
+  if is_full and not is_first_death_report(edit tx, list) {
     fail error.conflict(
       "{max_waiting_on_a_file} proposals are waiting on one of its files",
       code: "too_many_waiting",
@@ -72,6 +74,13 @@ fn checked_plan(edit tx: Tx, list: [Change]) -> Plan {
     problem = refusal.problem
     fail about_change(refusal.index, error.conflict("{problem.message}", code: "{problem}"))
   }
+}
+
+// The pension runs on until a death is recorded, so other changes mustn't keep the report out.
+fn is_first_death_report(edit tx: Tx, list: [Change]) -> Bool {
+  list is [:close(closure)]
+    and closure.reason == :deceased
+    and not proposal_store.is_waiting(edit tx, list)
 }
 
 fn about_change(index: Int, take e: error.Error) -> error.Error {

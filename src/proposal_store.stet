@@ -98,6 +98,17 @@ pub fn waiting_on(edit tx: Tx, files: [FileNumber]) -> List<Int> {
     """)
 }
 
+// Whether a proposal of just these changes is waiting.
+pub fn is_waiting(edit tx: Tx, list: [Change]) -> Bool {
+  tx.one<Int>("""
+    select id from proposal
+    where state = 'waiting' and changes = {AsText<List<Change>>(list)}
+      and id in (select proposal_id from reliance where file_number = any({changes.files_of(list)}))
+    limit 1
+    """)
+    is not none
+}
+
 fn destinations(list: [Change]) -> List<Int> { list.filter_map(change => change.destination()) }
 
 fn add_reliances(edit tx: Tx, id: Int, plan: Plan) {
