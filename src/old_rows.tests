@@ -1,9 +1,10 @@
 // The server on rows that an earlier build accepted, and this one wouldn't.
+import json
 import keys
 import sql
 import server/scenarios
-import ./samples { close, merge }
-import ./scenes { approve, reject, resubmit, standing, with_old_office, withdraw }
+import ./samples { close, merge, move }
+import ./scenes { approve, column, reject, resubmit, standing, with_old_office, withdraw }
 
 with scenarios
 with Keys, keys.KeyChecks = scenes.fake_keys()
@@ -69,4 +70,21 @@ test "a file that was closed as opened in error after a merge stays as it is" {
     expect office.file("A").text_at("status.closed") == "opened_in_error"
     _ = office.enact([merge("D", "C")])
   })
+}
+
+test "villages that look alike stay usable, and their names are taken" {
+  with_old_office(
+    [files, "insert into village (name) values ('amlapur'), ('BELGAON ')"],
+    office => {
+      expect column(office.clerk.get("/villages"), "name")
+        == [`"Amlapur"`, `"amlapur"`, `"BELGAON "`]
+      _ = office.enact([move("A", 2)])
+      expect office.file("A").int_at("village") == 2
+
+      for name in ["AMLAPUR", "Belgaon"] {
+        refused = office.supervisor.post("/villages", json.object().text("name", name).finish())
+        expect refused.status() == 409 and refused.text_at("code") == "name_taken"
+      }
+    },
+  )
 }
