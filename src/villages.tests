@@ -1,6 +1,9 @@
 import keys
+import random
+import tasks
 import server/scenarios { Reply, TestClient }
 import ./scenes { admin, hire, with_server }
+import ./spellings
 
 with scenarios
 with Keys, keys.KeyChecks = scenes.fake_keys()
@@ -34,5 +37,39 @@ test "a name that only looks like a village's is taken too" {
     }
 
     for name in ["Amlapur", "Jose"] { expect add(supervisor, name).status() == 201 }
+  })
+}
+
+test "however it's typed, a name is added just once, and is shown as it was typed then" {
+  var rng = random.new(each(0..4))
+  with_server(() => {
+    supervisor = hire("sita", "supervisor")
+    var added = Map<Text, Text>()
+    for _ in 0..80 {
+      name = spellings.names[rng.below(spellings.names.size)]
+      retyped = spellings.retyped(edit rng, name)
+      typed = spellings.padded(edit rng, retyped)
+      if added.has(name) {
+        expect is_taken(add(supervisor, typed))
+      } else {
+        expect add(supervisor, typed).status() == 201
+        added[name] = typed
+      }
+    }
+
+    listed = json.parse(supervisor.get("/villages").body).at("items").decode<List<Village>>()
+    expect listed.map(village => copy village.name) == added.values()
+  })
+}
+
+test "of look-alike names that are sent at once, one is added" {
+  set_time_limit(2m)
+  with_server(() => {
+    supervisor = hire("sita", "supervisor")
+    names = ["Amlapur", "amlapur", "Amlapur ", "Belgaon"]
+    replies = simulate(only: [], () => tasks.map_index(4, at => add(supervisor, names[at])))
+    expect replies[..3].map(reply => reply.status()).sorted() == [201, 409, 409]
+    expect replies[3].status() == 201
+    expect supervisor.get("/villages").int_at("items.size") == 2
   })
 }
