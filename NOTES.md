@@ -1,9 +1,7 @@
 # Notes
 
 ## Open questions about the spec
-- **When are two names the same?** Here, only if they're typed alike. So "amlapur" can be added beside
-  "Amlapur" and never removed, while two real villages can't share a name. A search ignores case, but
-  not how an accent was typed. A name can be all invisible characters. Names could be normalized instead.
+None.
 
 ## Rules that must always hold
 1. Nobody approves their own proposal.
@@ -20,6 +18,7 @@
 9. No approval closes a file as `opened_in_error` once that file has taken in a duplicate, in whatever
    order the two were proposed.
 10. However many other changes are waiting on an open file, a death can be reported on it.
+11. No village is added under a name that's taken, as README.md compares them.
 
 ## Other rules
 - A file is opened by a proposal, so that nothing reaches the live records on one person's word.
@@ -38,6 +37,7 @@
   chooses a file's, and it's never used again.
 - A date of birth is from 1850 to today, in UTC. No change corrects it or a name: open the right file,
   and merge the wrong one into it.
+- Villages with look-alike names that an earlier build accepted stay apart, and stay usable.
 - A share is a whole percentage, and a file's may come to less than 100. To change one, remove the
   nominee and add them again, which one proposal can do.
 - A proposal that couldn't be approved as the records stand is refused when it's submitted. That

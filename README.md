@@ -73,6 +73,16 @@ Closing a file as `opened_in_error` also relies on no later merge joining it to 
 That reason gets 409 `file_has_duplicates` if the file has taken in a duplicate, by an approved
 proposal or earlier in the same one.
 
+Names are stored and shown as typed. A new village gets 409 `name_taken` if its name differs from
+another's only in:
+- case, by Unicode's default rules, which don't pair Turkish `ı` with `I`, or `i` with `İ`
+- whitespace at the ends, or the amount or kind of it between words
+- invisible characters, which are Unicode's default ignorable ones
+- whether an accented letter was typed as one character or two.
+
+Any other difference counts. So "Jose" isn't "José", "Amlapur" isn't "Amla Pur", and a Cyrillic "А"
+isn't a Latin "A".
+
 | An item's `blocked_by` | Means |
 |-|-|
 | `second_officer` | It's waiting for an approval |
@@ -131,7 +141,7 @@ the checks on purpose, as by `truncate` or by deleting a proposal and making it 
 finds the proposals to recheck, which rule 8 depends on; that an
 author's valid resubmission is accepted; sign-in and roles; which problem a refusal names, and the
 reasons given for a return; the checks on villages, dates of birth and the number waiting, and so
-rule 10; the
+rules 10 and 11; the
 history; and the backlog.
 
 The tests compare the server with a plain model on random days of proposing, approving, rejecting,

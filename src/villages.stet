@@ -5,6 +5,7 @@ import sql { Row }
 import server/db { Page, Tx }
 import server/http { Created }
 import server/owned
+import server/row
 import server/verbs { Verbs }
 import ./access { Bearer, Clerk, Supervisor }
 import ./names { Name }
@@ -25,10 +26,18 @@ data NewVillage is Json { name: Name }
 data Added is Json, Row { id: Int }
 
 fn add_village(_: Supervisor, edit tx: Tx, new: NewVillage) -> Created<Added> {
-  added = tx.execute_one<Added>("""
-    insert into village (name) values ({new.name}) on conflict (name) do nothing returning id
-    """)
-  Created(added else fail error.conflict("a village has that name already", code: "name_taken"))
+  // No index can keep this rule, since Postgres can't make these keys, and an older database may
+  // have two villages with the same one. Reading every name makes a rival's insert conflict.
+  key = names.key(new.name)
+  if tx.all<Text>("select name from village").any(name => names.key(name) == key) {
+    fail error.conflict("a village has that name already", code: "name_taken")
+  }
+
+  Created(
+    row.required(
+      tx.execute_one<Added>("insert into village (name) values ({new.name}) returning id")
+    )
+  )
 }
 
 pub fn exists(edit tx: Tx, id: Int) -> Bool {
