@@ -88,3 +88,43 @@ test "villages that look alike stay usable, and their names are taken" {
     },
   )
 }
+
+// E's pensioner has a name of one zero-width space, and so do its nominee, an account and a
+// village. Proposal 1 would open G for another such pensioner.
+const invisible_names: Sql = """
+  do $$ declare unseen text = chr(8203); begin
+  insert into account (name, role) values (unseen, 'clerk');
+  insert into village (name) values (unseen);
+  insert into pension_file (number, name, born_on, village_id) values ('E', unseen, '1950-04-02', 1);
+  insert into nominee values ('E', 'N1', unseen, unseen, 10);
+  insert into proposal (author_id, state, revision, destinations, return_reasons, changes)
+  values (4, 'waiting', 1, array[1], '[]', jsonb_build_array(jsonb_build_object(
+    'type', 'open', 'file', 'G', 'village', 1,
+    'pensioner', jsonb_build_object('name', unseen, 'born_on', '1950-04-02'))));
+  insert into reliance select 1, 'G', field, null, jsonb_build_object(field, value)
+  from jsonb_each(live_value('E', 'status') || live_value('E', 'pensioner')
+    || live_value('E', 'village') || '\{"nominees": []}') plan (field, value);
+  end $$
+  """
+
+test "files, accounts, villages and proposals with invisible names stay usable" {
+  with_old_office([invisible_names], office => {
+    expect office.file("E").text_at("pensioner.name") == "\u{200b}"
+    _ = office.enact([move("E", 2)])
+    expect office.file("E").int_at("village") == 2
+
+    expect office.supervisor.get("/backlog/1").text_at("items.0.proposal.author_name") == "\u{200b}"
+    expect approve(office.officer, 1).status() == 200
+    expect office.clerk.get("/proposals/1/history").status() == 200
+
+    id = scenes.propose(scenes.rehire("unseen", 4), [merge("E", "G")])
+    expect approve(office.officer, id).status() == 200
+    expect office.file("G").text_at("nominees.0.relation") == "\u{200b}"
+
+    for (path, count) in [("/files", 2), ("/villages", 2), ("/proposals", 3)] {
+      expect office.clerk.get(path).int_at("items.size") == count
+    }
+
+    expect scenes.admin().get("/accounts").int_at("items.size") == 4
+  })
+}

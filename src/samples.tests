@@ -1,11 +1,12 @@
 // Short ways for tests to write changes, and the records that they lead to.
 import time { Date }
 import ./changes { Change, Closure, Merge, Move, Nomination, Opening, Removal }
+import ./names { Name }
 import ./plans
 import ./records { CloseReason, FileNumber, IdNumber, Nominee, Pensioner, Percent, Records }
 
-pub fn open(file: FileNumber, village: Int = 1) -> Change {
-  pensioner = Pensioner { name: "Asha Devi", born_on: Date { year: 1950, month: 4, day: 2 } }
+pub fn open(file: FileNumber, village: Int = 1, name: Name = "Asha Devi") -> Change {
+  pensioner = Pensioner { name, born_on: Date { year: 1950, month: 4, day: 2 } }
   :open(Opening { file, pensioner, village })
 }
 
@@ -15,6 +16,10 @@ pub fn nominee(id_number: IdNumber, share: Percent) -> Nominee {
 
 pub fn nominate(file: FileNumber, id_number: IdNumber, share: Percent) -> Change {
   :add_nominee(Nomination { file, nominee: nominee(id_number, share) })
+}
+
+pub fn nominate_as(file: FileNumber, name: Name, relation: Name) -> Change {
+  :add_nominee(Nomination { file, nominee: Nominee { id_number: "N1", name, relation, share: 10 } })
 }
 
 pub fn remove(file: FileNumber, id_number: IdNumber) -> Change {

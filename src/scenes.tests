@@ -126,7 +126,7 @@ pub fn with_old_office(rows: [Sql], scene: fn(Office)) {
   })
 }
 
-fn rehire(name: Str, account: Int) -> TestClient {
+pub fn rehire(name: Str, account: Int) -> TestClient {
   with_token(name, admin().post("/accounts/{account}/token", "").text_at("token"))
 }
 
