@@ -21,7 +21,7 @@ fn forms_of(letter: Char) -> List<Text> {
 
 const spaces: List<Text> = [" ", " ", "\u{a0}", "\u{2003}", "\u{3000}"]
 
-const invisibles: List<Text> = [
+pub const invisibles: List<Text> = [
   "\u{ad}",
   "\u{34f}",
   "\u{200b}",
