@@ -37,7 +37,8 @@ None.
   chooses a file's, and it's never used again.
 - A date of birth is from 1850 to today, in UTC. No change corrects it or a name: open the right file,
   and merge the wrong one into it.
-- Villages with look-alike names that an earlier build accepted stay apart, and stay usable.
+- Villages with look-alike names that an earlier build accepted stay apart, and stay usable. So does
+  whatever it stored under an invisible name, though a proposal can't be resubmitted with one.
 - A share is a whole percentage, and a file's may come to less than 100. To change one, remove the
   nominee and add them again, which one proposal can do.
 - A proposal that couldn't be approved as the records stand is refused when it's submitted. That

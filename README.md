@@ -73,8 +73,8 @@ Closing a file as `opened_in_error` also relies on no later merge joining it to 
 That reason gets 409 `file_has_duplicates` if the file has taken in a duplicate, by an approved
 proposal or earlier in the same one.
 
-Names are stored and shown as typed. A new village gets 409 `name_taken` if its name differs from
-another's only in:
+Names are stored and shown as typed. A name or a relation of only whitespace and invisible characters
+is blank, and gets 400. A new village gets 409 `name_taken` if its name differs from another's only in:
 - case, by Unicode's default rules, which don't pair Turkish `ı` with `I`, or `i` with `İ`
 - whitespace at the ends, or the amount or kind of it between words
 - invisible characters, which are Unicode's default ignorable ones

@@ -8,7 +8,7 @@ import server/owned
 import server/row
 import server/verbs { Verbs }
 import ./access { Admin, Bearer, Role }
-import ./names { Name }
+import ./names { NewName }
 
 pub fn add_routes(edit router: http.Router<Bearer>) {
   router.query("GET /accounts", list_accounts)
@@ -27,7 +27,7 @@ fn list_accounts(_: Admin, edit tx: Tx, paging: owned.Wanted<200>) -> Page<Accou
   tx.page<Account>(rows, "id", paging.page())
 }
 
-data NewAccount is Json { name: Name, role: Role }
+data NewAccount is Json { name: NewName, role: Role }
 
 fn add_account(_: Admin, edit tx: Tx, new: NewAccount) -> http.Response {
   token = auth.new_token()

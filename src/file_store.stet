@@ -2,7 +2,7 @@
 import sql { Row }
 import server/db { Page, Tx }
 import server/http
-import ./names { Name }
+import ./names { Name, NewName }
 import ./plans
 import ./proposals { Approval }
 import ./records {
@@ -59,7 +59,7 @@ pub fn load(edit tx: Tx, numbers: [FileNumber]) -> Records {
 }
 
 // `name` is any part of the pensioner's name.
-pub data Filter is http.Query { village: VillageId? = none, name: Name? = none }
+pub data Filter is http.Query { village: VillageId? = none, name: NewName? = none }
 
 pub fn search(edit tx: Tx, filter: Filter, wanted: db.PageRequest) -> Page<File> {
   var rows: sql.Rows<FileRow> = "select * from pension_file"

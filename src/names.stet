@@ -1,6 +1,8 @@
+import error
 import unicode
 
-// The name of a person or a village, or another short phrase on one line.
+// The name of a person or a village, or another short phrase on one line. A stored one may be all
+// invisible characters, which an earlier build accepted.
 pub type Name = Text where is_name(it), "must be 1 to 100 characters on one line, and not blank"
 
 fn is_name(text: Str) -> Bool {
@@ -9,10 +11,27 @@ fn is_name(text: Str) -> Bool {
     and not text.char_list().any(c => c.is_unsafe_to_print())
 }
 
+// A name that a caller sends.
+pub type NewName = Name
+  where is_visible(it), "must be 1 to 100 characters on one line, and not blank"
+
+fn is_visible(text: Str) -> Bool {
+  text.char_list().any(c => not c.is_space() and not unicode.is_default_ignorable(c))
+}
+
+// For a name that's read as part of a stored type, and so can't be a NewName.
+pub fn check_new(name: Name, field: Str) {
+  if not is_visible(name) {
+    fail error.with_field(
+      error.bad_request("must be 1 to 100 characters on one line, and not blank"),
+      field,
+    )
+  }
+}
+
 // Two names look alike if they have the same key. README.md says which differences it leaves out.
 pub fn key(name: Str) -> Text {
-  // Invisible characters go first, since one can keep two spaces, or a letter and its accent,
-  // apart.
+  // Invisible characters go first, since one can come between a letter and its accent.
   var visible = ""
   for c in name.chars {
     if not unicode.is_default_ignorable(c) { visible.push_char(c) }

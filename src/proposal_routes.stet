@@ -11,6 +11,7 @@ import ./approvals { Rechecked }
 import ./changes { Change }
 import ./file_store
 import ./history { Event }
+import ./names
 import ./plans { Plan }
 import ./proposal_store { Filter, Summary }
 import ./proposals { Denial, Proposal, State }
@@ -42,7 +43,22 @@ fn receipt_for(proposal: Proposal) -> Receipt {
 
 data NewProposal is Json { changes: Changes }
 
+// This is part of reading the body, so it comes before any other refusal.
+fn NewProposal.check_names(self) {
+  for index, change in @changes {
+    match change {
+      :open(opening) => names.check_new(opening.pensioner.name, "changes[{index}].pensioner.name")
+      :add_nominee(nomination) => {
+        names.check_new(nomination.nominee.name, "changes[{index}].nominee.name")
+        names.check_new(nomination.nominee.relation, "changes[{index}].nominee.relation")
+      }
+      :remove_nominee(_) | :move(_) | :merge(_) | :close(_) => {}
+    }
+  }
+}
+
 fn add_proposal(clerk: Clerk, edit tx: Tx, new: NewProposal) -> Created<Receipt> {
+  new.check_names()
   plan = checked_plan(edit tx, new.changes)
   Created(receipt_for(proposal_store.add(edit tx, clerk.id, new.changes, plan)))
 }
@@ -130,6 +146,7 @@ fn withdraw_proposal(clerk: Clerk, edit tx: Tx, id: Int) -> Receipt {
 }
 
 fn resubmit_proposal(clerk: Clerk, edit tx: Tx, id: Int, new: NewProposal) -> Receipt {
+  new.check_names()
   before = proposal_store.load(edit tx, id)
   after = before.resubmitted(
     clerk.id,

@@ -8,7 +8,7 @@ import server/owned
 import server/row
 import server/verbs { Verbs }
 import ./access { Bearer, Clerk, Supervisor }
-import ./names { Name }
+import ./names { NewName }
 
 pub fn add_routes(edit router: http.Router<Bearer>) {
   router.query("GET /villages", list_villages)
@@ -22,7 +22,7 @@ fn list_villages(_: Clerk, edit tx: Tx, paging: owned.Wanted<200>) -> Page<Villa
   tx.page<Village>(villages, "id", paging.page())
 }
 
-data NewVillage is Json { name: Name }
+data NewVillage is Json { name: NewName }
 data Added is Json, Row { id: Int }
 
 fn add_village(_: Supervisor, edit tx: Tx, new: NewVillage) -> Created<Added> {
