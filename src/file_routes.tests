@@ -1,8 +1,11 @@
 import json
 import keys
+import random
 import server/scenarios { anonymous }
+import ./changes { Change }
 import ./samples { open }
 import ./scenes { Office, admin, column, with_office }
+import ./spellings
 
 with scenarios
 with Keys, keys.KeyChecks = scenes.fake_keys()
@@ -37,6 +40,31 @@ test "a search finds a name whichever way its accent was typed, and shows it as 
     for part in ["Jos\u{e9}", "Jose\u{301}"] {
       expect found_by(office, part).map(file => copy file.pensioner.name)
         == ["Jos\u{e9}", "Jose\u{301}"]
+    }
+  })
+}
+
+test "what a search finds doesn't depend on how the name or the search was typed" {
+  var rng = random.new(each(0..3))
+  with_office(office => {
+    // Each file's name, as spellings has it.
+    var name_of = Map<Text, Text>()
+    for round in 0..4 {
+      var openings = List<Change>()
+      for at, name in spellings.names {
+        name_of["F{round}-{at}"] = name
+        openings.push(open("F{round}-{at}", name: "Asha {spellings.retyped(edit rng, name)} Devi"))
+      }
+
+      _ = office.enact(openings)
+    }
+
+    for part in spellings.names + ["jos", "sè", "ệ", "ê", "ose", "pur", "गर"] {
+      expected = name_of.keys().filter(file => "asha {name_of[file]} devi".contains(part))
+      for _ in 0..4 {
+        typed = spellings.retyped(edit rng, part)
+        expect found_by(office, typed).map(file => copy file.number) == expected
+      }
     }
   })
 }
