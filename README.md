@@ -8,7 +8,7 @@ the reasons. Supervisors see the backlog by village, and what blocks each item.
 
 ## Running it
 Build it with `stet release`, which writes the program to out/. It reads `DATABASE_URL` (Postgres 14
-or later), `ADMIN_TOKEN` (16 bytes or more), and optionally `HOST`, `PORT` (127.0.0.1:8080) and
+or later, in UTF8), `ADMIN_TOKEN` (16 bytes or more), and optionally `HOST`, `PORT` (127.0.0.1:8080) and
 `HOSTS`, the names that it answers to. It makes its own tables, and several copies can share them.
 
 With the server running, and `ADMIN_TOKEN` set in your shell:
@@ -82,6 +82,9 @@ is blank, and gets 400. A new village gets 409 `name_taken` if its name differs 
 
 Any other difference counts. So "Jose" isn't "José", "Amlapur" isn't "Amla Pur", and a Cyrillic "А"
 isn't a Latin "A".
+
+`?name=` ignores how an accent was typed, and ignores case as far as the database's locale does.
+Accents count there too, so "Jos" finds "José" and "Jose" doesn't.
 
 | An item's `blocked_by` | Means |
 |-|-|

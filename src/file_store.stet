@@ -1,5 +1,6 @@
 // Keeps the live records in their tables.
 import sql { Row }
+import unicode
 import server/db { Page, Tx }
 import server/http
 import ./names { Name, NewName }
@@ -58,14 +59,18 @@ pub fn load(edit tx: Tx, numbers: [FileNumber]) -> Records {
   live
 }
 
-// `name` is any part of the pensioner's name.
+// `name` is any part of the pensioner's name, however its accents were typed.
 pub data Filter is http.Query { village: VillageId? = none, name: NewName? = none }
 
 pub fn search(edit tx: Tx, filter: Filter, wanted: db.PageRequest) -> Page<File> {
   var rows: sql.Rows<FileRow> = "select * from pension_file"
   if filter.village is some(village) { rows = rows.where("village_id = {village}") }
   if filter.name is some(part) {
-    rows = rows.where("name ilike '%' || {db.escape_like(part)} || '%'")
+    // Most names are in NFC already, and asking is much quicker than converting them.
+    rows = rows.where("""
+      case when is_normalized(name) then name else normalize(name) end
+        ilike '%' || {db.escape_like(unicode.nfc(part))} || '%'
+      """)
   }
 
   page = tx.page<FileRow>(rows, "number", wanted)
