@@ -115,6 +115,8 @@ the code is proved to do just that, and src/rules.stet proves the rules of it.
   unchanged. Otherwise that one is redirected exactly when the surviving files have all of them and
   no two of its files have become one. It then says the same of the surviving files. The rest are
   returned, with at least one reason.
+- (3, 8) An approval asks for the proposals that wait on each file that it changed, and on the survivor
+  of each of its merges, and passes them all on to be rechecked.
 - (4) If two proposals each apply, and neither changes a value that the other relies on, they both
   apply in either order and leave the same records.
 - (6) A nominee whom a proposal doesn't remove keeps their share, in their file or in its survivor.
@@ -140,8 +142,8 @@ the SQL: they take the caller, and the rows that were loaded, as given.
 These catch mistakes. Someone with access to the tables can still edit an open file, and can get round
 the checks on purpose, as by `truncate` or by deleting a proposal and making it again.
 
-**Only tested:** loading and saving, and so that an approval writes nothing beyond its plan; that it
-finds the proposals to recheck, which rule 8 depends on; that an
+**Only tested:** loading and saving, and so that an approval writes nothing beyond its plan; the query
+for the proposals to recheck and the loop that rechecks and saves each, which rule 8 depends on; that an
 author's valid resubmission is accepted; sign-in and roles; which problem a refusal names, and the
 reasons given for a return; the checks on villages, dates of birth and the number waiting, and so
 rules 10 and 11; the

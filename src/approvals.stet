@@ -33,6 +33,18 @@ pub fn approve(
     file_store.apply.calls.size == if result is none { 0 } else { 1 }
   }
 
+  // It looks for proposals on each file that it changed or merged into, and rechecks all it finds.
+  claim if succeeds and result is some((done, rechecked)) {
+    last proposal_store.waiting_on(_, files) returned ids
+      and (every slot, reliance in done.plan { reliance.becomes is none or files.has(slot.file) })
+      and (every change in done.changes {
+        if change is :merge(merge) { files.has(merge.survivor) }
+      })
+      and (last recheck_all(_, given, _, _) returned outcomes
+        and given == ids
+        and outcomes == rechecked)
+  }
+
   proposal = proposal_store.load(edit tx, id)
   live = file_store.load(edit tx, changes.files_of(proposal.changes))
   outcome = proposal.approval(officer, revision, live) catch denial { fail denial.error() }

@@ -1,10 +1,12 @@
 import json { AsText }
 import keys
+import random
 import sim
 import tasks
 import server/scenarios
 import server/test_db
-import ./changes { Change }
+import ./changes { Change, Merge }
+import ./recheck { Reason }
 import ./records { FileNumber }
 import ./samples { close, merge, move, nominate, open }
 import ./scenes { database_accepts, propose, with_office }
@@ -186,5 +188,60 @@ test "an error closure that's proposed as a merge is approved never ends up wait
     } else {
       expect scenes.refusal(replies[1]) == (409, "file_has_duplicates", "changes[0]")
     }
+  })
+}
+
+test "an approval of two merges returns the error closure on each survivor" {
+  with_office(office => {
+    _ = office.enact([open("A"), open("B"), open("C"), open("D")])
+    ids = ["A", "C"][..].map(file => propose(office.clerk, [close(file, :opened_in_error)]))
+
+    expect office.enact([merge("B", "A"), merge("D", "C")]).json_at("rechecked")
+      == json.encode(ids.map(id => Rechecked { id, outcome: :returned }))
+    expect ids.map(id => office.proposal(id).json_at("return_reasons")) == [
+      `[{"type":"error_closure_merged","duplicate":"B","survivor":"A"}]`,
+      `[{"type":"error_closure_merged","duplicate":"D","survivor":"C"}]`,
+    ]
+  })
+}
+
+// No file has a nominee, so nothing but the merge shows that a survivor's closure has to go back.
+test "each merge of an approval returns the error closures on both of its files, and no others" {
+  set_time_limit(2m)
+  var rng = random.new(each(0..2))
+  count = each(1, 2, 3, 5, 10)
+  with_office(office => {
+    // Some merges share a survivor, and the last file is in no merge.
+    files: List<FileNumber> = List.filled_by(2 * count + 1, at => "F{at}")
+    for batch in files.chunks(10) { _ = office.enact(batch.map(file => open(file))) }
+    var merges = List.filled_by(count, at => {
+      Merge {
+        duplicate: files[at],
+        survivor: files[count + if rng.below(4) == 0 { 0 } else { at }],
+      }
+    })
+
+    rng.shuffle(edit merges)
+
+    // With ten merges, more are waiting than are rechecked in one batch.
+    waiting = (files + files).map(
+      file => (copy file, propose(office.clerk, [close(file, :opened_in_error)]))
+    )
+    var list = merges.map(each => Change.merge(each))
+    if count < 10 { list.insert(rng.below(count + 1), open("NEW")) }
+    reply = office.enact(list)
+
+    var returned = List<Rechecked>()
+    for (file, id) in waiting {
+      own = merges.filter(each => each.duplicate == file or each.survivor == file)
+      shown = office.proposal(id)
+      expect shown.text_at("state") == if own.is_empty() { "waiting" } else { "returned" }
+      expect shown.json_at("return_reasons") == json.encode(
+        own.sorted_by(each => each.duplicate[..]).map(each => Reason.error_closure_merged(each))
+      )
+      if not own.is_empty() { returned.push(Rechecked { id, outcome: :returned }) }
+    }
+
+    expect reply.json_at("rechecked") == json.encode(returned)
   })
 }
