@@ -103,6 +103,8 @@ the code is proved to do just that, and src/rules.stet proves the rules of it.
 - (1, 5) An approval is never by the proposal's author, and is only of a waiting proposal, at the
   revision that the request named. Only the author can resubmit, and that or a redirect raises the
   revision.
+- The author of a returned proposal can resubmit it at any revision, unless its changes fail the checks
+  that a new proposal gets. That valid changes pass all of those, and are then saved, is only tested.
 - A waiting or returned proposal can be rejected by anyone but its author, at its current revision,
   and withdrawn by its author alone. No other can be either. A decision doesn't alter what it says.
 - Changes get a plan exactly when the files allow each in turn. It relies on just the values in the
@@ -143,13 +145,13 @@ These catch mistakes. Someone with access to the tables can still edit an open f
 the checks on purpose, as by `truncate` or by deleting a proposal and making it again.
 
 **Only tested:** loading and saving, and so that an approval writes nothing beyond its plan; the query
-for the proposals to recheck and the loop that rechecks and saves each, which rule 8 depends on; that an
-author's valid resubmission is accepted; sign-in and roles; which problem a refusal names, and the
-reasons given for a return; the checks on villages, dates of birth and the number waiting, and so
-rules 10 and 11; the
-history; and the backlog.
+for the proposals to recheck, and the loop that rechecks and saves each, which rule 8 depends on;
+sign-in and roles; which problem a refusal names, and the reasons given for a return; the checks on
+villages, names, dates of birth and the number waiting, and so rules 10 and 11; searching; the history;
+and the backlog.
 
 The tests compare the server with a plain model on random days of proposing, approving, rejecting,
-withdrawing and resubmitting, backlog included. They crash it and its connections during an
+withdrawing and resubmitting, backlog and busy files included. They draw ways to type a name, and start
+the server on rows that only an earlier build would write. They crash it and its connections during an
 approval, race an approval with other requests, and race two real copies. They also run an approval
 that redirects 240 of the largest proposals, in about 6 s.

@@ -146,6 +146,14 @@ fn withdraw_proposal(clerk: Clerk, edit tx: Tx, id: Int) -> Receipt {
 }
 
 fn resubmit_proposal(clerk: Clerk, edit tx: Tx, id: Int, new: NewProposal) -> Receipt {
+  // The author of a returned proposal is only refused for what a new proposal would be.
+  claim if last proposal_store.load(_, id) returned found
+      and found.author == clerk.id
+      and found.state == :returned
+      and checked_plan never failed {
+    succeeds
+  }
+
   new.check_names()
   before = proposal_store.load(edit tx, id)
   after = before.resubmitted(

@@ -219,3 +219,49 @@ test "a death can be reported, once, on a file that takes no other proposal" {
     expect office.file("A").text_at("status.closed") == "deceased"
   })
 }
+
+test "a proposal can be returned and resubmitted again and again" {
+  with_office(office => {
+    for name in ["Dhanora", "Erandol"] {
+      _ = office.supervisor.post("/villages", json.object().text("name", name).finish())
+    }
+
+    _ = office.enact([open("A")])
+    id = propose(office.clerk, [move("A", 5)])
+    for village in 2..=4 {
+      _ = office.enact([move("A", village)])
+      expect standing(office.proposal(id)) == (200, "returned", village - 1)
+      expect standing(resubmit(office.clerk, id, [move("A", 5)])) == (200, "waiting", village)
+    }
+
+    expect approve(office.officer, id, revision: 4).status() == 200
+    expect office.file("A").int_at("village") == 5
+  })
+}
+
+test "a proposal with a long past can still be resubmitted, and then ended in any way" {
+  set_time_limit(2m)
+  ending: State = each(:approved, :rejected, :withdrawn)
+  with_office(office => {
+    _ = office.enact([open("F0")])
+    id = propose(office.clerk, [move("F0", 3)])
+
+    // Each round raises the revision by a redirect, and then by resubmitting 1 to 10 changes.
+    for round in 1..=20 {
+      (duplicate, file): (FileNumber, FileNumber) = ("F{round - 1}", "F{round}")
+      _ = office.enact([open(file, village: 2 - round % 2), merge(duplicate, file)])
+      expect standing(office.proposal(id)) == (200, "waiting", 2 * round)
+      _ = office.enact([move(file, 1 + round % 2)])
+      list = List.filled_by(round % 10, at => nominate(file, "N{at}", 1)) + [move(file, 3)]
+      expect standing(resubmit(office.clerk, id, list)) == (200, "waiting", 2 * round + 1)
+    }
+
+    reply = match ending {
+      :approved => approve(office.officer, id, revision: 41)
+      :rejected => reject(office.officer, id, revision: 41)
+      else => withdraw(office.clerk, id)
+    }
+
+    expect standing(reply) == (200, ending.name, 41)
+  })
+}

@@ -186,6 +186,9 @@ pub fn Proposal.resubmitted(
   list: [Change],
   plan_of: fn([Change]) -> Plan fails error.Error,
 ) -> Proposal {
+  // Its author is never turned away from a returned proposal, however often it has been rewritten.
+  claim (fails Denial) == not (caller == @author and @state == :returned)
+
   // Otherwise an officer could write changes under another's name, and then approve them.
   claim if succeeds { caller == @author and result.author == @author }
   claim if succeeds { @state == :returned and result.revision > @revision }
