@@ -88,7 +88,7 @@ pub proof fn unrelated_changes_commute(files: SpecMap<Slot, Value>, a: [Change],
   }
 
   unrelated_changes_close_no_survivor(files, a, b)
-  unrelated_changes_close_no_survivor(files, b, a)
+  unrelated_changes_close_no_survivor(files, b, a)  // Rule 9 stops neither order.
   nothing_else_matters(files, after_all(files, a), b)
   nothing_else_matters(files, after_all(files, b), a)
   nothing_else_changes(files, a)  // What only the other relies on is as it was.
