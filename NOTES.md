@@ -1,7 +1,10 @@
 # Notes
 
 ## Open questions about the spec
-None.
+- **What about a file that was closed as `opened_in_error` after a merge, before rule 9?** It stays
+  closed, since a closure is final, so its pensioner needs a new file. Nothing points them out, but
+  this lists them: `select number from pension_file where close_reason = 'opened_in_error' and number
+  in (select merged_into from pension_file)`.
 
 ## Rules that must always hold
 1. Nobody approves their own proposal.

@@ -113,10 +113,10 @@ the code is proved to do just that, and src/rules.stet proves the rules of it.
   ahead exactly when the values that it relied on are unchanged and rule 9 allows it. A proof can't see
   the database, so that the stored plan belongs to the stored changes is checked at each approval.
 - (3, 8) A recheck returns a proposal that closes a file as `opened_in_error`, if that file is merged
-  or has taken in a duplicate. It leaves any other alone exactly when those values are
-  unchanged. Otherwise that one is redirected exactly when the surviving files have all of them and
-  no two of its files have become one. It then says the same of the surviving files. The rest are
-  returned, with at least one reason.
+  or has taken in a duplicate, or would by that proposal. It leaves any other alone exactly when those
+  values are unchanged. Otherwise that one is redirected exactly when the surviving files have all of
+  them and no two of its files have become one. It then says the same of the surviving files. The rest
+  are returned, with at least one reason.
 - (3, 8) An approval asks for the proposals that wait on each file that it changed, and on the survivor
   of each of its merges, and passes them all on to be rechecked.
 - (4) If two proposals each apply, and neither changes a value that the other relies on, they both
@@ -139,7 +139,7 @@ the SQL: they take the caller, and the rows that were loaded, as given.
 - (5) A proposal's changes and its plan are only replaced along with a higher revision.
 - (6) A file's shares come to at most 100.
 - (7) A closed or merged file's row and nominees never change. No file is deleted or renumbered.
-- (9) A file that has a duplicate isn't closed as `opened_in_error`.
+- (9) No write closes a file as `opened_in_error` if it has a duplicate.
 
 These catch mistakes. Someone with access to the tables can still edit an open file, and can get round
 the checks on purpose, as by `truncate` or by deleting a proposal and making it again.
