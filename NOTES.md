@@ -1,39 +1,55 @@
 # Notes
 
 ## Open questions about the spec
-- **What about a file that was closed as `opened_in_error` after a merge, before rule 9?** It stays
-  closed, since a closure is final, so its pensioner needs a new file. Nothing points them out, but
-  this lists them: `select number from pension_file where close_reason = 'opened_in_error' and number
-  in (select merged_into from pension_file)`.
+- **One proposal undoes a merge into A, and also merges D into A. What of a proposal that's waiting on
+  D?** It doesn't name A, so rule 13 leaves it out, and it follows D to A as after any merge. Its
+  revision goes up, so an officer has to read it again, but its author needn't resubmit it.
 
 ## Rules that must always hold
 1. Nobody approves their own proposal.
 2. The live records change only by an approved proposal, which applies completely or leaves no trace.
 3. A proposal is returned to its author if any value that it relied on has changed, and not for a
-   change to anything else, except by rule 8.
-4. Proposals that touch unrelated fields give the same records in either order.
+   change to anything else, except by rules 8 and 13.
+4. Proposals that touch unrelated fields give the same records in either order. Undoing a merge is
+   related to every proposal on the survivor.
 5. An officer approves only what they read. A proposal that was redirected or rewritten in the
    meantime has to be read again.
 6. A merge loses no nominee, and a file's nominees never share more than the whole pension.
-7. A closed or merged file never changes again.
+7. A closed or merged file changes only by a proposal that brings it back, approved by a supervisor
+   who didn't write it.
 8. A waiting proposal that closes a file as `opened_in_error` is returned when a merge joins that file
    to another, whichever survives, so that a pension isn't stopped because one of two files was a mistake.
-9. No approval closes a file as `opened_in_error` once that file has taken in a duplicate, in whatever
+9. No approval closes a file as `opened_in_error` while a duplicate is merged into it, in whatever
    order the two were proposed.
 10. However many other changes are waiting on an open file, a death can be reported on it.
 11. No village is added under a name that's taken, as README.md compares them.
+12. Undoing a merge loses no nominee and adds none: each ends in exactly one of the two files, with the
+    same share.
+13. Nothing that was waiting on the survivor when a merge was undone can be approved until its author
+    resubmits it.
 
 ## Other rules
 - A file is opened by a proposal, so that nothing reaches the live records on one person's word.
   There's no bulk import.
 - A family is one file: a pensioner and the nominees in it. A nominee has no file of their own. One
   proposal may change several files, as when a couple moves.
-- A closure is final. A pensioner whose file was closed needs a new one, under a new number.
+- A file that was wrongly closed stays closed until someone has it reopened. Nothing points out those
+  that were closed as `opened_in_error` after a merge, before rule 9, but this lists them: `select
+  number from pension_file where close_reason = 'opened_in_error' and number in (select merged_into
+  from pension_file)`.
+- One proposal can't both end a file and bring it back. A `close` or a `merge` gets `status_reversed`
+  before its other refusals, and a `reopen` or an `unmerge` gets it only if none of its own fits.
+- `needs_supervisor` comes after `own_proposal`, and before any 409.
+- An `unmerge` moves just the nominees that it lists, whichever file they came from. One who was in
+  both files before the merge has to be added to the other again. Changes that were approved on the
+  survivor in the meantime stay there, even those that were redirected from the duplicate.
 - A proposal relies on whole fields (status, pensioner, village, nominees), as they stood when it was
   submitted, which may be after its author read them. So of two proposals that each add a nominee to
   one file, the second is returned.
 - A proposal follows a merge only if the surviving file has every value that it relied on in the
   duplicate. `?file=` then finds it only under the files that it now names.
+- A proposal that brings a file back never follows a merge. Its `value_changed` reasons give each
+  file's own value, with no `merged_into`, and it gets no `files_joined`.
 - The admin is trusted, and so is whoever can edit the tables. The admin can get a token for any
   account, and to the service two accounts are two people.
 - A file's number and a nominee's id number are 1 to 32 capital letters, digits and hyphens. The clerk
@@ -45,13 +61,14 @@
 - A share is a whole percentage, and a file's may come to less than 100. To change one, remove the
   nominee and add them again, which one proposal can do.
 - A proposal that couldn't be approved as the records stand is refused when it's submitted. That
-  includes one that names a merged file, or moves a pensioner to where they are.
+  includes one that changes a merged file without bringing it back, or moves a pensioner to where they are.
 - In a merge, the survivor keeps its pensioner and village, and takes the duplicate's nominees. If one
   is in both files, the survivor's entry stays, and the merge is refused if their shares differ.
 - Whether two files are one person is the officers' judgment. The service doesn't compare them.
 - One proposal can't merge a file into a second and that into a third.
 - A proposal is returned, and not redirected, if a merge makes two of its files one.
-- A returned proposal stays returned, even if the value changes back. It can be rejected or withdrawn.
+- A returned proposal stays returned, even if the value changes back or its file comes back. It can be
+  resubmitted, rejected or withdrawn.
 - If someone edits the tables directly, a proposal that relied on the old value is rechecked when an
   officer tries to approve it, and that request gets 409 `out_of_date`.
 - A closure that breaks rule 9 may be waiting in a database that an earlier build wrote. Approving it
