@@ -51,13 +51,16 @@ pub fn sign_in(request: http.SignInRequest, admin_token: keys.Key) -> auth.SignI
 pub type AccountId = distinct Int
 
 // Someone who works in the office, and whose role has at least the rank `least`.
-pub check Official<least> { pub id: AccountId }
+pub check Official<least> { pub id: AccountId, pub role: Role }
 
 pub type Clerk = Official<0>       // reads the records, and proposes changes
 pub type Officer = Official<1>     // also approves and rejects
-pub type Supervisor = Official<2>  // also sees the backlog, and adds villages
+pub type Supervisor = Official<2>  // also sees the backlog, adds villages and brings files back
 
 pub fn approving_roles() -> List<Role> { Role.all.filter(role => Int(role) >= Int(Role.officer)) }
+
+// Whether they can approve a proposal that brings a file back, and so starts a pension again.
+pub fn Role.can_restore(self) -> Bool { self == :supervisor }
 
 pub Official<least> is verbs.Caller<Bearer> {
   checks = ["admin"] + Role.all.filter(role => Int(role) < least).map(role => role.name)
@@ -71,6 +74,6 @@ pub Official<least> is verbs.Caller<Bearer> {
     role = tx.one<Role>("select role from account where id = {id} and token_hash = {token_hash}")
       else fail error.new(401, "that token has been revoked")
     if Int(role) < least { fail error.forbidden("that takes a higher role") }
-    Official { id: AccountId(id) }
+    Official { id: AccountId(id), role }
   }
 }

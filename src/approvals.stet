@@ -2,7 +2,7 @@
 // sees the new records beside a proposal that's still waiting on the old ones.
 import json { Json }
 import server/db { Tx }
-import ./access { AccountId }
+import ./access { AccountId, Role }
 import ./changes
 import ./file_store
 import ./history { Action, Event }
@@ -18,12 +18,14 @@ pub data Rechecked is Json { id: Int, outcome: Outcome }
 pub fn approve(
   edit tx: Tx,
   officer: AccountId,
+  role: Role,
   id: Int,
   revision: Int,
 ) -> (Proposal, List<Rechecked>)? {
   // What's written is this officer's approval of this revision, on the records as they were read.
   claim before file_store.apply(_, written) {
     written.officer == officer
+      and written.role == role
       and written.revision_read == revision
       and (last proposal_store.load(_, id) returned loaded and identical(written.proposal, loaded))
       and (last file_store.load(_, _) returned found and identical(written.before, found))
@@ -47,7 +49,7 @@ pub fn approve(
 
   proposal = proposal_store.load(edit tx, id)
   live = file_store.load(edit tx, changes.files_of(proposal.changes))
-  outcome = proposal.approval(officer, revision, live) catch denial { fail denial.error() }
+  outcome = proposal.approval(officer, role, revision, live) catch denial { fail denial.error() }
   approval = outcome else {
     _ = recheck_all(edit tx, [id], officer, cause: none)
     return none

@@ -1,6 +1,7 @@
 // The changes that a clerk can propose, and the plan that a list of them comes to.
 import json { Json }
 import ./meaning { after_all, after_one, allows, allows_all, any_relies_on, relies_on }
+import ./names { Grounds }
 import ./plans { Draft, Plan }
 import ./records {
   CloseReason, FileNumber, IdNumber, Nominee, Pensioner, Records, Slot, Status, VillageId,
@@ -13,6 +14,7 @@ pub type Change =
   | move(Move)
   | merge(Merge)
   | close(Closure)
+  | reopen(Reopening)
 
 pub Change is Json {
   tag = :member("type")
@@ -25,6 +27,7 @@ pub data Removal { file: FileNumber, id_number: IdNumber }
 pub data Move { file: FileNumber, village: VillageId }
 pub data Merge { duplicate: FileNumber, survivor: FileNumber }
 pub data Closure { file: FileNumber, reason: CloseReason }
+pub data Reopening { file: FileNumber, grounds: Grounds }
 
 const max_nominees = 20
 
@@ -42,6 +45,8 @@ pub table Problem     | message: Literal {
   same_file           | "a file can't be merged into itself"
   survivor_merged     | "merge each duplicate straight into the file that survives"
   file_has_duplicates | "a file that has taken in a duplicate can't be closed as opened in error"
+  file_not_closed     | "the file isn't closed"
+  status_reversed     | "one proposal can't both end a file and bring it back"
 }
 
 // The change at this index can't be made.
@@ -55,6 +60,7 @@ fn Change.files(self) -> List<FileNumber> {
     :move(move) => [move.file]
     :merge(merge) => [merge.duplicate, merge.survivor]
     :close(closure) => [closure.file]
+    :reopen(reopening) => [reopening.file]
   }
 }
 
@@ -76,6 +82,7 @@ pub fn Change.renamed(self, rename: fn(FileNumber) -> FileNumber) -> Change {
     :merge(merge) =>
       :merge(Merge { duplicate: rename(merge.duplicate), survivor: rename(merge.survivor) })
     :close(closure) => :close(Closure { ..closure, file: rename(closure.file) })
+    :reopen(reopening) => :reopen(Reopening { ..reopening, file: rename(reopening.file) })
   }
 }
 
@@ -84,13 +91,36 @@ pub fn Change.destination(self) -> VillageId? {
   match self {
     :open(opening) => opening.village
     :move(move) => move.village
-    :add_nominee(_) | :remove_nominee(_) | :merge(_) | :close(_) => none
+    :add_nominee(_) | :remove_nominee(_) | :merge(_) | :close(_) | :reopen(_) => none
   }
 }
 
 // The file that this change merges another into.
 pub fn Change.survivor(self) -> FileNumber? {
   if self is :merge(merge) { merge.survivor } else { none }
+}
+
+// The file that this change closes, or merges into another.
+fn Change.ended(self) -> FileNumber? {
+  match self {
+    :merge(merge) => merge.duplicate
+    :close(closure) => closure.file
+    :open(_) | :add_nominee(_) | :remove_nominee(_) | :move(_) | :reopen(_) => none
+  }
+}
+
+// The file that this change brings back.
+fn Change.restored(self) -> FileNumber? {
+  match self {
+    :reopen(reopening) => reopening.file
+    :open(_) | :add_nominee(_) | :remove_nominee(_) | :move(_) | :merge(_) | :close(_) => none
+  }
+}
+
+pub fn restores_a_file(changes: [Change]) -> Bool {
+  claim result == meaning.brings_any_back(changes)
+
+  changes.any(change => change.restored() is not none)
 }
 
 // Whether the plan relies on just the live values that the changes do, and makes of them just what
@@ -132,6 +162,10 @@ fn make(edit draft: Draft, earlier: [Change], change: Change) {
 
   claim identical(draft.start(), (old draft).start())
 
+  if change.ended() is some(file) and earlier.any(each => each.restored() == file) {
+    fail Problem.status_reversed
+  }
+
   match change {
     :open(opening) => open_file(edit draft, opening)
     :add_nominee(nomination) => add_nominee(edit draft, nomination)
@@ -139,6 +173,7 @@ fn make(edit draft: Draft, earlier: [Change], change: Change) {
     :move(move) => move_file(edit draft, move)
     :merge(merge) => merge_files(edit draft, earlier, merge)
     :close(closure) => close_file(edit draft, closure)
+    :reopen(reopening) => reopen_file(edit draft, earlier, reopening.file)
   }
 }
 
@@ -216,6 +251,27 @@ fn close_file(edit draft: Draft, closure: Closure) {
   }
 
   draft.set(Slot { file: closure.file, field: :status }, :status(:closed(closure.reason)))
+}
+
+fn reopen_file(edit draft: Draft, earlier: [Change], file: FileNumber) {
+  match status_of(edit draft, file) else fail Problem.no_such_file {
+    :open => fail Problem.file_not_closed
+    :closed(_) => restore(edit draft, earlier, file)
+    :merged_into(_) => fail Problem.file_merged
+  }
+}
+
+fn restore(edit draft: Draft, earlier: [Change], file: FileNumber) {
+  if earlier.any(each => each.ended() == file) { fail Problem.status_reversed }
+  rely_on_whole(edit draft, file)
+  draft.set(Slot { file, field: :status }, :status(:open))
+}
+
+fn rely_on_whole(edit draft: Draft, file: FileNumber) {
+  _ = draft.get(Slot { file, field: :status })
+  _ = draft.get(Slot { file, field: :pensioner })
+  _ = draft.get(Slot { file, field: :village })
+  _ = draft.get(Slot { file, field: :nominees })
 }
 
 spec fn keeps_share(nominees: [Nominee], nominee: Nominee) -> Bool {

@@ -1,12 +1,18 @@
 import time { Date }
 import ./records { Field, Value }
-import ./samples { close, merge, move, nominate, nominee, open, records_after, remove }
+import ./samples { close, merge, move, nominate, nominee, open, records_after, remove, reopen }
 
 fn value_of(live: Records, file: FileNumber, field: Field) -> Value { live[Slot { file, field }] }
 
 // Each field that the plan relies on, with a star if it also changes it.
 fn footprint(change: Change) -> Text {
-  plan = plan_for([change], records_after([open("A"), open("B"), nominate("A", "N1", 40)]))
+  plan = plan_for([change], records_after([
+    open("A"),
+    open("B"),
+    nominate("A", "N1", 40),
+    open("D"),
+    close("D"),
+  ]))
   plan
     .map(
       (slot, each) => "{slot.file}.{slot.field.name}{if each.becomes is none { "" } else { "*" }}"
@@ -20,6 +26,7 @@ expect footprint(nominate("A", "N2", 10)) == "A.nominees* A.status"
 expect footprint(remove("A", "N1")) == "A.nominees* A.status"
 expect footprint(move("A", 2)) == "A.status A.village*"
 expect footprint(close("A")) == "A.status*"
+expect footprint(reopen("D")) == "D.nominees D.pensioner D.status* D.village"
 
 expect footprint(merge("B", "A"))
   == "A.nominees A.pensioner A.status A.village B.nominees B.pensioner B.status* B.village"
@@ -94,6 +101,19 @@ expect problem_with([close("A", :opened_in_error)]) == :file_has_duplicates
 expect problem_with([merge("C", "B"), close("B", :opened_in_error)]) == :file_has_duplicates
 expect problem_with([close("A", each(:deceased, :left_district, :ineligible))]) is none
 expect problem_with([merge("C", "A"), close("B", :opened_in_error)]) is none
+
+expect problem_with([reopen("A")]) == :file_not_closed
+expect problem_with([reopen("MERGED")]) == :file_merged
+expect problem_with([reopen("D")]) == :no_such_file
+expect problem_with([reopen("CLOSED"), reopen("CLOSED")]) == :file_not_closed
+expect problem_with([reopen("CLOSED"), move("CLOSED", 2), merge("B", "CLOSED"), close("C")]) is none
+
+expect problem_with([reopen("CLOSED"), each(close("CLOSED"), merge("CLOSED", "B"))])
+  == :status_reversed
+
+expect problem_with([close("B"), move("C", 2), reopen("B")]) == :status_reversed
+expect problem_with([open("D"), close("D"), reopen("D")]) == :status_reversed
+expect problem_with([merge("B", "C"), reopen("B")]) == :file_merged
 
 test "only an open file can be changed" {
   (file, problem) = each(

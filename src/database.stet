@@ -262,5 +262,30 @@ pub Migrations is db.Schema {
         or not exists (select from pension_file other where other.merged_into = new.number)
         """,
     ),
+    // This takes the place of only_open_files_change. The approval has to be made in the same
+    // transaction, which a step from db_rules can't ask, or an old one would do a second time.
+    db.step(
+      "only_supervisors_restore_files",
+      """
+        create function check_file_can_come_back() returns trigger language plpgsql as $$
+        begin
+          if num_nonnulls(new.close_reason, new.merged_into) > 0 or not exists (
+            select from reliance
+              join proposal on proposal.id = proposal_id
+              join account on account.id = decided_by
+            where file_number = new.number and field = 'status' and becomes ->> 'status' = 'open'
+              and state = 'approved' and proposal.xmin = pg_current_xact_id()::xid
+              and account.role = 'supervisor'
+          ) then
+            raise check_violation using constraint = tg_name;
+          end if;
+          return null;
+        end $$;
+        create constraint trigger only_supervisors_restore_files after update on pension_file
+          initially deferred for each row when (num_nonnulls(old.close_reason, old.merged_into) > 0)
+          execute function check_file_can_come_back()
+        """,
+    ),
+    db_rules.drop("only_open_files_change"),
   ]
 }

@@ -3,7 +3,7 @@ import keys
 import sql
 import server/scenarios
 import ./changes { Change }
-import ./samples { close, merge, move, nominate, open, remove }
+import ./samples { close, merge, move, nominate, open, remove, reopen }
 import ./scenes { database_accepts, propose, rule_broken_by, with_office }
 
 with scenarios
@@ -30,7 +30,7 @@ test "the database refuses a write that breaks a rule, whoever sends it" {
     expect database_accepts("insert into nominee values ('A', 'N2', 'Mira', 'wife', 40)")
 
     expect rule_broken_by(["update pension_file set close_reason = null where number = 'B'"])
-      == "only_open_files_change"
+      == "only_supervisors_restore_files"
     expect database_accepts("update pension_file set village_id = 2 where number = 'A'")
   })
 }
@@ -61,7 +61,7 @@ test "the database keeps a closed or merged file as it is, with its nominees" {
       expect rule_broken_by(["update nominee set file_number = {file} where id_number = 'N1'"])
         == "only_open_files_change_nominees"
       expect rule_broken_by(["update pension_file set village_id = 2 where number = {file}"])
-        == "only_open_files_change"
+        == "only_supervisors_restore_files"
     }
 
     for file in ["MERGED", "EMPTY"] {
@@ -72,7 +72,7 @@ test "the database keeps a closed or merged file as it is, with its nominees" {
     expect rule_broken_by([
       "update pension_file set name = name where number = 'CLOSED'",
       "delete from nominee where id_number = 'N3'",
-    ]) == "only_open_files_change"
+    ]) == "only_supervisors_restore_files"
 
     expect rule_broken_by(["update nominee set share = 20 where id_number = 'N3'"])
       == "only_open_files_change_nominees"
@@ -85,6 +85,33 @@ test "the database keeps a closed or merged file as it is, with its nominees" {
     expect database_accepts("insert into nominee values ('OPEN', 'N9', 'Mira', 'wife', 1)")
     expect database_accepts("update nominee set share = 20 where id_number = 'N1'")
     expect database_accepts("delete from nominee where id_number = 'N1'")
+  })
+}
+
+test "the database lets a file come back only as a supervisor approves that" {
+  with_office(office => {
+    _ = office.enact([open("A"), close("A"), open("B"), close("B")])
+    id = propose(office.clerk, [reopen("A")])
+    opening: sql.Statement = "update pension_file set close_reason = null where number = 'A'"
+    by_officer: sql.Statement =
+      "update proposal set state = 'approved', decided_by = 2 where id = {id}"
+    by_supervisor: sql.Statement =
+      "update proposal set state = 'approved', decided_by = 3 where id = {id}"
+    refused: List<List<sql.Statement>> = [
+      [opening],
+      [opening, by_officer],
+      [opening, "update proposal set state = 'rejected', decided_by = 3 where id = {id}"],
+      [opening, by_supervisor, "update pension_file set close_reason = null where number = 'B'"],
+    ]
+    for statements in refused {
+      expect rule_broken_by(statements) == "only_supervisors_restore_files"
+    }
+
+    expect rule_broken_by([opening, by_supervisor]) is none
+
+    // That approval is used up.
+    _ = office.enact([close("A")])
+    expect rule_broken_by([opening]) == "only_supervisors_restore_files"
   })
 }
 

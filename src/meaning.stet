@@ -54,6 +54,27 @@ pub spec fn in_order(nominees: [Nominee]) -> [Nominee] {
   nominees.sorted_by(each => each.id_number[..])
 }
 
+pub spec fn ends(change: Change, file: FileNumber) -> Bool {
+  (change is :close(closure) and closure.file == file)
+    or (change is :merge(merge) and merge.duplicate == file)
+}
+
+pub spec fn brings_back(change: Change, file: FileNumber) -> Bool {
+  change is :reopen(reopening) and reopening.file == file
+}
+
+pub spec fn any_ends(list: [Change], file: FileNumber) -> Bool {
+  any change in list { ends(change, file) }
+}
+
+pub spec fn any_brings_back(list: [Change], file: FileNumber) -> Bool {
+  any change in list { brings_back(change, file) }
+}
+
+pub spec fn brings_any_back(list: [Change]) -> Bool {
+  any change in list { change is :reopen(_) }
+}
+
 // Whether the change can be made to these files, after the proposal's `earlier` changes.
 pub spec fn allows(files: SpecMap<Slot, Value>, earlier: [Change], change: Change) -> Bool {
   match change {
@@ -69,9 +90,12 @@ pub spec fn allows(files: SpecMap<Slot, Value>, earlier: [Change], change: Chang
       and is_open(files, it.duplicate)
       and is_open(files, it.survivor)
       and can_join(nominees_in(files, it.survivor), nominees_in(files, it.duplicate))
+      and not any_brings_back(earlier, it.duplicate)
       and not any each in earlier { each is :merge(other) and other.survivor == it.duplicate }
     :close(it) => is_open(files, it.file)
       and not (it.reason == :opened_in_error and has_duplicates(files, it.file))
+      and not any_brings_back(earlier, it.file)
+    :reopen(it) => status_in(files, it.file) is some(:closed(_)) and not any_ends(earlier, it.file)
   }
 }
 
@@ -103,6 +127,7 @@ pub spec fn after_one(files: SpecMap<Slot, Value>, change: Change) -> SpecMap<Sl
       .with_entry(Slot { file: it.duplicate, field: :status }, :status(:merged_into(it.survivor)))
     :close(it) =>
       files.with_entry(Slot { file: it.file, field: :status }, :status(:closed(it.reason)))
+    :reopen(it) => files.with_entry(Slot { file: it.file, field: :status }, :status(:open))
   }
 }
 
@@ -124,6 +149,7 @@ pub spec fn relies_on(change: Change, slot: Slot) -> Bool {
     :move(it) => slot.file == it.file and slot.field is :status | :village
     :merge(it) => slot.file == it.duplicate or slot.file == it.survivor
     :close(it) => slot.file == it.file and slot.field is :status
+    :reopen(it) => slot.file == it.file
   }
 }
 

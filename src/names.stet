@@ -5,8 +5,10 @@ import unicode
 // invisible characters, which an earlier build accepted.
 pub type Name = Text where is_name(it), "must be 1 to 100 characters on one line, and not blank"
 
-fn is_name(text: Str) -> Bool {
-  text.char_count() <= 100
+fn is_name(text: Str) -> Bool { is_phrase(text, 100) }
+
+fn is_phrase(text: Str, max_chars: Int) -> Bool {
+  text.char_count() <= max_chars
     and not unicode.trim(text).is_empty()
     and not text.char_list().any(c => c.is_unsafe_to_print())
 }
@@ -18,6 +20,11 @@ pub type NewName = Name
 fn is_visible(text: Str) -> Bool {
   text.char_list().any(c => not c.is_space() and not unicode.is_default_ignorable(c))
 }
+
+// The evidence for bringing a file back. No build has stored any that's invisible.
+pub type Grounds = Text
+  where is_phrase(it, 500) and is_visible(it),
+    "must be 1 to 500 characters on one line, and not blank"
 
 // For a name that's read as part of a stored type, and so can't be a NewName.
 pub fn check_new(name: Name, field: Str) {

@@ -3,7 +3,7 @@ import json
 import keys
 import sql
 import server/scenarios
-import ./samples { close, merge, move }
+import ./samples { close, merge, move, reopen }
 import ./scenes { approve, column, reject, resubmit, standing, with_old_office, withdraw }
 
 with scenarios
@@ -64,11 +64,17 @@ test "such a closure doesn't follow a merge of another of its files, or hold tha
   })
 }
 
-test "a file that was closed as opened in error after a merge stays as it is" {
+test "a file that was closed as opened in error after a merge stays so until it's reopened" {
   closed: Sql = "update pension_file set close_reason = 'opened_in_error' where number = 'A'"
   with_old_office([files, closed], office => {
     expect office.file("A").text_at("status.closed") == "opened_in_error"
     _ = office.enact([merge("D", "C")])
+
+    _ = office.restore([reopen("A")])
+    expect office.file("A").text_at("status") == "open"
+    expect office.file("B").text_at("status.merged_into") == "A"
+    expect scenes.refusal(scenes.try_to_propose(office.clerk, [close("A", :opened_in_error)]))
+      == (409, "file_has_duplicates", "changes[0]")
   })
 }
 

@@ -52,7 +52,7 @@ fn NewProposal.check_names(self) {
         names.check_new(nomination.nominee.name, "changes[{index}].nominee.name")
         names.check_new(nomination.nominee.relation, "changes[{index}].nominee.relation")
       }
-      :remove_nominee(_) | :move(_) | :merge(_) | :close(_) => {}
+      :remove_nominee(_) | :move(_) | :merge(_) | :close(_) | :reopen(_) => {}
     }
   }
 }
@@ -113,11 +113,11 @@ fn approve_proposal(
   id: Int,
   assent: Assent,
 ) -> http.Attempt<Approved> {
-  claim before approvals.approve(_, by, which, revision) {
-    by == officer.id and which == id and revision == assent.revision
+  claim before approvals.approve(_, by, role, which, revision) {
+    by == officer.id and role == officer.role and which == id and revision == assent.revision
   }
 
-  (approved, rechecked) = approvals.approve(edit tx, officer.id, id, assent.revision)
+  (approved, rechecked) = approvals.approve(edit tx, officer.id, officer.role, id, assent.revision)
     else return :refused(
       error.conflict("a value that it relied on has changed", code: "out_of_date")
     )

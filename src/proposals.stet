@@ -2,7 +2,7 @@
 import error
 import json { Json }
 import sql { Row }
-import ./access { AccountId }
+import ./access { AccountId, Role }
 import ./changes { Change }
 import ./meaning
 import ./plans { Plan }
@@ -26,6 +26,7 @@ pub data Proposal {
 
 pub table Denial      | status: u16 | message: Literal {
   own_proposal        | 403         | "another officer has to decide your own proposal"
+  needs_supervisor    | 403         | "only a supervisor can approve bringing a file back"
   not_author          | 403         | "only its author can do that"
   finished            | 409         | "the proposal has been approved, rejected or withdrawn"
   not_returned        | 409         | "only a returned proposal can be resubmitted"
@@ -40,6 +41,7 @@ pub fn Denial.error(self) -> error.Error { error.new(@status, "{@message}", code
 pub type Approval {
   pub readonly proposal: Proposal,  // as the officer found it
   pub readonly officer: AccountId,
+  pub readonly role: Role,
   pub readonly revision_read: Int,
   pub readonly before: Records,
   pub readonly after: Records,
@@ -63,9 +65,16 @@ pub type Approval {
   }
 
 // Returns none if a value that the proposal relied on has changed.
-pub fn Proposal.approval(self, officer: AccountId, revision_read: Int, live: Records) -> Approval? {
+pub fn Proposal.approval(
+  self,
+  officer: AccountId,
+  role: Role,
+  revision_read: Int,
+  live: Records,
+) -> Approval? {
   claim succeeds
     == (officer != @author
+      and (role == :supervisor or not meaning.brings_any_back(@changes))
       and @state == :waiting
       and revision_read == @revision
       and not (plans.holds(@plan, live) and recheck.has_stale_error(@changes, live)))
@@ -73,11 +82,13 @@ pub fn Proposal.approval(self, officer: AccountId, revision_read: Int, live: Rec
   claim if succeeds and result is some(approval) {
     identical(approval.proposal, self)
       and approval.officer == officer
+      and approval.role == role
       and approval.revision_read == revision_read
       and identical(approval.before, live)
   }
 
   if officer == @author { fail Denial.own_proposal }
+  if changes.restores_a_file(@changes) and not role.can_restore() { fail Denial.needs_supervisor }
   if @state != :waiting { fail Denial.not_waiting }
   if revision_read != @revision { fail Denial.stale_revision }
   after = try plans.applied(@plan, live)
@@ -91,7 +102,7 @@ pub fn Proposal.approval(self, officer: AccountId, revision_read: Int, live: Rec
   if fresh != @plan { panic("a proposal's plan is the plan for its changes") }
 
   proof rules.nobody_is_stranded(SpecMap.of(live), @changes)
-  Approval { proposal: self, officer, revision_read, before: live, after }
+  Approval { proposal: self, officer, role, revision_read, before: live, after }
 }
 
 pub fn Approval.approved(self) -> Proposal {

@@ -1,6 +1,6 @@
 // What becomes of a waiting proposal when the records change under it.
 import json { Json }
-import ./changes { Change, Closure, Merge, Move, Nomination, Opening, Removal }
+import ./changes { Change, Closure, Merge, Move, Nomination, Opening, Removal, Reopening }
 import ./meaning
 import ./plans { Plan }
 import ./records { Field, FileNumber, Records, Slot, Value }
@@ -57,6 +57,7 @@ pub spec fn following(change: Change, live: Records) -> Change {
       survivor: surviving_file(live, it.survivor),
     })
     :close(it) => :close(Closure { ..it, file: surviving_file(live, it.file) })
+    :reopen(it) => :reopen(Reopening { ..it, file: surviving_file(live, it.file) })
   }
 }
 

@@ -1,7 +1,7 @@
 // Short ways for tests to write changes, and the records that they lead to.
 import time { Date }
-import ./changes { Change, Closure, Merge, Move, Nomination, Opening, Removal }
-import ./names { Name }
+import ./changes { Change, Closure, Merge, Move, Nomination, Opening, Removal, Reopening }
+import ./names { Grounds, Name }
 import ./plans
 import ./records { CloseReason, FileNumber, IdNumber, Nominee, Pensioner, Percent, Records }
 
@@ -34,6 +34,10 @@ pub fn merge(duplicate: FileNumber, survivor: FileNumber) -> Change {
 
 pub fn close(file: FileNumber, reason: CloseReason = :deceased) -> Change {
   :close(Closure { file, reason })
+}
+
+pub fn reopen(file: FileNumber, grounds: Grounds = "Seen in person") -> Change {
+  :reopen(Reopening { file, grounds })
 }
 
 pub fn records_after(list: [Change], live: Records = Map()) -> Records {

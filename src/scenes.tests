@@ -70,6 +70,13 @@ pub fn Office.enact(self, list: [Change]) -> Reply {
   reply
 }
 
+// The clerk proposes the changes, and the supervisor approves them.
+pub fn Office.restore(self, list: [Change]) -> Reply {
+  reply = approve(@supervisor, propose(@clerk, list))
+  expect reply.status() == 200
+  reply
+}
+
 pub fn Office.proposal(self, id: Int) -> Reply { @clerk.get("/proposals/{id}") }
 
 pub fn Office.file(self, number: Str) -> Reply { @clerk.get("/files/{number}") }
