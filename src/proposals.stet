@@ -139,6 +139,9 @@ pub fn Proposal.recheck(edit self, live: Records) -> Outcome {
       and changes.is_plan_for(@plan, @changes, live)
   }
 
+  // One that brings a file back is never redirected.
+  claim if meaning.brings_any_back(old @changes) { result != :redirected }
+
   // A returned proposal says what it did, and why it's back.
   claim if result == :returned {
     identical(self, Proposal { ..old self, state: :returned, return_reasons: @return_reasons })

@@ -21,7 +21,7 @@ pub Reason is Json {
   is_saved = true
 }
 
-// If the file has been merged, `now` is the survivor's value.
+// If `merged_into` is given, `now` is that survivor's value.
 pub data Difference {
   file: FileNumber,
   merged_into: FileNumber?,
@@ -106,7 +106,8 @@ pub fn verdict(list: [Change], plan: Plan, live: Records) -> Verdict {
     == (not plans.holds(plan, live)
       and (every slot, reliance in plan { surviving_value(live, slot) == reliance.was })
       and not has_stale_error(list, live)
-      and not has_joined_files(list, live))
+      and not has_joined_files(list, live)
+      and not meaning.brings_any_back(list))
 
   claim if result is :redirected(new) {
     new.changes == list.map(change => following(change, live))
@@ -119,6 +120,9 @@ pub fn verdict(list: [Change], plan: Plan, live: Records) -> Verdict {
   if errors.is_empty() and plan.all((slot, reliance) => live.get(slot) == reliance.was) {
     return :still_applies
   }
+
+  // Its grounds are about the very files that it names, so it doesn't follow them into a merge.
+  if changes.restores_a_file(list) { return :returned(own_differences(plan, live) + errors) }
 
   reasons = differences(plan, live) + errors + joined_files(list, live)
   if not reasons.is_empty() { return :returned(reasons) }
@@ -159,6 +163,28 @@ fn differences(plan: Plan, live: Records) -> List<Reason> {
       found.push(:value_changed(Difference {
         file,
         merged_into: merged_into(file, live),
+        field,
+        was: reliance.was,
+        now,
+      }))
+    }
+  }
+
+  found
+}
+
+// The values that have changed in the files themselves, whatever their survivors have.
+fn own_differences(plan: Plan, live: Records) -> List<Reason> {
+  claim result.is_empty() == plans.holds(plan, live)
+
+  var found = List<Reason>()
+  for slot, reliance in plan {
+    Slot { file, field } = slot
+    now: Value? = copy live.get(slot)
+    if now != reliance.was {
+      found.push(:value_changed(Difference {
+        file,
+        merged_into: none,
         field,
         was: reliance.was,
         now,

@@ -1,7 +1,7 @@
-import ./samples { close, merge, move, nominate, open, records_after }
+import ./samples { close, merge, move, nominate, open, records_after, reopen }
 
-// What becomes of `waiting` when `approved` gets in first. FAR is in another village, and FULL has
-// a nominee.
+// What becomes of `waiting` when `approved` gets in first. FAR is in another village, FULL has a
+// nominee, and SHUT is closed.
 fn outcome(waiting: [Change], approved: [Change]) -> Verdict {
   before = records_after([
     open("A"),
@@ -10,6 +10,8 @@ fn outcome(waiting: [Change], approved: [Change]) -> Verdict {
     open("FAR", village: 9),
     open("FULL"),
     nominate("FULL", "N9", 50),
+    open("SHUT"),
+    close("SHUT"),
   ])
   verdict(waiting, changes.plan_for(waiting, before), records_after(approved, before))
 }
@@ -77,6 +79,18 @@ test "it's returned if following the merge would change what it means" {
   expect reasons_for([move("A", 2), close("B")], [merge("B", "A")]) == "B joined A"
   expect reasons_for([move("B", 2), move("C", 3)], [merge("B", "A"), merge("C", "A")])
     == "B joined A, C joined A"
+}
+
+test "a proposal that brings a file back is returned by a merge, with just what changed" {
+  back = reopen("SHUT")
+  expect reasons_for([back, move("B", 2)], [merge("B", each("A", "FAR"))]) == "B.status"
+  expect reasons_for([back, move("A", 2), move("B", 2)], [merge("B", "A")]) == "B.status"
+  expect reasons_for([back, nominate("FULL", "N1", 10)], [merge("FULL", "A")])
+    == "FULL.status, FULL.nominees"
+  expect reasons_for([back], [back, merge("B", "SHUT"), move("SHUT", 2)])
+    == "SHUT.status, SHUT.village"
+  expect reasons_for([back, close("A", :opened_in_error)], [merge("B", "A")]) == "B or A in error"
+  expect outcome([back, move("A", 2)], [merge("B", "A")]) is :still_applies
 }
 
 // The records' own proof is about plans. This ties it to the changes: a plan that still holds is
