@@ -7,6 +7,7 @@ import server/http
 import server/owned
 import server/verbs { Verbs }
 import ./access { Bearer, Supervisor }
+import ./changes
 import ./proposal_store { Summary }
 import ./recheck { Reason }
 import ./records { Field, FileNumber }
@@ -40,6 +41,8 @@ fn show_totals(_: Supervisor, edit tx: Tx, paging: owned.Wanted<200>) -> Page<To
 type Blocker =
   | second_officer     // It needs an approval, and there's someone who could give it.
   | no_second_officer  // Nobody but its author could.
+  | supervisor         // These take the place of those two, if it brings a file back.
+  | no_supervisor
   | contested(Contest)
   | merge_waiting(Mergers)
   | returned(Return)
@@ -62,6 +65,7 @@ data ItemRow is Row {
   return_reasons: AsText<List<Reason>>,
   is_author_active: Bool,
   has_second_officer: Bool,
+  has_supervisor: Bool,
 }
 
 data Item is Json { proposal: Summary, blocked_by: List<Blocker> }
@@ -76,7 +80,12 @@ fn show_village(_: Supervisor, edit tx: Tx, village: Int, paging: owned.Wanted<5
         select from account other
         where other.id <> author.id and other.token_hash is not null
           and other.role = any({access.approving_roles()}::text[])
-      ) as has_second_officer
+      ) as has_second_officer,
+      exists (
+        select from account other
+        where other.id <> author.id and other.token_hash is not null
+          and other.role = any({access.restoring_roles()}::text[])
+      ) as has_supervisor
     from proposal join account author on author.id = proposal.author_id
     where proposal.id in (select proposal_id from backlog where village_id = {village})
     """
@@ -103,12 +112,20 @@ fn blockers_of(row: ItemRow, contests: [Contest], mergers: [Mergers]) -> List<Bl
     blockers.push(:returned(Return { reasons: row.return_reasons.value }))
     if not row.is_author_active { blockers.push(:author_has_left) }
   } else {
-    blockers.push(if row.has_second_officer { :second_officer } else { :no_second_officer })
+    blockers.push(approver_for(row))
     for contest in contests { blockers.push(:contested(contest)) }
     for each in mergers { blockers.push(:merge_waiting(each)) }
   }
 
   blockers
+}
+
+fn approver_for(row: ItemRow) -> Blocker {
+  if changes.restores_a_file(row.summary.changes.value) {
+    if row.has_supervisor { :supervisor } else { :no_supervisor }
+  } else {
+    if row.has_second_officer { :second_officer } else { :no_second_officer }
+  }
 }
 
 data Relied is Row { proposal_id: Int, file: FileNumber, field: Field }

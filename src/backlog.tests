@@ -1,6 +1,6 @@
 import keys
 import server/scenarios
-import ./samples { close, merge, move, nominate, open }
+import ./samples { close, merge, move, nominate, open, reopen }
 import ./scenes { Office, admin, approve, propose, reject, with_office, withdraw }
 
 with scenarios
@@ -85,6 +85,24 @@ test "the backlog says when the person who's needed has left" {
     _ = admin().delete("/accounts/1/token")
     expect blockers(office, 0).ends_with(`{"type":"author_has_left"}]`)
     expect reject(office.supervisor, returned).status() == 200
+  })
+}
+
+test "the backlog says whether there's a supervisor who could bring a file back" {
+  with_office(office => {
+    _ = office.enact([open("A"), close("A")])
+    id = propose(office.supervisor, [reopen("A")])
+    expect blockers(office, 0) == `[{"type":"no_supervisor"}]`
+    refused = approve(office.supervisor, id)
+    expect refused.status() == 403 and refused.text_at("code") == "own_proposal"
+
+    _ = scenes.hire("suma", "supervisor")
+    expect blockers(office, 0) == `[{"type":"supervisor"}]`
+    _ = admin().delete("/accounts/4/token")
+    expect blockers(office, 0) == `[{"type":"no_supervisor"}]`
+
+    expect reject(office.officer, id).status() == 200
+    expect office.file("A").text_at("status.closed") == "deceased"
   })
 }
 
