@@ -169,7 +169,8 @@ fn mergers_of(edit tx: Tx, ids: [Int]) -> Map<Int, List<Mergers>> {
     where closure.proposal_id = any({ids})
       and closure.becomes #>> array['status', 'closed'] = 'opened_in_error'
       and rival.id <> closure.proposal_id and rival.state = 'waiting'
-      and rival.changes @> jsonb_build_array(jsonb_build_object('survivor', file_number))
+      and rival.changes @> jsonb_build_array(
+        jsonb_build_object('type', 'merge', 'survivor', file_number))
     group by closure.proposal_id, file order by file
     """)
 

@@ -15,6 +15,7 @@ pub type Change =
   | merge(Merge)
   | close(Closure)
   | reopen(Reopening)
+  | unmerge(Unmerge)
 
 pub Change is Json {
   tag = :member("type")
@@ -28,6 +29,15 @@ pub data Move { file: FileNumber, village: VillageId }
 pub data Merge { duplicate: FileNumber, survivor: FileNumber }
 pub data Closure { file: FileNumber, reason: CloseReason }
 pub data Reopening { file: FileNumber, grounds: Grounds }
+
+pub data Unmerge {
+  duplicate: FileNumber,
+  survivor: FileNumber,
+  nominees: IdNumbers,  // those who move from the survivor to the duplicate
+  grounds: Grounds,
+}
+
+pub type IdNumbers = List<IdNumber> where Set.of(it).size == it.size, "can't list anyone twice"
 
 const max_nominees = 20
 
@@ -46,6 +56,7 @@ pub table Problem     | message: Literal {
   survivor_merged     | "merge each duplicate straight into the file that survives"
   file_has_duplicates | "a file that has taken in a duplicate can't be closed as opened in error"
   file_not_closed     | "the file isn't closed"
+  not_merged          | "the duplicate isn't merged straight into that survivor"
   status_reversed     | "one proposal can't both end a file and bring it back"
 }
 
@@ -61,6 +72,7 @@ fn Change.files(self) -> List<FileNumber> {
     :merge(merge) => [merge.duplicate, merge.survivor]
     :close(closure) => [closure.file]
     :reopen(reopening) => [reopening.file]
+    :unmerge(unmerge) => [unmerge.duplicate, unmerge.survivor]
   }
 }
 
@@ -83,6 +95,11 @@ pub fn Change.renamed(self, rename: fn(FileNumber) -> FileNumber) -> Change {
       :merge(Merge { duplicate: rename(merge.duplicate), survivor: rename(merge.survivor) })
     :close(closure) => :close(Closure { ..closure, file: rename(closure.file) })
     :reopen(reopening) => :reopen(Reopening { ..reopening, file: rename(reopening.file) })
+    :unmerge(unmerge) => :unmerge(Unmerge {
+      ..unmerge,
+      duplicate: rename(unmerge.duplicate),
+      survivor: rename(unmerge.survivor),
+    })
   }
 }
 
@@ -91,7 +108,7 @@ pub fn Change.destination(self) -> VillageId? {
   match self {
     :open(opening) => opening.village
     :move(move) => move.village
-    :add_nominee(_) | :remove_nominee(_) | :merge(_) | :close(_) | :reopen(_) => none
+    :add_nominee(_) | :remove_nominee(_) | :merge(_) | :close(_) | :reopen(_) | :unmerge(_) => none
   }
 }
 
@@ -105,7 +122,7 @@ fn Change.ended(self) -> FileNumber? {
   match self {
     :merge(merge) => merge.duplicate
     :close(closure) => closure.file
-    :open(_) | :add_nominee(_) | :remove_nominee(_) | :move(_) | :reopen(_) => none
+    :open(_) | :add_nominee(_) | :remove_nominee(_) | :move(_) | :reopen(_) | :unmerge(_) => none
   }
 }
 
@@ -113,6 +130,7 @@ fn Change.ended(self) -> FileNumber? {
 fn Change.restored(self) -> FileNumber? {
   match self {
     :reopen(reopening) => reopening.file
+    :unmerge(unmerge) => unmerge.duplicate
     :open(_) | :add_nominee(_) | :remove_nominee(_) | :move(_) | :merge(_) | :close(_) => none
   }
 }
@@ -174,6 +192,7 @@ fn make(edit draft: Draft, earlier: [Change], change: Change) {
     :merge(merge) => merge_files(edit draft, earlier, merge)
     :close(closure) => close_file(edit draft, closure)
     :reopen(reopening) => reopen_file(edit draft, earlier, reopening.file)
+    :unmerge(unmerge) => unmerge_files(edit draft, earlier, unmerge)
   }
 }
 
@@ -259,6 +278,35 @@ fn reopen_file(edit draft: Draft, earlier: [Change], file: FileNumber) {
     :closed(_) => restore(edit draft, earlier, file)
     :merged_into(_) => fail Problem.file_merged
   }
+}
+
+fn unmerge_files(edit draft: Draft, earlier: [Change], unmerge: Unmerge) {
+  Unmerge { duplicate, survivor, nominees: moving, grounds: _ } = unmerge
+  duplicate_status = status_of(edit draft, duplicate) else fail Problem.no_such_file
+  survivor_status = status_of(edit draft, survivor) else fail Problem.no_such_file
+  if duplicate_status != :merged_into(survivor) { fail Problem.not_merged }
+  if survivor_status is :merged_into(_) { fail Problem.file_merged }
+
+  rely_on_whole(edit draft, survivor)
+  if not moving.is_empty() {
+    move_nominees(edit draft, moving, from: survivor, to: duplicate)
+  }
+
+  restore(edit draft, earlier, duplicate)
+}
+
+fn move_nominees(edit draft: Draft, moving: [IdNumber], from: FileNumber, to: FileNumber) {
+  check_open(edit draft, from)
+  current = nominees_of(edit draft, from)
+  if moving.any(id_number => current.all(each => each.id_number != id_number)) {
+    fail Problem.not_nominated
+  }
+
+  staying = current.filter(each => not moving.has(each.id_number))
+  leaving = current.filter(each => moving.has(each.id_number))
+  nominees = combined(nominees_of(edit draft, to), leaving)
+  draft.set(Slot { file: from, field: :nominees }, :nominees(staying))
+  draft.set(Slot { file: to, field: :nominees }, :nominees(nominees))
 }
 
 fn restore(edit draft: Draft, earlier: [Change], file: FileNumber) {

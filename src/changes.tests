@@ -1,6 +1,8 @@
 import time { Date }
 import ./records { Field, Value }
-import ./samples { close, merge, move, nominate, nominee, open, records_after, remove, reopen }
+import ./samples {
+  close, merge, move, nominate, nominee, open, records_after, remove, reopen, unmerge,
+}
 
 fn value_of(live: Records, file: FileNumber, field: Field) -> Value { live[Slot { file, field }] }
 
@@ -114,6 +116,29 @@ expect problem_with([reopen("CLOSED"), each(close("CLOSED"), merge("CLOSED", "B"
 expect problem_with([close("B"), move("C", 2), reopen("B")]) == :status_reversed
 expect problem_with([open("D"), close("D"), reopen("D")]) == :status_reversed
 expect problem_with([merge("B", "C"), reopen("B")]) == :file_merged
+
+expect problem_with([each(unmerge("D", "A"), unmerge("MERGED", "D"), unmerge("B", "D"))])
+  == :no_such_file
+
+expect problem_with([unmerge(each("A", "B", "CLOSED"), each("A", "MERGED"))]) == :not_merged
+expect problem_with([unmerge("MERGED", each("B", "CLOSED", "MERGED"), ["N9"])]) == :not_merged
+expect problem_with([merge("A", "B"), unmerge("MERGED", "B")]) == :not_merged
+expect problem_with([merge("A", "B"), unmerge("MERGED", "A", ["N9"])]) == :file_merged
+expect problem_with([close("A"), unmerge("MERGED", "A", [each("N1", "N9")])]) == :file_closed
+expect problem_with([close("A"), unmerge("MERGED", "A")]) is none
+expect problem_with([unmerge("MERGED", "A", ["N1", "N9"])]) == :not_nominated
+expect problem_with([unmerge("MERGED", "A"), merge("A", "MERGED")]) is none
+
+expect problem_with([unmerge("MERGED", "A"), each(close("MERGED"), merge("MERGED", "A"))])
+  == :status_reversed
+
+expect problem_with([merge("B", "A"), unmerge("B", "A")]) == :status_reversed
+
+test "an unmerge relies on every field of both files, and changes no more than it has to" {
+  live = records_after([open("A"), open("B"), nominate("B", "N1", 30), merge("B", "A")])
+  plan = plan_for([unmerge("B", "A")], live)
+  expect plan.size == 8 and plans.changed_files(plan) == ["B"]
+}
 
 test "only an open file can be changed" {
   (file, problem) = each(

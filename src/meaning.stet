@@ -1,6 +1,6 @@
 // What a list of changes means, in the words of NOTES.md and with no plans. It's only for claims,
 // and it must share no code with src/changes, which is proved against it.
-import ./changes { Change }
+import ./changes { Change, Unmerge }
 import ./records { FileNumber, IdNumber, Nominee, Slot, Status, Value }
 
 pub spec fn status_in(files: SpecMap<Slot, Value>, file: FileNumber) -> Status? {
@@ -54,13 +54,44 @@ pub spec fn in_order(nominees: [Nominee]) -> [Nominee] {
   nominees.sorted_by(each => each.id_number[..])
 }
 
+// The survivor's nominees who go to the duplicate.
+pub spec fn leaving(files: SpecMap<Slot, Value>, unmerge: Unmerge) -> [Nominee] {
+  nominees_in(files, unmerge.survivor).filter(each => unmerge.nominees.has(each.id_number))
+}
+
+pub spec fn staying(files: SpecMap<Slot, Value>, unmerge: Unmerge) -> [Nominee] {
+  nominees_in(files, unmerge.survivor).filter(each => not unmerge.nominees.has(each.id_number))
+}
+
+spec fn can_move_nominees(files: SpecMap<Slot, Value>, unmerge: Unmerge) -> Bool {
+  is_open(files, unmerge.survivor)
+    and (every id_number in unmerge.nominees {
+      lists(nominees_in(files, unmerge.survivor), id_number)
+    })
+    and can_join(nominees_in(files, unmerge.duplicate), leaving(files, unmerge))
+}
+
+spec fn with_nominees_moved(files: SpecMap<Slot, Value>, unmerge: Unmerge) -> SpecMap<Slot, Value> {
+  if unmerge.nominees.is_empty() { return files }
+  files
+    .with_entry(
+      Slot { file: unmerge.survivor, field: :nominees },
+      :nominees(staying(files, unmerge)),
+    )
+    .with_entry(
+      Slot { file: unmerge.duplicate, field: :nominees },
+      :nominees(in_order(joined(nominees_in(files, unmerge.duplicate), leaving(files, unmerge)))),
+    )
+}
+
 pub spec fn ends(change: Change, file: FileNumber) -> Bool {
   (change is :close(closure) and closure.file == file)
     or (change is :merge(merge) and merge.duplicate == file)
 }
 
 pub spec fn brings_back(change: Change, file: FileNumber) -> Bool {
-  change is :reopen(reopening) and reopening.file == file
+  (change is :reopen(reopening) and reopening.file == file)
+    or (change is :unmerge(unmerge) and unmerge.duplicate == file)
 }
 
 pub spec fn any_ends(list: [Change], file: FileNumber) -> Bool {
@@ -72,7 +103,7 @@ pub spec fn any_brings_back(list: [Change], file: FileNumber) -> Bool {
 }
 
 pub spec fn brings_any_back(list: [Change]) -> Bool {
-  any change in list { change is :reopen(_) }
+  any change in list { change is :reopen(_) | :unmerge(_) }
 }
 
 // Whether the change can be made to these files, after the proposal's `earlier` changes.
@@ -96,6 +127,10 @@ pub spec fn allows(files: SpecMap<Slot, Value>, earlier: [Change], change: Chang
       and not (it.reason == :opened_in_error and has_duplicates(files, it.file))
       and not any_brings_back(earlier, it.file)
     :reopen(it) => status_in(files, it.file) is some(:closed(_)) and not any_ends(earlier, it.file)
+    :unmerge(it) => status_in(files, it.duplicate) == Status.merged_into(it.survivor)
+      and status_in(files, it.survivor) is some(:open | :closed(_))
+      and (it.nominees.is_empty() or can_move_nominees(files, it))
+      and not any_ends(earlier, it.duplicate)
   }
 }
 
@@ -128,6 +163,8 @@ pub spec fn after_one(files: SpecMap<Slot, Value>, change: Change) -> SpecMap<Sl
     :close(it) =>
       files.with_entry(Slot { file: it.file, field: :status }, :status(:closed(it.reason)))
     :reopen(it) => files.with_entry(Slot { file: it.file, field: :status }, :status(:open))
+    :unmerge(it) => with_nominees_moved(files, it)
+      .with_entry(Slot { file: it.duplicate, field: :status }, :status(:open))
   }
 }
 
@@ -150,6 +187,7 @@ pub spec fn relies_on(change: Change, slot: Slot) -> Bool {
     :merge(it) => slot.file == it.duplicate or slot.file == it.survivor
     :close(it) => slot.file == it.file and slot.field is :status
     :reopen(it) => slot.file == it.file
+    :unmerge(it) => slot.file == it.duplicate or slot.file == it.survivor
   }
 }
 

@@ -3,7 +3,7 @@ import json
 import keys
 import sql
 import server/scenarios
-import ./samples { close, merge, move, reopen }
+import ./samples { close, merge, move, reopen, unmerge }
 import ./scenes { approve, column, reject, resubmit, standing, with_old_office, withdraw }
 
 with scenarios
@@ -75,6 +75,15 @@ test "a file that was closed as opened in error after a merge stays so until it'
     expect office.file("B").text_at("status.merged_into") == "A"
     expect scenes.refusal(scenes.try_to_propose(office.clerk, [close("A", :opened_in_error)]))
       == (409, "file_has_duplicates", "changes[0]")
+  })
+}
+
+test "a merge that an earlier build made can be undone" {
+  with_old_office([files, "insert into nominee values ('A', 'SON', 'Ravi', 'son', 30)"], office => {
+    _ = office.restore([unmerge("B", "A", ["SON"])])
+    expect office.file("B").text_at("status") == "open"
+    expect office.file("B").text_at("nominees.0.id_number") == "SON"
+    expect office.file("A").int_at("nominees.size") == 0
   })
 }
 

@@ -52,7 +52,7 @@ fn NewProposal.check_names(self) {
         names.check_new(nomination.nominee.name, "changes[{index}].nominee.name")
         names.check_new(nomination.nominee.relation, "changes[{index}].nominee.relation")
       }
-      :remove_nominee(_) | :move(_) | :merge(_) | :close(_) | :reopen(_) => {}
+      :remove_nominee(_) | :move(_) | :merge(_) | :close(_) | :reopen(_) | :unmerge(_) => {}
     }
   }
 }

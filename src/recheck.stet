@@ -1,6 +1,6 @@
 // What becomes of a waiting proposal when the records change under it.
 import json { Json }
-import ./changes { Change, Closure, Merge, Move, Nomination, Opening, Removal, Reopening }
+import ./changes { Change, Closure, Merge, Move, Nomination, Opening, Removal, Reopening, Unmerge }
 import ./meaning
 import ./plans { Plan }
 import ./records { Field, FileNumber, Records, Slot, Value }
@@ -58,6 +58,11 @@ pub spec fn following(change: Change, live: Records) -> Change {
     })
     :close(it) => :close(Closure { ..it, file: surviving_file(live, it.file) })
     :reopen(it) => :reopen(Reopening { ..it, file: surviving_file(live, it.file) })
+    :unmerge(it) => :unmerge(Unmerge {
+      ..it,
+      duplicate: surviving_file(live, it.duplicate),
+      survivor: surviving_file(live, it.survivor),
+    })
   }
 }
 

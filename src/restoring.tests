@@ -3,9 +3,12 @@ import json
 import keys
 import server/scenarios
 import ./approvals { Rechecked }
+import ./changes { Change }
 import ./records { CloseReason }
-import ./samples { close, move, nominate, nominee, open, reopen }
-import ./scenes { Office, approve, propose, resubmit, standing, with_office }
+import ./samples { close, merge, move, nominate, nominee, open, reopen, unmerge }
+import ./scenes {
+  Office, approve, propose, refusal, resubmit, standing, try_to_propose, with_office,
+}
 import ./spellings
 
 with scenarios
@@ -73,8 +76,95 @@ test "grounds are checked as a new name is, but may have 500 characters" {
     }
 
     expect office.clerk.post("/proposals", body.replace(`,"grounds":"?"`, "")).status() == 400
-    longest = [reopen("C", "é".repeat(500)), samples.merge("D", "C")]
+    longest = [reopen("C", "é".repeat(500)), merge("D", "C")]
     expect office.proposal(propose(office.clerk, longest)).json_at("changes")
       == json.encode(longest)
+  })
+}
+
+test "a change that can't bring a file back is refused, and named" {
+  with_files(office => {
+    _ = office.enact([merge("B", "A"), close("C")])
+    cases: List<(List<Change>, Text)> = [
+      ([reopen("A")], "file_not_closed"),
+      ([reopen("B")], "file_merged"),
+      ([reopen("Z")], "no_such_file"),
+      ([unmerge("B", "D")], "not_merged"),
+      ([unmerge("B", "A", ["SON"])], "not_nominated"),
+      ([reopen("C"), close("C", :ineligible)], "status_reversed"),
+      ([close("D"), reopen("D")], "status_reversed"),
+      ([unmerge("B", "A"), merge("B", "D")], "status_reversed"),
+      ([merge("D", "A"), unmerge("D", "A")], "status_reversed"),
+    ]
+    for (list, code) in cases {
+      expect refusal(try_to_propose(office.clerk, list)) == (409, code, "changes[{list.size - 1}]")
+    }
+
+    body = json.object().put("changes", [unmerge("B", "A", ["SON", "WIFE"])]).finish()
+    for (good, bad) in [("WIFE", "SON"), ("WIFE", "wife"), ("Two people", "\u{200b}")] {
+      expect office.clerk.post("/proposals", body.replace(good, bad)).status() == 400
+    }
+  })
+}
+
+test "an unmerged file has its own pensioner and village, and the nominees who were listed" {
+  with_files(office => {
+    _ = office.enact([nominate("A", "WIFE", 50), nominate("B", "SON", 30), move("B", 2)])
+    _ = office.enact([merge("B", "A")])
+    undoing = unmerge("B", "A", ["SON"])
+    expect refusal(try_to_propose(office.clerk, [undoing, nominate("B", "DAUGHTER", 71)]))
+      == (409, "shares_too_large", "changes[1]")
+
+    id = propose(office.clerk, [undoing, nominate("B", "DAUGHTER", 70)])
+    expect approve(office.officer, id).text_at("code") == "needs_supervisor"
+    expect approve(office.supervisor, id).status() == 200
+    expect office.proposal(id).json_at("changes.0")
+      == `{"type":"unmerge","duplicate":"B","survivor":"A","nominees":["SON"],"grounds":"Two people"}`
+
+    expect office.file("A").json_at("nominees") == json.encode([nominee("WIFE", 50)])
+    file = office.file("B")
+    expect (file.text_at("status"), file.int_at("village"), file.text_at("pensioner.name"))
+      == ("open", 2, "Asha Debi")
+    expect file.json_at("nominees") == json.encode([nominee("DAUGHTER", 70), nominee("SON", 30)])
+  })
+}
+
+test "an unmerge is returned as its survivor changes, and a later merge has to be undone first" {
+  with_files(office => {
+    _ = office.enact([merge("B", "A")])
+    id = propose(office.clerk, [unmerge("B", "A")])
+    _ = office.enact([move("A", 2)])
+    expect office.proposal(id).json_at("return_reasons")
+      == `[{"type":"value_changed","file":"A","field":"village","was":{"village":1},"now":{"village":2}}]`
+    expect resubmit(office.clerk, id, [unmerge("B", "A")]).status() == 200
+
+    _ = office.enact([merge("A", "C")])
+    expect office.proposal(id).json_at("return_reasons")
+      == `[{"type":"value_changed","file":"A","field":"status",`
+        + `"was":{"status":"open"},"now":{"status":{"merged_into":"C"}}}]`
+    expect refusal(resubmit(office.clerk, id, [unmerge("B", "A")]))
+      == (409, "file_merged", "changes[0]")
+    expect standing(resubmit(office.clerk, id, [unmerge("A", "C"), unmerge("B", "A")]))
+      == (200, "waiting", 3)
+
+    expect approve(office.supervisor, id, revision: 3).status() == 200
+    expect office.file(each("A", "B", "C")).text_at("status") == "open"
+    expect office.file("A").int_at("village") == 2
+  })
+}
+
+test "a closed survivor gives up no nominee, and is left as it is" {
+  with_files(office => {
+    _ = office.enact([nominate("B", "SON", 30), merge("B", "A")])
+    _ = office.enact([close("A")])
+    before = office.file("A").body
+    expect refusal(try_to_propose(office.clerk, [unmerge("B", "A", ["SON"])]))
+      == (409, "file_closed", "changes[0]")
+
+    _ = office.restore([unmerge("B", "A")])
+    expect office.file("B").text_at("status") == "open"
+      and office.file("B").json_at("nominees") == "[]"
+    expect office.file("A").body == before
+      and office.file("A").text_at("nominees.0.id_number") == "SON"
   })
 }

@@ -1,6 +1,8 @@
 // Short ways for tests to write changes, and the records that they lead to.
 import time { Date }
-import ./changes { Change, Closure, Merge, Move, Nomination, Opening, Removal, Reopening }
+import ./changes {
+  Change, Closure, IdNumbers, Merge, Move, Nomination, Opening, Removal, Reopening, Unmerge,
+}
 import ./names { Grounds, Name }
 import ./plans
 import ./records { CloseReason, FileNumber, IdNumber, Nominee, Pensioner, Percent, Records }
@@ -38,6 +40,10 @@ pub fn close(file: FileNumber, reason: CloseReason = :deceased) -> Change {
 
 pub fn reopen(file: FileNumber, grounds: Grounds = "Seen in person") -> Change {
   :reopen(Reopening { file, grounds })
+}
+
+pub fn unmerge(duplicate: FileNumber, survivor: FileNumber, nominees: IdNumbers = []) -> Change {
+  :unmerge(Unmerge { duplicate, survivor, nominees, grounds: "Two people" })
 }
 
 pub fn records_after(list: [Change], live: Records = Map()) -> Records {
