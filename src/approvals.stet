@@ -3,7 +3,7 @@
 import json { Json }
 import server/db { Tx }
 import ./access { AccountId, Role }
-import ./changes
+import ./changes { Change }
 import ./file_store
 import ./history { Action, Event }
 import ./plans
@@ -13,8 +13,8 @@ import ./proposals { Outcome, Proposal }
 pub data Rechecked is Json { id: Int, outcome: Outcome }
 
 // Returns the approved proposal, and what became of each other that was waiting on a file that it
-// changed or merged into. Returns none if it was out of date, which takes an edit behind this
-// service's back.
+// changed, merged into or unmerged from. Returns none if it was out of date, which takes an edit
+// behind this service's back.
 pub fn approve(
   edit tx: Tx,
   officer: AccountId,
@@ -35,15 +35,20 @@ pub fn approve(
     file_store.apply.calls.size == if result is none { 0 } else { 1 }
   }
 
-  // It looks for proposals on each file that it changed or merged into, and rechecks all it finds.
+  // It looks for proposals on each file that it changed, and on the survivor of each merge that it
+  // made or undid, and rechecks all it finds against its changes.
   claim if succeeds and result is some((done, rechecked)) {
     last proposal_store.waiting_on(_, files) returned ids
       and (every slot, reliance in done.plan { reliance.becomes is none or files.has(slot.file) })
       and (every change in done.changes {
         if change is :merge(merge) { files.has(merge.survivor) }
       })
-      and (last recheck_all(_, given, _, _) returned outcomes
+      and (every change in done.changes {
+        if change is :unmerge(unmerge) { files.has(unmerge.survivor) }
+      })
+      and (last recheck_all(_, given, made, _, _) returned outcomes
         and given == ids
+        and made == done.changes
         and outcomes == rechecked)
   }
 
@@ -51,7 +56,7 @@ pub fn approve(
   live = file_store.load(edit tx, changes.files_of(proposal.changes))
   outcome = proposal.approval(officer, role, revision, live) catch denial { fail denial.error() }
   approval = outcome else {
-    _ = recheck_all(edit tx, [id], officer, cause: none)
+    _ = recheck_all(edit tx, [id], [], officer, cause: none)
     return none
   }
 
@@ -61,11 +66,19 @@ pub fn approve(
 
   survivors = proposal.changes.filter_map(change => change.survivor())
   others = proposal_store.waiting_on(edit tx, plans.changed_files(proposal.plan) + survivors)
-  (approved, recheck_all(edit tx, others, officer, cause: id))
+  (approved, recheck_all(edit tx, others, proposal.changes, officer, cause: id))
 }
 
-// `cause` is the proposal that has just been approved.
-fn recheck_all(edit tx: Tx, ids: [Int], actor: AccountId, cause: Int?) -> List<Rechecked> {
+// `cause` is the proposal that has just been approved, and `made` is its changes.
+fn recheck_all(
+  edit tx: Tx,
+  ids: [Int],
+  made: [Change],
+  actor: AccountId,
+  cause: Int?,
+) -> List<Rechecked> {
+  claim before Proposal.recheck(_, _, approved) { approved == made }
+
   var rechecked = List<Rechecked>()
 
   // A batch at a time, so that memory doesn't grow with the number that are waiting.
@@ -74,7 +87,7 @@ fn recheck_all(edit tx: Tx, ids: [Int], actor: AccountId, cause: Int?) -> List<R
     live = file_store.load(edit tx, waiting.flat_map(each => changes.files_of(each.changes)))
     for before in waiting {
       var after = copy before
-      outcome = after.recheck(live)
+      outcome = after.recheck(live, made)
       rechecked.push(Rechecked { id: before.id, outcome })
       action: Action = match outcome {
         :still_applies => continue

@@ -112,9 +112,13 @@ pub fn Change.destination(self) -> VillageId? {
   }
 }
 
-// The file that this change merges another into.
+// The file that this change merges another into, or takes one back out of.
 pub fn Change.survivor(self) -> FileNumber? {
-  if self is :merge(merge) { merge.survivor } else { none }
+  match self {
+    :merge(merge) => merge.survivor
+    :unmerge(unmerge) => unmerge.survivor
+    :open(_) | :add_nominee(_) | :remove_nominee(_) | :move(_) | :close(_) | :reopen(_) => none
+  }
 }
 
 // The file that this change closes, or merges into another.

@@ -116,18 +116,24 @@ pub fn Approval.approved(self) -> Proposal {
 pub type Outcome = still_applies | redirected | returned
 pub Outcome is Json
 
-pub fn Proposal.recheck(edit self, live: Records) -> Outcome {
+// `approved` is the changes that have just been made to `live`.
+pub fn Proposal.recheck(edit self, live: Records, approved: [Change]) -> Outcome {
   require @state == :waiting
 
   // It's left alone if nothing that it relied on has changed, and it never waits on an old value.
   claim (result == :still_applies)
-    == (plans.holds(old @plan, live) and not recheck.has_stale_error(old @changes, live))
+    == (plans.holds(old @plan, live)
+      and not recheck.has_stale_error(old @changes, live)
+      and not recheck.names_unmerged_survivor(old @changes, approved))
   claim if result == :still_applies { identical(self, old self) }
   claim @state == if result == :returned { State.returned } else { State.waiting }
   claim if @state == :waiting { plans.holds(@plan, live) }
 
   // Nor does it go on calling a file a mistake once a merge has joined that file to another.
   claim if recheck.has_stale_error(old @changes, live) { result == :returned }
+
+  // Nor does it go on waiting on a survivor whose merge has been undone.
+  claim if recheck.names_unmerged_survivor(old @changes, approved) { result == :returned }
 
   // It follows a merge only if the surviving file has every value that it relied on.
   claim if result == :redirected {
@@ -152,7 +158,7 @@ pub fn Proposal.recheck(edit self, live: Records) -> Outcome {
   claim if result == :redirected { @revision > old @revision }
   claim @id == old @id and @author == old @author and @decided_by == old @decided_by
 
-  match take recheck.verdict(@changes, @plan, live) {
+  match take recheck.verdict(@changes, @plan, live, approved) {
     :still_applies => :still_applies
     :redirected(new) => {
       @changes = new.changes

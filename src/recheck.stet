@@ -13,8 +13,9 @@ pub data Redirection { changes: List<Change>, plan: Plan }
 // Why a proposal went back to its author.
 pub type Reason =
   | value_changed(Difference)
-  | files_joined(Merge)          // It treats these as two people, and they're now one.
+  | files_joined(Merge)  // It treats these as two people, and they're now one.
   | error_closure_merged(Merge)  // It says that one of these was opened in error.
+  | merge_undone(Merge)  // It names the survivor, which may have been taken for someone else.
 
 pub Reason is Json {
   tag = :member("type")
@@ -95,9 +96,20 @@ pub spec fn has_stale_error(list: [Change], live: Records) -> Bool {
   }
 }
 
+// Whether the changes name the survivor of a merge that `approved` undoes.
+pub spec fn names_unmerged_survivor(list: [Change], approved: [Change]) -> Bool {
+  any change in approved {
+    change is :unmerge(unmerge) and meaning.names(list, unmerge.survivor)
+  }
+}
+
 // `live` has to have every file that the changes name, and any that a merge joined to those.
-pub fn verdict(list: [Change], plan: Plan, live: Records) -> Verdict {
-  claim (result is :still_applies) == (plans.holds(plan, live) and not has_stale_error(list, live))
+// `approved` is the changes that have just been made to it.
+pub fn verdict(list: [Change], plan: Plan, live: Records, approved: [Change]) -> Verdict {
+  claim (result is :still_applies)
+    == (plans.holds(plan, live)
+      and not has_stale_error(list, live)
+      and not names_unmerged_survivor(list, approved))
   claim if result is :redirected(new) { plans.holds(new.plan, live) }
   claim if result is :redirected(_) {
     every slot, reliance in plan { surviving_value(live, slot) == reliance.was }
@@ -106,12 +118,16 @@ pub fn verdict(list: [Change], plan: Plan, live: Records) -> Verdict {
   // A pension isn't stopped because one of its two files was a mistake.
   claim if has_stale_error(list, live) { result is :returned(_) }
 
+  // What was written about two people's one file isn't done to either of them.
+  claim if names_unmerged_survivor(list, approved) { result is :returned(_) }
+
   // It's redirected whenever it can be, and then says the same of the surviving files.
   claim (result is :redirected(_))
     == (not plans.holds(plan, live)
       and (every slot, reliance in plan { surviving_value(live, slot) == reliance.was })
       and not has_stale_error(list, live)
       and not has_joined_files(list, live)
+      and not names_unmerged_survivor(list, approved)
       and not meaning.brings_any_back(list))
 
   claim if result is :redirected(new) {
@@ -121,15 +137,15 @@ pub fn verdict(list: [Change], plan: Plan, live: Records) -> Verdict {
 
   claim if result is :returned(reasons) { not reasons.is_empty() }
 
-  errors = error_closures(list, live)
-  if errors.is_empty() and plan.all((slot, reliance) => live.get(slot) == reliance.was) {
+  doubts = error_closures(list, live) + undone_merges(list, approved)
+  if doubts.is_empty() and plan.all((slot, reliance) => live.get(slot) == reliance.was) {
     return :still_applies
   }
 
   // Its grounds are about the very files that it names, so it doesn't follow them into a merge.
-  if changes.restores_a_file(list) { return :returned(own_differences(plan, live) + errors) }
+  if changes.restores_a_file(list) { return :returned(own_differences(plan, live) + doubts) }
 
-  reasons = differences(plan, live) + errors + joined_files(list, live)
+  reasons = differences(plan, live) + doubts + joined_files(list, live)
   if not reasons.is_empty() { return :returned(reasons) }
 
   followed = list.map(change => change.renamed(file => survivor_of(file, live)))
@@ -224,6 +240,20 @@ fn merges_of(file: FileNumber, list: [Change], live: Records) -> List<Merge> {
   for duplicate in duplicates_of(file, live) { found.push(Merge { duplicate, survivor: file }) }
   for change in list {
     if change is :merge(merge) and merge.survivor == file { found.push(merge) }
+  }
+
+  found
+}
+
+fn undone_merges(list: [Change], approved: [Change]) -> List<Reason> {
+  claim result.is_empty() == not names_unmerged_survivor(list, approved)
+
+  var found = List<Reason>()
+  for change in approved {
+    :unmerge(unmerge) = change else continue
+    if changes.files_of(list).has(unmerge.survivor) {
+      found.push(:merge_undone(Merge { duplicate: unmerge.duplicate, survivor: unmerge.survivor }))
+    }
   }
 
   found

@@ -1,7 +1,7 @@
-import ./samples { close, merge, move, nominate, open, records_after, reopen }
+import ./samples { close, merge, move, nominate, open, records_after, reopen, unmerge }
 
 // What becomes of `waiting` when `approved` gets in first. FAR is in another village, FULL has a
-// nominee, and SHUT is closed.
+// nominee, SHUT is closed, and TWIN and TRIPLET are merged into HOST.
 fn outcome(waiting: [Change], approved: [Change]) -> Verdict {
   before = records_after([
     open("A"),
@@ -12,8 +12,13 @@ fn outcome(waiting: [Change], approved: [Change]) -> Verdict {
     nominate("FULL", "N9", 50),
     open("SHUT"),
     close("SHUT"),
+    open("HOST"),
+    open("TWIN"),
+    open("TRIPLET"),
+    merge("TWIN", "HOST"),
+    merge("TRIPLET", "HOST"),
   ])
-  verdict(waiting, changes.plan_for(waiting, before), records_after(approved, before))
+  verdict(waiting, changes.plan_for(waiting, before), records_after(approved, before), approved)
 }
 
 fn redirected_to(waiting: [Change], approved: [Change]) -> List<Change> {
@@ -28,6 +33,7 @@ fn reasons_for(waiting: [Change], approved: [Change]) -> Text {
       :value_changed(difference) => "{difference.file}.{difference.field.name}"
       :files_joined(pair) => "{pair.duplicate} joined {pair.survivor}"
       :error_closure_merged(pair) => "{pair.duplicate} or {pair.survivor} in error"
+      :merge_undone(pair) => "{pair.duplicate} left {pair.survivor}"
     })
     .join(", ")
 }
@@ -93,6 +99,30 @@ test "a proposal that brings a file back is returned by a merge, with just what 
   expect outcome([back, move("A", 2)], [merge("B", "A")]) is :still_applies
 }
 
+test "undoing a merge returns each proposal that names the survivor, whatever its values" {
+  undoing = unmerge("TWIN", "HOST")
+  waiting = each(
+    close("HOST"),
+    move("HOST", 2),
+    merge("A", "HOST"),
+    merge("HOST", "A"),
+    unmerge("TRIPLET", "HOST"),
+  )
+  expect reasons_for([move("C", 2), waiting], [undoing]) == "TWIN left HOST"
+  expect reasons_for([undoing], [undoing]) == "TWIN.status, TWIN left HOST"
+  expect reasons_for([close("HOST")], [undoing, unmerge("TRIPLET", "HOST")])
+    == "TWIN left HOST, TRIPLET left HOST"
+  expect outcome([close("A")], [undoing, move("A", 2)]) is :still_applies
+}
+
+test "a proposal on that survivor doesn't follow a merge in the same approval, and any other does" {
+  undoing = unmerge("TWIN", "HOST")
+  expect reasons_for([close("HOST")], [undoing, merge("HOST", each("A", "TWIN"))])
+    == "TWIN left HOST"
+  expect reasons_for([close("HOST"), move("B", 2)], [undoing, merge("B", "A")]) == "TWIN left HOST"
+  expect redirected_to([close("B")], [merge("B", "HOST"), undoing]) == [close("HOST")]
+}
+
 // The records' own proof is about plans. This ties it to the changes: a plan that still holds is
 // the one that its changes would be given now, so they used no value without relying on it.
 test "for every pair of changes, one that still applies does what it would if it were new" {
@@ -120,12 +150,12 @@ test "for every pair of changes, one that still applies does what it would if it
   for first in possible {
     for second in possible {
       (after, plan) = (records_after([first], before), changes.plan_for([second], before))
-      if verdict([second], plan, after) is not :still_applies { continue }
+      if verdict([second], plan, after, [first]) is not :still_applies { continue }
       expect changes.plan_for([second], after) == plan
 
       // If the first wouldn't mind waiting either, the order makes no difference.
       swapped = records_after([second], before)
-      if verdict([first], changes.plan_for([first], before), swapped) is :still_applies {
+      if verdict([first], changes.plan_for([first], before), swapped, [second]) is :still_applies {
         expect records_after([second], after) == records_after([first], swapped)
       }
     }

@@ -1,6 +1,7 @@
 // Bringing back a file that was closed or merged.
 import json
 import keys
+import tasks
 import server/scenarios
 import ./approvals { Rechecked }
 import ./changes { Change }
@@ -166,5 +167,47 @@ test "a closed survivor gives up no nominee, and is left as it is" {
       and office.file("B").json_at("nominees") == "[]"
     expect office.file("A").body == before
       and office.file("A").text_at("nominees.0.id_number") == "SON"
+  })
+}
+
+test "undoing a merge returns what was waiting on the survivor, even if it came from the duplicate" {
+  with_files(office => {
+    closing = propose(office.clerk, [close("B")])
+    _ = office.enact([merge("B", "A")])
+    expect standing(office.proposal(closing)) == (200, "waiting", 2)
+    moving = propose(office.clerk, [move("A", 2)])
+    other = propose(office.clerk, [move("C", 2)])
+    undoing = propose(office.clerk, [unmerge("B", "A")])
+
+    expect approve(office.supervisor, undoing).json_at("rechecked")
+      == json.encode([closing, moving][..].map(id => Rechecked { id, outcome: :returned }))
+    for id in [closing, moving] {
+      expect office.proposal(id).json_at("return_reasons")
+        == `[{"type":"merge_undone","duplicate":"B","survivor":"A"}]`
+    }
+
+    expect standing(office.proposal(other)) == (200, "waiting", 1)
+    refused = approve(office.supervisor, closing, revision: 2)
+    expect refused.status() == 409 and refused.text_at("code") == "not_waiting"
+    expect ["A", "B"].all(file => office.file(file).text_at("status") == "open")
+
+    expect standing(resubmit(office.clerk, closing, [close("B")])) == (200, "waiting", 3)
+    expect approve(office.officer, closing, revision: 3).status() == 200
+  })
+}
+
+test "of an unmerge and a closure of its survivor that are approved at once, one is returned" {
+  set_time_limit(2m)
+  with_files(office => {
+    _ = office.enact([merge("B", "A")])
+    ids = [propose(office.clerk, [unmerge("B", "A")]), propose(office.clerk, [close("A")])]
+    officers = [office.supervisor, office.officer]
+    statuses =
+      simulate(only: [], () => tasks.map_index(2, at => approve(officers[at], ids[at]).status()))
+
+    expect statuses.sorted() == [200, 409]
+    is_undone = statuses[0] == 200
+    expect office.proposal(ids[if is_undone { 1 } else { 0 }]).text_at("state") == "returned"
+    expect ["A", "B"].all(file => (office.file(file).json_at("status") == `"open"`) == is_undone)
   })
 }
