@@ -139,6 +139,12 @@ fn Change.restored(self) -> FileNumber? {
   }
 }
 
+pub fn restores(changes: [Change], file: FileNumber) -> Bool {
+  claim result == meaning.any_brings_back(changes, file)
+
+  changes.any(change => change.restored() == file)
+}
+
 pub fn restores_a_file(changes: [Change]) -> Bool {
   claim result == meaning.brings_any_back(changes)
 
@@ -184,9 +190,7 @@ fn make(edit draft: Draft, earlier: [Change], change: Change) {
 
   claim identical(draft.start(), (old draft).start())
 
-  if change.ended() is some(file) and earlier.any(each => each.restored() == file) {
-    fail Problem.status_reversed
-  }
+  if change.ended() is some(file) and restores(earlier, file) { fail Problem.status_reversed }
 
   match change {
     :open(opening) => open_file(edit draft, opening)

@@ -106,6 +106,17 @@ pub spec fn brings_any_back(list: [Change]) -> Bool {
   any change in list { change is :reopen(_) | :unmerge(_) }
 }
 
+// Whether the file has a duplicate that the changes don't bring back.
+pub spec fn keeps_a_duplicate(
+  files: SpecMap<Slot, Value>,
+  list: [Change],
+  file: FileNumber,
+) -> Bool {
+  any other: FileNumber {
+    status_in(files, other) == Status.merged_into(file) and not any_brings_back(list, other)
+  }
+}
+
 // Whether the change can be made to these files, after the proposal's `earlier` changes.
 pub spec fn allows(files: SpecMap<Slot, Value>, earlier: [Change], change: Change) -> Bool {
   match change {

@@ -80,10 +80,10 @@ spec fn has_joined_files(list: [Change], live: Records) -> Bool {
 }
 
 // Whether a merge joins this file to another. That may be one of the proposal's own changes, if an
-// earlier build accepted it.
+// earlier build accepted it. A merge that the proposal undoes doesn't count.
 spec fn is_joined(file: FileNumber, list: [Change], live: Records) -> Bool {
   live.get(Slot { file, field: :status }) is some(:status(:merged_into(_)))
-    or meaning.has_duplicates(SpecMap.of(live), file)
+    or meaning.keeps_a_duplicate(SpecMap.of(live), list, file)
     or any change in list { change is :merge(merge) and merge.survivor == file }
 }
 
@@ -163,12 +163,17 @@ fn merged_into(file: FileNumber, live: Records) -> FileNumber? {
 
 fn survivor_of(file: FileNumber, live: Records) -> FileNumber { merged_into(file, live) else file }
 
-fn duplicates_of(file: FileNumber, live: Records) -> List<FileNumber> {
-  claim result.is_empty() == not meaning.has_duplicates(SpecMap.of(live), file)
+// The file's duplicates, apart from those that the changes bring back.
+fn kept_duplicates(file: FileNumber, list: [Change], live: Records) -> List<FileNumber> {
+  claim result.is_empty() == not meaning.keeps_a_duplicate(SpecMap.of(live), list, file)
 
   live.filter_map((slot, value) => {
     :status(:merged_into(survivor)) = value else return none
-    if slot.field == :status and survivor == file { copy slot.file } else { none }
+    if slot.field == :status and survivor == file and not changes.restores(list, slot.file) {
+      copy slot.file
+    } else {
+      none
+    }
   })
 }
 
@@ -237,7 +242,10 @@ fn merges_of(file: FileNumber, list: [Change], live: Records) -> List<Merge> {
   var found = List<Merge>()
   if merged_into(file, live) is some(survivor) { found.push(Merge { duplicate: file, survivor }) }
 
-  for duplicate in duplicates_of(file, live) { found.push(Merge { duplicate, survivor: file }) }
+  for duplicate in kept_duplicates(file, list, live) {
+    found.push(Merge { duplicate, survivor: file })
+  }
+
   for change in list {
     if change is :merge(merge) and merge.survivor == file { found.push(merge) }
   }

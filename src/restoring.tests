@@ -211,3 +211,34 @@ test "of an unmerge and a closure of its survivor that are approved at once, one
     expect ["A", "B"].all(file => (office.file(file).json_at("status") == `"open"`) == is_undone)
   })
 }
+
+test "a file can be closed as opened in error once all of its merges are undone" {
+  with_files(office => {
+    _ = office.enact([merge("B", "C"), merge("D", "C")])
+    closing = close("C", :opened_in_error)
+    expect refusal(try_to_propose(office.clerk, [unmerge("D", "C"), closing]))
+      == (409, "file_has_duplicates", "changes[1]")
+    expect refusal(try_to_propose(office.clerk, [closing, unmerge("B", "C"), unmerge("D", "C")]))
+      == (409, "file_has_duplicates", "changes[0]")
+
+    list = [unmerge("B", "C"), unmerge("D", "C"), closing][..]
+    approved_earlier = each(0..3)
+    for change in list[..approved_earlier] { _ = office.restore([change]) }
+    _ = office.restore(list[approved_earlier..])
+    expect ["B", "D"].all(file => office.file(file).text_at("status") == "open")
+    expect office.file("C").text_at("status.closed") == "opened_in_error"
+  })
+}
+
+test "such a closure waits through other approvals, and is returned only for a new merge" {
+  with_files(office => {
+    _ = office.enact([merge("B", "C")])
+    id = propose(office.clerk, [unmerge("B", "C"), close("C", :opened_in_error), move("A", 2)])
+    expect office.enact([nominate("A", "SON", 30)]).text_at("rechecked.0.outcome")
+      == "still_applies"
+
+    _ = office.enact([merge("D", "C")])
+    expect office.proposal(id).json_at("return_reasons")
+      == `[{"type":"error_closure_merged","duplicate":"D","survivor":"C"}]`
+  })
+}
