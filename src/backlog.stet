@@ -44,7 +44,9 @@ type Blocker =
   | supervisor         // These take the place of those two, if it brings a file back.
   | no_supervisor
   | contested(Contest)
+  // The item closes the file as opened in error, and they'd merge into it.
   | merge_waiting(Mergers)
+  | unmerge_waiting(Mergers)  // The item names the file, and they'd undo a merge into it.
   | returned(Return)
   | author_has_left  // Nobody can resubmit it, so an officer has to reject it.
 
@@ -54,8 +56,8 @@ Blocker is Json { tag = :member("type") }
 // so return it or redirect it.
 data Contest is Row { file: FileNumber, field: Field, by: List<Int> }
 
-// The item closes this file as opened in error. These waiting proposals would merge another into
-// it, so approving any of them first would return the item.
+// These waiting proposals would make or undo a merge into this file, and approving any of them
+// first would return the item.
 data Mergers is Row { file: FileNumber, by: List<Int> }
 
 data Return { reasons: List<Reason> }
@@ -91,7 +93,8 @@ fn show_village(_: Supervisor, edit tx: Tx, village: Int, paging: owned.Wanted<5
     """
   page = tx.page<ItemRow>(rows, "id", paging.page())
   ids = page.items.map(row => row.summary.id)
-  (contests, mergers) = (contests_of(edit tx, ids), mergers_of(edit tx, ids))
+  contests = contests_of(edit tx, ids)
+  (mergers, unmergers) = (mergers_of(edit tx, ids), unmergers_of(edit tx, ids))
   items = page.items.map(row => {
     Item {
       proposal: row.summary,
@@ -99,6 +102,7 @@ fn show_village(_: Supervisor, edit tx: Tx, village: Int, paging: owned.Wanted<5
         row,
         contests.get(row.summary.id) else [],
         mergers.get(row.summary.id) else [],
+        unmergers.get(row.summary.id) else [],
       ),
     }
   })
@@ -106,7 +110,12 @@ fn show_village(_: Supervisor, edit tx: Tx, village: Int, paging: owned.Wanted<5
   Page { items, next: page.next }
 }
 
-fn blockers_of(row: ItemRow, contests: [Contest], mergers: [Mergers]) -> List<Blocker> {
+fn blockers_of(
+  row: ItemRow,
+  contests: [Contest],
+  mergers: [Mergers],
+  unmergers: [Mergers],
+) -> List<Blocker> {
   var blockers = List<Blocker>()
   if row.summary.state == :returned {
     blockers.push(:returned(Return { reasons: row.return_reasons.value }))
@@ -115,6 +124,7 @@ fn blockers_of(row: ItemRow, contests: [Contest], mergers: [Mergers]) -> List<Bl
     blockers.push(approver_for(row))
     for contest in contests { blockers.push(:contested(contest)) }
     for each in mergers { blockers.push(:merge_waiting(each)) }
+    for each in unmergers { blockers.push(:unmerge_waiting(each)) }
   }
 
   blockers
@@ -173,7 +183,28 @@ fn mergers_of(edit tx: Tx, ids: [Int]) -> Map<Int, List<Mergers>> {
         jsonb_build_object('type', 'merge', 'survivor', file_number))
     group by closure.proposal_id, file order by file
     """)
+  by_proposal(rows)
+}
 
+// Returns the waiting unmerges from each file that one of these proposals names.
+fn unmergers_of(edit tx: Tx, ids: [Int]) -> Map<Int, List<Mergers>> {
+  rows = tx.all<MergersRow>("""
+    with named as (
+      select proposal_id, file_number as file from reliance
+      where proposal_id = any({ids}) and field = 'status'),
+    rival as (
+      select distinct id, change ->> 'survivor' as file
+      from proposal, jsonb_array_elements(changes) change
+      where state = 'waiting' and change ->> 'type' = 'unmerge'
+        and id in (select proposal_id from reliance where file_number = any(array(select file from named))))
+    select proposal_id, named.file, array_agg(rival.id order by rival.id) as by
+    from named join rival on rival.file = named.file and rival.id <> proposal_id
+    group by proposal_id, named.file order by named.file
+    """)
+  by_proposal(rows)
+}
+
+fn by_proposal(take rows: List<MergersRow>) -> Map<Int, List<Mergers>> {
   var mergers = Map<Int, List<Mergers>>()
   for row in take rows { mergers.get_or_insert(row.proposal_id, []).push(row.mergers) }
   mergers

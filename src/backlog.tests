@@ -1,6 +1,6 @@
 import keys
 import server/scenarios
-import ./samples { close, merge, move, nominate, open, reopen }
+import ./samples { close, merge, move, nominate, open, reopen, unmerge }
 import ./scenes { Office, admin, approve, propose, reject, with_office, withdraw }
 
 with scenarios
@@ -70,6 +70,35 @@ test "the backlog warns of a merge into a file that an item closes as opened in 
 
     expect blockers(office, 0).ends_with(`{"type":"merge_waiting","file":"A","by":[4]}]`)
     expect blockers(office, 1).ends_with(`"field":"status","by":[2]}]`)
+  })
+}
+
+test "the backlog warns of an unmerge from a file that an item names" {
+  with_office(office => {
+    _ = office.enact([open("A"), open("B"), open("C")])
+    _ = propose(office.clerk, [close("B")])
+    _ = office.enact([merge("B", "A")])
+    for change in [move("A", 2), move("C", 2), unmerge("B", "A")] {
+      _ = propose(office.clerk, [change])
+    }
+
+    warning = `{"type":"unmerge_waiting","file":"A","by":[6]}]`
+    expect blockers(office, 0) == `[{"type":"second_officer"},` + warning
+    expect blockers(office, 1).ends_with(warning)
+    expect blockers(office, 2) == `[{"type":"second_officer"}]`
+    expect blockers(office, 3).starts_with(`[{"type":"supervisor"},`)
+    expect not blockers(office, 3).contains("unmerge_waiting")
+  })
+}
+
+test "the backlog names an unmerging proposal once, and doesn't take it for a merge" {
+  with_office(office => {
+    _ = office.enact([open("A"), open("B"), open("C"), merge("B", "A"), merge("C", "A")])
+    both = [unmerge("B", "A"), unmerge("C", "A")][..]
+    _ = propose(office.clerk, both + [close("A", :opened_in_error)])
+    _ = propose(office.clerk, both)
+    expect blockers(office, 0).ends_with(`{"type":"unmerge_waiting","file":"A","by":[3]}]`)
+    expect not blockers(office, 0).contains(`"merge_waiting"`)
   })
 }
 
