@@ -2,9 +2,9 @@
 import json
 import random { Rng }
 import time { Date }
-import server/scenarios
+import server/scenarios { TestClient }
 import ./changes { Change, Nomination, Opening }
-import ./model { Cause, Edit, Entry, Folder, Holder, Model }
+import ./model { Cabinet, Cause, Edit, Entry, Folder, Holder, Model }
 import ./records { CloseReason, FileNumber, Nominee, Pensioner, Status }
 import ./samples
 import ./scenes { Office, approve, column, reject, resubmit, try_to_propose, with_office, withdraw }
@@ -31,6 +31,48 @@ fn random_edit(edit rng: Rng) -> Edit {
     5 | 6 | 7 => :move(file, 1 + rng.below(3))
     8 => :close(file, if rng.below(2) == 0 { :error } else { :death })
     else => :merge(file, rng.below(6))
+  }
+}
+
+// Mostly brings back a file that has ended, and sometimes draws one that can't come back.
+fn random_undoing(edit rng: Rng, cabinet: Cabinet) -> Edit {
+  ended = cabinet.keys().filter(file => cabinet[file].standing != :open)
+  file = if ended.is_empty() or rng.below(8) == 0 {
+    rng.below(6)
+  } else {
+    ended[rng.below(ended.size)]
+  }
+
+  survivor = match cabinet.get(file)?.standing {
+    some(:merged(into)) if rng.below(8) > 0 => into
+    some(:closed(_)) => return :reopen(file)
+    else => if rng.below(2) == 0 { return :reopen(file) } else { rng.below(6) }
+  }
+
+  var people = Set<Int>()
+  for person in 0..3 {
+    is_there = cabinet.get(survivor) is some(folder) and folder.entries.has(person)
+    if rng.below(if is_there { 2 } else { 16 }) == 0 { people.add(person) }
+  }
+
+  :unmerge(file, survivor, people)
+}
+
+// Half of these bring a file back, and some of those go on to change one of their files.
+fn random_undoing_edits(edit rng: Rng, cabinet: Cabinet) -> List<Edit> {
+  if rng.below(2) == 0 { return [random_edit(edit rng)] }
+
+  undoing = random_undoing(edit rng, cabinet)
+  files = model.files_in(undoing)
+  file = files[rng.below(files.size)]
+  match rng.below(10) {
+    0 => [random_edit(edit rng), undoing]
+    1 => [undoing, random_edit(edit rng)]
+    2 => [undoing, random_undoing(edit rng, cabinet)]
+    3 | 4 => [undoing, :close(file, :error)]
+    5 => [undoing, :merge(file, rng.below(6))]
+    6 => [undoing, :merge(rng.below(6), file)]
+    else => [undoing]
   }
 }
 
@@ -69,6 +111,9 @@ fn as_changes(edits: [Edit]) -> List<Change> {
     :move(file, village) => samples.move(number(file), village)
     :merge(duplicate, survivor) => samples.merge(number(duplicate), number(survivor))
     :close(file, cause) => samples.close(number(file), as_reason(cause))
+    :reopen(file) => samples.reopen(number(file))
+    :unmerge(duplicate, survivor, people) =>
+      samples.unmerge(number(duplicate), number(survivor), people.map(person => "N{person}"))
   })
 }
 
@@ -112,8 +157,9 @@ fn compare_backlog(office: Office, expected: Model) {
     shown = json.parse(page.body)
     for place, at in backlog {
       blockers = shown.at("items").item(place).at("blocked_by").decode<List<Blocker>>()
-      expect blockers[0].type
-        == if expected.papers[at].stage == :waiting { "second_officer" } else { "returned" }
+      paper = expected.papers[at]
+      awaited = if paper.revives() { "supervisor" } else { "second_officer" }
+      expect blockers[0].type == if paper.stage == :waiting { awaited } else { "returned" }
       expect Set.of(blockers.flat_map(each => copy each.by))
         == Set.of(expected.rivals(at).map(rival => rival + 1))
     }
@@ -122,7 +168,7 @@ fn compare_backlog(office: Office, expected: Model) {
 
 data Blocker is json.Json { type: Text, by: List<Int> = [] }
 
-// The model's two people are the officer and the supervisor.
+// The model's people are the officer and the supervisors.
 fn account_of(person: Int) -> Int { person + 2 }
 
 fn status_for(is_allowed: Bool, is_theirs_to_do: Bool) -> Int {
@@ -131,9 +177,20 @@ fn status_for(is_allowed: Bool, is_theirs_to_do: Bool) -> Int {
 
 test "the server agrees with a plain model of the office" {
   set_time_limit(5m)
-  var rng = random.new(each(0..24))
+  compare_a_day(each(0..24), is_undoing: false)
+}
+
+test "the server agrees with the model on days when closures and merges are undone" {
+  set_time_limit(5m)
+  compare_a_day(each(0..24), is_undoing: true)
+}
+
+fn compare_a_day(seed: Int, is_undoing: Bool) {
+  var rng = random.new(seed)
   with_office(office => {
-    people = [office.officer, office.supervisor]
+    var people: List<TestClient> = [office.officer, office.supervisor]
+    if is_undoing { people.push(scenes.hire("suma", "supervisor")) }
+
     var expected = Model {}
     var opening = List.filled_by(5, file => Edit.open(file, random_holder(edit rng), 1))
 
@@ -142,13 +199,22 @@ test "the server agrees with a plain model of the office" {
       opening.push(:nominate(file, 0, Entry { ..random_entry(edit rng), share: 30 }))
     }
 
+    if is_undoing { opening.extend([:merge(1, 0), :merge(3, 2 * rng.below(2))]) }
+
     expect expected.propose(0, opening) and expected.approve(0, 1, revision: 1)
     expect approve(people[1], scenes.propose(people[0], as_changes(opening))).status() == 200
 
     for step in 0..70 {
-      who = rng.below(2)
-      edits = List.filled_by(1 + rng.below(3) / 2, _ => random_edit(edit rng))
-      at = rng.below(expected.papers.size)
+      who = rng.below(people.size)
+      edits = if is_undoing {
+        random_undoing_edits(edit rng, expected.cabinet)
+      } else {
+        List.filled_by(1 + rng.below(3) / 2, _ => random_edit(edit rng))
+      }
+
+      // An unmerge returns so many that few would be approved, unless the newest were favored.
+      count = expected.papers.size
+      at = if is_undoing { count - 1 - rng.below(1 + rng.below(count)) } else { rng.below(count) }
       paper = copy expected.papers[at]
       is_author = who == paper.author
       revision = if rng.below(10) == 0 { paper.revision - 1 } else { paper.revision }
@@ -168,7 +234,7 @@ test "the server agrees with a plain model of the office" {
       } else {
         status = approve(people[who], at + 1, revision).status()
         expect status
-          == status_for(expected.approve(at, who, revision), is_theirs_to_do: not is_author)
+          == status_for(expected.approve(at, who, revision), is_theirs_to_do: paper.is_for(who))
         if status == 200 { compare(office, expected) }
       }
 

@@ -15,6 +15,8 @@ pub type Edit =
   | move(file: Int, village: Int)
   | merge(duplicate: Int, survivor: Int)
   | close(file: Int, cause: Cause)
+  | reopen(file: Int)
+  | unmerge(duplicate: Int, survivor: Int, people: Set<Int>)
 
 pub type Standing = open | closed(Cause) | merged(Int)
 
@@ -40,22 +42,37 @@ pub data Paper {
 
 pub data Model { cabinet: Cabinet = Map(), papers: List<Paper> = [] }
 
-fn files_in(each: Edit) -> List<Int> {
+pub fn files_in(each: Edit) -> List<Int> {
   match each {
     :open(file, _, _)
       | :nominate(file, _, _)
       | :remove(file, _)
       | :move(file, _)
-      | :close(file, _) => [file]
-    :merge(duplicate, survivor) => [duplicate, survivor]
+      | :close(file, _)
+      | :reopen(file) => [file]
+    :merge(duplicate, survivor) | :unmerge(duplicate, survivor, _) => [duplicate, survivor]
   }
+}
+
+// Whether it starts a pension again.
+pub fn Paper.revives(self) -> Bool { @edits.any(each => each is :reopen(_) | :unmerge(_, _, _)) }
+
+// Whether the edits both end a file and bring it back.
+fn reverses(edits: [Edit]) -> Bool {
+  edits.any(a => edits.any(b => {
+    a is :close(ended, _) | :merge(ended, _)
+      and b is :reopen(back) | :unmerge(back, _, _)
+      and ended == back
+  }))
 }
 
 // Returns none if one of the edits can't be made.
 fn edited(before: Cabinet, edits: [Edit]) -> Cabinet? {
+  if reverses(edits) { return none }
+
   var cabinet = copy before, survivors = List<Int>()
   for each in edits {
-    if each is not :open(_, _, _)
+    if each is not :open(_, _, _) | :reopen(_) | :unmerge(_, _, _)
         and files_in(each).any(file => cabinet.get(file)?.standing != Standing.open) {
       return none
     }
@@ -90,6 +107,24 @@ fn edited(before: Cabinet, edits: [Edit]) -> Cabinet? {
         if cause == :error and not merged_with(cabinet, file).is_empty() { return none }
         cabinet[file].standing = :closed(cause)
       }
+      :reopen(file) => {
+        if (try cabinet.get(file)).standing is not :closed(_) { return none }
+        cabinet[file].standing = :open
+      }
+      :unmerge(duplicate, survivor, people) => {
+        if cabinet.get(duplicate)?.standing != Standing.merged(survivor)
+            or cabinet[survivor].standing is :merged(_) {
+          return none
+        }
+
+        for person in people {
+          if cabinet[survivor].standing != :open { return none }
+          entry = try cabinet[survivor].entries.swap_remove(person)
+          cabinet[duplicate].entries[person] = entry
+        }
+
+        cabinet[duplicate].standing = :open
+      }
     }
 
     if cabinet.any((_, folder) => folder.entries.values().sum(entry => entry.share) > 100) {
@@ -104,7 +139,7 @@ fn edited(before: Cabinet, edits: [Edit]) -> Cabinet? {
 fn agree(each: Edit, then: Folder?, now: Folder?) -> Bool {
   (some(a), some(b)) = (then, now) else return then is none and now is none
   a.standing == b.standing and match each {
-    :open(_, _, _) | :merge(_, _) => a == b
+    :open(_, _, _) | :merge(_, _) | :reopen(_) | :unmerge(_, _, _) => a == b
     :nominate(_, _, _) | :remove(_, _) => a.entries == b.entries
     :move(_, _) => a.village == b.village
     :close(_, _) => true
@@ -126,10 +161,15 @@ fn merged_with(cabinet: Cabinet, file: Int) -> Set<Int> {
   )
 }
 
-fn Paper.look_again(edit self, cabinet: Cabinet) {
+// `cabinet` is as the `approved` edits have left it.
+fn Paper.look_again(edit self, cabinet: Cabinet, approved: [Edit]) {
   files = @edits.flat_map(files_in)
   is_same = @edits.all(each => files_in(each).all(file => {
-    agree(each, copy @found.get(file), copy cabinet.get(heir(cabinet, file)))
+    agree(
+      each,
+      copy @found.get(file),
+      copy cabinet.get(if @revives() { file } else { heir(cabinet, file) }),
+    )
   }))
 
   has_joined = files.any(a => files.any(b => a != b and heir(cabinet, a) == heir(cabinet, b)))
@@ -139,7 +179,13 @@ fn Paper.look_again(edit self, cabinet: Cabinet) {
     each is :close(file, :error) and merged_with(cabinet, file) != merged_with(@found, file)
   })
 
-  if not is_same or has_joined or is_moot {
+  is_parted = approved.any(each => each is :unmerge(_, survivor, _) and files.has(survivor))
+
+  if not is_same or is_moot or is_parted {
+    @stage = :returned
+  } else if @revives() {
+    return
+  } else if has_joined {
     @stage = :returned
   } else if files.any(file => heir(cabinet, file) != file) {
     @edits = @edits.map(each => match each {
@@ -149,6 +195,7 @@ fn Paper.look_again(edit self, cabinet: Cabinet) {
       :move(file, village) => :move(heir(cabinet, file), village)
       :merge(duplicate, survivor) => :merge(heir(cabinet, duplicate), heir(cabinet, survivor))
       :close(file, cause) => :close(heir(cabinet, file), cause)
+      :reopen(_) | :unmerge(_, _, _) => panic("these are never redirected")
     })
 
     @found = cabinet
@@ -176,9 +223,8 @@ pub fn Model.rivals(self, at: Int) -> List<Int> {
     }
 
     var paper = copy @papers[at]
-    paper.look_again(
-      edited(@cabinet, @papers[other].edits) else panic("a waiting proposal can be made")
-    )
+    edits = @papers[other].edits
+    paper.look_again(edited(@cabinet, edits) else panic("a waiting proposal can be made"), edits)
     paper.stage != :waiting or paper.revision != @papers[at].revision
   })
 }
@@ -194,6 +240,11 @@ fn Model.has_room(self, edits: [Edit]) -> Bool {
 }
 
 fn is_death_report(edits: [Edit]) -> Bool { edits is [:close(_, :death)] }
+
+// Person 0 is an officer, and the rest are supervisors.
+pub fn Paper.is_for(self, approver: Int) -> Bool {
+  approver != @author and (approver > 0 or not @revives())
+}
 
 // Each of these returns whether the office allows it.
 
@@ -232,16 +283,17 @@ pub fn Model.withdraw(edit self, at: Int, caller: Int) -> Bool {
 
 pub fn Model.approve(edit self, at: Int, officer: Int, revision: Int) -> Bool {
   if @papers[at].stage != :waiting
-      or @papers[at].author == officer
+      or not @papers[at].is_for(officer)
       or @papers[at].revision != revision {
     return false
   }
 
-  @cabinet = edited(@cabinet, @papers[at].edits) else panic("a waiting proposal can be made")
+  edits = copy @papers[at].edits
+  @cabinet = edited(@cabinet, edits) else panic("a waiting proposal can be made")
   @papers[at].stage = :approved
   @papers[at].decider = officer
   for edit paper in @papers {
-    if paper.stage == :waiting { paper.look_again(@cabinet) }
+    if paper.stage == :waiting { paper.look_again(@cabinet, edits) }
   }
 
   true
