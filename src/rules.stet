@@ -3,12 +3,12 @@ part proofs/rules
 
 import ./changes { Change, is_plan_for }
 import ./meaning {
-  after_all, after_one, allows, allows_all, any_relies_on, has_duplicates, is_stranded, nominees_in,
-  relies_on, status_in,
+  after_all, after_one, allows, allows_all, any_brings_back, any_relies_on, has_duplicates,
+  is_stranded, keeps_a_duplicate, nominees_in, relies_on, status_in,
 }
 import ./plans { Plan }
 import ./recheck
-import ./records { Field, FileNumber, Nominee, Records, Slot, Value }
+import ./records { Field, FileNumber, Nominee, Records, Slot, Status, Value }
 
 // The changes leave alone all that they don't rely on.
 pub proof fn nothing_else_changes(files: SpecMap<Slot, Value>, list: [Change]) {
@@ -25,12 +25,13 @@ spec fn agree_for(list: [Change], a: SpecMap<Slot, Value>, b: SpecMap<Slot, Valu
   }
 }
 
-// Whether the changes close as opened in error a file that has a duplicate among these.
+// Whether the changes close as opened in error a file that has a duplicate among these, which they
+// don't bring back.
 spec fn closes_a_survivor(files: SpecMap<Slot, Value>, list: [Change]) -> Bool {
   any change in list {
     change is :close(closure)
       and closure.reason == :opened_in_error
-      and has_duplicates(files, closure.file)
+      and keeps_a_duplicate(files, list, closure.file)
   }
 }
 
@@ -50,6 +51,7 @@ pub proof fn nothing_else_matters(
 
   if list.last() is some(last) {
     earlier = list[..list.size - 1]
+    error_closures_have_no_duplicates(a, earlier)
     nothing_else_matters(a, b, earlier)
     duplicates_come_from_merges(a, earlier)
     duplicates_come_from_merges(b, earlier)
@@ -97,7 +99,7 @@ pub proof fn unrelated_changes_commute(files: SpecMap<Slot, Value>, a: [Change],
   nothing_else_changes(after_all(files, b), a)
 }
 
-// Nor does approving either of them send the other back.
+// Nor does approving either of them send the other back, apart from rule 13.
 pub proof fn unrelated_changes_have_unrelated_plans(
   live: Records,
   a: [Change],
@@ -116,18 +118,20 @@ spec fn has_ended(files: SpecMap<Slot, Value>, file: FileNumber) -> Bool {
 }
 
 // Rule 7.
-pub proof fn ended_files_never_change(
+pub proof fn ended_files_stay_as_they_are(
   files: SpecMap<Slot, Value>,
   list: [Change],
   file: FileNumber,
 ) {
-  require allows_all(files, list), has_ended(files, file)
+  require allows_all(files, list), has_ended(files, file), not any_brings_back(list, file)
 
   claim every field: Field {
     after_all(files, list).get(Slot { file, field }) == files.get(Slot { file, field })
   }
 
-  if not list.is_empty() { ended_files_never_change(files, list[..list.size - 1], file) }
+  if not list.is_empty() {
+    ended_files_stay_as_they_are(files, list[..list.size - 1], file)
+  }
 }
 
 // Rule 8 makes no exception to rule 4: a merge into a file relies on it, and so is never unrelated
@@ -215,12 +219,13 @@ spec fn has_share(nominees: [Nominee], nominee: Nominee) -> Bool {
 
 spec fn removes(list: [Change], nominee: Nominee) -> Bool {
   any change in list {
-    change is :remove_nominee(removal) and removal.id_number == nominee.id_number
+    (change is :remove_nominee(removal) and removal.id_number == nominee.id_number)
+      or (change is :unmerge(unmerge) and unmerge.nominees.has(nominee.id_number))
   }
 }
 
-// Rule 6. However many merges a proposal has, a nominee whom it doesn't remove by name keeps their
-// share, in their file or in its survivor.
+// Rule 6. However many merges a proposal has, a nominee whom it doesn't remove or move by name
+// keeps their share, in their file or in its survivor.
 pub proof fn no_nominee_is_lost(
   files: SpecMap<Slot, Value>,
   list: [Change],
@@ -235,7 +240,9 @@ pub proof fn no_nominee_is_lost(
   claim status_in(after, file) is not none
   claim status_in(after, paying_file(after, file)) is some(:open | :closed(_))
   claim if status_in(after, file) is some(:merged_into(survivor)) {
-    any change in list { change is :merge(merge) and merge.survivor == survivor }
+    any change in list {
+      change is :merge(merge) and merge.duplicate == file and merge.survivor == survivor
+    }
   }
 
   if list.last() is some(last) {

@@ -1,6 +1,13 @@
 // The rules' proofs go a change at a time, and these are their steps.
 part of rules
 
+// Whether rule 9 forbids the change.
+spec fn is_barred(files: SpecMap<Slot, Value>, change: Change) -> Bool {
+  change is :close(closure)
+    and closure.reason == :opened_in_error
+    and has_duplicates(files, closure.file)
+}
+
 proof fn one_change_agrees(
   a: SpecMap<Slot, Value>,
   b: SpecMap<Slot, Value>,
@@ -11,7 +18,7 @@ proof fn one_change_agrees(
     if relies_on(change, slot) { a.get(slot) == b.get(slot) }
   }
 
-  claim if closes_a_survivor(a, [change]) == closes_a_survivor(b, [change]) {
+  claim if is_barred(a, change) == is_barred(b, change) {
     allows(a, earlier, change) == allows(b, earlier, change)
   }
 
@@ -32,11 +39,14 @@ proof fn one_change_keeps_shares_within(
 
   claim shared_out(after_one(files, change), file) <= 100
 
-  // Only these two add to a file's nominees.
+  // Only these three add to a file's nominees.
   match change {
     :add_nominee(it) => joining_keeps_shares_within(nominees_in(files, it.file), [it.nominee])
     :merge(it) =>
       joining_keeps_shares_within(nominees_in(files, it.survivor), nominees_in(files, it.duplicate))
+    :unmerge(it) => if not it.nominees.is_empty() {
+      joining_keeps_shares_within(nominees_in(files, it.duplicate), meaning.leaving(files, it))
+    }
     else => {}
   }
 }
@@ -60,6 +70,7 @@ proof fn one_change_keeps_a_share(
   require allows(files, earlier, change), status_in(files, file) is some(:open | :closed(_))
   require has_share(nominees_in(files, file), nominee)
   require not (change is :remove_nominee(removal) and removal.id_number == nominee.id_number)
+  require not (change is :unmerge(unmerge) and unmerge.nominees.has(nominee.id_number))
 
   spec after = after_one(files, change)
   claim has_share(nominees_in(after, paying_file(after, file)), nominee)
@@ -91,7 +102,9 @@ proof fn closing_ends_a_file(files: SpecMap<Slot, Value>, list: [Change]) {
   require allows_all(files, list)
 
   claim every file: FileNumber {
-    if has_ended(files, file) { has_ended(after_all(files, list), file) }
+    if has_ended(files, file) and not any_brings_back(list, file) {
+      has_ended(after_all(files, list), file)
+    }
   }
 
   claim every change in list {
@@ -107,12 +120,22 @@ spec fn merges_into(list: [Change], file: FileNumber) -> Bool {
   any change in list { change is :merge(merge) and merge.survivor == file }
 }
 
+spec fn merges(list: [Change], duplicate: FileNumber, survivor: FileNumber) -> Bool {
+  any change in list {
+    change is :merge(merge) and merge.duplicate == duplicate and merge.survivor == survivor
+  }
+}
+
 proof fn duplicates_come_from_merges(files: SpecMap<Slot, Value>, list: [Change]) {
   require allows_all(files, list)
 
-  claim every file: FileNumber {
-    has_duplicates(after_all(files, list), file)
-      == (has_duplicates(files, file) or merges_into(list, file))
+  claim every duplicate: FileNumber {
+    every file: FileNumber {
+      (status_in(after_all(files, list), duplicate) == Status.merged_into(file))
+        == ((status_in(files, duplicate) == Status.merged_into(file)
+            and not any_brings_back(list, duplicate))
+          or merges(list, duplicate, file))
+    }
   }
 
   if list.last() is some(last) {
@@ -129,9 +152,13 @@ proof fn one_change_adds_a_duplicate(
 ) {
   require allows(files, earlier, change)
 
-  claim every file: FileNumber {
-    has_duplicates(after_one(files, change), file)
-      == (has_duplicates(files, file) or (change is :merge(merge) and merge.survivor == file))
+  claim every duplicate: FileNumber {
+    every file: FileNumber {
+      (status_in(after_one(files, change), duplicate) == Status.merged_into(file))
+        == ((status_in(files, duplicate) == Status.merged_into(file)
+            and not meaning.brings_back(change, duplicate))
+          or (change is :merge(merge) and merge.duplicate == duplicate and merge.survivor == file))
+    }
   }
 }
 
@@ -140,7 +167,7 @@ proof fn error_closures_have_no_duplicates(files: SpecMap<Slot, Value>, list: [C
 
   claim every change in list {
     if change is :close(closure) and closure.reason == :opened_in_error {
-      not has_duplicates(files, closure.file) and not merges_into(list, closure.file)
+      not keeps_a_duplicate(files, list, closure.file) and not merges_into(list, closure.file)
     }
   }
 
