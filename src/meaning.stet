@@ -11,6 +11,10 @@ pub spec fn is_open(files: SpecMap<Slot, Value>, file: FileNumber) -> Bool {
   status_in(files, file) is some(:open)
 }
 
+pub spec fn has_ended(files: SpecMap<Slot, Value>, file: FileNumber) -> Bool {
+  status_in(files, file) is some(:closed(_) | :merged_into(_))
+}
+
 pub spec fn has_duplicates(files: SpecMap<Slot, Value>, file: FileNumber) -> Bool {
   any other: FileNumber { status_in(files, other) == Status.merged_into(file) }
 }

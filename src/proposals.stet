@@ -57,6 +57,13 @@ pub type Approval {
     @after.get(slot) == meaning.after_all(SpecMap.of(@before), @proposal.changes).get(slot)
   }
 
+  // It changes a closed or merged file only by bringing it back, and then it's a supervisor's.
+  claim every slot: Slot {
+    if meaning.has_ended(SpecMap.of(@before), slot.file) and @after.get(slot) != @before.get(slot) {
+      meaning.any_brings_back(@proposal.changes, slot.file) and @role == :supervisor
+    }
+  }
+
   // It never leaves a duplicate's pensioner with only a file that it has closed as a mistake.
   claim every duplicate: FileNumber {
     if meaning.is_stranded(SpecMap.of(@after), duplicate) {
@@ -101,6 +108,7 @@ pub fn Proposal.approval(
   fresh = changes.plan_for(@changes, live) catch _ { panic("a plan that holds can be made again") }
   if fresh != @plan { panic("a proposal's plan is the plan for its changes") }
 
+  proof rules.ended_files_stay_as_they_are(SpecMap.of(live), @changes)
   proof rules.nobody_is_stranded(SpecMap.of(live), @changes)
   Approval { proposal: self, officer, role, revision_read, before: live, after }
 }

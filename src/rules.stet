@@ -1,10 +1,10 @@
 // The rules in NOTES.md, proved of what any list of changes means.
 part proofs/rules
 
-import ./changes { Change, is_plan_for }
+import ./changes { Change, Unmerge, is_plan_for }
 import ./meaning {
   after_all, after_one, allows, allows_all, any_brings_back, any_relies_on, has_duplicates,
-  is_stranded, keeps_a_duplicate, nominees_in, relies_on, status_in,
+  has_ended, is_stranded, keeps_a_duplicate, nominees_in, relies_on, status_in,
 }
 import ./plans { Plan }
 import ./recheck
@@ -113,25 +113,17 @@ pub proof fn unrelated_changes_have_unrelated_plans(
   claim plans.are_unrelated(plan_a, plan_b)
 }
 
-spec fn has_ended(files: SpecMap<Slot, Value>, file: FileNumber) -> Bool {
-  status_in(files, file) is some(:closed(_) | :merged_into(_))
-}
-
 // Rule 7.
-pub proof fn ended_files_stay_as_they_are(
-  files: SpecMap<Slot, Value>,
-  list: [Change],
-  file: FileNumber,
-) {
-  require allows_all(files, list), has_ended(files, file), not any_brings_back(list, file)
+pub proof fn ended_files_stay_as_they_are(files: SpecMap<Slot, Value>, list: [Change]) {
+  require allows_all(files, list)
 
-  claim every field: Field {
-    after_all(files, list).get(Slot { file, field }) == files.get(Slot { file, field })
+  claim every slot: Slot {
+    if has_ended(files, slot.file) and not any_brings_back(list, slot.file) {
+      after_all(files, list).get(slot) == files.get(slot)
+    }
   }
 
-  if not list.is_empty() {
-    ended_files_stay_as_they_are(files, list[..list.size - 1], file)
-  }
+  if not list.is_empty() { ended_files_stay_as_they_are(files, list[..list.size - 1]) }
 }
 
 // Rule 8 makes no exception to rule 4: a merge into a file relies on it, and so is never unrelated
@@ -251,4 +243,49 @@ pub proof fn no_nominee_is_lost(
     before = after_all(files, earlier)
     one_change_keeps_a_share(before, earlier, last, paying_file(before, file), nominee)
   }
+}
+
+// Rule 12. Each nominee ends in just the file that the unmerge says, with their entry as it was.
+pub proof fn unmerging_only_moves_nominees(
+  files: SpecMap<Slot, Value>,
+  earlier: [Change],
+  unmerge: Unmerge,
+) {
+  require allows(files, earlier, :unmerge(unmerge)), merged_files_are_empty(files)
+
+  spec before = nominees_in(files, unmerge.survivor)
+  spec kept = nominees_in(after_one(files, :unmerge(unmerge)), unmerge.survivor)
+  spec moved = nominees_in(after_one(files, :unmerge(unmerge)), unmerge.duplicate)
+  claim every nominee: Nominee {
+    before.has(nominee) == (kept.has(nominee) or moved.has(nominee))
+  }
+
+  claim every nominee in kept { not unmerge.nominees.has(nominee.id_number) }
+  claim every nominee in moved { unmerge.nominees.has(nominee.id_number) }
+  claim kept.size + moved.size == before.size
+
+  spec leaving = meaning.leaving(files, unmerge)
+  if not unmerge.nominees.is_empty() {
+    joining_none_only_sorts(leaving)
+    prove moved == meaning.in_order(meaning.joined([], leaving))
+  }
+
+  each_stays_or_leaves(files, unmerge)
+  prove moved.size == leaving.size
+  prove every nominee: Nominee { moved.has(nominee) == leaving.has(nominee) }
+}
+
+spec fn merged_files_are_empty(files: SpecMap<Slot, Value>) -> Bool {
+  every file: FileNumber {
+    if status_in(files, file) is some(:merged_into(_)) { nominees_in(files, file).is_empty() }
+  }
+}
+
+// So rule 12 holds of any records that approvals have made.
+pub proof fn merged_files_stay_empty(files: SpecMap<Slot, Value>, list: [Change]) {
+  require allows_all(files, list), merged_files_are_empty(files)
+
+  claim merged_files_are_empty(after_all(files, list))
+
+  if not list.is_empty() { merged_files_stay_empty(files, list[..list.size - 1]) }
 }

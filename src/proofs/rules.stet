@@ -98,6 +98,19 @@ proof fn joining_keeps_a_share(kept: [Nominee], added: [Nominee], nominee: Nomin
   }
 }
 
+proof fn joining_none_only_sorts(added: [Nominee]) {
+  require meaning.can_join([], added)
+
+  claim is_permutation(meaning.in_order(meaning.joined([], added)), added)
+
+  prove meaning.joined([], added) == added
+}
+
+proof fn each_stays_or_leaves(files: SpecMap<Slot, Value>, unmerge: Unmerge) {
+  claim meaning.staying(files, unmerge).size + meaning.leaving(files, unmerge).size
+    == nominees_in(files, unmerge.survivor).size
+}
+
 proof fn closing_ends_a_file(files: SpecMap<Slot, Value>, list: [Change]) {
   require allows_all(files, list)
 
