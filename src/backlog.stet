@@ -186,12 +186,14 @@ fn mergers_of(edit tx: Tx, ids: [Int]) -> Map<Int, List<Mergers>> {
   by_proposal(rows)
 }
 
-// Returns the waiting unmerges from each file that one of these proposals names.
+// Returns the waiting unmerges from each file that one of these proposals names. Few files have a
+// duplicate, so asking that first saves reading most proposals' changes.
 fn unmergers_of(edit tx: Tx, ids: [Int]) -> Map<Int, List<Mergers>> {
   rows = tx.all<MergersRow>("""
     with named as (
       select proposal_id, file_number as file from reliance
-      where proposal_id = any({ids}) and field = 'status'),
+      where proposal_id = any({ids}) and field = 'status'
+        and exists (select from pension_file where merged_into = reliance.file_number)),
     rival as (
       select distinct id, change ->> 'survivor' as file
       from proposal, jsonb_array_elements(changes) change

@@ -60,7 +60,9 @@ fn random_undoing(edit rng: Rng, cabinet: Cabinet) -> Edit {
 
 // Half of these bring a file back, and some of those go on to change one of their files.
 fn random_undoing_edits(edit rng: Rng, cabinet: Cabinet) -> List<Edit> {
-  if rng.below(2) == 0 { return [random_edit(edit rng)] }
+  if rng.below(2) == 0 {
+    return [if rng.below(6) == 0 { :close(rng.below(5), :death) } else { random_edit(edit rng) }]
+  }
 
   undoing = random_undoing(edit rng, cabinet)
   files = model.files_in(undoing)
@@ -72,6 +74,7 @@ fn random_undoing_edits(edit rng: Rng, cabinet: Cabinet) -> List<Edit> {
     3 | 4 => [undoing, :close(file, :error)]
     5 => [undoing, :merge(file, rng.below(6))]
     6 => [undoing, :merge(rng.below(6), file)]
+    7 => [undoing, :move(rng.below(5), 3)]
     else => [undoing]
   }
 }
@@ -182,7 +185,7 @@ test "the server agrees with a plain model of the office" {
 
 test "the server agrees with the model on days when closures and merges are undone" {
   set_time_limit(5m)
-  compare_a_day(each(0..24), is_undoing: true)
+  compare_a_day(each(0..48), is_undoing: true)
 }
 
 fn compare_a_day(seed: Int, is_undoing: Bool) {

@@ -8,9 +8,22 @@ import sys
 
 sys.dont_write_bytecode = True
 sys.path.insert(0, os.path.join(os.path.dirname(os.path.abspath(__file__)), "support"))
-from office import PORT, Office, call, every, merge, move, nominate, ok, open_file, server
+from office import PORT, Office, call, every, merge, move, nominate, ok, open_file, server, unmerge
 
 FILES = [f"F{n}" for n in range(12)]
+MERGED = [f"M{n}" for n in range(4)]
+
+
+def unmerging(rng, token):
+    """Undoes a merge, if there is one, and moves some of the survivor's nominees."""
+    files = {file["number"]: file for file in every(token, "/files")}
+    merged = [file for file in files.values() if file["status"] != "open"]
+    if not merged:
+        return None
+    duplicate = rng.choice(merged)
+    survivor = files[duplicate["status"]["merged_into"]]
+    moving = [nominee["id_number"] for nominee in survivor["nominees"] if rng.random() < 0.5]
+    return [unmerge(duplicate["number"], survivor["number"], moving)]
 
 
 def work(office, worker):
@@ -27,6 +40,8 @@ def work(office, worker):
             ],
             weights=[10, 10, 1],
         )[0]
+        if step % 6 == 5:
+            changes = unmerging(rng, token) or changes
         status, reply = call(token, "POST", "/proposals", {"changes": changes}, port)
         assert status in (201, 409), (status, reply)
 
@@ -35,13 +50,15 @@ def work(office, worker):
             chosen = rng.choice(waiting)
             path, body = f"/proposals/{chosen['id']}/approve", {"revision": chosen["revision"]}
             status, reply = call(token, "POST", path, body, port)
-            refusals = ("own_proposal", "not_waiting", "stale_revision")
+            refusals = ("own_proposal", "needs_supervisor", "not_waiting", "stale_revision")
             assert status == 200 or reply.get("code") in refusals, (status, reply)
+            assert token == office.officer or reply.get("code") != "needs_supervisor"
 
 
 with server(), server(PORT + 1):
     office = Office()
-    office.enact([open_file(file) for file in FILES])
+    office.enact([open_file(file) for file in FILES + MERGED])
+    office.enact([merge(duplicate, survivor) for duplicate, survivor in zip(MERGED, FILES)])
     with concurrent.futures.ThreadPoolExecutor(8) as pool:
         list(pool.map(lambda worker: work(office, worker), range(8)))
 
@@ -53,6 +70,10 @@ with server(), server(PORT + 1):
     print(collections.Counter(proposal["state"] for proposal in proposals))
     approved = [proposal for proposal in proposals if proposal["state"] == "approved"]
     assert len(approved) > 10 and all(each["decided_by"] != each["author"] for each in approved)
+
+    undone = [each for each in approved if each["changes"][0]["type"] == "unmerge"]
+    print(len(undone), "merges were undone")
+    assert all(each["decided_by"] == 3 for each in undone)
 
     # Every approved nominee is in exactly one file, and nobody else is in any.
     nominated = [

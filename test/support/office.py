@@ -101,3 +101,8 @@ def move(file, village):
 
 def merge(duplicate, survivor):
     return {"type": "merge", "duplicate": duplicate, "survivor": survivor}
+
+
+def unmerge(duplicate, survivor, nominees, grounds="Two people"):
+    pair = {"duplicate": duplicate, "survivor": survivor}
+    return {"type": "unmerge", **pair, "nominees": nominees, "grounds": grounds}
