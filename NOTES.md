@@ -61,7 +61,8 @@
 - A share is a whole percentage, and a file's may come to less than 100. To change one, remove the
   nominee and add them again, which one proposal can do.
 - A proposal that couldn't be approved as the records stand is refused when it's submitted. That
-  includes one that changes a merged file without bringing it back, or moves a pensioner to where they are.
+  includes one that changes a merged file without bringing it back, or moves a pensioner to where they
+  are.
 - In a merge, the survivor keeps its pensioner and village, and takes the duplicate's nominees. If one
   is in both files, the survivor's entry stays, and the merge is refused if their shares differ.
 - Whether two files are one person is the officers' judgment. The service doesn't compare them.

@@ -2,7 +2,7 @@
 
 An HTTP service for a district pension office, with its data in Postgres. A clerk proposes changes to
 pensioners' files, and they wait until another officer approves them. In the same transaction as each
-approval, every other proposal on the files that it changed or merged is rechecked. It **still
+approval, every other proposal on the files that it changed, merged or unmerged is rechecked. It **still
 applies**, is **redirected** to the file that survived a merge, or is **returned** to its author with
 the reasons. Supervisors see the backlog by village, and what blocks each item.
 
@@ -10,6 +10,8 @@ the reasons. Supervisors see the backlog by village, and what blocks each item.
 Build it with `stet release`, which writes the program to out/. It reads `DATABASE_URL` (Postgres 14
 or later, in UTF8), `ADMIN_TOKEN` (16 bytes or more), and optionally `HOST`, `PORT` (127.0.0.1:8080) and
 `HOSTS`, the names that it answers to. It makes its own tables, and several copies can share them.
+A build from before `reopen` and `unmerge` can't read a proposal that has one, and answers 500, so
+replace every copy before anyone proposes either.
 
 With the server running, and `ADMIN_TOKEN` set in your shell:
 
@@ -52,6 +54,7 @@ Each role may also do what those above it may, except for the admin, who only ma
 | | `POST /proposals/:id/reject`, for another's | `{revision, note}` |
 | Supervisor | `GET /backlog`, `GET /backlog/:village` | |
 | | `POST /villages` | `{name}` |
+| | Approving another's proposal that has a `reopen` or an `unmerge` | An officer gets 403 `needs_supervisor` |
 | Admin | `GET /accounts`, `POST /accounts` | `{name, role}` |
 | | `POST /accounts/:id/token`, `DELETE /accounts/:id/token` | |
 
@@ -68,10 +71,25 @@ A proposal's changes are made in order. Each relies on the status of the files t
 | `move` | `file`, `village` | The village |
 | `merge` | `duplicate`, `survivor` | Every field of both |
 | `close` | `file`, `reason`: `deceased`, `left_district`, `ineligible` or `opened_in_error` | Nothing else |
+| `reopen` | `file`, `grounds` | Every field |
+| `unmerge` | `duplicate`, `survivor`, `nominees`, `grounds` | Every field of both |
 
 Closing a file as `opened_in_error` also relies on no later merge joining it to another, either way.
 That reason gets 409 `file_has_duplicates` if the file has taken in a duplicate, by an approved
-proposal or earlier in the same one.
+proposal or earlier in the same one, until each of those merges is undone in either of those ways.
+
+Two changes bring a file back, with its own pensioner and village. Their `grounds` give the evidence,
+and are checked as a name is, but may have 500 characters.
+- `reopen` opens a closed file, with its nominees. An open one gets 409 `file_not_closed`, and a merged
+  one `file_merged`.
+- `unmerge` opens the duplicate. `nominees` lists the id numbers of those who move to it from the
+  survivor, each once, and may be empty. It gets 409 with the first of these that fits: `no_such_file`;
+  `not_merged`, unless it's merged straight into that survivor; `file_merged`, if the survivor is;
+  `file_closed`, if the survivor is and `nominees` isn't empty; and `not_nominated`.
+
+A proposal that both ends a file and brings it back gets 409 `status_reversed`. One that has either
+change is never redirected, so it's returned if one of its files is merged. Undoing a merge returns
+every waiting proposal that names the survivor, with the reason `merge_undone`.
 
 Names are stored and shown as typed. A name or a relation of only whitespace and invisible characters
 is blank, and gets 400. A new village gets 409 `name_taken` if its name differs from another's only in:
@@ -90,8 +108,10 @@ Accents count there too, so "Jos" finds "José" and "Jose" doesn't.
 |-|-|
 | `second_officer` | It's waiting for an approval |
 | `no_second_officer` | Nobody but its author could approve it |
+| `supervisor`, `no_supervisor` | The same two, for one that brings a file back, which only a supervisor can approve |
 | `contested` | The waiting proposals in `by` would change this `field` of this `file`, so approving one first would return or redirect it |
 | `merge_waiting` | It closes this `file` as `opened_in_error`, and the waiting proposals in `by` would merge another into it, so approving one first would return it |
+| `unmerge_waiting` | It names this `file`, and the waiting proposals in `by` would undo a merge into it, so approving one first would return it |
 | `returned` | It's back with its author, for these `reasons` |
 | `author_has_left` | Its author's token is revoked, so an officer has to reject it |
 
@@ -110,23 +130,30 @@ the code is proved to do just that, and src/rules.stet proves the rules of it.
 - Changes get a plan exactly when the files allow each in turn. It relies on just the values in the
   table above, and no other value has a say in what they do, apart from a file's duplicates in rule 9.
 - (2) An approval's result has every change that the officer read, and no other difference. It goes
-  ahead exactly when the values that it relied on are unchanged and rule 9 allows it. A proof can't see
-  the database, so that the stored plan belongs to the stored changes is checked at each approval.
-- (3, 8) A recheck returns a proposal that closes a file as `opened_in_error`, if that file is merged
-  or has taken in a duplicate, or would by that proposal. It leaves any other alone exactly when those
-  values are unchanged. Otherwise that one is redirected exactly when the surviving files have all of
-  them and no two of its files have become one. It then says the same of the surviving files. The rest
-  are returned, with at least one reason.
-- (3, 8) An approval asks for the proposals that wait on each file that it changed, and on the survivor
-  of each of its merges, and passes them all on to be rechecked.
+  ahead exactly when the values that it relied on are unchanged and rules 7 and 9 allow it. A proof
+  can't see the database, so that the stored plan belongs to the stored changes is checked at each
+  approval.
+- (3, 8, 13) A recheck returns a proposal that names the survivor of a merge that the approval undid.
+  It also returns one that closes a file as `opened_in_error`, if that file is merged, has a duplicate
+  that the proposal doesn't bring back, or would take one in by that proposal. It leaves any other
+  alone exactly when those values are unchanged. Otherwise that one is redirected exactly when the
+  surviving files have all of them, no two of its files have become one, and it brings no file back.
+  It then says the same of the surviving files. The rest are returned, with at least one reason.
+- (3, 8, 13) An approval asks for the proposals that wait on each file that it changed, and on the
+  survivor of each merge that it made or undid, and passes them all on to be rechecked against its
+  changes.
 - (4) If two proposals each apply, and neither changes a value that the other relies on, they both
-  apply in either order and leave the same records.
-- (6) A nominee whom a proposal doesn't remove keeps their share, in their file or in its survivor.
+  apply in either order and leave the same records. Rule 13 may still return the second.
+- (6) An open file's nominee whom a proposal doesn't remove, or list in an `unmerge`, keeps their
+  share, in their file or in its survivor.
   Of one who's in both, the survivor's entry stays. No file's shares go over 100, and no file's
   pensioner ever changes.
-- (7) No approval's result differs in a closed or merged file, or in its nominees.
+- (7) No approval's result differs in a closed or merged file, or in its nominees, unless its changes
+  bring that file back and the approver is a supervisor.
 - (9) No approval leaves a file merged into one that it closed as `opened_in_error`. Loading a file's
   duplicates is only tested.
+- (12) An `unmerge` leaves each of the survivor's nominees, unaltered, in just the file that it says,
+  and adds none. That takes the duplicate to have had none, and no approval leaves a merged file with any.
 
 The proofs are about values in memory, and about calls that don't panic. They stop at sign-in and at
 the SQL: they take the caller, and the rows that were loaded, as given.
@@ -138,20 +165,22 @@ the SQL: they take the caller, and the rows that were loaded, as given.
   changed. A new or resubmitted proposal relies on the live values.
 - (5) A proposal's changes and its plan are only replaced along with a higher revision.
 - (6) A file's shares come to at most 100.
-- (7) A closed or merged file's row and nominees never change. No file is deleted or renumbered.
+- (7) A closed or merged file's row and nominees don't change, unless a supervisor approves a plan that
+  opens it, in the same transaction. No file is deleted or renumbered.
 - (9) No write closes a file as `opened_in_error` if it has a duplicate.
 
 These catch mistakes. Someone with access to the tables can still edit an open file, and can get round
 the checks on purpose, as by `truncate` or by deleting a proposal and making it again.
 
 **Only tested:** loading and saving, and so that an approval writes nothing beyond its plan; the query
-for the proposals to recheck, and the loop that rechecks and saves each, which rule 8 depends on;
+for the proposals to recheck, and the loop that rechecks and saves each, which rules 8 and 13 depend on;
 sign-in and roles; which problem a refusal names, and the reasons given for a return; the checks on
-villages, names, dates of birth and the number waiting, and so rules 10 and 11; searching; the history;
-and the backlog.
+villages, names, grounds, repeated id numbers, dates of birth and the number waiting, and so rules 10
+and 11; searching; the history; and the backlog.
 
 The tests compare the server with a plain model on random days of proposing, approving, rejecting,
-withdrawing and resubmitting, backlog and busy files included. They draw ways to type a name, and start
-the server on rows that only an earlier build would write. They crash it and its connections during an
-approval, race an approval with other requests, and race two real copies. They also run an approval
-that redirects 240 of the largest proposals, in about 6 s.
+withdrawing and resubmitting, backlog, busy files and undone closures and merges included. They draw
+ways to type a name, and start the server on rows that only an earlier build would write. They crash it
+and its connections during an approval, race an approval with other requests, and race two real copies.
+They also run an approval that redirects 240 of the largest proposals, in about 6 s, and one of ten
+unmerges that returns as many.
