@@ -1,12 +1,15 @@
 # Notes
 
 ## Open questions about the spec
-- **One proposal undoes a merge into A, and also merges D into A. What of a proposal that's waiting on
-  D?** It doesn't name A, so rule 13 leaves it out, and it follows D to A as after any merge. Its
-  revision goes up, so an officer has to read it again, but its author needn't resubmit it.
+- **May someone approve a proposal that they wrote, once it has been handed over?** The ticket makes
+  the colleague its author, which would let a supervisor write a change, hand it to anyone and approve
+  it alone. Rules 1 and 7 outrank that, so whoever wrote it still gets 403 `own_proposal`. Once a
+  colleague resubmits it, even unaltered, it's that colleague's word, and the first writer may approve
+  it. Should they be barred for good?
 
 ## Rules that must always hold
-1. Nobody approves their own proposal.
+1. Nobody approves their own proposal. It's both its author's and its writer's, who is whoever proposed
+   it or last resubmitted it. A handover changes the author, and not the writer.
 2. The live records change only by an approved proposal, which applies completely or leaves no trace.
 3. A proposal is returned to its author if any value that it relied on has changed, and not for a
    change to anything else, except by rules 8 and 13.
@@ -27,6 +30,8 @@
     same share.
 13. Nothing that was waiting on the survivor when a merge was undone can be approved until its author
     resubmits it.
+14. A handover changes no file, nothing that the proposal would do, and no other proposal.
+15. The history shows every handover, and its earlier entries never change.
 
 ## Other rules
 - A file is opened by a proposal, so that nothing reaches the live records on one person's word.
@@ -40,6 +45,10 @@
 - One proposal can't both end a file and bring it back. A `close` or a `merge` gets `status_reversed`
   before its other refusals, and a `reopen` or an `unmerge` gets it only if none of its own fits.
 - `needs_supervisor` comes after `own_proposal`, and before any 409.
+- After a handover, the writer may reject the proposal, as any officer but its author may. Someone who
+  only held it for a while, or who handed it over, may also approve it.
+- A supervisor may hand over their own proposal, or take one themselves. That can leave nobody who
+  could approve it, which the backlog then shows.
 - An `unmerge` moves just the nominees that it lists, whichever file they came from. One who was in
   both files before the merge has to be added to the other again. Changes that were approved on the
   survivor in the meantime stay there, even those that were redirected from the duplicate.
@@ -48,6 +57,7 @@
   one file, the second is returned.
 - A proposal follows a merge only if the surviving file has every value that it relied on in the
   duplicate. `?file=` then finds it only under the files that it now names.
+- If one proposal undoes a merge into A and also merges D into A, one that's waiting on D follows it to A.
 - A proposal that brings a file back never follows a merge. Its `value_changed` reasons give each
   file's own value, with no `merged_into`, and it gets no `files_joined`.
 - The admin is trusted, and so is whoever can edit the tables. The admin can get a token for any
