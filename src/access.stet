@@ -79,3 +79,15 @@ pub Official<least> is verbs.Caller<Bearer> {
     Official { id: AccountId(id), role }
   }
 }
+
+// The admin, or a supervisor, who needs an account's id to hand a proposal over.
+pub check AccountReader {}
+
+pub AccountReader is verbs.Caller<Bearer> {
+  checks = Role.all.filter(role => role != :supervisor).map(role => role.name)
+
+  fn admit(take by: SignedIn<Bearer>, given: (), edit tx: Tx) -> AccountReader {
+    if by.id is not :admin { _ = Supervisor.admit(by, given, edit tx) }
+    AccountReader {}
+  }
+}

@@ -1,4 +1,4 @@
-// The admin adds accounts, and hands out their tokens.
+// The admin adds accounts, and hands out their tokens. Supervisors may list them too.
 import json { Json }
 import sql { Row }
 import server/auth
@@ -7,7 +7,7 @@ import server/http
 import server/owned
 import server/row
 import server/verbs { Verbs }
-import ./access { Admin, Bearer, Role }
+import ./access { AccountReader, Admin, Bearer, Role }
 import ./names { NewName }
 
 pub fn add_routes(edit router: http.Router<Bearer>) {
@@ -21,7 +21,7 @@ pub fn add_routes(edit router: http.Router<Bearer>) {
 
 data Account is Json, Row { id: Int, name: Text, role: Role, has_token: Bool }
 
-fn list_accounts(_: Admin, edit tx: Tx, paging: owned.Wanted<200>) -> Page<Account> {
+fn list_accounts(_: AccountReader, edit tx: Tx, paging: owned.Wanted<200>) -> Page<Account> {
   rows: sql.Rows<Account> =
     "select id, name, role, token_hash is not null as has_token from account"
   tx.page<Account>(rows, "id", paging.page())

@@ -21,6 +21,25 @@ test "only the admin adds accounts" {
   })
 }
 
+test "a supervisor may list the accounts, but not manage them" {
+  with_office(office => {
+    devi = hire("devi", "clerk")
+    listed = office.supervisor.get("/accounts")
+    expect listed.status() == 200 and listed.int_at("items.size") == 4
+    expect listed.body == admin().get("/accounts").body
+    expect office.officer.get("/accounts").status() == 403 and devi.get("/accounts").status() == 403
+    expect anonymous().get("/accounts").status() == 401
+
+    expect office.supervisor.post("/accounts", `{"name":"Mira","role":"clerk"}`).status() == 403
+    expect office.supervisor.post("/accounts/4/token", "").status() == 403
+    expect office.supervisor.delete("/accounts/4/token").status() == 403
+    expect admin().get("/accounts").body == listed.body and devi.get("/villages").status() == 200
+
+    expect admin().delete("/accounts/3/token").status() == 204
+    expect office.supervisor.get("/accounts").status() == 401
+  })
+}
+
 test "a token stops working when it's replaced or revoked" {
   with_server(() => {
     first = hire("chand", "clerk")
