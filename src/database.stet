@@ -287,5 +287,22 @@ pub Migrations is db.Schema {
         """,
     ),
     db_rules.drop("only_open_files_change"),
+    // Where `writer_id` is null, the author wrote the proposal.
+    db.step(
+      "add_proposal_writer",
+      """
+        alter table proposal add writer_id bigint references account,
+          add constraint not_approved_by_writer check (state <> 'approved' or decided_by <> writer_id)
+        """,
+    ),
+    db_rules.on_update(
+      "writers_change_by_resubmitting",
+      "proposal",
+      """
+        coalesce(new.writer_id, new.author_id) = case
+          when old.state = 'returned' and new.state = 'waiting' then old.author_id
+          else coalesce(old.writer_id, old.author_id) end
+        """,
+    ),
   ]
 }

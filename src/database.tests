@@ -35,6 +35,14 @@ test "the database refuses a write that breaks a rule, whoever sends it" {
   })
 }
 
+test "the database keeps who wrote a proposal" {
+  with_office(office => {
+    _ = propose(office.clerk, [open("A")])
+    expect rule_broken_by(["update proposal set writer_id = 3, revision = 2"])
+      == "writers_change_by_resubmitting"
+  })
+}
+
 test "the database keeps a closed or merged file as it is, with its nominees" {
   with_office(office => {
     _ = office.enact([

@@ -191,8 +191,18 @@ data ShownProposal is Json {
 }
 
 fn show_proposal(_: Clerk, edit tx: Tx, id: Int) -> ShownProposal {
-  Proposal { id: _, author, state, revision, changes: list, plan, return_reasons, decided_by } =
-    proposal_store.load(edit tx, id)
+  Proposal {
+    id: _,
+    author,
+    writer: _,
+    state,
+    revision,
+    changes: list,
+    plan,
+    return_reasons,
+    decided_by,
+  } = proposal_store.load(edit tx, id)
+
   relies_on = plan.map((slot, each) => {
     ShownReliance { file: slot.file, field: slot.field, was: each.was, becomes: each.becomes }
   })

@@ -17,6 +17,7 @@ import ./records { Field, FileNumber, Slot, Value }
 data ProposalRow is Row {
   id: Int,
   author_id: AccountId,
+  writer_id: AccountId?,  // It's none in a row from before handovers, whose author wrote it.
   state: State,
   revision: Int,
   changes: AsText<List<Change>>,
@@ -53,6 +54,7 @@ pub fn load_all(edit tx: Tx, ids: [Int]) -> List<Proposal> {
     .map(each => Proposal {
       id: each.id,
       author: each.author_id,
+      writer: each.writer_id else each.author_id,
       state: each.state,
       revision: each.revision,
       changes: each.changes.value,
@@ -64,12 +66,12 @@ pub fn load_all(edit tx: Tx, ids: [Int]) -> List<Proposal> {
 
 pub fn add(edit tx: Tx, author: AccountId, take list: List<Change>, take plan: Plan) -> Proposal {
   id = row.required(tx.execute_one<Int>("""
-    insert into proposal (author_id, state, revision, changes, destinations, return_reasons)
-    values ({author}, 'waiting', 1, {AsText(list)}, {destinations(list)}::bigint[], '[]')
+    insert into proposal (author_id, writer_id, state, revision, changes, destinations, return_reasons)
+    values ({author}, {author}, 'waiting', 1, {AsText(list)}, {destinations(list)}::bigint[], '[]')
     returning id
     """))
   add_reliances(edit tx, id, plan)
-  added = Proposal { id, author, changes: list, plan }
+  added = Proposal { id, author, writer: author, changes: list, plan }
   history.record(edit tx, added, Event { action: :proposed, actor: author })
   added
 }
@@ -77,7 +79,7 @@ pub fn add(edit tx: Tx, author: AccountId, take list: List<Change>, take plan: P
 pub fn save(edit tx: Tx, before: Proposal, after: Proposal, event: Event) {
   history.record(edit tx, after, event)
   tx.must_change("""
-    update proposal set state = {after.state}, revision = {after.revision},
+    update proposal set writer_id = {after.writer}, state = {after.state}, revision = {after.revision},
       changes = {AsText(after.changes)}, destinations = {destinations(after.changes)}::bigint[],
       return_reasons = {AsText(after.return_reasons)}, decided_by = {after.decided_by}
     where id = {before.id}

@@ -16,6 +16,7 @@ pub State is Json, Row
 pub data Proposal {
   id: Int,
   author: AccountId,
+  writer: AccountId,  // Whoever proposed it or last resubmitted it. A handover doesn't change that.
   state: State = :waiting,
   revision: Int = 1,  // It goes up whenever the changes or the plan are replaced.
   changes: List<Change>,
@@ -46,7 +47,7 @@ pub type Approval {
   pub readonly before: Records,
   pub readonly after: Records,
 }
-  claim @officer != @proposal.author
+  claim @officer != @proposal.author and @officer != @proposal.writer
   claim @proposal.state == :waiting and @proposal.revision == @revision_read
   claim plans.holds(@proposal.plan, @before)
   claim plans.is_applied(@proposal.plan, @before, @after)
@@ -81,6 +82,7 @@ pub fn Proposal.approval(
 ) -> Approval? {
   claim succeeds
     == (officer != @author
+      and officer != @writer
       and (role == :supervisor or not meaning.brings_any_back(@changes))
       and @state == :waiting
       and revision_read == @revision
@@ -94,7 +96,7 @@ pub fn Proposal.approval(
       and identical(approval.before, live)
   }
 
-  if officer == @author { fail Denial.own_proposal }
+  if officer == @author or officer == @writer { fail Denial.own_proposal }
   if changes.restores_a_file(@changes) and not role.can_restore() { fail Denial.needs_supervisor }
   if @state != :waiting { fail Denial.not_waiting }
   if revision_read != @revision { fail Denial.stale_revision }
@@ -116,7 +118,8 @@ pub fn Proposal.approval(
 pub fn Approval.approved(self) -> Proposal {
   // It's on record as it was read, under the name of an officer who didn't write it.
   claim identical(result, Proposal { ..@proposal, state: :approved, decided_by: @officer })
-  claim result.decided_by != result.author and result.revision == @revision_read
+  claim result.decided_by != result.author and result.decided_by != result.writer
+  claim result.revision == @revision_read
 
   Proposal { ..@proposal, state: :approved, decided_by: @officer }
 }
@@ -164,7 +167,8 @@ pub fn Proposal.recheck(edit self, live: Records, approved: [Change]) -> Outcome
 
   // An approval of what it said before can't count for what it says now.
   claim if result == :redirected { @revision > old @revision }
-  claim @id == old @id and @author == old @author and @decided_by == old @decided_by
+  claim @id == old @id and @decided_by == old @decided_by
+  claim @author == old @author and @writer == old @writer
 
   match take recheck.verdict(@changes, @plan, live, approved) {
     :still_applies => :still_applies
@@ -218,12 +222,22 @@ pub fn Proposal.resubmitted(
   claim (fails Denial) == not (caller == @author and @state == :returned)
 
   // Otherwise an officer could write changes under another's name, and then approve them.
-  claim if succeeds { caller == @author and result.author == @author }
+  claim if succeeds {
+    caller == @author and result.author == @author and result.writer == caller
+  }
+
   claim if succeeds { @state == :returned and result.revision > @revision }
   claim if succeeds { result.id == @id and result.changes == list }
   claim if succeeds { result.state == :waiting and result.decided_by is none }
 
   if caller != @author { fail Denial.not_author }
   if @state != :returned { fail Denial.not_returned }
-  Proposal { id: @id, author: @author, revision: @revision + 1, changes: list, plan: plan_of(list) }
+  Proposal {
+    id: @id,
+    author: @author,
+    writer: caller,
+    revision: @revision + 1,
+    changes: list,
+    plan: plan_of(list),
+  }
 }
