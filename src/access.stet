@@ -55,7 +55,7 @@ pub check Official<least> { pub id: AccountId, pub role: Role }
 
 pub type Clerk = Official<0>       // reads the records, and proposes changes
 pub type Officer = Official<1>     // also approves and rejects
-pub type Supervisor = Official<2>  // also sees the backlog, adds villages and brings files back
+pub type Supervisor = Official<2>  // also runs the backlog, adds villages and brings files back
 
 pub fn approving_roles() -> List<Role> { Role.all.filter(role => Int(role) >= Int(Role.officer)) }
 

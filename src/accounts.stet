@@ -7,7 +7,7 @@ import server/http
 import server/owned
 import server/row
 import server/verbs { Verbs }
-import ./access { AccountReader, Admin, Bearer, Role }
+import ./access { AccountId, AccountReader, Admin, Bearer, Role }
 import ./names { NewName }
 
 pub fn add_routes(edit router: http.Router<Bearer>) {
@@ -25,6 +25,11 @@ fn list_accounts(_: AccountReader, edit tx: Tx, paging: owned.Wanted<200>) -> Pa
   rows: sql.Rows<Account> =
     "select id, name, role, token_hash is not null as has_token from account"
   tx.page<Account>(rows, "id", paging.page())
+}
+
+// Returns none if there's no such account.
+pub fn has_token(edit tx: Tx, id: AccountId) -> Bool? {
+  tx.one<Bool>("select token_hash is not null from account where id = {id}")
 }
 
 data NewAccount is Json { name: NewName, role: Role }

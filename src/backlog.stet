@@ -48,7 +48,7 @@ type Blocker =
   | merge_waiting(Mergers)
   | unmerge_waiting(Mergers)  // The item names the file, and they'd undo a merge into it.
   | returned(Return)
-  | author_has_left  // Nobody can resubmit it, so an officer has to reject it.
+  | author_has_left  // Nobody can resubmit it, so it has to be handed over or rejected.
 
 Blocker is Json { tag = :member("type") }
 

@@ -304,5 +304,25 @@ pub Migrations is db.Schema {
           else coalesce(old.writer_id, old.author_id) end
         """,
     ),
+    db.step(
+      "add_history_handover",
+      "alter table history add from_id bigint references account, add to_id bigint references account",
+    ),
+    // These two take the place of decisions_are_final and rewrites_raise_the_revision, and let a
+    // handover through. It keeps the revision, so it may alter nothing but the author.
+    db_rules.on_update("decisions_stay_final", "proposal", "old.state in ('waiting', 'returned')"),
+    db_rules.on_update(
+      "rewrites_need_a_new_revision",
+      "proposal",
+      """
+        case when new.author_id <> old.author_id then
+          (new.state, new.revision, new.changes, new.destinations, new.return_reasons, new.proposed_at)
+          = (old.state, old.revision, old.changes, old.destinations, old.return_reasons, old.proposed_at)
+        when new.state = 'waiting' then new.revision > old.revision
+        else new.revision = old.revision and new.changes = old.changes end
+        """,
+    ),
+    db_rules.drop("decisions_are_final"),
+    db_rules.drop("rewrites_raise_the_revision"),
   ]
 }

@@ -19,11 +19,11 @@ test "the database refuses a write that breaks a rule, whoever sends it" {
     expect rule_broken_by(["update proposal set state = 'approved' where id = 2"])
       == "decided_by_someone"
     expect rule_broken_by(["update proposal set author_id = 3, revision = 2 where id = 2"])
-      == "decisions_are_final"
+      == "rewrites_need_a_new_revision"
     expect database_accepts("update proposal set state = 'rejected', decided_by = 2 where id = 2")
     expect rule_broken_by([
       "update proposal set state = 'waiting', decided_by = null, revision = 2 where id = 2",
-    ]) == "decisions_are_final"
+    ]) == "decisions_stay_final"
 
     expect rule_broken_by(["insert into nominee values ('A', 'N2', 'Mira', 'wife', 41)"])
       == "shares_fit"
@@ -165,7 +165,7 @@ test "the database lets nothing that an officer read change under the same revis
       "update proposal set revision = 2, state = 'rejected', decided_by = 2 where id = 2",
     ]
     for rewrite in rewrites {
-      expect rule_broken_by([rewrite]) == "rewrites_raise_the_revision"
+      expect rule_broken_by([rewrite]) == "rewrites_need_a_new_revision"
     }
 
     replan: sql.Statement = "update reliance set becomes = jsonb_build_object('village', 3) where proposal_id = 2 and field = 'village'"
@@ -180,7 +180,7 @@ test "the database lets nothing that an officer read change under the same revis
     }
 
     expect rule_broken_by(["update proposal set state = state where id = 2", replan])
-      == "rewrites_raise_the_revision"
+      == "rewrites_need_a_new_revision"
     expect rule_broken_by(["update proposal set state = 'returned' where id = 2", replan])
       == "plans_change_with_the_revision"
 

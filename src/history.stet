@@ -7,32 +7,57 @@ import ./changes { Change }
 import ./proposals { Proposal }
 import ./recheck { Reason }
 
-pub type Action = proposed | redirected | returned | resubmitted | approved | rejected | withdrawn
+pub type Action =
+  | proposed
+  | redirected
+  | returned
+  | resubmitted
+  | approved
+  | rejected
+  | withdrawn
+  | handed_over
+
 pub Action is Json, Row
 
 // If another proposal's approval redirected or returned this one, `cause` is that proposal, and
-// `actor` is its approver.
-pub data Event { action: Action, actor: AccountId, cause: Int? = none, note: Text? = none }
+// `actor` is its approver. Only a handover has `from` and `to`, the old author and the new.
+pub data Event {
+  action: Action,
+  actor: AccountId,
+  cause: Int? = none,
+  note: Text? = none,
+  from: AccountId? = none,
+  to: AccountId? = none,
+}
 
 // `proposal` is as the event left it.
 pub fn record(edit tx: Tx, proposal: Proposal, event: Event) {
   tx.execute("""
-    insert into history (proposal_id, action, actor, cause, note, revision, changes, return_reasons)
+    insert into history (proposal_id, action, actor, cause, note, from_id, to_id,
+      revision, changes, return_reasons)
     values ({proposal.id}, {event.action}, {event.actor}, {event.cause}, {event.note},
+      {event.from}, {event.to},
       {proposal.revision}, {AsText(proposal.changes)}, {AsText(proposal.return_reasons)})
     """)
 }
 
-pub data Entry is Json, Row {
+pub data Entry is Json {
   id: Int,
   at: Moment,
   action: Action,
   actor: AccountId,
   cause: Int?,
   note: Text?,
+  from: AccountId?,
+  to: AccountId?,
   revision: Int,
   changes: AsText<List<Change>>,
   return_reasons: AsText<List<Reason>>,
+}
+
+pub Entry is Row {
+  from as "from_id"
+  to as "to_id"
 }
 
 pub fn page_for(edit tx: Tx, proposal_id: Int, wanted: db.PageRequest) -> Page<Entry> {

@@ -6,7 +6,8 @@ import server/db { Page, Tx }
 import server/http { Created }
 import server/owned
 import server/verbs { Verbs }
-import ./access { AccountId, Bearer, Clerk, Officer }
+import ./access { AccountId, Bearer, Clerk, Officer, Supervisor }
+import ./accounts
 import ./approvals { Rechecked }
 import ./changes { Change }
 import ./file_store
@@ -28,6 +29,7 @@ pub fn add_routes(edit router: http.Router<Bearer>) {
   router.change("POST /proposals/:id/reject", reject_proposal)
   router.change("POST /proposals/:id/withdraw", withdraw_proposal)
   router.change("POST /proposals/:id/resubmit", resubmit_proposal)
+  router.change("POST /proposals/:id/hand-over", hand_over_proposal)
 }
 
 // These two limits, and the one on nominees, bound the work that one approval can set off.
@@ -165,6 +167,23 @@ fn resubmit_proposal(clerk: Clerk, edit tx: Tx, id: Int, new: NewProposal) -> Re
   }
 
   proposal_store.save(edit tx, before, after, Event { action: :resubmitted, actor: clerk.id })
+  receipt_for(after)
+}
+
+data Handover is Json { to: AccountId }
+
+fn hand_over_proposal(supervisor: Supervisor, edit tx: Tx, id: Int, handover: Handover) -> Receipt {
+  before = proposal_store.load(edit tx, id)
+  has_token = accounts.has_token(edit tx, handover.to)
+  after = before.handed_over(handover.to, has_token) catch denial { fail denial.error() }
+  event = Event {
+    action: :handed_over,
+    actor: supervisor.id,
+    from: before.author,
+    to: after.author,
+  }
+
+  proposal_store.save(edit tx, before, after, event)
   receipt_for(after)
 }
 

@@ -79,7 +79,8 @@ pub fn add(edit tx: Tx, author: AccountId, take list: List<Change>, take plan: P
 pub fn save(edit tx: Tx, before: Proposal, after: Proposal, event: Event) {
   history.record(edit tx, after, event)
   tx.must_change("""
-    update proposal set writer_id = {after.writer}, state = {after.state}, revision = {after.revision},
+    update proposal set author_id = {after.author}, writer_id = {after.writer},
+      state = {after.state}, revision = {after.revision},
       changes = {AsText(after.changes)}, destinations = {destinations(after.changes)}::bigint[],
       return_reasons = {AsText(after.return_reasons)}, decided_by = {after.decided_by}
     where id = {before.id}

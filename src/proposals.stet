@@ -33,6 +33,9 @@ pub table Denial      | status: u16 | message: Literal {
   not_returned        | 409         | "only a returned proposal can be resubmitted"
   not_waiting         | 409         | "the proposal isn't waiting for approval"
   stale_revision      | 409         | "the proposal has changed since that revision, so read it again"
+  no_such_account     | 409         | "there's no such account"
+  account_revoked     | 409         | "that account's token has been revoked"
+  already_author      | 409         | "that account is already the proposal's author"
   file_has_duplicates | 409         | "it closes a file that has taken in a duplicate as opened in error"
 }
 
@@ -209,6 +212,20 @@ pub fn Proposal.withdrawn(self, caller: AccountId) -> Proposal {
   if caller != @author { fail Denial.not_author }
   if not @state.is_pending() { fail Denial.finished }
   Proposal { ..self, state: :withdrawn }
+}
+
+// `has_token` is about the colleague's account, and is none if there's no such account.
+pub fn Proposal.handed_over(self, colleague: AccountId, has_token: Bool?) -> Proposal {
+  claim succeeds == (@state is :waiting | :returned and has_token == true and colleague != @author)
+
+  // It says and does what it did, and whoever wrote it still can't approve it.
+  claim if succeeds { identical(result, Proposal { ..self, author: colleague }) }
+
+  if not @state.is_pending() { fail Denial.finished }
+  is_active = has_token else fail Denial.no_such_account
+  if not is_active { fail Denial.account_revoked }
+  if colleague == @author { fail Denial.already_author }
+  Proposal { ..self, author: colleague }
 }
 
 // `plan_of` is only called if the caller may resubmit.

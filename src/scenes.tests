@@ -111,6 +111,10 @@ pub fn resubmit(author: TestClient, id: Int, list: [Change]) -> Reply {
   author.post("/proposals/{id}/resubmit", json.object().put("changes", list).finish())
 }
 
+pub fn hand_over(supervisor: TestClient, id: Int, to: Int) -> Reply {
+  supervisor.post("/proposals/{id}/hand-over", json.object().put("to", to).finish())
+}
+
 // The value at this path in each of a page's items, as JSON.
 pub fn column(page: Reply, path: Str) -> List<Text> {
   List.filled_by(page.int_at("items.size"), at => page.json_at("items.{at}.{path}"))

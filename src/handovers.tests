@@ -1,0 +1,196 @@
+// A supervisor hands a proposal over to a colleague.
+import json
+import keys
+import server/scenarios { Reply, TestClient, wait }
+import ./samples { close, merge, move, nominate, open, reopen }
+import ./scenes {
+  Office, admin, approve, column, hand_over, hire, propose, reject, resubmit, standing, with_office,
+  withdraw,
+}
+
+with scenarios
+with Keys, keys.KeyChecks = scenes.fake_keys()
+
+const chand_id = 1
+const officer_id = 2
+const supervisor_id = 3
+const devi_id = 4
+
+// A and B are open files in village 1. The office's clerk is Chand, and the scene is given Devi.
+fn with_devi(scene: fn(Office, TestClient)) {
+  with_office(office => {
+    _ = office.enact([open("A"), open("B")])
+    scene(office, hire("devi", "clerk"))
+  })
+}
+
+fn revoke(account: Int) {
+  expect admin().delete("/accounts/{account}/token").status() == 204
+}
+
+fn denial(reply: Reply) -> (Int, Text) { (reply.status(), reply.text_at("code")) }
+
+// The types of what blocks the first item in village 1's backlog.
+fn blockers(office: Office) -> List<Text> {
+  page = office.supervisor.get("/backlog/1")
+  List.filled_by(page.int_at("items.0.blocked_by.size"), at => {
+    page.text_at("items.0.blocked_by.{at}.type")
+  })
+}
+
+fn history(office: Office, id: Int) -> Reply { office.supervisor.get("/proposals/{id}/history") }
+
+test "a colleague resubmits a returned proposal whose author has left" {
+  with_devi((office, devi) => {
+    id = propose(office.clerk, [nominate("A", "SON", 50)])
+    expect approve(office.officer, propose(devi, [nominate("A", "WIFE", 50)])).status() == 200
+    revoke(chand_id)
+    expect blockers(office) == ["returned", "author_has_left"]
+    before = office.supervisor.get("/backlog/1")
+
+    wait(1m)
+    expect hand_over(office.supervisor, id, devi_id).body
+      == `{"id":2,"state":"returned","revision":1}`
+    after = office.supervisor.get("/backlog/1")
+    expect after.int_at("items.0.proposal.author") == devi_id
+    expect after.text_at("items.0.proposal.author_name") == "devi"
+    expect blockers(office) == ["returned"]
+    for path in ["items.0.proposal.proposed_at", "items.0.blocked_by.0.reasons"] {
+      expect after.json_at(path) == before.json_at(path)
+    }
+
+    expect standing(resubmit(devi, id, [nominate("A", "SON", 50)])) == (200, "waiting", 2)
+    expect approve(office.officer, id, revision: 2).status() == 200
+    file = devi.get("/files/A")
+    expect [0, 1][..].map(at => file.text_at("nominees.{at}.id_number")) == ["SON", "WIFE"]
+  })
+}
+
+test "a waiting proposal becomes the colleague's, and is approved as it was read" {
+  with_devi((office, _) => {
+    id = propose(office.clerk, [move("A", 2)])
+    expect standing(hand_over(office.supervisor, id, devi_id)) == (200, "waiting", 1)
+    expect office.file("A").int_at("village") == 1
+    expect column(office.clerk.get("/proposals?author={devi_id}"), "id") == ["{id}"]
+    expect column(office.clerk.get("/proposals?author={chand_id}"), "id") == ["1"]
+    expect denial(withdraw(office.clerk, id)) == (403, "not_author")
+
+    expect approve(office.officer, id, revision: 1).status() == 200
+    expect office.file("A").int_at("village") == 2
+  })
+}
+
+test "a handover is refused for the first reason that fits" {
+  with_devi((office, _) => {
+    id = propose(office.clerk, [move("A", 2)])
+    for caller in [office.clerk, office.officer, admin()] {
+      expect hand_over(caller, id, devi_id).status() == 403
+      expect caller.post("/proposals/999999/hand-over", `{}`).status() == 403
+    }
+
+    for body in [`{}`, `{"to":null}`, `{"to":"4"}`, `{"to":4.5}`, `{"to":4,"revision":1}`] {
+      for which in [id, 999999] {
+        expect office.supervisor.post("/proposals/{which}/hand-over", body).status() == 400
+      }
+    }
+
+    expect hand_over(office.supervisor, 999999, devi_id).status() == 404
+    expect hand_over(office.supervisor, 999999, 999999).status() == 404
+    for nobody in [999999, 0, -1, Int.max_value()] {
+      expect denial(hand_over(office.supervisor, id, nobody)) == (409, "no_such_account")
+    }
+
+    expect denial(hand_over(office.supervisor, id, chand_id)) == (409, "already_author")
+    revoke(chand_id)
+    expect denial(hand_over(office.supervisor, id, chand_id)) == (409, "account_revoked")
+    expect approve(office.officer, id).status() == 200
+    expect denial(hand_over(office.supervisor, id, 999999)) == (409, "finished")
+    expect column(history(office, id), "action") == [`"proposed"`, `"approved"`]
+  })
+}
+
+data Entry is json.Json { action: Text, actor: Int, from: Int? = none, to: Int? = none }
+
+test "the history shows each handover" {
+  with_devi((office, _) => {
+    id = propose(office.clerk, [move("A", 2)])
+    expect hand_over(office.supervisor, id, devi_id).status() == 200
+    earlier = history(office, id)
+    expect hand_over(office.supervisor, id, chand_id).status() == 200
+    expect withdraw(office.clerk, id).status() == 200
+
+    shown = history(office, id)
+    expect json.decode<List<Entry>>(shown.json_at("items")) == [
+      Entry { action: "proposed", actor: chand_id },
+      Entry { action: "handed_over", actor: supervisor_id, from: chand_id, to: devi_id },
+      Entry { action: "handed_over", actor: supervisor_id, from: devi_id, to: chand_id },
+      Entry { action: "withdrawn", actor: chand_id },
+    ]
+    expect column(shown, "revision") == ["1", "1", "1", "1"]
+    expect [0, 1].all(at => shown.json_at("items.{at}") == earlier.json_at("items.{at}"))
+  })
+}
+
+test "a proposal stays the colleague's when it's redirected and returned" {
+  with_devi((office, _) => {
+    id = propose(office.clerk, [move("B", 2)])
+    expect hand_over(office.supervisor, id, devi_id).status() == 200
+    _ = office.enact([merge("B", "A")])
+    expect standing(office.proposal(id)) == (200, "waiting", 2)
+    expect office.proposal(id).text_at("changes.0.file") == "A"
+    expect office.proposal(id).int_at("author") == devi_id
+
+    _ = office.enact([close("A")])
+    expect denial(resubmit(office.clerk, id, [open("C")])) == (403, "not_author")
+    expect blockers(office) == ["returned"]
+    revoke(devi_id)
+    expect blockers(office) == ["returned", "author_has_left"]
+  })
+}
+
+test "handing a proposal over doesn't let whoever wrote it approve it" {
+  with_devi((office, _) => {
+    _ = office.enact([open("C"), close("C")])
+    (writer, list) = each(
+      (office.officer, [move("B", 2)]),
+      (office.supervisor, [move("B", 2)]),
+      (office.supervisor, [reopen("C")]),
+    )
+    id = propose(writer, list)
+    for colleague in [devi_id, chand_id] {
+      expect hand_over(office.supervisor, id, colleague).status() == 200
+      expect denial(approve(writer, id)) == (403, "own_proposal")
+    }
+
+    // Nor does a redirect, which gives a move a new revision.
+    _ = office.enact([merge("B", "A")])
+    revision = office.proposal(id).int_at("revision")
+    expect denial(approve(writer, id, revision)) == (403, "own_proposal")
+    expect approve(hire("suma", "supervisor"), id, revision).status() == 200
+  })
+}
+
+test "a colleague can't decide a proposal while they hold it" {
+  with_devi((office, _) => {
+    id = propose(office.clerk, [move("A", 2)])
+    expect hand_over(office.supervisor, id, officer_id).status() == 200
+    expect denial(approve(office.officer, id)) == (403, "own_proposal")
+    expect denial(reject(office.officer, id)) == (403, "own_proposal")
+
+    expect hand_over(office.supervisor, id, devi_id).status() == 200
+    expect approve(office.officer, id).status() == 200
+  })
+}
+
+test "whoever resubmits a proposal becomes its writer" {
+  with_devi((office, _) => {
+    id = propose(office.supervisor, [move("A", 3)])
+    _ = office.enact([move("A", 2)])
+    expect hand_over(office.supervisor, id, officer_id).status() == 200
+    expect resubmit(office.officer, id, [move("A", 3)]).status() == 200
+    expect hand_over(office.supervisor, id, devi_id).status() == 200
+
+    expect denial(approve(office.officer, id, revision: 2)) == (403, "own_proposal")
+    expect approve(office.supervisor, id, revision: 2).status() == 200
+  })
+}
