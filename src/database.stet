@@ -324,5 +324,39 @@ pub Migrations is db.Schema {
     ),
     db_rules.drop("decisions_are_final"),
     db_rules.drop("rewrites_raise_the_revision"),
+    // plans_change_with_the_revision takes any write of a waiting proposal for a new revision,
+    // which a handover isn't. So a handover leaves a mark that lasts until its transaction ends.
+    db.step(
+      "handovers_change_no_plan",
+      """
+        create function mark_handover() returns trigger language plpgsql as $$
+        begin
+          perform set_config('office.has_handed_over', 'yes', true);
+          return new;
+        end $$;
+        create trigger mark_handover before update on proposal
+          for each row when (new.author_id <> old.author_id) execute function mark_handover();
+
+        create function refuse_write() returns trigger language plpgsql as $$
+        begin
+          raise check_violation using constraint = tg_name;
+        end $$;
+        create trigger handovers_change_no_plan after insert or update or delete on reliance
+          for each statement when (current_setting('office.has_handed_over', true) = 'yes')
+          execute function refuse_write()
+        """,
+    ),
+    // The last handover's entry names the author, so an old entry won't do for a new handover.
+    db_rules.on_update(
+      "handovers_are_in_the_history",
+      "proposal",
+      """
+        new.author_id = old.author_id or (
+          select from_id = old.author_id and to_id = new.author_id from history
+          where proposal_id = new.id and action = 'handed_over' order by id desc limit 1)
+        """,
+    ),
+    db_rules.on_update("history_never_changes", "history", "false"),
+    db_rules.on_delete("history_is_kept", "history", "false"),
   ]
 }

@@ -9,6 +9,14 @@ import ./scenes { database_accepts, propose, rule_broken_by, with_office }
 with scenarios
 with Keys, keys.KeyChecks = scenes.fake_keys()
 
+fn handover_entry(id: Int, from: Int, to: Int) -> sql.Statement {
+  """
+    insert into history (proposal_id, action, actor, from_id, to_id, revision, changes, return_reasons)
+    select id, 'handed_over', 3, {from}, {to}, revision, changes, return_reasons
+    from proposal where id = {id}
+    """
+}
+
 test "the database refuses a write that breaks a rule, whoever sends it" {
   with_office(office => {
     _ = office.enact([open("A"), nominate("A", "N1", 60), open("B"), close("B")])
@@ -18,8 +26,10 @@ test "the database refuses a write that breaks a rule, whoever sends it" {
       == "decided_by_another"
     expect rule_broken_by(["update proposal set state = 'approved' where id = 2"])
       == "decided_by_someone"
-    expect rule_broken_by(["update proposal set author_id = 3, revision = 2 where id = 2"])
-      == "rewrites_need_a_new_revision"
+    expect rule_broken_by([
+      handover_entry(2, from: 1, to: 3),
+      "update proposal set author_id = 3, revision = 2 where id = 2",
+    ]) == "rewrites_need_a_new_revision"
     expect database_accepts("update proposal set state = 'rejected', decided_by = 2 where id = 2")
     expect rule_broken_by([
       "update proposal set state = 'waiting', decided_by = null, revision = 2 where id = 2",
@@ -40,6 +50,69 @@ test "the database keeps who wrote a proposal" {
     _ = propose(office.clerk, [open("A")])
     expect rule_broken_by(["update proposal set writer_id = 3, revision = 2"])
       == "writers_change_by_resubmitting"
+
+    expect scenes.hand_over(office.supervisor, 1, 2).status() == 200
+    expect rule_broken_by(["update proposal set writer_id = null, revision = 2"])
+      == "writers_change_by_resubmitting"
+    expect rule_broken_by(["update proposal set state = 'approved', decided_by = 1"])
+      == "not_approved_by_writer"
+  })
+}
+
+test "the database lets a handover alter nothing but a pending proposal's author" {
+  with_office(office => {
+    _ = office.enact([open("A")])
+    _ = propose(office.clerk, [move("A", 2)])
+    entry = handover_entry(2, from: 1, to: 2)
+    handing: sql.Statement = "update proposal set author_id = 2 where id = 2"
+
+    other = AsText<List<Change>>([move("A", 3)])
+    rewrites: List<sql.Statement> = [
+      "update proposal set author_id = 2, changes = {other} where id = 2",
+      "update proposal set author_id = 2, state = 'withdrawn' where id = 2",
+      "update proposal set author_id = 2, destinations = array[3] where id = 2",
+      "update proposal set author_id = 2, return_reasons = '[0]' where id = 2",
+      "update proposal set author_id = 2, proposed_at = '2020-01-01' where id = 2",
+    ]
+    for rewrite in rewrites {
+      expect rule_broken_by([entry, rewrite]) == "rewrites_need_a_new_revision"
+    }
+
+    replans: List<sql.Statement> = [
+      "update reliance set becomes = null where proposal_id = 2",
+      "delete from reliance where proposal_id = 2 and field = 'status'",
+      "insert into reliance values (2, 'C', 'status', null, null)",
+    ]
+    for replan in replans {
+      expect rule_broken_by([handing, replan, entry]) == "handovers_change_no_plan"
+    }
+
+    expect rule_broken_by([
+      handover_entry(1, from: 1, to: 3),
+      "update proposal set author_id = 3 where id = 1",
+    ]) == "decisions_stay_final"
+    expect rule_broken_by([entry, handing]) is none
+  })
+}
+
+test "the database has each handover in the history, and lets no entry change" {
+  with_office(office => {
+    id = propose(office.clerk, [open("A")])
+    handing: sql.Statement = "update proposal set author_id = 2"
+    expect rule_broken_by([handing]) == "handovers_are_in_the_history"
+    for (from, to) in [(1, 3), (3, 2)] {
+      expect rule_broken_by([handover_entry(id, from, to), handing])
+        == "handovers_are_in_the_history"
+    }
+
+    for to in [2, 1] {
+      expect scenes.hand_over(office.supervisor, id, to).status() == 200
+    }
+
+    expect rule_broken_by([handing]) == "handovers_are_in_the_history"
+
+    expect rule_broken_by(["update history set actor = 2"]) == "history_never_changes"
+    expect rule_broken_by(["delete from history"]) == "history_is_kept"
   })
 }
 
