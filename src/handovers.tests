@@ -194,3 +194,21 @@ test "whoever resubmits a proposal becomes its writer" {
     expect approve(office.supervisor, id, revision: 2).status() == 200
   })
 }
+
+test "the backlog counts neither the author nor the writer as someone who could approve" {
+  with_devi((office, _) => {
+    id = propose(office.officer, [move("A", 2)])
+    expect hand_over(office.supervisor, id, supervisor_id).status() == 200
+    expect blockers(office) == ["no_second_officer"]
+    expect hand_over(office.supervisor, id, devi_id).status() == 200
+    expect blockers(office) == ["second_officer"]
+
+    _ = office.enact([close("B")])
+    expect reject(office.officer, id).status() == 200
+    reopening = propose(office.supervisor, [reopen("B")])
+    expect hand_over(office.supervisor, reopening, devi_id).status() == 200
+    expect blockers(office) == ["no_supervisor"]
+    _ = hire("suma", "supervisor")
+    expect blockers(office) == ["supervisor"]
+  })
+}
