@@ -7,7 +7,9 @@ import ./changes { Change, Nomination, Opening }
 import ./model { Cabinet, Cause, Edit, Entry, Folder, Holder, Model }
 import ./records { CloseReason, FileNumber, Nominee, Pensioner, Status }
 import ./samples
-import ./scenes { Office, approve, column, reject, resubmit, try_to_propose, with_office, withdraw }
+import ./scenes {
+  Office, approve, column, hand_over, reject, resubmit, try_to_propose, with_office, withdraw,
+}
 
 with scenarios
 with Keys, keys.KeyChecks = scenes.fake_keys()
@@ -141,12 +143,13 @@ fn compare(office: Office, expected: Model) {
 
   listed = office.clerk.get("/proposals")
   expect column(listed, "state") == expected.papers.map(paper => json.quote(paper.stage.name))
+  expect column(listed, "author") == expected.papers.map(paper => "{account_of(paper.author)}")
   expect column(listed, "revision") == expected.papers.map(paper => "{paper.revision}")
   expect column(listed, "changes")
     == expected.papers.map(paper => json.encode(as_changes(paper.edits)))
 }
 
-fn compare_backlog(office: Office, expected: Model) {
+fn compare_backlog(office: Office, expected: Model, headcount: Int) {
   totals = office.supervisor.get("/backlog")
   for village in 1..=3 {
     backlog = expected.backlog(village)
@@ -161,7 +164,9 @@ fn compare_backlog(office: Office, expected: Model) {
     for place, at in backlog {
       blockers = shown.at("items").item(place).at("blocked_by").decode<List<Blocker>>()
       paper = expected.papers[at]
-      awaited = if paper.revives() { "supervisor" } else { "second_officer" }
+      needed = if paper.revives() { "supervisor" } else { "second_officer" }
+      has_approver = List.filled_by(headcount, person => paper.is_for(person)).has(true)
+      awaited: Text = if has_approver { needed } else { "no_{needed}" }
       expect blockers[0].type == if paper.stage == :waiting { awaited } else { "returned" }
       expect Set.of(blockers.flat_map(each => copy each.by))
         == Set.of(expected.rivals(at).map(rival => rival + 1))
@@ -188,11 +193,16 @@ test "the server agrees with the model on days when closures and merges are undo
   compare_a_day(each(0..48), is_undoing: true)
 }
 
-fn compare_a_day(seed: Int, is_undoing: Bool) {
+test "the server agrees with the model on days when proposals are handed over" {
+  set_time_limit(5m)
+  compare_a_day(each(0..8), is_undoing: each(false, true), is_handing_over: true)
+}
+
+fn compare_a_day(seed: Int, is_undoing: Bool, is_handing_over: Bool = false) {
   var rng = random.new(seed)
   with_office(office => {
     var people: List<TestClient> = [office.officer, office.supervisor]
-    if is_undoing { people.push(scenes.hire("suma", "supervisor")) }
+    if is_undoing or is_handing_over { people.push(scenes.hire("suma", "supervisor")) }
 
     var expected = Model {}
     var opening = List.filled_by(5, file => Edit.open(file, random_holder(edit rng), 1))
@@ -218,6 +228,14 @@ fn compare_a_day(seed: Int, is_undoing: Bool) {
       // An unmerge returns so many that few would be approved, unless the newest were favored.
       count = expected.papers.size
       at = if is_undoing { count - 1 - rng.below(1 + rng.below(count)) } else { rng.below(count) }
+      if is_handing_over and rng.below(2) == 0 {
+        (caller, colleague) = (rng.below(people.size), rng.below(people.size))
+        status = hand_over(people[caller], at + 1, account_of(colleague)).status()
+        expect status
+          == status_for(expected.hand_over(at, caller, colleague), is_theirs_to_do: caller > 0)
+        if status == 200 { compare(office, expected) }
+      }
+
       paper = copy expected.papers[at]
       is_author = who == paper.author
       revision = if rng.below(10) == 0 { paper.revision - 1 } else { paper.revision }
@@ -241,7 +259,7 @@ fn compare_a_day(seed: Int, is_undoing: Bool) {
         if status == 200 { compare(office, expected) }
       }
 
-      if step % 14 == 13 { compare_backlog(office, expected) }
+      if step % 14 == 13 { compare_backlog(office, expected, people.size) }
     }
 
     compare(office, expected)
@@ -271,9 +289,12 @@ fn random_busy_edits(edit rng: Rng) -> List<Edit> {
   }
 }
 
+// The clerk's account is 1.
+const clerk = -1
+
 // The clerk proposes the edits, and this returns whether they were accepted.
 fn propose_to_both(office: Office, edit expected: Model, edits: [Edit]) -> Bool {
-  is_allowed = expected.propose(0, edits)
+  is_allowed = expected.propose(clerk, edits)
   expect try_to_propose(office.clerk, as_changes(edits)).status()
     == if is_allowed { 201 } else { 409 }
   is_allowed
@@ -313,12 +334,12 @@ test "the server agrees with the model on which proposals a busy file takes" {
         0 => {
           at = expected.papers.size - 1 - rng.below(4)
           expect withdraw(office.clerk, at + 1).status()
-            == status_for(expected.withdraw(at, 0), is_theirs_to_do: true)
+            == status_for(expected.withdraw(at, clerk), is_theirs_to_do: true)
         }
         1 | 2 => {
           at = 2 + rng.below(11)
           expect resubmit(office.clerk, at + 1, as_changes(edits)).status()
-            == status_for(expected.resubmit(at, 0, edits), is_theirs_to_do: true)
+            == status_for(expected.resubmit(at, clerk, edits), is_theirs_to_do: true)
         }
         else => _ = propose_to_both(office, edit expected, edits)
       }

@@ -33,6 +33,7 @@ pub type Stage = waiting | returned | approved | rejected | withdrawn
 
 pub data Paper {
   author: Int,
+  hand: Int,  // whose handwriting the edits are in
   edits: List<Edit>,
   found: Cabinet,
   stage: Stage = :waiting,
@@ -243,14 +244,14 @@ fn is_death_report(edits: [Edit]) -> Bool { edits is [:close(_, :death)] }
 
 // Person 0 is an officer, and the rest are supervisors.
 pub fn Paper.is_for(self, approver: Int) -> Bool {
-  approver != @author and (approver > 0 or not @revives())
+  approver != @author and approver != @hand and (approver > 0 or not @revives())
 }
 
 // Each of these returns whether the office allows it.
 
 pub fn Model.propose(edit self, author: Int, edits: [Edit]) -> Bool {
   if edited(@cabinet, edits) is none or not @has_room(edits) { return false }
-  @papers.push(Paper { author, edits, found: @cabinet })
+  @papers.push(Paper { author, hand: author, edits, found: @cabinet })
   true
 }
 
@@ -259,7 +260,14 @@ pub fn Model.resubmit(edit self, at: Int, caller: Int, edits: [Edit]) -> Bool {
   if paper.stage != :returned or paper.author != caller { return false }
   if edited(@cabinet, edits) is none or not @has_room(edits) { return false }
 
-  @papers[at] = Paper { author: caller, edits, found: @cabinet, revision: paper.revision + 1 }
+  @papers[at] = Paper {
+    author: caller,
+    hand: caller,
+    edits,
+    found: @cabinet,
+    revision: paper.revision + 1,
+  }
+
   true
 }
 
@@ -278,6 +286,13 @@ pub fn Model.withdraw(edit self, at: Int, caller: Int) -> Bool {
   edit paper = @papers[at]
   if not paper.is_pending() or paper.author != caller { return false }
   paper.stage = :withdrawn
+  true
+}
+
+pub fn Model.hand_over(edit self, at: Int, caller: Int, colleague: Int) -> Bool {
+  edit paper = @papers[at]
+  if caller == 0 or not paper.is_pending() or paper.author == colleague { return false }
+  paper.author = colleague
   true
 }
 
