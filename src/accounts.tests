@@ -85,7 +85,7 @@ test "a write is saved only if the token that sent it is still its account's" {
     waiting = propose(office.clerk, [open("B")])
     before = writes_so_far()
 
-    (is_revoked, is_replaced, route) = (each(false, true), each(false, true), each(0..6))
+    (is_revoked, is_replaced, route) = (each(false, true), each(false, true), each(0..7))
     slow = office.supervisor.with_slow_body(2s)
     statuses = tasks.map_index(2, at => {
       if at == 0 {
@@ -95,7 +95,8 @@ test "a write is saved only if the token that sent it is still its account's" {
           2 => reject(slow, waiting)
           3 => resubmit(slow, returned, [move("A", 3)])
           4 => slow.post("/proposals/{returned}/withdraw", `{ }`)
-          else => slow.post("/villages", `{"name":"Dapoli"}`)
+          5 => slow.post("/villages", `{"name":"Dapoli"}`)
+          else => scenes.hand_over(slow, waiting, 2)
         }
 
         return reply.status()

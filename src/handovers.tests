@@ -1,7 +1,9 @@
 // A supervisor hands a proposal over to a colleague.
 import json
 import keys
+import tasks
 import server/scenarios { Reply, TestClient, wait }
+import server/test_db
 import ./samples { close, merge, move, nominate, open, reopen }
 import ./scenes {
   Office, admin, approve, column, hand_over, hire, propose, reject, resubmit, standing, with_office,
@@ -210,5 +212,84 @@ test "the backlog counts neither the author nor the writer as someone who could 
     expect blockers(office) == ["no_supervisor"]
     _ = hire("suma", "supervisor")
     expect blockers(office) == ["supervisor"]
+  })
+}
+
+// Every row of the records, the plans and the proposals, apart from who holds proposal `id`.
+fn all_but_the_author(id: Int) -> List<List<Text?>> {
+  test_db.rows("""
+    select to_jsonb(pension_file)::text from pension_file
+    union all select to_jsonb(nominee)::text from nominee
+    union all select to_jsonb(reliance)::text from reliance
+    union all select to_jsonb(history)::text from history where action <> 'handed_over'
+    union all select (to_jsonb(proposal) - case id when {id} then 'author_id' else '' end)::text
+      from proposal
+    order by 1
+    """)
+}
+
+test "a handover changes nothing but the proposal's author" {
+  with_devi((office, _) => {
+    returned = propose(office.clerk, [nominate("A", "SON", 50)])
+    _ = office.enact([nominate("A", "WIFE", 50)])
+    waiting = propose(office.clerk, [move("A", 2), nominate("B", "SON", 50)])
+    _ = propose(office.clerk, [merge("B", "A")])
+
+    // Not even a proposal that's out of date is rechecked.
+    if each(false, true) {
+      expect scenes.database_accepts("update pension_file set village_id = 3 where number = 'A'")
+    }
+
+    id = each(returned, waiting)
+    before = all_but_the_author(id)
+    expect hand_over(office.supervisor, id, devi_id).status() == 200
+    expect all_but_the_author(id) == before
+  })
+}
+
+test "of a handover to an officer and that officer's approval, only one goes ahead" {
+  set_time_limit(2m)
+  with_devi((office, _) => {
+    id = propose(office.clerk, [move("A", 2)])
+    statuses = simulate(only: [], () => tasks.map_index(2, at => match at {
+      0 => hand_over(office.supervisor, id, officer_id).status()
+      else => approve(office.officer, id).status()
+    }))
+
+    is_handed_over = statuses[0] == 200
+    expect statuses == if is_handed_over { [200, 403] } else { [409, 200] }
+    expect office.proposal(id).int_at("author")
+      == if is_handed_over { officer_id } else { chand_id }
+    expect office.file("A").int_at("village") == if is_handed_over { 1 } else { 2 }
+  })
+}
+
+test "a handover and a redirect that come at once both take effect" {
+  set_time_limit(2m)
+  with_devi((office, _) => {
+    id = propose(office.clerk, [move("B", 2)])
+    merging = propose(office.clerk, [merge("B", "A")])
+    statuses = simulate(only: [], () => tasks.map_index(2, at => match at {
+      0 => hand_over(office.supervisor, id, devi_id).status()
+      else => approve(office.officer, merging).status()
+    }))
+
+    expect statuses == [200, 200]
+    shown = office.proposal(id)
+    expect shown.int_at("author") == devi_id and shown.text_at("changes.0.file") == "A"
+    expect history(office, id).int_at("items.size") == 3
+  })
+}
+
+test "whatever fails, a handover that's retried is made once, and is in the history" {
+  set_time_limit(5m)
+  with_devi((office, _) => {
+    id = propose(office.clerk, [move("A", 2)])
+    supervisor = office.supervisor.with_header("idempotency-key", "k")
+    _ = simulate(() => hand_over(supervisor, id, devi_id))
+
+    expect standing(hand_over(supervisor, id, devi_id)) == (200, "waiting", 1)
+    expect office.proposal(id).int_at("author") == devi_id
+    expect column(history(office, id), "action") == [`"proposed"`, `"handed_over"`]
   })
 }

@@ -143,3 +143,13 @@ test "files, accounts, villages and proposals with invisible names stay usable" 
     expect scenes.admin().get("/accounts").int_at("items.size") == 4
   })
 }
+
+test "a proposal that an earlier build wrote can be handed over, and its writer can't approve it" {
+  with_old_office([invisible_names, "update account set role = 'officer' where id = 4"], office => {
+    before = office.proposal(1).body
+    expect standing(scenes.hand_over(office.supervisor, 1, 1)) == (200, "waiting", 1)
+    expect office.proposal(1).body == before.replace(`"author":4`, `"author":1`)
+    expect approve(scenes.rehire("unseen", 4), 1).text_at("code") == "own_proposal"
+    expect approve(office.officer, 1).status() == 200
+  })
+}

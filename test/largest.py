@@ -23,6 +23,10 @@ with server():
     for path in ("/files", "/proposals", f"/proposals/{last}", "/backlog", "/backlog/1"):
         timed(path, lambda: ok(office.supervisor, "GET", path))
 
+    for to in (3, 1):
+        timed("a handover", lambda: ok(office.supervisor, "POST", f"/proposals/{last}/hand-over", {"to": to}))
+    timed("its history", lambda: ok(office.clerk, "GET", f"/proposals/{last}/history"))
+
     rechecked = timed("the approval", lambda: office.approve(first))["rechecked"]
     assert collections.Counter(each["outcome"] for each in rechecked) == {"redirected": 240}
 

@@ -1,5 +1,5 @@
 #!/usr/bin/env python3
-"""Eight people propose and approve at once on the same few files, through two copies of the server."""
+"""Eight people propose, hand over and approve at once on a few files, through two copies of the server."""
 import collections
 import concurrent.futures
 import os
@@ -27,6 +27,8 @@ def unmerging(rng, token):
 
 
 def work(office, worker):
+    """Returns how many handovers it made."""
+    handovers = 0
     rng = random.Random(worker)
     port = PORT + worker % 2
     token = office.officer if worker < 4 else office.supervisor
@@ -47,12 +49,19 @@ def work(office, worker):
 
         waiting = ok(token, "GET", "/proposals?state=waiting")["items"]
         if len(waiting) > 5:
+            if token == office.supervisor and step % 2 == 0:
+                path = f"/proposals/{rng.choice(waiting)['id']}/hand-over"
+                status, reply = call(token, "POST", path, {"to": rng.randint(1, 3)}, port)
+                assert status == 200 or reply.get("code") in ("finished", "already_author"), (status, reply)
+                handovers += status == 200
+
             chosen = rng.choice(waiting)
             path, body = f"/proposals/{chosen['id']}/approve", {"revision": chosen["revision"]}
             status, reply = call(token, "POST", path, body, port)
             refusals = ("own_proposal", "needs_supervisor", "not_waiting", "stale_revision")
             assert status == 200 or reply.get("code") in refusals, (status, reply)
             assert token == office.officer or reply.get("code") != "needs_supervisor"
+    return handovers
 
 
 with server(), server(PORT + 1):
@@ -60,7 +69,7 @@ with server(), server(PORT + 1):
     office.enact([open_file(file) for file in FILES + MERGED])
     office.enact([merge(duplicate, survivor) for duplicate, survivor in zip(MERGED, FILES)])
     with concurrent.futures.ThreadPoolExecutor(8) as pool:
-        list(pool.map(lambda worker: work(office, worker), range(8)))
+        handovers = sum(pool.map(lambda worker: work(office, worker), range(8)))
 
     files = {file["number"]: file for file in every(office.clerk, "/files")}
     proposals = [
@@ -74,6 +83,20 @@ with server(), server(PORT + 1):
     undone = [each for each in approved if each["changes"][0]["type"] == "unmerge"]
     print(len(undone), "merges were undone")
     assert all(each["decided_by"] == 3 for each in undone)
+
+    # Each handover is in the history, and starts where the last one ended. None lets a writer approve.
+    recorded = 0
+    for proposal in proposals:
+        first, *later = every(office.clerk, f"/proposals/{proposal['id']}/history")
+        holder = first["actor"]
+        for entry in later:
+            if entry["action"] == "handed_over":
+                assert entry["from"] == holder, proposal
+                holder = entry["to"]
+                recorded += 1
+        assert holder == proposal["author"] and proposal.get("decided_by") != first["actor"], proposal
+    print(handovers, "handovers were made")
+    assert recorded == handovers > 10
 
     # Every approved nominee is in exactly one file, and nobody else is in any.
     nominated = [
