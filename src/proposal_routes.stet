@@ -2,7 +2,7 @@
 import error
 import json { Json }
 import unicode
-import server/db { Page, Tx }
+import server/db { Db, Page, Tx }
 import server/http { Created }
 import server/owned
 import server/verbs { Verbs }
@@ -173,6 +173,18 @@ fn resubmit_proposal(clerk: Clerk, edit tx: Tx, id: Int, new: NewProposal) -> Re
 data Handover is Json { to: AccountId }
 
 fn hand_over_proposal(supervisor: Supervisor, edit tx: Tx, id: Int, handover: Handover) -> Receipt {
+  // Its one write is of this proposal, as it was but for its author, with an entry that says so.
+  claim never uses Db.write except [proposal_store.save]
+  claim if succeeds { proposal_store.save.calls.size == 1 }
+  claim before proposal_store.save(_, was, now, entry) {
+    (last proposal_store.load(_, id) returned found and identical(was, found))
+      and identical(now, Proposal { ..was, author: handover.to })
+      and entry.action == :handed_over
+      and entry.actor == supervisor.id
+      and entry.from == was.author
+      and entry.to == handover.to
+  }
+
   before = proposal_store.load(edit tx, id)
   has_token = accounts.has_token(edit tx, handover.to)
   after = before.handed_over(handover.to, has_token) catch denial { fail denial.error() }
