@@ -4,14 +4,16 @@ An HTTP service for a district pension office, with its data in Postgres. A cler
 pensioners' files, and they wait until another officer approves them. In the same transaction as each
 approval, every other proposal on the files that it changed, merged or unmerged is rechecked. It **still
 applies**, is **redirected** to the file that survived a merge, or is **returned** to its author with
-the reasons. Supervisors see the backlog by village, and what blocks each item.
+the reasons. Supervisors see the backlog by village, and what blocks each item, and can hand a proposal
+over to a colleague.
 
 ## Running it
 Build it with `stet release`, which writes the program to out/. It reads `DATABASE_URL` (Postgres 14
 or later, in UTF8), `ADMIN_TOKEN` (16 bytes or more), and optionally `HOST`, `PORT` (127.0.0.1:8080) and
 `HOSTS`, the names that it answers to. It makes its own tables, and several copies can share them.
 A build from before `reopen` and `unmerge` can't read a proposal that has one, and answers 500, so
-replace every copy before anyone proposes either.
+replace every copy before anyone proposes either. The same goes for handovers: a build from before them
+answers 500 for such a proposal's history, for its resubmission, and if its writer tries to approve it.
 
 With the server running, and `ADMIN_TOKEN` set in your shell:
 
@@ -54,6 +56,8 @@ Each role may also do what those above it may, except for the admin, who only ma
 | | `POST /proposals/:id/reject`, for another's | `{revision, note}` |
 | Supervisor | `GET /backlog`, `GET /backlog/:village` | |
 | | `POST /villages` | `{name}` |
+| | `POST /proposals/:id/hand-over` | `{to}`, an account's id |
+| | `GET /accounts` | |
 | | Approving another's proposal that has a `reopen` or an `unmerge` | An officer gets 403 `needs_supervisor` |
 | Admin | `GET /accounts`, `POST /accounts` | `{name, role}` |
 | | `POST /accounts/:id/token`, `DELETE /accounts/:id/token` | |
@@ -91,6 +95,12 @@ A proposal that both ends a file and brings it back gets 409 `status_reversed`. 
 change is never redirected, so it's returned if one of its files is merged. Undoing a merge returns
 every waiting proposal that names the survivor, with the reason `merge_undone`.
 
+A handover makes a colleague of any role the `author` of a waiting or returned proposal, and changes
+nothing else in it. Its history gets a `handed_over` entry, with the two accounts in `from` and `to`. It
+gets 409 with the first of these that fits: `finished`; `no_such_account`; `account_revoked`, if the
+colleague has no token; and `already_author`. The proposal's writer, who proposed it or last resubmitted
+it, still gets 403 `own_proposal` for approving it, as its new author does.
+
 Names are stored and shown as typed. A name or a relation of only whitespace and invisible characters
 is blank, and gets 400. A new village gets 409 `name_taken` if its name differs from another's only in:
 - case, by Unicode's default rules, which don't pair Turkish `ı` with `I`, or `i` with `İ`
@@ -107,22 +117,27 @@ Accents count there too, so "Jos" finds "José" and "Jose" doesn't.
 | An item's `blocked_by` | Means |
 |-|-|
 | `second_officer` | It's waiting for an approval |
-| `no_second_officer` | Nobody but its author could approve it |
+| `no_second_officer` | Nobody but its author or its writer could approve it |
 | `supervisor`, `no_supervisor` | The same two, for one that brings a file back, which only a supervisor can approve |
 | `contested` | The waiting proposals in `by` would change this `field` of this `file`, so approving one first would return or redirect it |
 | `merge_waiting` | It closes this `file` as `opened_in_error`, and the waiting proposals in `by` would merge another into it, so approving one first would return it |
 | `unmerge_waiting` | It names this `file`, and the waiting proposals in `by` would undo a merge into it, so approving one first would return it |
 | `returned` | It's back with its author, for these `reasons` |
-| `author_has_left` | Its author's token is revoked, so an officer has to reject it |
+| `author_has_left` | Its author's token is revoked, so it has to be handed over or rejected |
 
 ## What's proved, and what's tested
 The numbers are those of the rules in NOTES.md.
 
 **Proved,** for any proposal and any records. src/meaning.stet says what each kind of change means,
 the code is proved to do just that, and src/rules.stet proves the rules of it.
-- (1, 5) An approval is never by the proposal's author, and is only of a waiting proposal, at the
-  revision that the request named. Only the author can resubmit, and that or a redirect raises the
-  revision.
+- (1, 5) An approval is never by the proposal's author or its writer, and is only of a waiting proposal,
+  at the revision that the request named. Only the author can resubmit, and that or a redirect raises the
+  revision. Resubmitting makes them its writer, and a handover or a recheck leaves the writer as it was.
+  That a new proposal's writer is whoever proposed it is only tested.
+- (14, 15) A waiting or returned proposal can be handed to any account that has a token, apart from its
+  author's, and no other handover goes ahead. Looking up the account is only tested. A handover's one
+  write is to save that proposal with the new author and no other difference, and with an entry that
+  names the supervisor and both authors.
 - The author of a returned proposal can resubmit it at any revision, unless its changes fail the checks
   that a new proposal gets. That valid changes pass all of those, and are then saved, is only tested.
 - A waiting or returned proposal can be rejected by anyone but its author, at its current revision,
@@ -159,7 +174,8 @@ The proofs are about values in memory, and about calls that don't panic. They st
 the SQL: they take the caller, and the rows that were loaded, as given.
 
 **Checked by the database,** whichever route or program writes:
-- (1) A proposal isn't decided by its author, and a decision is final.
+- (1) A proposal isn't decided by its author or approved by its writer, and a decision is final. Its
+  writer changes only when it's resubmitted.
 - (2) When an approval commits, the records have every value in its plan.
 - (3) When an approval commits, no proposal is left waiting on the old value of a field that it
   changed. A new or resubmitted proposal relies on the live values.
@@ -168,6 +184,10 @@ the SQL: they take the caller, and the rows that were loaded, as given.
 - (7) A closed or merged file's row and nominees don't change, unless a supervisor approves a plan that
   opens it, in the same transaction. No file is deleted or renumbered.
 - (9) No write closes a file as `opened_in_error` if it has a duplicate.
+- (14) A write that changes a proposal's author leaves its state, revision, changes, return reasons and
+  `proposed_at` alone, and no plan is written after it in that transaction.
+- (15) An author changes only as the proposal's last `handed_over` entry says. No entry is changed or
+  deleted.
 
 These catch mistakes. Someone with access to the tables can still edit an open file, and can get round
 the checks on purpose, as by `truncate` or by deleting a proposal and making it again.
@@ -176,11 +196,12 @@ the checks on purpose, as by `truncate` or by deleting a proposal and making it 
 for the proposals to recheck, and the loop that rechecks and saves each, which rules 8 and 13 depend on;
 sign-in and roles; which problem a refusal names, and the reasons given for a return; the checks on
 villages, names, grounds, repeated id numbers, dates of birth and the number waiting, and so rules 10
-and 11; searching; the history; and the backlog.
+and 11; searching; the history's other entries, and showing it; and the backlog.
 
 The tests compare the server with a plain model on random days of proposing, approving, rejecting,
-withdrawing and resubmitting, backlog, busy files and undone closures and merges included. They draw
-ways to type a name, and start the server on rows that only an earlier build would write. They crash it
-and its connections during an approval, race an approval with other requests, and race two real copies.
+withdrawing, resubmitting and handing over, backlog, busy files and undone closures and merges included.
+They draw ways to type a name, and start the server on rows that only an earlier build would write. They
+crash it and its connections during an approval and a handover, race an approval with other requests,
+and race two real copies.
 They also run an approval that redirects 240 of the largest proposals, in about 6 s, and one of ten
 unmerges that returns as many.
