@@ -128,50 +128,58 @@ Accents count there too, so "Jos" finds "José" and "Jose" doesn't.
 ## What's proved, and what's tested
 The numbers are those of the rules in NOTES.md.
 
-**Proved,** for any proposal and any records. src/meaning.stet says what each kind of change means,
-the code is proved to do just that, and src/rules.stet proves the rules of it.
-- (1, 5) An approval is never by the proposal's author or its writer, and is only of a waiting proposal,
-  at the revision that the request named. Only the author can resubmit, and that or a redirect raises the
-  revision. Resubmitting makes them its writer, and a handover or a recheck leaves the writer as it was.
-  That a new proposal's writer is whoever proposed it is only tested.
-- (14, 15) A waiting or returned proposal can be handed to any account that has a token, apart from its
-  author's, and no other handover goes ahead. Looking up the account is only tested. A handover's one
-  write is to save that proposal with the new author and no other difference, and with an entry that
-  names the supervisor and both authors.
+**Proved,** for any proposal and any records. The proofs cover the decisions that the service makes in
+memory, in calls that don't panic. They take the caller, and the rows that were loaded, as given.
+Signing in, roles, loading and saving are only tested.
+
+Who may do what:
+- (1, 5) An approval is never by the proposal's author or its writer. It's only of a waiting proposal,
+  at the revision that the request named.
+- (1, 5) Only its author can resubmit a proposal, and only a returned one. That makes them its writer.
+  A handover or a recheck never changes the writer. Resubmitting and redirecting both raise the revision.
 - The author of a returned proposal can resubmit it at any revision, unless its changes fail the checks
-  that a new proposal gets. That valid changes pass all of those, and are then saved, is only tested.
-- A waiting or returned proposal can be rejected by anyone but its author, at its current revision,
-  and withdrawn by its author alone. No other can be either. A decision doesn't alter what it says.
-- Changes get a plan exactly when the files allow each in turn. It relies on just the values in the
-  table above, and no other value has a say in what they do, apart from a file's duplicates in rule 9.
-- (2) An approval's result has every change that the officer read, and no other difference. It goes
-  ahead exactly when the values that it relied on are unchanged and rules 7 and 9 allow it. A proof
-  can't see the database, so that the stored plan belongs to the stored changes is checked at each
-  approval.
-- (3, 8, 13) A recheck returns a proposal that names the survivor of a merge that the approval undid.
-  It also returns one that closes a file as `opened_in_error`, if that file is merged, has a duplicate
-  that the proposal doesn't bring back, or would take one in by that proposal. It leaves any other
-  alone exactly when those values are unchanged. Otherwise that one is redirected exactly when the
-  surviving files have all of them, no two of its files have become one, and it brings no file back.
-  It then says the same of the surviving files. The rest are returned, with at least one reason.
-- (3, 8, 13) An approval asks for the proposals that wait on each file that it changed, and on the
-  survivor of each merge that it made or undid, and passes them all on to be rechecked against its
-  changes.
+  that a new proposal gets.
+- A waiting or returned proposal can be rejected by any officer but its author, at its current revision,
+  and withdrawn by its author alone. A finished one can be neither. Deciding one doesn't alter what it says.
+- (14, 15) A waiting or returned proposal can be handed to any account that has a token, except its
+  author's. Every other handover is refused. A handover saves that one proposal, with only its author
+  changed, and passes along a history entry that names the supervisor and both authors.
+
+That the routes follow those decisions is only partly proved. These parts are only tested:
+- Resubmitting, rejecting and withdrawing use the request's own caller, and rejecting uses its revision.
+- A handover looks up the colleague's token, and a new proposal's writer is whoever proposed it.
+- A valid proposal, approval, rejection, withdrawal or handover isn't refused for some other reason.
+
+What an approval does (src/meaning.stet says what each kind of change means):
+- A proposal's changes get a plan exactly when the files allow each in turn. The plan is the values that
+  they rely on, which are just those in the table above, and what those will become. No other value
+  affects what they do, apart from a file's duplicates in rule 9.
+- (2) An approval's result has every change that the officer read, and no other difference. It's allowed
+  exactly when the values that it relied on are unchanged, and rules 1, 5, 7 and 9 are met. That the
+  stored plan belongs to the stored changes is checked at each approval, and not proved.
 - (4) If two proposals each apply, and neither changes a value that the other relies on, they both
   apply in either order and leave the same records. Rule 13 may still return the second.
-- (6) An open file's nominee whom a proposal doesn't remove, or list in an `unmerge`, keeps their
-  share, in their file or in its survivor.
-  Of one who's in both, the survivor's entry stays. No file's shares go over 100, and no file's
-  pensioner ever changes.
-- (7) No approval's result differs in a closed or merged file, or in its nominees, unless its changes
-  bring that file back and the approver is a supervisor.
-- (9) No approval leaves a file merged into one that it closed as `opened_in_error`. Loading a file's
-  duplicates is only tested.
-- (12) An `unmerge` leaves each of the survivor's nominees, unaltered, in just the file that it says,
-  and adds none. That takes the duplicate to have had none, and no approval leaves a merged file with any.
+- (6) An open file's nominee keeps their share, in that file or its survivor, unless the proposal removes
+  them from some file or lists them in an `unmerge`. If they're in both files of a merge, the survivor's
+  entry stays. No approval takes a file's shares over 100, or changes its pensioner.
+- (7) An approval changes a closed or merged file, or its nominees, only if it brings that file back
+  and the approver is a supervisor.
+- (9) No approval leaves a file merged into one that it closed as `opened_in_error`.
+- (12) An `unmerge` moves the nominees that it lists, unaltered, leaves the rest with the survivor, and
+  adds none. This assumes that merged files have no nominees, and every approval keeps that so.
 
-The proofs are about values in memory, and about calls that don't panic. They stop at sign-in and at
-the SQL: they take the caller, and the rows that were loaded, as given.
+What becomes of the other proposals (3, 8, 13):
+- An approval asks for the proposals that wait on each file that it changed, and on the survivor of each
+  merge that it made or undid, and passes them all on to be rechecked. Finding them, and then rechecking
+  and saving every one, is only tested.
+- A recheck returns a proposal that names the survivor of a merge that the approval undid.
+- It returns one that closes a file as `opened_in_error`, if that file is merged, has a duplicate that
+  the proposal doesn't bring back, or would take one in by that proposal.
+- It leaves any other alone exactly when every value that it relied on is unchanged.
+- If one has changed, the proposal is redirected exactly when the surviving files have all of those
+  values, no two of its files have become one, and it brings no file back. It then makes the same changes
+  to the surviving files. That those files allow them is checked at each redirect, and not proved.
+- The rest are returned, with at least one reason.
 
 **Checked by the database,** whichever route or program writes:
 - (1) A proposal isn't decided by its author or approved by its writer, and a decision is final. Its
@@ -192,11 +200,12 @@ the SQL: they take the caller, and the rows that were loaded, as given.
 These catch mistakes. Someone with access to the tables can still edit an open file, and can get round
 the checks on purpose, as by `truncate` or by deleting a proposal and making it again.
 
-**Only tested:** loading and saving, and so that an approval writes nothing beyond its plan; the query
-for the proposals to recheck, and the loop that rechecks and saves each, which rules 8 and 13 depend on;
-sign-in and roles; which problem a refusal names, and the reasons given for a return; the checks on
-villages, names, grounds, repeated id numbers, dates of birth and the number waiting, and so rules 10
-and 11; searching; the history's other entries, and showing it; and the backlog.
+**Also only tested:**
+- that an approval's writes are all saved or all undone, and that it writes nothing beyond its plan
+- which problem a refusal names, and the reasons given for a return
+- the checks on villages, names, grounds, repeated id numbers, dates of birth and the number waiting, and
+  so rules 10 and 11
+- the history's other entries, showing the history, searching, and the backlog.
 
 The tests compare the server with a plain model on random days of proposing, approving, rejecting,
 withdrawing, resubmitting and handing over, backlog, busy files and undone closures and merges included.
