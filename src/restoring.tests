@@ -6,7 +6,7 @@ import server/scenarios
 import ./approvals { Rechecked }
 import ./changes { Change }
 import ./records { CloseReason }
-import ./samples { close, merge, move, nominate, nominee, open, reopen, unmerge }
+import ./samples { close, merge, move, nominate, nominee, open, remove, reopen, unmerge }
 import ./scenes {
   Office, approve, propose, refusal, resubmit, standing, try_to_propose, with_office,
 }
@@ -240,5 +240,65 @@ test "such a closure waits through other approvals, and is returned only for a n
     _ = office.enact([merge("D", "C")])
     expect office.proposal(id).json_at("return_reasons")
       == `[{"type":"error_closure_merged","duplicate":"D","survivor":"C"}]`
+  })
+}
+
+test "a nominee is taken back from a dead stranger's file, which stays closed" {
+  with_files(office => {
+    _ = office.enact([nominate("B", "SON", 50)])
+    _ = office.enact([merge("B", "A")])
+    _ = office.enact([close("A")])
+
+    _ = office.restore([reopen("A"), unmerge("B", "A", ["SON"]), close("A")])
+    expect office.file("A").text_at("status.closed") == "deceased"
+    expect office.file("A").json_at("nominees") == "[]"
+    expect office.file("B").text_at("status") == "open"
+    expect office.file("B").json_at("nominees") == json.encode([nominee("SON", 50)])
+  })
+}
+
+test "a file that's brought back can be closed again, and that still takes a supervisor" {
+  with_files(office => {
+    _ = office.enact([nominate("C", "WIFE", 50), close("C", :left_district)])
+    reversals: List<List<Change>> = [
+      [reopen("C"), close("C", :opened_in_error)],
+      [reopen("C"), merge("C", "A")],
+      [close("A"), reopen("A")],
+      [reopen("C"), close("C"), reopen("C")],
+    ]
+    for list in reversals {
+      expect refusal(try_to_propose(office.clerk, list))
+        == (409, "status_reversed", "changes[{list.size - 1}]")
+    }
+
+    _ = office.restore([reopen("C"), close("C")])
+    expect office.file("C").text_at("status.closed") == "deceased"
+    expect office.file("C").json_at("nominees") == json.encode([nominee("WIFE", 50)])
+
+    id = propose(office.clerk, [reopen("C"), remove("C", "WIFE"), close("C")])
+    expect office.supervisor.get("/backlog/1").json_at("items.0.blocked_by")
+      == `[{"type":"supervisor"}]`
+    refused = approve(office.officer, id)
+    expect refused.status() == 403 and refused.text_at("code") == "needs_supervisor"
+    expect approve(office.supervisor, id).status() == 200
+    expect office.file("C").text_at("status.closed") == "deceased"
+    expect office.file("C").json_at("nominees") == "[]"
+  })
+}
+
+test "other proposals are rechecked against the file as it's closed again" {
+  with_files(office => {
+    _ = office.enact([merge("B", "A"), close("A")])
+    reopening = propose(office.clerk, [reopen("A")])
+
+    // This leaves every value as it was.
+    idle = propose(office.clerk, [reopen("A"), close("A")])
+    expect approve(office.officer, idle).text_at("code") == "needs_supervisor"
+    expect approve(office.supervisor, idle).json_at("rechecked") == "[]"
+    expect standing(office.proposal(reopening)) == (200, "waiting", 1)
+
+    _ = office.restore([reopen("A"), unmerge("B", "A"), close("A")])
+    expect office.proposal(reopening).json_at("return_reasons")
+      == `[{"type":"merge_undone","duplicate":"B","survivor":"A"}]`
   })
 }
