@@ -69,7 +69,14 @@ fn random_undoing_edits(edit rng: Rng, cabinet: Cabinet) -> List<Edit> {
   undoing = random_undoing(edit rng, cabinet)
   files = model.files_in(undoing)
   file = files[rng.below(files.size)]
-  match rng.below(10) {
+  closing = Edit.close(file, Cause.all[rng.below(Cause.all.size)])
+  if undoing is :unmerge(_, survivor, _)
+      and cabinet.get(survivor)?.standing is some(:closed(_))
+      and rng.below(2) == 0 {
+    return [:reopen(survivor), undoing, closing]
+  }
+
+  match rng.below(14) {
     0 => [random_edit(edit rng), undoing]
     1 => [undoing, random_edit(edit rng)]
     2 => [undoing, random_undoing(edit rng, cabinet)]
@@ -77,6 +84,10 @@ fn random_undoing_edits(edit rng: Rng, cabinet: Cabinet) -> List<Edit> {
     5 => [undoing, :merge(file, rng.below(6))]
     6 => [undoing, :merge(rng.below(6), file)]
     7 => [undoing, :move(rng.below(5), 3)]
+    8 => [undoing, closing]
+    9 => [undoing, :nominate(file, rng.below(3), random_entry(edit rng)), closing]
+    10 => [undoing, :merge(rng.below(6), file), closing]
+    11 => [undoing, closing, :reopen(file)]
     else => [undoing]
   }
 }

@@ -58,13 +58,21 @@ pub fn files_in(each: Edit) -> List<Int> {
 // Whether it starts a pension again.
 pub fn Paper.revives(self) -> Bool { @edits.any(each => each is :reopen(_) | :unmerge(_, _, _)) }
 
-// Whether the edits both end a file and bring it back.
+// Whether the edits both end a file and bring it back, other than by closing it afterward for a
+// cause that isn't an error.
 fn reverses(edits: [Edit]) -> Bool {
-  edits.any(a => edits.any(b => {
-    a is :close(ended, _) | :merge(ended, _)
-      and b is :reopen(back) | :unmerge(back, _, _)
-      and ended == back
-  }))
+  for ended_at, a in edits {
+    for back_at, b in edits {
+      if a is :close(ended, _) | :merge(ended, _)
+          and b is :reopen(back) | :unmerge(back, _, _)
+          and ended == back
+          and not (back_at < ended_at and a is :close(_, :death | :left | :ineligible)) {
+        return true
+      }
+    }
+  }
+
+  false
 }
 
 // Returns none if one of the edits can't be made.
