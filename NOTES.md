@@ -18,8 +18,8 @@
 5. An officer approves only what they read. A proposal that was redirected or rewritten in the
    meantime has to be read again.
 6. A merge loses no nominee, and a file's nominees never share more than the whole pension.
-7. A closed or merged file changes only by a proposal that brings it back, approved by a supervisor
-   who didn't write it.
+7. A closed or merged file and its nominees change only by a proposal that brings it back, approved by
+   a supervisor who didn't write it, even if that proposal closes it again.
 8. A waiting proposal that closes a file as `opened_in_error` is returned when a merge joins that file
    to another, whichever survives, so that a pension isn't stopped because one of two files was a mistake.
 9. No approval closes a file as `opened_in_error` while a duplicate is merged into it, in whatever
@@ -42,8 +42,9 @@
   that were closed as `opened_in_error` after a merge, before rule 9, but this lists them: `select
   number from pension_file where close_reason = 'opened_in_error' and number in (select merged_into
   from pension_file)`.
-- One proposal can't both end a file and bring it back. A `close` or a `merge` gets `status_reversed`
-  before its other refusals, and a `reopen` or an `unmerge` gets it only if none of its own fits.
+- Where `status_reversed` fits, a `close` or a `merge` gets it before its other refusals, and a `reopen`
+  or an `unmerge` gets it only if none of its own fits.
+- A proposal that reopens a file and closes it as it was is accepted, even if it changes no value.
 - `needs_supervisor` comes after `own_proposal`, and before any 409.
 - After a handover, the writer may reject the proposal, as any officer but its author may. Someone who
   only held it for a while, or who handed it over, may also approve it.

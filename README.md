@@ -91,9 +91,12 @@ and are checked as a name is, but may have 500 characters.
   `not_merged`, unless it's merged straight into that survivor; `file_merged`, if the survivor is;
   `file_closed`, if the survivor is and `nominees` isn't empty; and `not_nominated`.
 
-A proposal that both ends a file and brings it back gets 409 `status_reversed`. One that has either
-change is never redirected, so it's returned if one of its files is merged. Undoing a merge returns
-every waiting proposal that names the survivor, with the reason `merge_undone`.
+A proposal may `close` a file that it brought back earlier, for any reason but `opened_in_error`. Every
+other way of both ending a file and bringing it back gets 409 `status_reversed`. A proposal that has
+either change needs a supervisor, even if every status ends as it began. It's never redirected, so it's
+returned if one of its files is merged. The others are rechecked against its end result.
+
+Undoing a merge returns every waiting proposal that names the survivor, with the reason `merge_undone`.
 
 A handover makes a colleague of any role the `author` of a waiting or returned proposal, and changes
 nothing else in it. Its history gets a `handed_over` entry, with the two accounts in `from` and `to`. It
@@ -189,8 +192,8 @@ What becomes of the other proposals (3, 8, 13):
   changed. A new or resubmitted proposal relies on the live values.
 - (5) A proposal's changes and its plan are only replaced along with a higher revision.
 - (6) A file's shares come to at most 100.
-- (7) A closed or merged file's row and nominees don't change, unless a supervisor approves a plan that
-  opens it, in the same transaction. No file is deleted or renumbered.
+- (7) A closed or merged file's row and nominees don't change, unless a supervisor approves a proposal
+  that brings it back, in the same transaction. No file is deleted or renumbered.
 - (9) No write closes a file as `opened_in_error` if it has a duplicate.
 - (14) A write that changes a proposal's author leaves its state, revision, changes, return reasons and
   `proposed_at` alone, and no plan is written after it in that transaction.

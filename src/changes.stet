@@ -190,7 +190,11 @@ fn make(edit draft: Draft, earlier: [Change], change: Change) {
 
   claim identical(draft.start(), (old draft).start())
 
-  if change.ended() is some(file) and restores(earlier, file) { fail Problem.status_reversed }
+  // A file that was brought back can be closed again, but it can't then be called a mistake.
+  may_end_again = change is :close(closure) and closure.reason != :opened_in_error
+  if change.ended() is some(file) and restores(earlier, file) and not may_end_again {
+    fail Problem.status_reversed
+  }
 
   match change {
     :open(opening) => open_file(edit draft, opening)

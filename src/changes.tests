@@ -110,8 +110,19 @@ expect problem_with([reopen("D")]) == :no_such_file
 expect problem_with([reopen("CLOSED"), reopen("CLOSED")]) == :file_not_closed
 expect problem_with([reopen("CLOSED"), move("CLOSED", 2), merge("B", "CLOSED"), close("C")]) is none
 
-expect problem_with([reopen("CLOSED"), each(close("CLOSED"), merge("CLOSED", "B"))])
-  == :status_reversed
+expect problem_with([
+  reopen("CLOSED"),
+  each(close("CLOSED", :opened_in_error), merge("CLOSED", "B")),
+]) == :status_reversed
+
+test "a file that was brought back can be closed, once, for a reason that's about the person" {
+  (back, file): (Change, FileNumber) =
+    each((reopen("CLOSED"), "CLOSED"), (unmerge("MERGED", "A"), "MERGED"))
+  closing = close(file, each(:deceased, :left_district, :ineligible))
+  expect problem_with([back, closing]) is none
+  expect problem_with([back, closing, closing]) == :file_closed
+  expect problem_with([back, closing, reopen(file)]) == :status_reversed
+}
 
 expect problem_with([close("B"), move("C", 2), reopen("B")]) == :status_reversed
 expect problem_with([open("D"), close("D"), reopen("D")]) == :status_reversed
@@ -129,8 +140,10 @@ expect problem_with([close("A"), unmerge("MERGED", "A")]) is none
 expect problem_with([unmerge("MERGED", "A", ["N1", "N9"])]) == :not_nominated
 expect problem_with([unmerge("MERGED", "A"), merge("A", "MERGED")]) is none
 
-expect problem_with([unmerge("MERGED", "A"), each(close("MERGED"), merge("MERGED", "A"))])
-  == :status_reversed
+expect problem_with([
+  unmerge("MERGED", "A"),
+  each(close("MERGED", :opened_in_error), merge("MERGED", "A")),
+]) == :status_reversed
 
 expect problem_with([merge("B", "A"), unmerge("B", "A")]) == :status_reversed
 

@@ -358,5 +358,29 @@ pub Migrations is db.Schema {
     ),
     db_rules.on_update("history_never_changes", "history", "false"),
     db_rules.on_delete("history_is_kept", "history", "false"),
+    // A proposal may close a file that it has brought back. Its plan then needn't change the file's
+    // status, so this asks its changes.
+    db.step(
+      "restored_files_can_close_again",
+      """
+        create or replace function check_file_can_come_back() returns trigger language plpgsql as $$
+        begin
+          if new.merged_into is not null or new.close_reason = 'opened_in_error' or not exists (
+            select from reliance
+              join proposal on proposal.id = proposal_id
+              join account on account.id = decided_by
+            where file_number = new.number and field = 'status'
+              and state = 'approved' and proposal.xmin = pg_current_xact_id()::xid
+              and account.role = 'supervisor'
+              and changes @> any (array[
+                jsonb_build_array(jsonb_build_object('type', 'reopen', 'file', new.number)),
+                jsonb_build_array(jsonb_build_object('type', 'unmerge', 'duplicate', new.number))])
+          ) then
+            raise check_violation using constraint = tg_name;
+          end if;
+          return null;
+        end $$
+        """,
+    ),
   ]
 }

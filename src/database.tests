@@ -196,6 +196,44 @@ test "the database lets a file come back only as a supervisor approves that" {
   })
 }
 
+test "the database lets a file that stays closed change only as a supervisor brings it back" {
+  with_office(office => {
+    _ = office.enact([open("A"), nominate("A", "N1", 10), close("A"), open("B"), close("B")])
+    id = propose(office.clerk, [reopen("A"), remove("A", "N1"), close("A")])
+    writing: sql.Statement = "update pension_file set name = name where number = 'A'"
+    removing: sql.Statement = "delete from nominee"
+    by_officer: sql.Statement =
+      "update proposal set state = 'approved', decided_by = 2 where id = {id}"
+    by_supervisor: sql.Statement =
+      "update proposal set state = 'approved', decided_by = 3 where id = {id}"
+    others: List<sql.Statement> = [
+      "update pension_file set name = name where number = 'B'",
+      "update pension_file set close_reason = 'opened_in_error' where number = 'A'",
+      "update pension_file set close_reason = null, merged_into = 'B' where number = 'A'",
+    ]
+    for other in others {
+      expect rule_broken_by([writing, removing, other, by_supervisor])
+        == "only_supervisors_restore_files"
+    }
+
+    expect rule_broken_by([writing, removing, by_officer]) == "only_supervisors_restore_files"
+    expect rule_broken_by([removing, by_supervisor]) == "only_open_files_change_nominees"
+    expect rule_broken_by([writing, removing, by_supervisor]) is none
+
+    // That approval is used up.
+    expect rule_broken_by([writing]) == "only_supervisors_restore_files"
+
+    // Nor does it do to approve a proposal that names the file, and doesn't bring it back.
+    _ = office.enact([open("C")])
+    closing = propose(office.clerk, [close("C")])
+    expect rule_broken_by([
+      "update pension_file set close_reason = 'deceased' where number = 'C'",
+      "update pension_file set village_id = 2 where number = 'C'",
+      "update proposal set state = 'approved', decided_by = 3 where id = {closing}",
+    ]) == "only_supervisors_restore_files"
+  })
+}
+
 test "the database lets no file that has a duplicate be closed as opened in error" {
   with_office(office => {
     _ = office.enact([open("A"), open("B"), open("C"), merge("B", "A")])

@@ -140,7 +140,7 @@ pub spec fn allows(files: SpecMap<Slot, Value>, earlier: [Change], change: Chang
       and not any each in earlier { each is :merge(other) and other.survivor == it.duplicate }
     :close(it) => is_open(files, it.file)
       and not (it.reason == :opened_in_error and has_duplicates(files, it.file))
-      and not any_brings_back(earlier, it.file)
+      and not (it.reason == :opened_in_error and any_brings_back(earlier, it.file))
     :reopen(it) => status_in(files, it.file) is some(:closed(_)) and not any_ends(earlier, it.file)
     :unmerge(it) => status_in(files, it.duplicate) == Status.merged_into(it.survivor)
       and status_in(files, it.survivor) is some(:open | :closed(_))

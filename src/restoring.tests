@@ -92,7 +92,7 @@ test "a change that can't bring a file back is refused, and named" {
       ([reopen("Z")], "no_such_file"),
       ([unmerge("B", "D")], "not_merged"),
       ([unmerge("B", "A", ["SON"])], "not_nominated"),
-      ([reopen("C"), close("C", :ineligible)], "status_reversed"),
+      ([reopen("C"), close("C", :opened_in_error)], "status_reversed"),
       ([close("D"), reopen("D")], "status_reversed"),
       ([unmerge("B", "A"), merge("B", "D")], "status_reversed"),
       ([merge("D", "A"), unmerge("D", "A")], "status_reversed"),

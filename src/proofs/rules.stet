@@ -122,7 +122,8 @@ proof fn closing_ends_a_file(files: SpecMap<Slot, Value>, list: [Change]) {
 
   claim every change in list {
     if change is :close(closure) {
-      has_ended(after_all(files, list), closure.file) and not has_ended(files, closure.file)
+      has_ended(after_all(files, list), closure.file)
+        and not (closure.reason == :opened_in_error and has_ended(files, closure.file))
     }
   }
 
