@@ -4,7 +4,7 @@ import keys
 import sql
 import server/scenarios
 import ./samples { close, merge, move, reopen, unmerge }
-import ./scenes { approve, column, reject, resubmit, standing, with_old_office, withdraw }
+import ./scenes { Office, approve, column, reject, resubmit, standing, with_old_office, withdraw }
 
 with scenarios
 with Keys, keys.KeyChecks = scenes.fake_keys()
@@ -84,6 +84,41 @@ test "a merge that an earlier build made can be undone" {
     expect office.file("B").text_at("status") == "open"
     expect office.file("B").text_at("nominees.0.id_number") == "SON"
     expect office.file("A").int_at("nominees.size") == 0
+  })
+}
+
+// A is closed, and proposal 1 would take B back out of it.
+const unmerge_from_closed: Sql = """
+  do $$ begin
+  update pension_file set close_reason = 'deceased' where number = 'A';
+  insert into proposal (author_id, state, revision, destinations, return_reasons, changes)
+  values (1, 'waiting', 1, array[]::bigint[], '[]',
+    '[\{"type": "unmerge", "duplicate": "B", "survivor": "A", "nominees": [], "grounds": "Two"}]');
+  insert into reliance
+  select 1, file, field, live_value(file, field),
+    case when (file, field) = ('B', 'status') then '\{"status": "open"}'::jsonb end
+  from unnest(array['A', 'B']) file, unnest(array['status', 'pensioner', 'village', 'nominees']) field;
+  end $$
+  """
+
+// Approving proposal 1 gets this code and changes no file, and then it can be ended either way.
+fn expect_refused_until_ended(office: Office, code: Str) {
+  before = office.clerk.get("/files").body
+  refused = approve(office.supervisor, 1)
+  expect refused.status() == 409 and scenes.refusal(refused) == (409, code, "changes[0]")
+  expect office.clerk.get("/files").body == before
+  expect standing(office.proposal(1)) == (200, "waiting", 1)
+
+  if each(true, false) {
+    expect standing(withdraw(office.clerk, 1)) == (200, "withdrawn", 1)
+  } else {
+    expect standing(reject(office.officer, 1)) == (200, "rejected", 1)
+  }
+}
+
+test "a waiting unmerge from a closed survivor is never approved, but can be ended" {
+  with_old_office([files, unmerge_from_closed], office => {
+    expect_refused_until_ended(office, "file_closed")
   })
 }
 

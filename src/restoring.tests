@@ -302,3 +302,20 @@ test "other proposals are rechecked against the file as it's closed again" {
       == `[{"type":"merge_undone","duplicate":"B","survivor":"A"}]`
   })
 }
+
+test "a merge isn't undone under a closure that may be the duplicate's, until that's put right" {
+  with_files(office => {
+    closing = propose(office.clerk, [close("B")])
+    _ = office.enact([merge("B", "A")])
+    expect approve(office.supervisor, closing, revision: 2).status() == 200
+    refused = try_to_propose(office.clerk, [unmerge("B", "A")])
+    expect refused.status() == 409 and refusal(refused) == (409, "file_closed", "changes[0]")
+
+    id = propose(office.clerk, [reopen("A"), unmerge("B", "A"), close("B")])
+    denied = approve(office.officer, id)
+    expect denied.status() == 403 and denied.text_at("code") == "needs_supervisor"
+    expect approve(office.supervisor, id).status() == 200
+    expect office.file("A").text_at("status") == "open"
+    expect office.file("B").text_at("status.closed") == "deceased"
+  })
+}
