@@ -32,6 +32,8 @@
     resubmits it.
 14. A handover changes no file, nothing that the proposal would do, and no other proposal.
 15. The history shows every handover, and its earlier entries never change.
+16. Undoing a merge leaves both files open, unless that same proposal ends them. Only the officers know
+    whose an earlier closure was.
 
 ## Other rules
 - A file is opened by a proposal, so that nothing reaches the live records on one person's word.

@@ -102,6 +102,10 @@ pub spec fn any_ends(list: [Change], file: FileNumber) -> Bool {
   any change in list { ends(change, file) }
 }
 
+pub spec fn is_open_unless_ended(files: SpecMap<Slot, Value>, list: [Change], file: FileNumber) -> Bool {
+  is_open(files, file) or any_ends(list, file)
+}
+
 pub spec fn any_brings_back(list: [Change], file: FileNumber) -> Bool {
   any change in list { brings_back(change, file) }
 }

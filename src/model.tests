@@ -122,12 +122,11 @@ fn edited(before: Cabinet, edits: [Edit]) -> Cabinet? {
       }
       :unmerge(duplicate, survivor, people) => {
         if cabinet.get(duplicate)?.standing != Standing.merged(survivor)
-            or cabinet[survivor].standing is :merged(_) {
+            or cabinet[survivor].standing != :open {
           return none
         }
 
         for person in people {
-          if cabinet[survivor].standing != :open { return none }
           entry = try cabinet[survivor].entries.swap_remove(person)
           cabinet[duplicate].entries[person] = entry
         }

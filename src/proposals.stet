@@ -75,6 +75,15 @@ pub type Approval {
     }
   }
 
+  // Once a merge is undone, neither pension is stopped unless this very proposal stops it. An
+  // earlier closure may have been meant for the other person.
+  claim every change in @proposal.changes {
+    if change is :unmerge(unmerge) {
+      meaning.is_open_unless_ended(SpecMap.of(@after), @proposal.changes, unmerge.duplicate)
+        and meaning.is_open_unless_ended(SpecMap.of(@after), @proposal.changes, unmerge.survivor)
+    }
+  }
+
 // Returns none if a value that the proposal relied on has changed.
 pub fn Proposal.approval(
   self,
@@ -115,6 +124,7 @@ pub fn Proposal.approval(
 
   proof rules.ended_files_stay_as_they_are(SpecMap.of(live), @changes)
   proof rules.nobody_is_stranded(SpecMap.of(live), @changes)
+  proof rules.unmerged_files_end_open(SpecMap.of(live), @changes)
   Approval { proposal: self, officer, role, revision_read, before: live, after }
 }
 

@@ -289,3 +289,17 @@ pub proof fn merged_files_stay_empty(files: SpecMap<Slot, Value>, list: [Change]
 
   if not list.is_empty() { merged_files_stay_empty(files, list[..list.size - 1]) }
 }
+
+// Rule 16. Both files of an unmerge are left open, unless the same changes close or merge them.
+pub proof fn unmerged_files_end_open(files: SpecMap<Slot, Value>, list: [Change]) {
+  require allows_all(files, list)
+
+  claim every change in list {
+    if change is :unmerge(unmerge) {
+      meaning.is_open_unless_ended(after_all(files, list), list, unmerge.duplicate)
+        and meaning.is_open_unless_ended(after_all(files, list), list, unmerge.survivor)
+    }
+  }
+
+  if not list.is_empty() { unmerged_files_end_open(files, list[..list.size - 1]) }
+}
