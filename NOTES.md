@@ -53,8 +53,9 @@
 - A supervisor may hand over their own proposal, or take one themselves. That can leave nobody who
   could approve it, which the backlog then shows.
 - An `unmerge` moves just the nominees that it lists, whichever file they came from. One who was in
-  both files before the merge has to be added to the other again. Changes that were approved on the
-  survivor in the meantime stay there, even those that were redirected from the duplicate.
+  both files before the merge has to be added to the other again.
+- The survivor has to be open at the `unmerge` itself, so `reopen L, close L, unmerge D from L` gets
+  `file_closed`. Put the `close` last.
 - A proposal relies on whole fields (status, pensioner, village, nominees), as they stood when it was
   submitted, which may be after its author read them. So of two proposals that each add a nominee to
   one file, the second is returned.
@@ -88,6 +89,8 @@
 - A closure that breaks rule 9 may be waiting in a database that an earlier build wrote. Approving it
   gets 409 `file_has_duplicates`, and it can be rejected or withdrawn. It stays waiting until then, or
   until another approval on one of its files rechecks it, which returns it by rule 8.
+- So may an `unmerge` from a closed survivor. Approving it gets the 409 that proposing it would, after
+  any other refusal, and it stays waiting until it's rejected, withdrawn or returned as any other is.
 - A proposal whose stored changes and plan disagree can't be approved, and that request gets 500. It
   can still be rejected or withdrawn.
 - A write that breaks one of the database's rules is rolled back, and gets 500. The log names the

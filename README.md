@@ -89,12 +89,26 @@ and are checked as a name is, but may have 500 characters.
 - `unmerge` opens the duplicate. `nominees` lists the id numbers of those who move to it from the
   survivor, each once, and may be empty. It gets 409 with the first of these that fits: `no_such_file`;
   `not_merged`, unless it's merged straight into that survivor; `file_merged`, if the survivor is;
-  `file_closed`, if the survivor is and `nominees` isn't empty; and `not_nominated`.
+  `file_closed`, if the survivor is, even with nobody listed; and `not_nominated`.
 
 A proposal may `close` a file that it brought back earlier, for any reason but `opened_in_error`. Every
 other way of both ending a file and bringing it back gets 409 `status_reversed`. A proposal that has
 either change needs a supervisor, even if every status ends as it began. It's never redirected, so it's
 returned if one of its files is merged. The others are rechecked against its end result.
+
+So to undo a merge into a file that has since been closed, reopen that file first, and say whose the
+closure was. Here P-2 was merged into P-1 by mistake, and it's P-2's pensioner who died:
+
+```json
+{"changes": [
+  {"type": "reopen", "file": "P-1", "grounds": "Seen in person"},
+  {"type": "unmerge", "duplicate": "P-2", "survivor": "P-1", "nominees": [], "grounds": "Two people"},
+  {"type": "close", "file": "P-2", "reason": "deceased"}]}
+```
+
+If it was P-1's, close P-1 again instead, and that pension never restarts. Other changes that were
+approved on the survivor stay there, even those that were redirected from the duplicate. So check its
+village and its nominees, and put them right before the `close`.
 
 Undoing a merge returns every waiting proposal that names the survivor, with the reason `merge_undone`.
 
@@ -158,8 +172,9 @@ What an approval does (src/meaning.stet says what each kind of change means):
   they rely on, which are just those in the table above, and what those will become. No other value
   affects what they do, apart from a file's duplicates in rule 9.
 - (2) An approval's result has every change that the officer read, and no other difference. It's allowed
-  exactly when the values that it relied on are unchanged, and rules 1, 5, 7 and 9 are met. That the
-  stored plan belongs to the stored changes is checked at each approval, and not proved.
+  exactly when the values that it relied on are unchanged, rules 1, 5, 7 and 9 are met, and the files
+  allow its changes, as they then do for any that this build accepted. That the stored plan belongs to
+  the stored changes is checked at each approval, and not proved.
 - (4) If two proposals each apply, and neither changes a value that the other relies on, they both
   apply in either order and leave the same records. Rule 13 may still return the second.
 - (6) An open file's nominee keeps their share, in that file or its survivor, unless the proposal removes
@@ -170,6 +185,7 @@ What an approval does (src/meaning.stet says what each kind of change means):
 - (9) No approval leaves a file merged into one that it closed as `opened_in_error`.
 - (12) An `unmerge` moves the nominees that it lists, unaltered, leaves the rest with the survivor, and
   adds none. This assumes that merged files have no nominees, and every approval keeps that so.
+- (16) An approval leaves both files of each `unmerge` open, unless it closes or merges them itself.
 
 What becomes of the other proposals (3, 8, 13):
 - An approval asks for the proposals that wait on each file that it changed, and on the survivor of each

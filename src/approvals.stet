@@ -3,12 +3,12 @@
 import json { Json }
 import server/db { Tx }
 import ./access { AccountId, Role }
-import ./changes { Change }
+import ./changes { Change, Refusal }
 import ./file_store
 import ./history { Action, Event }
 import ./plans
 import ./proposal_store
-import ./proposals { Outcome, Proposal }
+import ./proposals { Denial, Outcome, Proposal }
 
 pub data Rechecked is Json { id: Int, outcome: Outcome }
 
@@ -54,7 +54,13 @@ pub fn approve(
 
   proposal = proposal_store.load(edit tx, id)
   live = file_store.load(edit tx, changes.files_of(proposal.changes))
-  outcome = proposal.approval(officer, role, revision, live) catch denial { fail denial.error() }
+  outcome = proposal.approval(officer, role, revision, live) catch e {
+    match e {
+      Denial(denial) => fail denial.error()
+      Refusal(refusal) => fail refusal.error()
+    }
+  }
+
   approval = outcome else {
     _ = recheck_all(edit tx, [id], [], officer, cause: none)
     return none

@@ -1,4 +1,5 @@
 // The changes that a clerk can propose, and the plan that a list of them comes to.
+import error
 import json { Json }
 import ./meaning { after_all, after_one, allows, allows_all, any_relies_on, relies_on }
 import ./names { Grounds }
@@ -62,6 +63,19 @@ pub table Problem     | message: Literal {
 
 // The change at this index can't be made.
 pub data Refusal { index: Int, problem: Problem }
+
+pub fn Refusal.error(self) -> error.Error {
+  about_change(@index, error.conflict("{@problem.message}", code: "{@problem}"))
+}
+
+pub fn about_change(index: Int, take e: error.Error) -> error.Error {
+  error.with_field(e, "changes[{index}]")
+}
+
+// Whether an earlier build accepted what this refuses, so that such a proposal may be waiting.
+pub fn Refusal.was_once_allowed(self, changes: [Change]) -> Bool {
+  @problem == :file_closed and changes[@index] is :unmerge(_)
+}
 
 fn Change.files(self) -> List<FileNumber> {
   match self {
@@ -295,9 +309,11 @@ fn reopen_file(edit draft: Draft, earlier: [Change], file: FileNumber) {
 fn unmerge_files(edit draft: Draft, earlier: [Change], unmerge: Unmerge) {
   Unmerge { duplicate, survivor, nominees: moving, grounds: _ } = unmerge
   duplicate_status = status_of(edit draft, duplicate) else fail Problem.no_such_file
-  survivor_status = status_of(edit draft, survivor) else fail Problem.no_such_file
+  if status_of(edit draft, survivor) is none { fail Problem.no_such_file }
   if duplicate_status != :merged_into(survivor) { fail Problem.not_merged }
-  if survivor_status is :merged_into(_) { fail Problem.file_merged }
+
+  // If it's closed, only the officers know which of the two people that was meant for.
+  check_open(edit draft, survivor)
 
   rely_on_whole(edit draft, survivor)
   if not moving.is_empty() {
@@ -308,7 +324,6 @@ fn unmerge_files(edit draft: Draft, earlier: [Change], unmerge: Unmerge) {
 }
 
 fn move_nominees(edit draft: Draft, moving: [IdNumber], from: FileNumber, to: FileNumber) {
-  check_open(edit draft, from)
   current = nominees_of(edit draft, from)
   if moving.any(id_number => current.all(each => each.id_number != id_number)) {
     fail Problem.not_nominated

@@ -136,7 +136,8 @@ expect problem_with([unmerge("MERGED", each("B", "CLOSED", "MERGED"), ["N9"])]) 
 expect problem_with([merge("A", "B"), unmerge("MERGED", "B")]) == :not_merged
 expect problem_with([merge("A", "B"), unmerge("MERGED", "A", ["N9"])]) == :file_merged
 expect problem_with([close("A"), unmerge("MERGED", "A", [each("N1", "N9")])]) == :file_closed
-expect problem_with([close("A"), unmerge("MERGED", "A")]) is none
+expect problem_with([close("A"), unmerge("MERGED", "A")]) == :file_closed
+expect problem_with([unmerge("MERGED", "A"), close("A")]) is none
 expect problem_with([unmerge("MERGED", "A", ["N1", "N9"])]) == :not_nominated
 expect problem_with([unmerge("MERGED", "A"), merge("A", "MERGED")]) is none
 

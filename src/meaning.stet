@@ -68,10 +68,7 @@ pub spec fn staying(files: SpecMap<Slot, Value>, unmerge: Unmerge) -> [Nominee] 
 }
 
 spec fn can_move_nominees(files: SpecMap<Slot, Value>, unmerge: Unmerge) -> Bool {
-  is_open(files, unmerge.survivor)
-    and (every id_number in unmerge.nominees {
-      lists(nominees_in(files, unmerge.survivor), id_number)
-    })
+  (every id_number in unmerge.nominees { lists(nominees_in(files, unmerge.survivor), id_number) })
     and can_join(nominees_in(files, unmerge.duplicate), leaving(files, unmerge))
 }
 
@@ -102,7 +99,11 @@ pub spec fn any_ends(list: [Change], file: FileNumber) -> Bool {
   any change in list { ends(change, file) }
 }
 
-pub spec fn is_open_unless_ended(files: SpecMap<Slot, Value>, list: [Change], file: FileNumber) -> Bool {
+pub spec fn is_open_unless_ended(
+  files: SpecMap<Slot, Value>,
+  list: [Change],
+  file: FileNumber,
+) -> Bool {
   is_open(files, file) or any_ends(list, file)
 }
 
@@ -147,7 +148,7 @@ pub spec fn allows(files: SpecMap<Slot, Value>, earlier: [Change], change: Chang
       and not (it.reason == :opened_in_error and any_brings_back(earlier, it.file))
     :reopen(it) => status_in(files, it.file) is some(:closed(_)) and not any_ends(earlier, it.file)
     :unmerge(it) => status_in(files, it.duplicate) == Status.merged_into(it.survivor)
-      and status_in(files, it.survivor) is some(:open | :closed(_))
+      and is_open(files, it.survivor)
       and (it.nominees.is_empty() or can_move_nominees(files, it))
       and not any_ends(earlier, it.duplicate)
   }

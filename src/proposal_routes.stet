@@ -9,7 +9,7 @@ import server/verbs { Verbs }
 import ./access { AccountId, Bearer, Clerk, Officer, Supervisor }
 import ./accounts
 import ./approvals { Rechecked }
-import ./changes { Change }
+import ./changes { Change, about_change }
 import ./file_store
 import ./history { Event }
 import ./names
@@ -88,10 +88,7 @@ fn checked_plan(edit tx: Tx, list: [Change]) -> Plan {
   }
 
   live = file_store.load(edit tx, files)
-  changes.plan_for(list, live) catch refusal {
-    problem = refusal.problem
-    fail about_change(refusal.index, error.conflict("{problem.message}", code: "{problem}"))
-  }
+  changes.plan_for(list, live) catch refusal { fail refusal.error() }
 }
 
 // The pension runs on until a death is recorded, so other changes mustn't keep the report out.
@@ -99,10 +96,6 @@ fn is_first_death_report(edit tx: Tx, list: [Change]) -> Bool {
   list is [:close(closure)]
     and closure.reason == :deceased
     and not proposal_store.is_waiting(edit tx, list)
-}
-
-fn about_change(index: Int, take e: error.Error) -> error.Error {
-  error.with_field(e, "changes[{index}]")
 }
 
 data Assent is Json { revision: Int }

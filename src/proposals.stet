@@ -98,7 +98,8 @@ pub fn Proposal.approval(
       and (role == :supervisor or not meaning.brings_any_back(@changes))
       and @state == :waiting
       and revision_read == @revision
-      and not (plans.holds(@plan, live) and recheck.has_stale_error(@changes, live)))
+      and not (plans.holds(@plan, live) and recheck.has_stale_error(@changes, live))
+      and not (plans.holds(@plan, live) and not meaning.allows_all(SpecMap.of(live), @changes)))
   claim if succeeds { (result is not none) == plans.holds(@plan, live) }
   claim if succeeds and result is some(approval) {
     identical(approval.proposal, self)
@@ -117,9 +118,13 @@ pub fn Proposal.approval(
   // An earlier build let such a closure wait.
   if not recheck.error_closures(@changes, live).is_empty() { fail Denial.file_has_duplicates }
 
-  // The officer read the changes, and the plan is stored apart from them. These can only fail if
+  // The officer read the changes, and the plan is stored apart from them. These can only panic if
   // one was altered without the other (see rules.a_plan_that_holds_is_current).
-  fresh = changes.plan_for(@changes, live) catch _ { panic("a plan that holds can be made again") }
+  fresh = changes.plan_for(@changes, live) catch refusal {
+    if refusal.was_once_allowed(@changes) { fail refusal }
+    panic("a plan that holds can be made again")
+  }
+
   if fresh != @plan { panic("a proposal's plan is the plan for its changes") }
 
   proof rules.ended_files_stay_as_they_are(SpecMap.of(live), @changes)

@@ -154,15 +154,17 @@ test "an unmerge is returned as its survivor changes, and a later merge has to b
   })
 }
 
-test "a closed survivor gives up no nominee, and is left as it is" {
+test "a survivor has to be open as the merge is undone, and can then be closed as it was" {
   with_files(office => {
     _ = office.enact([nominate("B", "SON", 30), merge("B", "A")])
     _ = office.enact([close("A")])
     before = office.file("A").body
     expect refusal(try_to_propose(office.clerk, [unmerge("B", "A", ["SON"])]))
       == (409, "file_closed", "changes[0]")
+    expect refusal(try_to_propose(office.clerk, [reopen("A"), close("A"), unmerge("B", "A")]))
+      == (409, "file_closed", "changes[2]")
 
-    _ = office.restore([unmerge("B", "A")])
+    _ = office.restore([reopen("A"), unmerge("B", "A"), close("A")])
     expect office.file("B").text_at("status") == "open"
       and office.file("B").json_at("nominees") == "[]"
     expect office.file("A").body == before
