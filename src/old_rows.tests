@@ -122,6 +122,42 @@ test "a waiting unmerge from a closed survivor is never approved, but can be end
   })
 }
 
+// C and F have Meena, and D has Ravi under her id number. Proposal 1 would merge D into C.
+const merge_of_two_names: Sql = """
+  do $$ begin
+  insert into nominee values
+    ('C', '123', 'Meena', 'daughter', 50), ('F', '123', 'Meena', 'daughter', 50),
+    ('D', '123', 'Ravi', 'son', 50);
+  insert into proposal (author_id, state, revision, destinations, return_reasons, changes)
+  values (1, 'waiting', 1, array[]::bigint[], '[]',
+    '[\{"type": "merge", "duplicate": "D", "survivor": "C"}]');
+  insert into reliance
+  select 1, file, field, live_value(file, field), case
+    when (file, field) = ('D', 'status') then '\{"status": \{"merged_into": "C"}}'::jsonb
+    when (file, field) = ('D', 'nominees') then '\{"nominees": []}' end
+  from unnest(array['C', 'D']) file, unnest(array['status', 'pensioner', 'village', 'nominees']) field;
+  end $$
+  """
+
+test "a waiting merge of two names under one id number is never approved, but can be ended" {
+  with_old_office([files, merge_of_two_names], office => {
+    expect_refused_until_ended(office, "names_differ")
+  })
+}
+
+test "that merge doesn't follow its survivor into another merge, or hold that up" {
+  with_old_office([files, merge_of_two_names], office => {
+    expect office.enact([merge("C", "F")]).json_at("rechecked") == `[{"id":1,"outcome":"returned"}]`
+    expect office.file("C").text_at("status.merged_into") == "F"
+    expect standing(office.proposal(1)) == (200, "returned", 1)
+    expect office.proposal(1).json_at("return_reasons.0")
+      == `{"type":"value_changed","file":"C","field":"status",`
+        + `"was":{"status":"open"},"now":{"status":{"merged_into":"F"}}}`
+    expect scenes.refusal(resubmit(office.clerk, 1, [merge("D", "F")]))
+      == (409, "names_differ", "changes[0]")
+  })
+}
+
 test "villages that look alike stay usable, and their names are taken" {
   with_old_office(
     [files, "insert into village (name) values ('amlapur'), ('BELGAON ')"],

@@ -1,7 +1,7 @@
 import keys
 import server/scenarios { anonymous }
 import server/test_db
-import ./samples { close, merge, move, nominate, open }
+import ./samples { close, merge, move, nominate, nominate_as, open, remove }
 import ./scenes {
   admin, approve, hire, propose, refusal, reject, resubmit, standing, try_to_propose, with_office,
   withdraw,
@@ -263,5 +263,29 @@ test "a proposal with a long past can still be resubmitted, and then ended in an
     }
 
     expect standing(reply) == (200, ending.name, 41)
+  })
+}
+
+test "a merge is refused if one id number has two names, until the wrong entry is put right" {
+  with_office(office => {
+    _ = office.enact([open("L"), nominate_as("L", "Meena", "daughter", "123", 50)])
+    _ = office.enact([open("D"), nominate("D", "123", 50), open("K"), nominate("K", "123", 40)])
+    refused = try_to_propose(office.clerk, [merge("D", "L")])
+    expect refused.status() == 409 and refusal(refused) == (409, "names_differ", "changes[0]")
+    expect refusal(try_to_propose(office.clerk, [merge("K", "L")]))
+      == (409, "shares_differ", "changes[0]")
+
+    _ = office.enact([remove("D", "123"), nominate("D", "124", 50), merge("D", "L")])
+    expect [0, 1][..].map(at => office.file("L").text_at("nominees.{at}.name")) == ["Meena", "Ravi"]
+  })
+}
+
+test "a merge takes one name that's typed two ways for one nominee, whatever their relations" {
+  with_office(office => {
+    _ = office.enact([open("L"), nominate_as("L", "Ravi Das", "son", "123", 50)])
+    _ = office.enact([open("D"), nominate_as("D", "RAVI  DAS", "stepson", "123", 50)])
+    before = office.file("L").body
+    _ = office.enact([merge("D", "L")])
+    expect office.file("L").body == before
   })
 }

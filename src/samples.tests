@@ -20,8 +20,14 @@ pub fn nominate(file: FileNumber, id_number: IdNumber, share: Percent) -> Change
   :add_nominee(Nomination { file, nominee: nominee(id_number, share) })
 }
 
-pub fn nominate_as(file: FileNumber, name: Name, relation: Name) -> Change {
-  :add_nominee(Nomination { file, nominee: Nominee { id_number: "N1", name, relation, share: 10 } })
+pub fn nominate_as(
+  file: FileNumber,
+  name: Name,
+  relation: Name,
+  id_number: IdNumber = "N1",
+  share: Percent = 10,
+) -> Change {
+  :add_nominee(Nomination { file, nominee: Nominee { id_number, name, relation, share } })
 }
 
 pub fn remove(file: FileNumber, id_number: IdNumber) -> Change {
