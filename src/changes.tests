@@ -1,8 +1,10 @@
+import random
 import time { Date }
 import ./records { Field, Value }
 import ./samples {
-  close, merge, move, nominate, nominee, open, records_after, remove, reopen, unmerge,
+  close, merge, move, nominate, nominate_as, nominee, open, records_after, remove, reopen, unmerge,
 }
+import ./spellings
 
 fn value_of(live: Records, file: FileNumber, field: Field) -> Value { live[Slot { file, field }] }
 
@@ -176,4 +178,32 @@ test "a file has at most 20 nominees" {
   expect problem_with(twenty) is none
   expect problem_with(twenty + [each(nominate("B", "N1", 1), merge("B", "A"))])
     == :too_many_nominees
+}
+
+test "however they're typed, two names under one id number are merged only if they're one name" {
+  var rng = random.new(each(0..4))
+  for kept in spellings.names {
+    for other in spellings.names {
+      typed = [kept, other].map(name => {
+        retyped = spellings.retyped(edit rng, name)
+        spellings.padded(edit rng, retyped)
+      })
+
+      // The first is in the survivor from the start, or is brought there by an earlier merge.
+      (holder, earlier): (FileNumber, List<Change>) = if rng.below(2) == 0 {
+        ("A", [])
+      } else {
+        ("C", [merge("C", "A")])
+      }
+
+      list = [
+        nominate_as(holder, typed[0], "son", "N2"),
+        nominate_as("B", typed[1], "ward", "N2"),
+      ][..]
+        + earlier
+        + [merge("B", "A")]
+      expect problem_with(list).map(problem => problem.name)
+        == if kept == other { none } else { some("names_differ") }
+    }
+  }
 }

@@ -19,8 +19,14 @@ fn random_holder(edit rng: Rng) -> Holder {
   if rng.below(2) == 0 { Holder {} } else { Holder { name: rng.below(2), born: rng.below(2) } }
 }
 
+// Most have one name, since a nominee who's in both files of a merge has to.
 fn random_entry(edit rng: Rng) -> Entry {
-  Entry { name: rng.below(2), relation: rng.below(2), share: 30 * (1 + rng.below(2)) }
+  Entry {
+    name: rng.below(4) / 3,
+    spelling: rng.below(2),
+    relation: rng.below(2),
+    share: 30 * (1 + rng.below(2)),
+  }
 }
 
 // There are few of everything, so that proposals often meet.
@@ -104,7 +110,7 @@ fn as_pensioner(holder: Holder) -> Pensioner {
 fn as_nominee(person: Int, entry: Entry) -> Nominee {
   Nominee {
     id_number: "N{person}",
-    name: "Ravi {entry.name}",
+    name: if entry.spelling == 0 { "Ravi {entry.name}" } else { "RAVI  {entry.name}" },
     relation: "son {entry.relation}",
     share: entry.share,
   }
@@ -220,7 +226,9 @@ fn compare_a_day(seed: Int, is_undoing: Bool, is_handing_over: Bool = false) {
 
     // Some files start with the same nominee, so that merges often find one in both.
     for file in 0..3 {
-      opening.push(:nominate(file, 0, Entry { ..random_entry(edit rng), share: 30 }))
+      entry = random_entry(edit rng)
+      name = if is_undoing { 0 } else { entry.name }  // Those days start by merging these files.
+      opening.push(:nominate(file, 0, Entry { ..entry, name, share: 30 }))
     }
 
     if is_undoing { opening.extend([:merge(1, 0), :merge(3, 2 * rng.below(2))]) }

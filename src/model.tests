@@ -4,7 +4,7 @@
 
 // Each number stands for a text or a date.
 pub data Holder { name: Int = 0, born: Int = 0 }
-pub data Entry { name: Int, relation: Int, share: Int }
+pub data Entry { name: Int, spelling: Int, relation: Int, share: Int }
 
 pub type Cause = death | error | left | ineligible
 
@@ -103,9 +103,8 @@ fn edited(before: Cabinet, edits: [Edit]) -> Cabinet? {
       :merge(duplicate, survivor) => {
         if duplicate == survivor or survivors.has(duplicate) { return none }
         for person, entry in copy cabinet[duplicate].entries {
-          if cabinet[survivor].entries.get_or_insert(person, entry).share != entry.share {
-            return none
-          }
+          kept = cabinet[survivor].entries.get_or_insert(person, entry)
+          if kept.share != entry.share or kept.name != entry.name { return none }
         }
 
         cabinet[duplicate].entries = Map()

@@ -6,6 +6,7 @@ import ./meaning {
   after_all, after_one, allows, allows_all, any_brings_back, any_relies_on, has_duplicates,
   has_ended, is_stranded, keeps_a_duplicate, nominees_in, relies_on, status_in,
 }
+import ./names
 import ./plans { Plan }
 import ./recheck
 import ./records { Field, FileNumber, Nominee, Records, Slot, Status, Value }
@@ -203,9 +204,12 @@ spec fn paying_file(files: SpecMap<Slot, Value>, file: FileNumber) -> FileNumber
   if status_in(files, file) is some(:merged_into(survivor)) { survivor } else { file }
 }
 
+// An id number may be mistyped, so it's only their share if it's under their name too.
 spec fn has_share(nominees: [Nominee], nominee: Nominee) -> Bool {
   any each in nominees {
-    each.id_number == nominee.id_number and each.share == nominee.share
+    each.id_number == nominee.id_number
+      and each.share == nominee.share
+      and names.key(each.name) == names.key(nominee.name)
   }
 }
 
