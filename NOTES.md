@@ -17,7 +17,8 @@
    related to every proposal on the survivor.
 5. An officer approves only what they read. A proposal that was redirected or rewritten in the
    meantime has to be read again.
-6. A merge loses no nominee, and a file's nominees never share more than the whole pension.
+6. A merge loses no nominee, and never takes two with different names for one. A file's nominees never
+   share more than the whole pension.
 7. A closed or merged file and its nominees change only by a proposal that brings it back, approved by
    a supervisor who didn't write it, even if that proposal closes it again.
 8. A waiting proposal that closes a file as `opened_in_error` is returned when a merge joins that file
@@ -89,8 +90,10 @@
 - A closure that breaks rule 9 may be waiting in a database that an earlier build wrote. Approving it
   gets 409 `file_has_duplicates`, and it can be rejected or withdrawn. It stays waiting until then, or
   until another approval on one of its files rechecks it, which returns it by rule 8.
-- So may an `unmerge` from a closed survivor. Approving it gets the 409 that proposing it would, after
-  any other refusal, and it stays waiting until it's rejected, withdrawn or returned as any other is.
+- So may an `unmerge` from a closed survivor, or a merge of two names under one id number. Approving it
+  gets the 409 that proposing it would, after any other refusal, and it stays waiting. If a merge would
+  have redirected it, it's returned instead, and its `value_changed` reasons give the merged file's own
+  values.
 - A proposal whose stored changes and plan disagree can't be approved, and that request gets 500. It
   can still be rejected or withdrawn.
 - A write that breaks one of the database's rules is rolled back, and gets 500. The log names the

@@ -82,6 +82,10 @@ Closing a file as `opened_in_error` also relies on no later merge joining it to 
 That reason gets 409 `file_has_duplicates` if the file has taken in a duplicate, by an approved
 proposal or earlier in the same one, until each of those merges is undone in either of those ways.
 
+A `merge` gets 409 `names_differ` if one id number has different names in the two files, and none of its
+other refusals fits. Names are compared as villages' are, below, and relations aren't compared. Remove
+the wrong entry earlier in the same proposal.
+
 Two changes bring a file back, with its own pensioner and village. Their `grounds` give the evidence,
 and are checked as a name is, but may have 500 characters.
 - `reopen` opens a closed file, with its nominees. An open one gets 409 `file_not_closed`, and a merged
@@ -177,8 +181,9 @@ What an approval does (src/meaning.stet says what each kind of change means):
   the stored changes is checked at each approval, and not proved.
 - (4) If two proposals each apply, and neither changes a value that the other relies on, they both
   apply in either order and leave the same records. Rule 13 may still return the second.
-- (6) An open file's nominee keeps their share, in that file or its survivor, unless the proposal removes
-  them from some file or lists them in an `unmerge`. If they're in both files of a merge, the survivor's
+- (6) An open file's nominee keeps their share, under their id number and a name like theirs, in that
+  file or its survivor, unless the proposal removes that id number from some file or lists it in an
+  `unmerge`. Which names are alike is only tested. If they're in both files of a merge, the survivor's
   entry stays. No approval takes a file's shares over 100, or changes its pensioner.
 - (7) An approval changes a closed or merged file, or its nominees, only if it brings that file back
   and the approver is a supervisor.
@@ -196,8 +201,9 @@ What becomes of the other proposals (3, 8, 13):
   the proposal doesn't bring back, or would take one in by that proposal.
 - It leaves any other alone exactly when every value that it relied on is unchanged.
 - If one has changed, the proposal is redirected exactly when the surviving files have all of those
-  values, no two of its files have become one, and it brings no file back. It then makes the same changes
-  to the surviving files. That those files allow them is checked at each redirect, and not proved.
+  values, no two of its files have become one, it brings no file back, and those files allow its changes.
+  It then makes the same changes to them. That they allow any such proposal which this build accepted is
+  only tested.
 - The rest are returned, with at least one reason.
 
 **Checked by the database,** whichever route or program writes:

@@ -52,6 +52,7 @@ pub table Problem     | message: Literal {
   shares_too_large    | "the nominees' shares would come to more than 100"
   too_many_nominees   | "a file can have at most 20 nominees"
   shares_differ       | "a nominee has a different share in each file"
+  names_differ        | "an id number has a different name in each file"
   already_there       | "the pensioner is in that village already"
   same_file           | "a file can't be merged into itself"
   survivor_merged     | "merge each duplicate straight into the file that survives"
@@ -74,7 +75,7 @@ pub fn about_change(index: Int, take e: error.Error) -> error.Error {
 
 // Whether an earlier build accepted what this refuses, so that such a proposal may be waiting.
 pub fn Refusal.was_once_allowed(self, changes: [Change]) -> Bool {
-  @problem == :file_closed and changes[@index] is :unmerge(_)
+  @problem == :names_differ or (@problem == :file_closed and changes[@index] is :unmerge(_))
 }
 
 fn Change.files(self) -> List<FileNumber> {
@@ -281,10 +282,21 @@ fn merge_files(edit draft: Draft, earlier: [Change], merge: Merge) {
     fail Problem.survivor_merged
   }
 
-  nominees = combined(nominees_of(edit draft, survivor), nominees_of(edit draft, duplicate))
+  kept = nominees_of(edit draft, survivor)
+  added = nominees_of(edit draft, duplicate)
+  nominees = combined(kept, added)
+  if has_name_clash(kept, added) { fail Problem.names_differ }
+
   draft.set(Slot { file: survivor, field: :nominees }, :nominees(nominees))
   draft.set(Slot { file: duplicate, field: :nominees }, :nominees([]))
   draft.set(Slot { file: duplicate, field: :status }, :status(:merged_into(survivor)))
+}
+
+// Whether one id number has two names. It may have been mistyped, and so be two people's.
+fn has_name_clash(kept: [Nominee], added: [Nominee]) -> Bool {
+  claim result == not meaning.names_agree(kept, added)
+
+  kept.any(a => added.any(b => a.id_number == b.id_number and not names.look_alike(a.name, b.name)))
 }
 
 fn close_file(edit draft: Draft, closure: Closure) {

@@ -55,7 +55,7 @@ test "a merge moves the nominees, and counts one who is in both files once" {
 test "in a merge, the survivor keeps its pensioner, and its entry for a nominee in both files" {
   before = records_after([open("A"), nominate("A", "N1", 30)])
   misspelled = Pensioner { name: "Asha Debi", born_on: Date { year: 1905, month: 2, day: 4 } }
-  nephew = Nominee { id_number: "N1", name: "Rabi", relation: "nephew", share: 30 }
+  nephew = Nominee { id_number: "N1", name: "RAVI", relation: "nephew", share: 30 }
   after = records_after(
     [
       :open(Opening { file: "B", pensioner: misspelled, village: 2 }),
@@ -202,8 +202,25 @@ test "however they're typed, two names under one id number are merged only if th
       ][..]
         + earlier
         + [merge("B", "A")]
-      expect problem_with(list).map(problem => problem.name)
-        == if kept == other { none } else { some("names_differ") }
+      expect problem_with(list) == if kept == other { none } else { some(Problem.names_differ) }
     }
+  }
+}
+
+test "a merge gets names_differ only if none of its other refusals fits" {
+  meena = nominate_as("B", "Meena", "daughter", share: 60)
+  cases: List<(List<Change>, Problem)> = [
+    ([], :names_differ),
+    ([nominate("A", "N2", 10), nominate("B", "N2", 20)], :shares_differ),
+    ([nominate("A", "N2", 30), nominate("B", "N3", 30)], :shares_too_large),
+    (
+      List.filled_by(20, at => nominate(if at < 10 { "A" } else { "B" }, "M{at}", 1)),
+      :too_many_nominees,
+    ),
+    ([merge("C", "B")], :survivor_merged),
+    ([close("A")], :file_closed),
+  ]
+  for (earlier, problem) in cases {
+    expect problem_with([meena][..] + earlier + [merge("B", "A")]) == problem
   }
 }

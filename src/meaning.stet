@@ -1,6 +1,7 @@
 // What a list of changes means, in the words of NOTES.md and with no plans. It's only for claims,
 // and it must share no code with src/changes, which is proved against it.
 import ./changes { Change, Unmerge }
+import ./names as spelling
 import ./records { FileNumber, IdNumber, Nominee, Slot, Status, Value }
 
 pub spec fn status_in(files: SpecMap<Slot, Value>, file: FileNumber) -> Status? {
@@ -42,6 +43,14 @@ pub spec fn shares_agree(kept: [Nominee], added: [Nominee]) -> Bool {
   every a in kept {
     every b in added {
       if a.id_number == b.id_number { a.share == b.share }
+    }
+  }
+}
+
+pub spec fn names_agree(kept: [Nominee], added: [Nominee]) -> Bool {
+  every a in kept {
+    every b in added {
+      if a.id_number == b.id_number { spelling.key(a.name) == spelling.key(b.name) }
     }
   }
 }
@@ -141,6 +150,7 @@ pub spec fn allows(files: SpecMap<Slot, Value>, earlier: [Change], change: Chang
       and is_open(files, it.duplicate)
       and is_open(files, it.survivor)
       and can_join(nominees_in(files, it.survivor), nominees_in(files, it.duplicate))
+      and names_agree(nominees_in(files, it.survivor), nominees_in(files, it.duplicate))
       and not any_brings_back(earlier, it.duplicate)
       and not any each in earlier { each is :merge(other) and other.survivor == it.duplicate }
     :close(it) => is_open(files, it.file)

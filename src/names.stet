@@ -47,5 +47,8 @@ pub fn key(name: Str) -> Text {
   unicode.name_key(unicode.words(visible).join(" "))
 }
 
+// Most names that look alike were typed alike, which is much quicker to see.
+pub fn look_alike(a: Str, b: Str) -> Bool { a == b or key(a) == key(b) }
+
 expect is_name("Asha Devi") and is_name("आशा देवी") and is_name("é".repeat(100))
 expect not is_name(each("", " \u{a0}", "Asha\nDevi", "Asha\u{0}", "a".repeat(101)))

@@ -150,7 +150,9 @@ test "that merge doesn't follow its survivor into another merge, or hold that up
     expect office.enact([merge("C", "F")]).json_at("rechecked") == `[{"id":1,"outcome":"returned"}]`
     expect office.file("C").text_at("status.merged_into") == "F"
     expect standing(office.proposal(1)) == (200, "returned", 1)
-    expect office.proposal(1).json_at("return_reasons.0")
+    expect office.proposal(1).int_at("return_reasons.size") == 2
+    expect office.proposal(1).text_at("return_reasons.0.field") == "nominees"
+    expect office.proposal(1).json_at("return_reasons.1")
       == `{"type":"value_changed","file":"C","field":"status",`
         + `"was":{"status":"open"},"now":{"status":{"merged_into":"F"}}}`
     expect scenes.refusal(resubmit(office.clerk, 1, [merge("D", "F")]))

@@ -128,7 +128,8 @@ pub fn verdict(list: [Change], plan: Plan, live: Records, approved: [Change]) ->
       and not has_stale_error(list, live)
       and not has_joined_files(list, live)
       and not names_unmerged_survivor(list, approved)
-      and not meaning.brings_any_back(list))
+      and not meaning.brings_any_back(list)
+      and meaning.allows_all(SpecMap.of(live), list.map(change => following(change, live))))
 
   claim if result is :redirected(new) {
     new.changes == list.map(change => following(change, live))
@@ -149,7 +150,9 @@ pub fn verdict(list: [Change], plan: Plan, live: Records, approved: [Change]) ->
   if not reasons.is_empty() { return :returned(reasons) }
 
   followed = list.map(change => change.renamed(file => survivor_of(file, live)))
-  new_plan = changes.plan_for(followed, live) catch _ {
+  new_plan = changes.plan_for(followed, live) catch refusal {
+    // Only its author can mend it, and it mustn't hold up the merge.
+    if refusal.was_once_allowed(followed) { return :returned(own_differences(plan, live)) }
     panic("the same changes can be made to as many files with the same values")
   }
 

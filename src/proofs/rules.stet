@@ -87,7 +87,7 @@ proof fn one_change_keeps_a_share(
 }
 
 proof fn joining_keeps_a_share(kept: [Nominee], added: [Nominee], nominee: Nominee) {
-  require meaning.can_join(kept, added)
+  require meaning.can_join(kept, added), meaning.names_agree(kept, added)
 
   claim if has_share(kept, nominee) or has_share(added, nominee) {
     has_share(meaning.in_order(meaning.joined(kept, added)), nominee)
