@@ -197,6 +197,39 @@ test "whoever resubmits a proposal becomes its writer" {
   })
 }
 
+test "whoever proposed a change can't approve it once a colleague has resubmitted it" {
+  with_devi((office, _) => {
+    id = propose(office.supervisor, [nominate("A", "SON", 50)])
+    _ = office.restore([nominate("A", "WIFE", 50)])
+    expect hand_over(office.supervisor, id, chand_id).status() == 200
+    expect resubmit(office.clerk, id, [nominate("A", "SON", 50)]).status() == 200
+
+    refused = approve(office.supervisor, id, revision: 2)
+    expect refused.status() == 403 and refused.text_at("code") == "own_proposal"
+    revoke(officer_id)
+    expect blockers(office) == ["no_second_officer"]
+    expect approve(scenes.rehire("omar", officer_id), id, revision: 2).status() == 200
+  })
+}
+
+test "whoever once resubmitted a proposal can't approve it, and someone who only held it can" {
+  with_devi((office, devi) => {
+    id = propose(office.clerk, [nominate("A", "SON", 10)])
+    _ = office.restore([nominate("A", "WIFE", 10)])
+    expect hand_over(office.supervisor, id, officer_id).status() == 200
+    expect resubmit(office.officer, id, [nominate("A", "SON", 10)]).status() == 200
+    _ = office.restore([nominate("A", "DAUGHTER", 10)])
+    for colleague in [supervisor_id, devi_id] {
+      expect hand_over(office.supervisor, id, colleague).status() == 200
+    }
+
+    expect resubmit(devi, id, [nominate("A", "SON", 20)]).status() == 200
+    refused = approve(office.officer, id, revision: 3)
+    expect refused.status() == 403 and refused.text_at("code") == "own_proposal"
+    expect approve(office.supervisor, id, revision: 3).status() == 200
+  })
+}
+
 test "the backlog counts neither the author nor the writer as someone who could approve" {
   with_devi((office, _) => {
     id = propose(office.officer, [move("A", 2)])

@@ -226,3 +226,41 @@ test "a proposal that an earlier build wrote can be handed over, and its writer 
     expect approve(office.officer, 1).status() == 200
   })
 }
+
+// The supervisor proposed moving C and D, and handed each to the clerk, who resubmitted it.
+// Proposal 1 is waiting, and the supervisor has approved proposal 2.
+const resubmitted_moves: Sql = """
+  do $$ begin
+  insert into village (name) values ('Belgaon');
+  insert into proposal (author_id, writer_id, state, revision, destinations, return_reasons, changes)
+  select 1, 1, 'waiting', 2, array[2], '[]',
+    jsonb_build_array(jsonb_build_object('type', 'move', 'file', file, 'village', 2))
+  from unnest(array['C', 'D']) file;
+  insert into reliance
+  select id, changes -> 0 ->> 'file', field, live_value(changes -> 0 ->> 'file', field),
+    case field when 'village' then '\{"village": 2}'::jsonb end
+  from proposal, unnest(array['status', 'village']) field;
+  insert into history (proposal_id, action, actor, from_id, to_id, revision, changes, return_reasons)
+  select id, action, actor, from_id, to_id, entry.revision, changes, '[]' from proposal, (values
+    ('proposed', 3, null, null, 1),
+    ('returned', 2, null, null, 1),
+    ('handed_over', 3, 3, 1, 1),
+    ('resubmitted', 1, null, null, 2)) entry (action, actor, from_id, to_id, revision);
+  end $$
+  """
+
+const approval_by_proposer: Sql = """
+  with moved as (update pension_file set village_id = 2 where number = 'D')
+  update proposal set state = 'approved', decided_by = 3 where id = 2
+  """
+
+test "whoever first proposed an old proposal can't approve it, but an approval that they gave stands" {
+  with_old_office([files, resubmitted_moves, approval_by_proposer], migrations: 34, office => {
+    refused = approve(office.supervisor, 1, revision: 2)
+    expect refused.status() == 403 and refused.text_at("code") == "own_proposal"
+    expect approve(office.officer, 1, revision: 2).status() == 200
+
+    expect standing(office.proposal(2)) == (200, "approved", 2)
+    expect office.proposal(2).int_at("decided_by") == 3 and office.file("D").int_at("village") == 2
+  })
+}

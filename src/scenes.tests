@@ -120,15 +120,16 @@ pub fn column(page: Reply, path: Str) -> List<Text> {
   List.filled_by(page.int_at("items.size"), at => page.json_at("items.{at}.{path}"))
 }
 
-// Runs the server on rows from before the rules on duplicates and look-alike names. The office is
-// the usual one, and its only village is 1, Amlapur.
-pub fn with_old_office(rows: [Sql], scene: fn(Office)) {
+// Runs the server on rows from a build that had this many migrations. The first 18 are from before
+// the rules on duplicates and look-alike names. The office is the usual one, and its only village
+// is 1, Amlapur.
+pub fn with_old_office(rows: [Sql], migrations: Int = 18, scene: fn(Office)) {
   office: Sql = """
     insert into account (name, role)
     values ('chand', 'clerk'), ('omar', 'officer'), ('sita', 'supervisor');
     insert into village (name) values ('Amlapur')
     """
-  test_db.run(main.main, database.Migrations.steps[..18], inserts: [office] + rows, () => {
+  test_db.run(main.main, database.Migrations.steps[..migrations], inserts: [office] + rows, () => {
     scene(Office {
       clerk: rehire("chand", 1),
       officer: rehire("omar", 2),
