@@ -382,5 +382,15 @@ pub Migrations is db.Schema {
         end $$
         """,
     ),
+    // This checks a write, and not every row, since such an approval may already have been given.
+    db_rules.on_update(
+      "no_writer_ever_approves",
+      "proposal",
+      """
+        new.state <> 'approved' or not exists (
+          select from history
+          where proposal_id = new.id and action in ('proposed', 'resubmitted') and actor = new.decided_by)
+        """,
+    ),
   ]
 }

@@ -59,6 +59,27 @@ test "the database keeps who wrote a proposal" {
   })
 }
 
+test "the database lets nobody approve a proposal that they ever wrote" {
+  with_office(office => {
+    _ = office.enact([open("A")])
+    id = propose(office.supervisor, [nominate("A", "SON", 10)])
+    for (account, colleague) in [(2, office.officer), (1, office.clerk)] {
+      _ = office.enact([nominate("A", "N{account}", 10)])
+      expect scenes.hand_over(office.supervisor, id, account).status() == 200
+      expect scenes.resubmit(colleague, id, [nominate("A", "SON", 10)]).status() == 200
+    }
+
+    writer = each(2, 3)
+    expect rule_broken_by([
+      "insert into nominee values ('A', 'SON', 'Ravi', 'son', 10)",
+      "update proposal set state = 'approved', decided_by = {writer} where id = {id}",
+    ]) == "no_writer_ever_approves"
+    expect database_accepts(
+      "update proposal set state = 'rejected', decided_by = {writer} where id = {id}"
+    )
+  })
+}
+
 test "the database lets a handover alter nothing but a pending proposal's author" {
   with_office(office => {
     _ = office.enact([open("A")])

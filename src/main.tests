@@ -367,3 +367,58 @@ test "the server agrees with the model on which proposals a busy file takes" {
     compare(office, expected)
   })
 }
+
+// On the days above, few proposals live long enough to have several writers.
+test "the server agrees with the model on who may approve a proposal that has gone from hand to hand" {
+  set_time_limit(5m)
+  var rng = random.new(each(0..8))
+  with_office(office => {
+    people = [office.officer, office.supervisor][..]
+      + ["suma", "sunil", "swati"][..].map(name => scenes.hire(name, "supervisor"))
+    var expected = Model {}
+    expect propose_to_both(office, edit expected, [
+      :open(0, Holder {}, 1),
+      :open(1, Holder {}, 1),
+      :close(1, :left),
+    ])
+    enact_last_in_both(office, edit expected)
+
+    var edits: List<Edit> = [:move(0, 3)]
+    if rng.below(2) == 0 { edits.push(:reopen(1)) }
+    proposer = rng.below(people.size)
+    expect expected.propose(proposer, edits)
+    id = scenes.propose(people[proposer], as_changes(edits))
+
+    for round in 0..10 {
+      is_returned = rng.below(3) > 0
+      if is_returned {
+        expect propose_to_both(office, edit expected, [:move(0, 3 - expected.cabinet[0].village)])
+        enact_last_in_both(office, edit expected)
+      }
+
+      for _ in 0..rng.below(3) {
+        colleague = rng.below(people.size)
+        expect hand_over(office.supervisor, id, account_of(colleague)).status()
+          == status_for(expected.hand_over(id - 1, 1, colleague), is_theirs_to_do: true)
+      }
+
+      author = expected.papers[id - 1].author
+      if is_returned {
+        expect expected.resubmit(id - 1, author, edits)
+        expect resubmit(people[author], id, as_changes(edits)).status() == 200
+      }
+
+      // No proposal has revision 0, so this finds who may approve it and leaves it waiting.
+      for who, person in people {
+        expect approve(person, id, revision: 0).status()
+          == status_for(false, is_theirs_to_do: expected.papers[id - 1].is_for(who))
+      }
+
+      if round % 2 == 1 { compare_backlog(office, expected, people.size) }
+    }
+  })
+}
+
+fn enact_last_in_both(office: Office, edit expected: Model) {
+  approve_in_both(office, edit expected, expected.papers.size - 1)
+}

@@ -33,7 +33,7 @@ pub type Stage = waiting | returned | approved | rejected | withdrawn
 
 pub data Paper {
   author: Int,
-  hand: Int,  // whose handwriting the edits are in
+  hands: List<Int>,  // everyone whose handwriting it has been in
   edits: List<Edit>,
   found: Cabinet,
   stage: Stage = :waiting,
@@ -250,14 +250,14 @@ fn is_death_report(edits: [Edit]) -> Bool { edits is [:close(_, :death)] }
 
 // Person 0 is an officer, and the rest are supervisors.
 pub fn Paper.is_for(self, approver: Int) -> Bool {
-  approver != @author and approver != @hand and (approver > 0 or not @revives())
+  approver != @author and not @hands.has(approver) and (approver > 0 or not @revives())
 }
 
 // Each of these returns whether the office allows it.
 
 pub fn Model.propose(edit self, author: Int, edits: [Edit]) -> Bool {
   if edited(@cabinet, edits) is none or not @has_room(edits) { return false }
-  @papers.push(Paper { author, hand: author, edits, found: @cabinet })
+  @papers.push(Paper { author, hands: [author], edits, found: @cabinet })
   true
 }
 
@@ -268,7 +268,7 @@ pub fn Model.resubmit(edit self, at: Int, caller: Int, edits: [Edit]) -> Bool {
 
   @papers[at] = Paper {
     author: caller,
-    hand: caller,
+    hands: paper.hands + [caller],
     edits,
     found: @cabinet,
     revision: paper.revision + 1,
