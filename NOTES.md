@@ -1,15 +1,13 @@
 # Notes
 
 ## Open questions about the spec
-- **May someone approve a proposal that they wrote, once it has been handed over?** The ticket makes
-  the colleague its author, which would let a supervisor write a change, hand it to anyone and approve
-  it alone. Rules 1 and 7 outrank that, so whoever wrote it still gets 403 `own_proposal`. Once a
-  colleague resubmits it, even unaltered, it's that colleague's word, and the first writer may approve
-  it. Should they be barred for good?
+- **Should `reopen L, close L, unmerge D from L` be accepted?** An earlier change does reopen the
+  survivor, but it's closed again by the time of the `unmerge`. For now that gets `file_closed`, since
+  changes are made in order, and putting the `close` last does the same job.
 
 ## Rules that must always hold
-1. Nobody approves their own proposal. It's both its author's and its writer's, who is whoever proposed
-   it or last resubmitted it. A handover changes the author, and not the writer.
+1. Nobody approves their own proposal. It's its author's, and for good it's its writers', who are whoever
+   proposed it or ever resubmitted it. A handover changes the author, and not the writers.
 2. The live records change only by an approved proposal, which applies completely or leaves no trace.
 3. A proposal is returned to its author if any value that it relied on has changed, and not for a
    change to anything else, except by rules 8 and 13.
@@ -49,14 +47,12 @@
   or an `unmerge` gets it only if none of its own fits.
 - A proposal that reopens a file and closes it as it was is accepted, even if it changes no value.
 - `needs_supervisor` comes after `own_proposal`, and before any 409.
-- After a handover, the writer may reject the proposal, as any officer but its author may. Someone who
+- After a handover, a writer may reject the proposal, as any officer but its author may. Someone who
   only held it for a while, or who handed it over, may also approve it.
 - A supervisor may hand over their own proposal, or take one themselves. That can leave nobody who
   could approve it, which the backlog then shows.
 - An `unmerge` moves just the nominees that it lists, whichever file they came from. One who was in
   both files before the merge has to be added to the other again.
-- The survivor has to be open at the `unmerge` itself, so `reopen L, close L, unmerge D from L` gets
-  `file_closed`. Put the `close` last.
 - A proposal relies on whole fields (status, pensioner, village, nominees), as they stood when it was
   submitted, which may be after its author read them. So of two proposals that each add a nominee to
   one file, the second is returned.

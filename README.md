@@ -119,8 +119,8 @@ Undoing a merge returns every waiting proposal that names the survivor, with the
 A handover makes a colleague of any role the `author` of a waiting or returned proposal, and changes
 nothing else in it. Its history gets a `handed_over` entry, with the two accounts in `from` and `to`. It
 gets 409 with the first of these that fits: `finished`; `no_such_account`; `account_revoked`, if the
-colleague has no token; and `already_author`. The proposal's writer, who proposed it or last resubmitted
-it, still gets 403 `own_proposal` for approving it, as its new author does.
+colleague has no token; and `already_author`. A proposal's writers, who proposed it or ever resubmitted
+it, get 403 `own_proposal` for approving it, for good. So does its author, for as long as they hold it.
 
 Names are stored and shown as typed. A name or a relation of only whitespace and invisible characters
 is blank, and gets 400. A new village gets 409 `name_taken` if its name differs from another's only in:
@@ -138,7 +138,7 @@ Accents count there too, so "Jos" finds "José" and "Jose" doesn't.
 | An item's `blocked_by` | Means |
 |-|-|
 | `second_officer` | It's waiting for an approval |
-| `no_second_officer` | Nobody but its author or its writer could approve it |
+| `no_second_officer` | Nobody but its author or its writers could approve it |
 | `supervisor`, `no_supervisor` | The same two, for one that brings a file back, which only a supervisor can approve |
 | `contested` | The waiting proposals in `by` would change this `field` of this `file`, so approving one first would return or redirect it |
 | `merge_waiting` | It closes this `file` as `opened_in_error`, and the waiting proposals in `by` would merge another into it, so approving one first would return it |
@@ -154,10 +154,11 @@ memory, in calls that don't panic. They take the caller, and the rows that were 
 Signing in, roles, loading and saving are only tested.
 
 Who may do what:
-- (1, 5) An approval is never by the proposal's author or its writer. It's only of a waiting proposal,
-  at the revision that the request named.
-- (1, 5) Only its author can resubmit a proposal, and only a returned one. That makes them its writer.
-  A handover or a recheck never changes the writer. Resubmitting and redirecting both raise the revision.
+- (1, 5) An approval is never by the proposal's author or any of its writers. It's only of a waiting
+  proposal, at the revision that the request named.
+- (1, 5) Only its author can resubmit a proposal, and only a returned one. That adds them to its
+  writers, and passes along a history entry that names them. A handover or a recheck never changes the
+  writers. Resubmitting and redirecting both raise the revision.
 - The author of a returned proposal can resubmit it at any revision, unless its changes fail the checks
   that a new proposal gets.
 - A waiting or returned proposal can be rejected by any officer but its author, at its current revision,
@@ -169,6 +170,7 @@ Who may do what:
 That the routes follow those decisions is only partly proved. These parts are only tested:
 - Resubmitting, rejecting and withdrawing use the request's own caller, and rejecting uses its revision.
 - A handover looks up the colleague's token, and a new proposal's writer is whoever proposed it.
+- A proposal's writers are all found in its history.
 - A valid proposal, approval, rejection, withdrawal or handover isn't refused for some other reason.
 
 What an approval does (src/meaning.stet says what each kind of change means):
@@ -207,8 +209,8 @@ What becomes of the other proposals (3, 8, 13):
 - The rest are returned, with at least one reason.
 
 **Checked by the database,** whichever route or program writes:
-- (1) A proposal isn't decided by its author or approved by its writer, and a decision is final. Its
-  writer changes only when it's resubmitted.
+- (1) A proposal isn't decided by its author or approved by anyone whom its history shows proposing or
+  resubmitting it, and a decision is final. Its last writer changes only when it's resubmitted.
 - (2) When an approval commits, the records have every value in its plan.
 - (3) When an approval commits, no proposal is left waiting on the old value of a field that it
   changed. A new or resubmitted proposal relies on the live values.

@@ -40,7 +40,7 @@ fn show_totals(_: Supervisor, edit tx: Tx, paging: owned.Wanted<200>) -> Page<To
 
 type Blocker =
   | second_officer     // It needs an approval, and there's someone who could give it.
-  | no_second_officer  // Nobody but its author or its writer could.
+  | no_second_officer  // Nobody but its author or its writers could.
   | supervisor         // These take the place of those two, if it brings a file back.
   | no_supervisor
   | contested(Contest)
@@ -80,14 +80,14 @@ fn show_village(_: Supervisor, edit tx: Tx, village: Int, paging: owned.Wanted<5
       author.token_hash is not null as is_author_active,
       exists (
         select from account other
-        where other.id <> author.id and other.id is distinct from proposal.writer_id
-          and other.token_hash is not null
+        where other.id <> author.id and other.token_hash is not null
+          and other.id not in (select account_id from proposal_writer where proposal_id = proposal.id)
           and other.role = any({access.approving_roles()}::text[])
       ) as has_second_officer,
       exists (
         select from account other
-        where other.id <> author.id and other.id is distinct from proposal.writer_id
-          and other.token_hash is not null
+        where other.id <> author.id and other.token_hash is not null
+          and other.id not in (select account_id from proposal_writer where proposal_id = proposal.id)
           and other.role = any({access.restoring_roles()}::text[])
       ) as has_supervisor
     from proposal join account author on author.id = proposal.author_id

@@ -392,5 +392,15 @@ pub Migrations is db.Schema {
           where proposal_id = new.id and action in ('proposed', 'resubmitted') and actor = new.decided_by)
         """,
     ),
+    // Whoever proposed a proposal or ever resubmitted it. Its own row only has the last of them.
+    db.step(
+      "create_proposal_writer",
+      """
+        create view proposal_writer as
+          select proposal_id, actor as account_id from history where action in ('proposed', 'resubmitted')
+          union all
+          select id, coalesce(writer_id, author_id) from proposal
+        """,
+    ),
   ]
 }

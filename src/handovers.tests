@@ -184,7 +184,7 @@ test "a colleague can't decide a proposal while they hold it" {
   })
 }
 
-test "whoever resubmits a proposal becomes its writer" {
+test "whoever resubmits a proposal becomes one of its writers" {
   with_devi((office, _) => {
     id = propose(office.supervisor, [move("A", 3)])
     _ = office.enact([move("A", 2)])
@@ -192,8 +192,15 @@ test "whoever resubmits a proposal becomes its writer" {
     expect resubmit(office.officer, id, [move("A", 3)]).status() == 200
     expect hand_over(office.supervisor, id, devi_id).status() == 200
 
-    expect denial(approve(office.officer, id, revision: 2)) == (403, "own_proposal")
-    expect approve(office.supervisor, id, revision: 2).status() == 200
+    for writer in [office.officer, office.supervisor] {
+      expect denial(approve(writer, id, revision: 2)) == (403, "own_proposal")
+    }
+
+    if each(true, false) {
+      expect approve(hire("suma", "supervisor"), id, revision: 2).status() == 200
+    } else {
+      expect reject(each(office.officer, office.supervisor), id, revision: 2).status() == 200
+    }
   })
 }
 

@@ -149,6 +149,12 @@ fn resubmit_proposal(clerk: Clerk, edit tx: Tx, id: Int, new: NewProposal) -> Re
     succeeds
   }
 
+  // The history names them as one of its writers, and so bars their approval for good.
+  claim if succeeds { proposal_store.save.calls.size == 1 }
+  claim before proposal_store.save(_, _, _, entry) {
+    entry.action == :resubmitted and entry.actor == clerk.id
+  }
+
   new.check_names()
   before = proposal_store.load(edit tx, id)
   after = before.resubmitted(
@@ -218,7 +224,7 @@ fn show_proposal(_: Clerk, edit tx: Tx, id: Int) -> ShownProposal {
   Proposal {
     id: _,
     author,
-    writer: _,
+    writers: _,
     state,
     revision,
     changes: list,

@@ -17,7 +17,7 @@ import ./records { Field, FileNumber, Slot, Value }
 data ProposalRow is Row {
   id: Int,
   author_id: AccountId,
-  writer_id: AccountId?,  // It's none in a row from before handovers, whose author wrote it.
+  writers: List<AccountId>,
   state: State,
   revision: Int,
   changes: AsText<List<Change>>,
@@ -50,18 +50,21 @@ pub fn load_all(edit tx: Tx, ids: [Int]) -> List<Proposal> {
     ] = Reliance { was: each.was?.value, becomes: each.becomes?.value }
   }
 
-  tx.all<ProposalRow>("select * from proposal where id = any({ids}) order by id")
-    .map(each => Proposal {
-      id: each.id,
-      author: each.author_id,
-      writer: each.writer_id else each.author_id,
-      state: each.state,
-      revision: each.revision,
-      changes: each.changes.value,
-      plan: plan_of.swap_remove(each.id) else panic("every change relies on something"),
-      return_reasons: each.return_reasons.value,
-      decided_by: each.decided_by,
-    })
+  rows = tx.all<ProposalRow>("""
+    select *, array(select account_id from proposal_writer where proposal_id = proposal.id) as writers
+    from proposal where id = any({ids}) order by id
+    """)
+  rows.map(each => Proposal {
+    id: each.id,
+    author: each.author_id,
+    writers: each.writers,
+    state: each.state,
+    revision: each.revision,
+    changes: each.changes.value,
+    plan: plan_of.swap_remove(each.id) else panic("every change relies on something"),
+    return_reasons: each.return_reasons.value,
+    decided_by: each.decided_by,
+  })
 }
 
 pub fn add(edit tx: Tx, author: AccountId, take list: List<Change>, take plan: Plan) -> Proposal {
@@ -71,15 +74,18 @@ pub fn add(edit tx: Tx, author: AccountId, take list: List<Change>, take plan: P
     returning id
     """))
   add_reliances(edit tx, id, plan)
-  added = Proposal { id, author, writer: author, changes: list, plan }
+  added = Proposal { id, author, writers: [author], changes: list, plan }
   history.record(edit tx, added, Event { action: :proposed, actor: author })
   added
 }
 
+// A proposal's writers are read back from its history, so a resubmission's event is what adds one.
 pub fn save(edit tx: Tx, before: Proposal, after: Proposal, event: Event) {
   history.record(edit tx, after, event)
+  resubmitter: AccountId? = if event.action == :resubmitted { event.actor } else { none }
   tx.must_change("""
-    update proposal set author_id = {after.author}, writer_id = {after.writer},
+    update proposal set author_id = {after.author},
+      writer_id = coalesce({resubmitter}, writer_id, author_id),
       state = {after.state}, revision = {after.revision},
       changes = {AsText(after.changes)}, destinations = {destinations(after.changes)}::bigint[],
       return_reasons = {AsText(after.return_reasons)}, decided_by = {after.decided_by}

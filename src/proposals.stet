@@ -16,7 +16,7 @@ pub State is Json, Row
 pub data Proposal {
   id: Int,
   author: AccountId,
-  writer: AccountId,  // Whoever proposed it or last resubmitted it. A handover doesn't change that.
+  writers: List<AccountId>,  // whoever proposed it or ever resubmitted it, in no order
   state: State = :waiting,
   revision: Int = 1,  // It goes up whenever the changes or the plan are replaced.
   changes: List<Change>,
@@ -50,7 +50,7 @@ pub type Approval {
   pub readonly before: Records,
   pub readonly after: Records,
 }
-  claim @officer != @proposal.author and @officer != @proposal.writer
+  claim @officer != @proposal.author and not @proposal.writers.has(@officer)
   claim @proposal.state == :waiting and @proposal.revision == @revision_read
   claim plans.holds(@proposal.plan, @before)
   claim plans.is_applied(@proposal.plan, @before, @after)
@@ -94,7 +94,7 @@ pub fn Proposal.approval(
 ) -> Approval? {
   claim succeeds
     == (officer != @author
-      and officer != @writer
+      and not @writers.has(officer)
       and (role == :supervisor or not meaning.brings_any_back(@changes))
       and @state == :waiting
       and revision_read == @revision
@@ -109,7 +109,7 @@ pub fn Proposal.approval(
       and identical(approval.before, live)
   }
 
-  if officer == @author or officer == @writer { fail Denial.own_proposal }
+  if officer == @author or @writers.has(officer) { fail Denial.own_proposal }
   if changes.restores_a_file(@changes) and not role.can_restore() { fail Denial.needs_supervisor }
   if @state != :waiting { fail Denial.not_waiting }
   if revision_read != @revision { fail Denial.stale_revision }
@@ -136,7 +136,7 @@ pub fn Proposal.approval(
 pub fn Approval.approved(self) -> Proposal {
   // It's on record as it was read, under the name of an officer who didn't write it.
   claim identical(result, Proposal { ..@proposal, state: :approved, decided_by: @officer })
-  claim result.decided_by != result.author and result.decided_by != result.writer
+  claim result.decided_by != result.author and not result.writers.has(@officer)
   claim result.revision == @revision_read
 
   Proposal { ..@proposal, state: :approved, decided_by: @officer }
@@ -186,7 +186,7 @@ pub fn Proposal.recheck(edit self, live: Records, approved: [Change]) -> Outcome
   // An approval of what it said before can't count for what it says now.
   claim if result == :redirected { @revision > old @revision }
   claim @id == old @id and @decided_by == old @decided_by
-  claim @author == old @author and @writer == old @writer
+  claim @author == old @author and @writers == old @writers
 
   match take recheck.verdict(@changes, @plan, live, approved) {
     :still_applies => :still_applies
@@ -255,7 +255,7 @@ pub fn Proposal.resubmitted(
 
   // Otherwise an officer could write changes under another's name, and then approve them.
   claim if succeeds {
-    caller == @author and result.author == @author and result.writer == caller
+    caller == @author and result.author == @author and result.writers == @writers + [caller]
   }
 
   claim if succeeds { @state == :returned and result.revision > @revision }
@@ -267,7 +267,7 @@ pub fn Proposal.resubmitted(
   Proposal {
     id: @id,
     author: @author,
-    writer: caller,
+    writers: @writers + [caller],
     revision: @revision + 1,
     changes: list,
     plan: plan_of(list),
