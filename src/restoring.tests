@@ -8,7 +8,7 @@ import ./changes { Change }
 import ./records { CloseReason }
 import ./samples { close, merge, move, nominate, nominee, open, remove, reopen, unmerge }
 import ./scenes {
-  Office, approve, propose, refusal, resubmit, standing, try_to_propose, with_office,
+  Office, approve, column, propose, refusal, resubmit, standing, try_to_propose, with_office,
 }
 import ./spellings
 
@@ -319,5 +319,91 @@ test "a merge isn't undone under a closure that may be the duplicate's, until th
     expect approve(office.supervisor, id).status() == 200
     expect office.file("A").text_at("status") == "open"
     expect office.file("B").text_at("status.closed") == "deceased"
+  })
+}
+
+test "undoing a merge tells a returned proposal that names the survivor, once" {
+  with_files(office => {
+    id = propose(office.clerk, [nominate("B", "SON", 50)])
+    _ = office.restore([merge("B", "A")])
+    _ = office.restore([nominate("A", "WIFE", 50)])
+    other = propose(scenes.hire("devi", "clerk"), [move("C", 2)])
+    _ = office.restore([close("C")])
+    first_reason = office.proposal(id).json_at("return_reasons.0")
+    expect office.proposal(id).text_at("return_reasons.0.type") == "value_changed"
+    untouched = with_history(office, other)
+
+    undone = office.restore([unmerge("B", "A")])
+    expect undone.json_at("rechecked") == json.encode([Rechecked { id, outcome: :returned }])
+    expect standing(office.proposal(id)) == (200, "returned", 2)
+    expect office.proposal(id).json_at("changes") == json.encode([nominate("A", "SON", 50)])
+    reasons = "[{first_reason}," + `{"type":"merge_undone","duplicate":"B","survivor":"A"}]`
+    expect office.proposal(id).json_at("return_reasons") == reasons
+    expect office.supervisor.get("/backlog/1").json_at("items.0.blocked_by.0.reasons") == reasons
+
+    history = office.clerk.get("/proposals/{id}/history")
+    expect column(history, "action") == [`"proposed"`, `"redirected"`, `"returned"`, `"returned"`]
+    expect history.int_at("items.3.cause") == undone.int_at("id")
+    expect history.int_at("items.3.actor") == 3
+      and history.json_at("items.3.return_reasons") == reasons
+
+    told = with_history(office, id)
+    _ = office.restore([merge("B", "A")])
+    expect office.restore([unmerge("B", "A")]).json_at("rechecked") == "[]"
+    expect with_history(office, id) == told and with_history(office, other) == untouched
+  })
+}
+
+fn with_history(office: Office, id: Int) -> Text {
+  office.proposal(id).body + office.clerk.get("/proposals/{id}/history").body
+}
+
+test "an approval of two unmerges gives each proposal one entry, and lists them oldest first" {
+  with_files(office => {
+    _ = office.enact([merge("B", "A"), merge("C", "A")])
+    older = propose(office.clerk, [close("A")])
+    returned = propose(office.clerk, [move("A", 2)])
+    withdrawn = propose(office.clerk, [move("A", 2)])
+    _ = office.enact([move("A", 3)])
+    expect scenes.withdraw(office.clerk, withdrawn).status() == 200
+    newer = propose(office.clerk, [move("A", 2)])
+
+    expect office.restore([unmerge("C", "A"), unmerge("B", "A")]).json_at("rechecked")
+      == json.encode([older, returned, newer][..].map(id => Rechecked { id, outcome: :returned }))
+    for (id, entries) in [(older, 2), (returned, 3), (newer, 2)] {
+      expect office.proposal(id)
+        .json_at("return_reasons")
+        .ends_with(
+          `{"type":"merge_undone","duplicate":"C","survivor":"A"},`
+            + `{"type":"merge_undone","duplicate":"B","survivor":"A"}]`
+        )
+      expect office.proposal(id).int_at("return_reasons.size") == entries
+      expect office.clerk.get("/proposals/{id}/history").int_at("items.size") == entries
+    }
+
+    expect not with_history(office, withdrawn).contains("merge_undone")
+  })
+}
+
+test "a proposal that's resubmitted as a merge is undone hears of it, whichever is first" {
+  set_time_limit(2m)
+  with_files(office => {
+    _ = office.enact([merge("B", "A")])
+    id = propose(office.clerk, [move("A", 2)])
+    _ = office.enact([move("A", 3)])
+    undoing = propose(office.clerk, [unmerge("B", "A")])
+    statuses = simulate(only: [], () => tasks.map_index(2, at => match at {
+      0 => approve(office.supervisor, undoing).status()
+      else => resubmit(office.clerk, id, [move("A", 2)]).status()
+    }))
+
+    expect statuses == [200, 200]
+    history = office.clerk.get("/proposals/{id}/history")
+    is_waiting = office.proposal(id).text_at("state") == "waiting"
+    expect column(history, "action")[2..]
+      == if is_waiting { [`"returned"`, `"resubmitted"`] } else { [`"resubmitted"`, `"returned"`] }
+    expect history.json_at("items.{if is_waiting { 2 } else { 3 }}.return_reasons")
+      .contains("merge_undone")
+    expect office.proposal(id).int_at("revision") == 2
   })
 }
