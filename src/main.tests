@@ -2,7 +2,7 @@
 import json
 import random { Rng }
 import time { Date }
-import server/scenarios { TestClient }
+import server/scenarios { Reply, TestClient }
 import ./changes { Change, Nomination, Opening }
 import ./model { Cabinet, Cause, Edit, Entry, Folder, Holder, Model }
 import ./records { CloseReason, FileNumber, Nominee, Pensioner, Status }
@@ -193,6 +193,31 @@ fn compare_backlog(office: Office, expected: Model, headcount: Int) {
 
 data Blocker is json.Json { type: Text, by: List<Int> = [] }
 
+data Recheck is json.Json { id: Int, outcome: Text }
+data ReturnReason is json.Json { type: Text, duplicate: Text = "", survivor: Text = "" }
+
+// An approval lists just the proposals that it sent back or told of an undone merge, and each of
+// those then gives every such merge since it was submitted.
+fn compare_returns(office: Office, approval: Reply, before: Model, after: Model) {
+  returned = List.filled_by(after.papers.size, at => at).filter(at => {
+    after.papers[at].stage == :returned
+      and (before.papers[at].stage == :waiting
+        or before.papers[at].partings != after.papers[at].partings)
+  })
+
+  rechecked = json.decode<List<Recheck>>(approval.json_at("rechecked"))
+  expect rechecked.filter(each => each.outcome == "returned").map(each => each.id - 1) == returned
+  for at in returned {
+    reasons = json.decode<List<ReturnReason>>(office.proposal(at + 1).json_at("return_reasons"))
+    expect reasons
+        .filter(each => each.type == "merge_undone")
+        .map(each => "{each.duplicate} {each.survivor}")
+      == after.papers[at].partings.map(
+        ((duplicate, survivor)) => "{number(duplicate)} {number(survivor)}"
+      )
+  }
+}
+
 // The model's people are the officer and the supervisors.
 fn account_of(person: Int) -> Int { person + 2 }
 
@@ -272,10 +297,14 @@ fn compare_a_day(seed: Int, is_undoing: Bool, is_handing_over: Bool = false) {
         status = resubmit(people[who], at + 1, as_changes(edits)).status()
         expect status == status_for(expected.resubmit(at, who, edits), is_theirs_to_do: is_author)
       } else {
-        status = approve(people[who], at + 1, revision).status()
-        expect status
+        before = copy expected
+        reply = approve(people[who], at + 1, revision)
+        expect reply.status()
           == status_for(expected.approve(at, who, revision), is_theirs_to_do: paper.is_for(who))
-        if status == 200 { compare(office, expected) }
+        if reply.status() == 200 {
+          compare(office, expected)
+          compare_returns(office, reply, before, expected)
+        }
       }
 
       if step % 14 == 13 { compare_backlog(office, expected, people.size) }

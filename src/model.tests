@@ -39,6 +39,7 @@ pub data Paper {
   stage: Stage = :waiting,
   revision: Int = 1,
   decider: Int? = none,
+  partings: List<(Int, Int)> = [],  // the undone merges that its author has been told of, in order
 }
 
 pub data Model { cabinet: Cabinet = Map(), papers: List<Paper> = [] }
@@ -315,6 +316,13 @@ pub fn Model.approve(edit self, at: Int, officer: Int, revision: Int) -> Bool {
   @papers[at].decider = officer
   for edit paper in @papers {
     if paper.stage == :waiting { paper.look_again(@cabinet, edits) }
+    for each in edits {
+      if each is :unmerge(duplicate, survivor, _)
+          and paper.is_pending()
+          and paper.edits.flat_map(files_in).has(survivor) {
+        paper.partings.push_unique((duplicate, survivor))
+      }
+    }
   }
 
   true
