@@ -28,7 +28,7 @@
 12. Undoing a merge loses no nominee and adds none: each ends in exactly one of the two files, with the
     same share.
 13. Nothing that was waiting on the survivor when a merge was undone can be approved until its author
-    resubmits it.
+    resubmits it. Whatever names the survivor, waiting or returned, gets `merge_undone` among its reasons.
 14. A handover changes no file, nothing that the proposal would do, and no other proposal.
 15. The history shows every handover, and its earlier entries never change.
 16. Undoing a merge leaves both files open, unless that same proposal ends them. Only the officers know
@@ -81,6 +81,8 @@
 - A proposal is returned, and not redirected, if a merge makes two of its files one.
 - A returned proposal stays returned, even if the value changes back or its file comes back. It can be
   resubmitted, rejected or withdrawn.
+- `rechecked` is in order of id. One approval gives a proposal one `returned` entry, however many merges
+  it undoes. A returned proposal isn't told of an unmerge that an earlier build approved.
 - If someone edits the tables directly, a proposal that relied on the old value is rechecked when an
   officer tries to approve it, and that request gets 409 `out_of_date`.
 - A closure that breaks rule 9 may be waiting in a database that an earlier build wrote. Approving it

@@ -115,6 +115,9 @@ approved on the survivor stay there, even those that were redirected from the du
 village and its nominees, and put them right before the `close`.
 
 Undoing a merge returns every waiting proposal that names the survivor, with the reason `merge_undone`.
+One that's returned already gains that reason after its others, unless it has that very one. It's then
+listed in `rechecked` as `returned`, and its history gets another `returned` entry, with the approval as
+its `cause`. Its state, revision and changes stay.
 
 A handover makes a colleague of any role the `author` of a waiting or returned proposal, and changes
 nothing else in it. Its history gets a `handed_over` entry, with the two accounts in `from` and `to`. It
@@ -196,8 +199,10 @@ What an approval does (src/meaning.stet says what each kind of change means):
 
 What becomes of the other proposals (3, 8, 13):
 - An approval asks for the proposals that wait on each file that it changed, and on the survivor of each
-  merge that it made or undid, and passes them all on to be rechecked. Finding them, and then rechecking
-  and saving every one, is only tested.
+  merge that it made or undid, and for the returned ones on the survivor of each that it undid. It passes
+  them all on to be rechecked. Finding them, and then rechecking and saving every one, is only tested.
+- One that's returned already gains just the `merge_undone` reasons that it lacked for the survivors that
+  it names, after its others. Nothing else in it changes. The rest of this list is about waiting ones.
 - A recheck returns a proposal that names the survivor of a merge that the approval undid.
 - It returns one that closes a file as `opened_in_error`, if that file is merged, has a duplicate that
   the proposal doesn't bring back, or would take one in by that proposal.

@@ -13,8 +13,8 @@ import ./proposals { Denial, Outcome, Proposal }
 pub data Rechecked is Json { id: Int, outcome: Outcome }
 
 // Returns the approved proposal, and what became of each other that was waiting on a file that it
-// changed, merged into or unmerged from. Returns none if it was out of date, which takes an edit
-// behind this service's back.
+// changed, merged into or unmerged from, and each returned one that it gave a new reason. Returns
+// none if it was out of date, which takes an edit behind this service's back.
 pub fn approve(
   edit tx: Tx,
   officer: AccountId,
@@ -35,19 +35,23 @@ pub fn approve(
     file_store.apply.calls.size == if result is none { 0 } else { 1 }
   }
 
-  // It looks for proposals on each file that it changed, and on the survivor of each merge that it
-  // made or undid, and rechecks all it finds against its changes.
+  // It looks for waiting proposals on each file that it changed, and on the survivor of each merge
+  // that it made or undid, and for returned ones on the survivor of each that it undid. It rechecks
+  // all it finds against its changes.
   claim if succeeds and result is some((done, rechecked)) {
-    last proposal_store.waiting_on(_, files) returned ids
+    last proposal_store.waiting_on(_, files) returned waiting
+      and last proposal_store.returned_on(_, parted) returned returned_ids
       and (every slot, reliance in done.plan { reliance.becomes is none or files.has(slot.file) })
       and (every change in done.changes {
         if change is :merge(merge) { files.has(merge.survivor) }
       })
       and (every change in done.changes {
-        if change is :unmerge(unmerge) { files.has(unmerge.survivor) }
+        if change is :unmerge(unmerge) {
+          files.has(unmerge.survivor) and parted.has(unmerge.survivor)
+        }
       })
       and (last recheck_all(_, given, made, _, _) returned outcomes
-        and given == ids
+        and is_permutation(given, waiting + returned_ids)
         and made == done.changes
         and outcomes == rechecked)
   }
@@ -71,7 +75,9 @@ pub fn approve(
   proposal_store.save(edit tx, proposal, approved, Event { action: :approved, actor: officer })
 
   survivors = proposal.changes.filter_map(change => change.survivor())
-  others = proposal_store.waiting_on(edit tx, plans.changed_files(proposal.plan) + survivors)
+  unmerged = proposal.changes.filter_map(change => change.unmerged_from())
+  waiting = proposal_store.waiting_on(edit tx, plans.changed_files(proposal.plan) + survivors)
+  others = (waiting + proposal_store.returned_on(edit tx, unmerged)).sorted()
   (approved, recheck_all(edit tx, others, proposal.changes, officer, cause: id))
 }
 
@@ -84,16 +90,24 @@ fn recheck_all(
   cause: Int?,
 ) -> List<Rechecked> {
   claim before Proposal.recheck(_, _, approved) { approved == made }
+  claim before Proposal.note_unmerges(_, approved) { approved == made }
 
   var rechecked = List<Rechecked>()
 
-  // A batch at a time, so that memory doesn't grow with the number that are waiting.
+  // A batch at a time, so that memory doesn't grow with their number.
   for batch in ids.chunks(25) {
-    waiting = proposal_store.load_all(edit tx, batch)
-    live = file_store.load(edit tx, waiting.flat_map(each => changes.files_of(each.changes)))
-    for before in waiting {
+    pending = proposal_store.load_all(edit tx, batch)
+    live = file_store.load(edit tx, pending.flat_map(each => changes.files_of(each.changes)))
+    for before in pending {
       var after = copy before
-      outcome = after.recheck(live, made)
+      outcome: Outcome = if before.state == :waiting {
+        after.recheck(live, made)
+      } else if after.note_unmerges(made) {
+        :returned
+      } else {
+        continue
+      }
+
       rechecked.push(Rechecked { id: before.id, outcome })
       action: Action = match outcome {
         :still_applies => continue

@@ -136,6 +136,11 @@ pub fn Change.survivor(self) -> FileNumber? {
   }
 }
 
+// The file that this change takes another back out of.
+pub fn Change.unmerged_from(self) -> FileNumber? {
+  if self is :unmerge(unmerge) { unmerge.survivor } else { none }
+}
+
 // The file that this change closes, or merges into another.
 fn Change.ended(self) -> FileNumber? {
   match self {

@@ -107,6 +107,16 @@ pub fn waiting_on(edit tx: Tx, files: [FileNumber]) -> List<Int> {
     """)
 }
 
+// The ids of the returned proposals that name any of these files, oldest first.
+pub fn returned_on(edit tx: Tx, files: [FileNumber]) -> List<Int> {
+  if files.is_empty() { return [] }
+  tx.all<Int>("""
+    select id from proposal
+    where state = 'returned' and id in (select proposal_id from reliance where file_number = any({files}))
+    order by id
+    """)
+}
+
 // Whether a proposal of just these changes is waiting.
 pub fn is_waiting(edit tx: Tx, list: [Change]) -> Bool {
   tx.one<Int>("""

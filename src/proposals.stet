@@ -204,6 +204,28 @@ pub fn Proposal.recheck(edit self, live: Records, approved: [Change]) -> Outcome
   }
 }
 
+// A returned proposal may have followed a merge that `approved` undoes, so its author has to hear
+// of that before resubmitting it. Returns whether it gained a reason.
+pub fn Proposal.note_unmerges(edit self, approved: [Change]) -> Bool {
+  require @state == :returned
+
+  claim identical(self, Proposal { ..old self, return_reasons: @return_reasons })
+  claim every reason: Reason {
+    @return_reasons.has(reason)
+      == ((old @return_reasons).has(reason) or recheck.is_undone_merge(reason, @changes, approved))
+  }
+
+  // The new reasons come last, and none is one that it had.
+  spec had = old @return_reasons
+  claim @return_reasons.size >= had.size and @return_reasons[..had.size] == had
+  claim every reason in @return_reasons[had.size..] { not had.has(reason) }
+  claim result == (@return_reasons != had)
+
+  news = recheck.undone_merges(@changes, approved).filter(reason => not @return_reasons.has(reason))
+  @return_reasons.extend(news)
+  not news.is_empty()
+}
+
 pub fn State.is_pending(self) -> Bool { self is :waiting | :returned }
 
 // A returned proposal can be rejected too, or one whose author has left would stay for good.

@@ -103,6 +103,17 @@ pub spec fn names_unmerged_survivor(list: [Change], approved: [Change]) -> Bool 
   }
 }
 
+// Whether the reason gives a merge that `approved` undoes, and whose survivor the changes name.
+pub spec fn is_undone_merge(reason: Reason, list: [Change], approved: [Change]) -> Bool {
+  reason is :merge_undone(merge)
+    and meaning.names(list, merge.survivor)
+    and any change in approved {
+      change is :unmerge(unmerge)
+        and unmerge.duplicate == merge.duplicate
+        and unmerge.survivor == merge.survivor
+    }
+}
+
 // `live` has to have every file that the changes name, and any that a merge joined to those.
 // `approved` is the changes that have just been made to it.
 pub fn verdict(list: [Change], plan: Plan, live: Records, approved: [Change]) -> Verdict {
@@ -256,8 +267,11 @@ fn merges_of(file: FileNumber, list: [Change], live: Records) -> List<Merge> {
   found
 }
 
-fn undone_merges(list: [Change], approved: [Change]) -> List<Reason> {
+pub fn undone_merges(list: [Change], approved: [Change]) -> List<Reason> {
   claim result.is_empty() == not names_unmerged_survivor(list, approved)
+  claim every reason: Reason {
+    result.has(reason) == is_undone_merge(reason, list, approved)
+  }
 
   var found = List<Reason>()
   for change in approved {
