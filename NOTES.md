@@ -105,4 +105,5 @@
   25 are waiting on it. One whose only change closes it as `deceased` is exempt, unless another such
   is waiting on it. The same goes for resubmitting.
 - Redirects may take a file past that limit. A few thousand of the largest proposals on one file would
-  take its merge past the 30 s that a request has.
+  take its merge past the 30 s that a request has. Nothing limits how many are returned, and a few
+  thousand of the largest of those would do the same to an unmerge, until some are rejected or withdrawn.

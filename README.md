@@ -245,4 +245,4 @@ They draw ways to type a name, and start the server on rows that only an earlier
 crash it and its connections during an approval and a handover, race an approval with other requests,
 and race two real copies.
 They also run an approval that redirects 240 of the largest proposals, in about 6 s, and one of ten
-unmerges that returns as many.
+unmerges that returns as many, and another that adds a reason to each of those.

@@ -6,7 +6,7 @@ import sys
 
 sys.dont_write_bytecode = True
 sys.path.insert(0, os.path.join(os.path.dirname(os.path.abspath(__file__)), "support"))
-from office import Office, call, every, merge, ok, server, unmerge
+from office import Office, call, every, merge, ok, open_file, server, unmerge
 from largest_files import LONGEST, full_files, merges, timed
 
 with server():
@@ -29,6 +29,14 @@ with server():
     rechecked = timed("the unmerges", lambda: ok(office.supervisor, "POST", path, {"revision": 1}))["rechecked"]
     assert collections.Counter(each["outcome"] for each in rechecked) == {"returned": 240}
     assert [len(ok(office.clerk, "GET", f"/files/{file}")["nominees"]) for file in files] == [20, 0] * 10
+
+    # Each survivor takes in another duplicate. Undoing those tells all 240 again, now that they're returned.
+    late = [f"W{n}" for n in range(10)]
+    office.enact([open_file(file) for file in late])
+    office.enact([merge(*pair) for pair in zip(late, files[1::2])])
+    path = f"/proposals/{office.propose([unmerge(*pair, []) for pair in zip(late, files[1::2])])}/approve"
+    told = timed("telling the returned", lambda: ok(office.supervisor, "POST", path, {"revision": 1}))["rechecked"]
+    assert told == rechecked
 
     # Only the size of a body limits how many id numbers are listed.
     office.enact([merge(files[0], files[1])])

@@ -14,9 +14,12 @@ def timed(what, work):
 
 
 def full_files(office, prefix, count):
+    """Each two files' nominees have names that end in another invisible character. So a merge of any
+    other two has to compare them by how they look."""
     files = [f"{prefix}{n}".ljust(32, "-") for n in range(count)]
     office.enact([open_file(file, LONGEST) for file in files])
-    office.enact([nominate(file, f"{n:032}", 5, LONGEST) for file in files for n in range(20)])
+    names = [LONGEST[1:] + chr(0xE0041 + at // 2) for at in range(count)]
+    office.enact([nominate(file, f"{n:032}", 5, name) for file, name in zip(files, names) for n in range(20)])
     return files
 
 
