@@ -14,6 +14,9 @@ or later, in UTF8), `ADMIN_TOKEN` (16 bytes or more), and optionally `HOST`, `PO
 A build from before `reopen` and `unmerge` can't read a proposal that has one, and answers 500, so
 replace every copy before anyone proposes either. The same goes for handovers: a build from before them
 answers 500 for such a proposal's history, for its resubmission, and if its writer tries to approve it.
+A build from before `names_differ` still accepts such a merge, and an `unmerge` from a closed survivor,
+and tells no returned proposal of an unmerge. It answers 500 for approving a proposal that closes a file
+again, or for an earlier writer's approval. So don't leave one running beside this build.
 
 With the server running, and `ADMIN_TOKEN` set in your shell:
 
@@ -241,8 +244,8 @@ the checks on purpose, as by `truncate` or by deleting a proposal and making it 
 
 The tests compare the server with a plain model on random days of proposing, approving, rejecting,
 withdrawing, resubmitting and handing over, backlog, busy files and undone closures and merges included.
-They draw ways to type a name, and start the server on rows that only an earlier build would write. They
-crash it and its connections during an approval and a handover, race an approval with other requests,
-and race two real copies.
-They also run an approval that redirects 240 of the largest proposals, in about 6 s, and one of ten
-unmerges that returns as many, and another that adds a reason to each of those.
+They pass one proposal from hand to hand, draw ways to type a name, and start the server on rows that
+only an earlier build would write. They crash it and its connections during an approval and a handover,
+race an approval with other requests, and race two real copies. They also run an approval that redirects
+240 of the largest proposals, in about 6 s, and one of ten unmerges that returns as many, and another
+that adds a reason to each of those.

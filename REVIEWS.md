@@ -1,4 +1,5 @@
 # Reviews
+Items 1, 2, 8, 9 and 10 below have since been settled, and README.md has their rules.
 
 ## 2027-01-09, at fe7e2a3
 **No bug was found.** All of this was tried on the built program, with Postgres.
