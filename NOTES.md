@@ -96,6 +96,7 @@
   can still be rejected or withdrawn.
 - A write that breaks one of the database's rules is rolled back, and gets 500. The log names the
   rule, though it may give the status as 400.
+- A write that conflicts with others is tried up to 100 times within its 30 s, and then gets 503.
 - The backlog has the waiting and the returned proposals, oldest first. Each counts in every village
   that one of its files is now in, and every village that it would put one in.
 - Everyone in the office sees every file and proposal. An account's role never changes, and revoking

@@ -72,6 +72,10 @@ pub fn main() {
   var opened = db.open_from_settings(db.all_serializable())
   opened.migrate<database.Migrations>()
 
+  // While the tables are small, almost any two writes conflict, and in a busy moment one can lose
+  // more than the usual 10 to 16 times. A request's time limit still ends its tries.
+  opened.max_attempts = 100
+
   // Up to four cores serve requests. They share what's created above, and the database's
   // connections.
   cores.each(config.core_count(port), _ => {
