@@ -1,10 +1,5 @@
 # Notes
 
-## Open questions about the spec
-- **Should `reopen L, close L, unmerge D from L` be accepted?** An earlier change does reopen the
-  survivor, but it's closed again by the time of the `unmerge`. For now that gets `file_closed`, since
-  changes are made in order, and putting the `close` last does the same job.
-
 ## Rules that must always hold
 1. Nobody approves their own proposal. It's its author's, and for good it's its writers', who are whoever
    proposed it or ever resubmitted it. A handover changes the author, and not the writers.
@@ -43,6 +38,8 @@
   that were closed as `opened_in_error` after a merge, before rule 9, but this lists them: `select
   number from pension_file where close_reason = 'opened_in_error' and number in (select merged_into
   from pension_file)`.
+- A survivor has to be open at the moment that a merge is undone, since changes are made in order. So
+  `reopen L, close L, unmerge D from L` gets `file_closed`, and the `close` has to come last.
 - Where `status_reversed` fits, a `close` or a `merge` gets it before its other refusals, and a `reopen`
   or an `unmerge` gets it only if none of its own fits.
 - A proposal that reopens a file and closes it as it was is accepted, even if it changes no value.
