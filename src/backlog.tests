@@ -144,3 +144,30 @@ test "only supervisors see the backlog" {
     expect office.supervisor.get("/backlog/9").status() == 404
   })
 }
+
+test "a waiting proposal whose author has left only needs its second officer" {
+  with_office(office => {
+    _ = office.enact([open("L")])
+    id = propose(office.clerk, [move("L", 2)])
+    _ = admin().delete("/accounts/1/token")
+    expect blockers(office, 0) == `[{"type":"second_officer"}]`
+    expect approve(office.officer, id).status() == 200
+  })
+}
+
+test "an item's approver comes first, and then contests, merges and unmerges" {
+  with_office(office => {
+    _ = office.enact([open("D"), open("L"), open("K")])
+    _ = office.enact([merge("D", "L")])
+    _ = propose(office.clerk, [unmerge("D", "L"), close("L", :opened_in_error)])
+    for change in [move("L", 2), merge("K", "L"), unmerge("D", "L")] {
+      _ = propose(office.clerk, [change])
+    }
+
+    expect blockers(office, 0)
+      == `[{"type":"supervisor"},{"type":"contested","file":"D","field":"status","by":[6]},`
+        + `{"type":"contested","file":"L","field":"village","by":[4]},`
+        + `{"type":"merge_waiting","file":"L","by":[5]},`
+        + `{"type":"unmerge_waiting","file":"L","by":[6]}]`
+  })
+}

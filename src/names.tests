@@ -68,3 +68,11 @@ test "a name with nothing to see is refused just as a blank one is, and no other
     }
   })
 }
+
+test "a name that ends in a direction mark gets 400, which says where it is" {
+  with_office(office => {
+    body = json.object().put("changes", [open("A", name: "?")]).finish()
+    refused = office.clerk.post("/proposals", body.replace("?", "Asha\u{200f}"))
+    expect refused.status() == 400 and refused.text_at("field") == "changes[0].pensioner.name"
+  })
+}

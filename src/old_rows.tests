@@ -160,6 +160,23 @@ test "that merge doesn't follow its survivor into another merge, or hold that up
   })
 }
 
+test "an old error closure is refused as a whole, even if one of its merges has two names" {
+  two_names: Sql = """
+    do $$ begin
+    insert into nominee values ('C', '123', 'Meena', 'daughter', 50), ('D', '123', 'Ravi', 'son', 50);
+    update proposal set revision = 2 where id = 2;
+    update reliance set was = live_value(file_number, field) where proposal_id = 2;
+    end $$
+    """
+  with_old_office([files, late_closures, two_names], office => {
+    for (id, revision) in [(1, 1), (2, 2)] {
+      expect approve(office.officer, id, revision).body
+        == `{"error":"it closes a file that has taken in a duplicate as opened in error",`
+          + `"code":"file_has_duplicates"}`
+    }
+  })
+}
+
 test "villages that look alike stay usable, and their names are taken" {
   with_old_office(
     [files, "insert into village (name) values ('amlapur'), ('BELGAON ')"],

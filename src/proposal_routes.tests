@@ -289,3 +289,14 @@ test "a merge takes one name that's typed two ways for one nominee, whatever the
     expect office.file("L").body == before
   })
 }
+
+test "a redirected proposal is found under the survivor, and no longer under the duplicate" {
+  with_office(office => {
+    _ = office.enact([open("D"), open("L")])
+    moving = propose(office.clerk, [move("D", 2)])
+    merging = office.enact([merge("D", "L")]).int_at("id")
+    expect scenes.column(office.clerk.get("/proposals?file=L"), "id")
+      == ["1", "{moving}", "{merging}"]
+    expect scenes.column(office.clerk.get("/proposals?file=D"), "id") == ["1", "{merging}"]
+  })
+}

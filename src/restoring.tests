@@ -407,3 +407,45 @@ test "a proposal that's resubmitted as a merge is undone hears of it, whichever 
     expect office.proposal(id).int_at("revision") == 2
   })
 }
+
+test "closing a file again for another reason returns a reopening of it" {
+  with_files(office => {
+    _ = office.enact([close("A", :deceased)])
+    id = propose(office.clerk, [reopen("A")])
+    _ = office.restore([reopen("A"), close("A", :ineligible)])
+    expect standing(office.proposal(id)) == (200, "returned", 1)
+    expect office.proposal(id).json_at("return_reasons")
+      == `[{"type":"value_changed","file":"A","field":"status",`
+        + `"was":{"status":{"closed":"deceased"}},"now":{"status":{"closed":"ineligible"}}}]`
+  })
+}
+
+test "a closed file can take in a duplicate and be closed again, which returns what waited on that" {
+  with_files(office => {
+    _ = office.enact([nominate("D", "SON", 50), close("A")])
+    id = propose(office.clerk, [move("D", 2)])
+    _ = office.restore([reopen("A"), merge("D", "A"), close("A")])
+    expect office.file("A").text_at("status.closed") == "deceased"
+    expect office.file("A").json_at("nominees") == json.encode([nominee("SON", 50)])
+    expect office.file("D").text_at("status.merged_into") == "A"
+    expect office.file("D").json_at("nominees") == "[]"
+
+    expect standing(office.proposal(id)) == (200, "returned", 1)
+    expect office.proposal(id).json_at("return_reasons")
+      == `[{"type":"value_changed","file":"D","merged_into":"A","field":"status",`
+        + `"was":{"status":"open"},"now":{"status":{"closed":"deceased"}}}]`
+  })
+}
+
+test "an officer is told that it takes a supervisor before hearing of any conflict" {
+  with_files(office => {
+    _ = office.enact([close("A")])
+    id = propose(office.clerk, [reopen("A")])
+    expect scenes.withdraw(office.clerk, id).status() == 200
+
+    refused = approve(office.officer, id, revision: 9)
+    expect refused.status() == 403 and refused.text_at("code") == "needs_supervisor"
+    late = approve(office.supervisor, id, revision: 9)
+    expect late.status() == 409 and late.text_at("code") == "not_waiting"
+  })
+}
