@@ -155,15 +155,17 @@ pub fn verdict(list: [Change], plan: Plan, live: Records, approved: [Change]) ->
   }
 
   // Its grounds are about the very files that it names, so it doesn't follow them into a merge.
-  if changes.restores_a_file(list) { return :returned(own_differences(plan, live) + doubts) }
+  if changes.restores_a_file(list) {
+    return :returned(differences(plan, live, :own_file) + doubts)
+  }
 
-  reasons = differences(plan, live) + doubts + joined_files(list, live)
+  reasons = differences(plan, live, :survivor) + doubts + joined_files(list, live)
   if not reasons.is_empty() { return :returned(reasons) }
 
   followed = list.map(change => change.renamed(file => survivor_of(file, live)))
   new_plan = changes.plan_for(followed, live) catch refusal {
     // Only its author can mend it, and it mustn't hold up the merge.
-    if refusal.was_once_allowed(followed) { return :returned(own_differences(plan, live)) }
+    if refusal.was_once_allowed(followed) { return :returned(differences(plan, live, :own_file)) }
     panic("the same changes can be made to as many files with the same values")
   }
 
@@ -191,18 +193,23 @@ fn kept_duplicates(file: FileNumber, list: [Change], live: Records) -> List<File
   })
 }
 
-fn differences(plan: Plan, live: Records) -> List<Reason> {
+// Where to look for what has become of a merged file's value.
+type Source = own_file | survivor
+
+// The values that the plan relied on, and that have changed.
+fn differences(plan: Plan, live: Records, source: Source) -> List<Reason> {
   claim result.is_empty()
-    == every slot, reliance in plan { surviving_value(live, slot) == reliance.was }
+    == every slot, reliance in plan { value_in(source, live, slot) == reliance.was }
 
   var found = List<Reason>()
   for slot, reliance in plan {
     Slot { file, field } = slot
-    now: Value? = copy live.get(Slot { file: survivor_of(file, live), field })
+    survivor = if source == :survivor { merged_into(file, live) } else { none }
+    now: Value? = copy live.get(Slot { file: survivor else file, field })
     if now != reliance.was {
       found.push(:value_changed(Difference {
         file,
-        merged_into: merged_into(file, live),
+        merged_into: survivor,
         field,
         was: reliance.was,
         now,
@@ -213,26 +220,11 @@ fn differences(plan: Plan, live: Records) -> List<Reason> {
   found
 }
 
-// The values that have changed in the files themselves, whatever their survivors have.
-fn own_differences(plan: Plan, live: Records) -> List<Reason> {
-  claim result.is_empty() == plans.holds(plan, live)
-
-  var found = List<Reason>()
-  for slot, reliance in plan {
-    Slot { file, field } = slot
-    now: Value? = copy live.get(slot)
-    if now != reliance.was {
-      found.push(:value_changed(Difference {
-        file,
-        merged_into: none,
-        field,
-        was: reliance.was,
-        now,
-      }))
-    }
+spec fn value_in(source: Source, live: Records, slot: Slot) -> Value? {
+  match source {
+    :own_file => live.get(slot)
+    :survivor => surviving_value(live, slot)
   }
-
-  found
 }
 
 // Every other reason to close a file is about the person, and so it's true of both files.
