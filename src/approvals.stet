@@ -3,9 +3,10 @@
 import json { Json }
 import server/db { Tx }
 import ./access { AccountId, Role }
-import ./changes { Change, Refusal }
+import ./changes { Change }
 import ./file_store
 import ./history { Action, Event }
+import ./obsolete { Obsolete }
 import ./plans
 import ./proposal_store
 import ./proposals { Denial, Outcome, Proposal }
@@ -61,7 +62,7 @@ pub fn approve(
   outcome = proposal.approval(officer, role, revision, live) catch e {
     match e {
       Denial(denial) => fail denial.error()
-      Refusal(refusal) => fail refusal.error()
+      Obsolete(why) => fail why.error()
     }
   }
 

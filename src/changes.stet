@@ -73,11 +73,6 @@ pub fn about_change(index: Int, take e: error.Error) -> error.Error {
   error.with_field(e, "changes[{index}]")
 }
 
-// Whether an earlier build accepted what this refuses, so that such a proposal may be waiting.
-pub fn Refusal.was_once_allowed(self, changes: [Change]) -> Bool {
-  @problem == :names_differ or (@problem == :file_closed and changes[@index] is :unmerge(_))
-}
-
 fn Change.files(self) -> List<FileNumber> {
   match self {
     :open(opening) => [opening.file]

@@ -124,6 +124,10 @@ pub spec fn brings_any_back(list: [Change]) -> Bool {
   any change in list { change is :reopen(_) | :unmerge(_) }
 }
 
+pub spec fn merges_into(list: [Change], file: FileNumber) -> Bool {
+  any change in list { change is :merge(merge) and merge.survivor == file }
+}
+
 // Whether the file has a duplicate that the changes don't bring back.
 pub spec fn keeps_a_duplicate(
   files: SpecMap<Slot, Value>,

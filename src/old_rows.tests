@@ -1,4 +1,4 @@
-// The server on rows that an earlier build accepted, and this one wouldn't.
+// The server on rows that only an earlier build would write, such as obsolete proposals.
 import json
 import keys
 import sql

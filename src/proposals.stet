@@ -5,6 +5,7 @@ import sql { Row }
 import ./access { AccountId, Role }
 import ./changes { Change }
 import ./meaning
+import ./obsolete
 import ./plans { Plan }
 import ./recheck { Reason }
 import ./records { FileNumber, Records, Slot }
@@ -25,18 +26,17 @@ pub data Proposal {
   decided_by: AccountId? = none,
 }
 
-pub table Denial      | status: u16 | message: Literal {
-  own_proposal        | 403         | "another officer has to decide your own proposal"
-  needs_supervisor    | 403         | "only a supervisor can approve bringing a file back"
-  not_author          | 403         | "only its author can do that"
-  finished            | 409         | "the proposal has been approved, rejected or withdrawn"
-  not_returned        | 409         | "only a returned proposal can be resubmitted"
-  not_waiting         | 409         | "the proposal isn't waiting for approval"
-  stale_revision      | 409         | "the proposal has changed since that revision, so read it again"
-  no_such_account     | 409         | "there's no such account"
-  account_revoked     | 409         | "that account's token has been revoked"
-  already_author      | 409         | "that account is already the proposal's author"
-  file_has_duplicates | 409         | "it closes a file that has taken in a duplicate as opened in error"
+pub table Denial   | status: u16 | message: Literal {
+  own_proposal     | 403         | "another officer has to decide your own proposal"
+  needs_supervisor | 403         | "only a supervisor can approve bringing a file back"
+  not_author       | 403         | "only its author can do that"
+  finished         | 409         | "the proposal has been approved, rejected or withdrawn"
+  not_returned     | 409         | "only a returned proposal can be resubmitted"
+  not_waiting      | 409         | "the proposal isn't waiting for approval"
+  stale_revision   | 409         | "the proposal has changed since that revision, so read it again"
+  no_such_account  | 409         | "there's no such account"
+  account_revoked  | 409         | "that account's token has been revoked"
+  already_author   | 409         | "that account is already the proposal's author"
 }
 
 pub fn Denial.error(self) -> error.Error { error.new(@status, "{@message}", code: "{self}") }
@@ -84,7 +84,8 @@ pub type Approval {
     }
   }
 
-// Returns none if a value that the proposal relied on has changed.
+// Returns none if a value that the proposal relied on has changed. Fails with a Denial, or if the
+// proposal is obsolete.
 pub fn Proposal.approval(
   self,
   officer: AccountId,
@@ -115,18 +116,19 @@ pub fn Proposal.approval(
   if revision_read != @revision { fail Denial.stale_revision }
   after = try plans.applied(@plan, live)
 
-  // An earlier build let such a closure wait.
-  if not recheck.error_closures(@changes, live).is_empty() { fail Denial.file_has_duplicates }
-
-  // The officer read the changes, and the plan is stored apart from them. These can only panic if
-  // one was altered without the other (see rules.a_plan_that_holds_is_current).
-  fresh = changes.plan_for(@changes, live) catch refusal {
-    if refusal.was_once_allowed(@changes) { fail refusal }
-    panic("a plan that holds can be made again")
+  // The officer read the changes, and the plan is stored apart from them. This can only panic if
+  // one was altered without the other.
+  if obsolete.plan_again(@changes, live) != @plan {
+    panic("a proposal's plan is the plan for its changes")
   }
 
-  if fresh != @plan { panic("a proposal's plan is the plan for its changes") }
+  // So what the rules say of the changes' result is true of `after`.
+  prove every file: FileNumber {
+    meaning.status_in(SpecMap.of(after), file)
+      == meaning.status_in(meaning.after_all(SpecMap.of(live), @changes), file)
+  }
 
+  proof rules.allowed_changes_have_no_stale_error(live, @changes)
   proof rules.ended_files_stay_as_they_are(SpecMap.of(live), @changes)
   proof rules.nobody_is_stranded(SpecMap.of(live), @changes)
   proof rules.unmerged_files_end_open(SpecMap.of(live), @changes)

@@ -2,6 +2,7 @@
 import json { Json }
 import ./changes { Change, Closure, Merge, Move, Nomination, Opening, Removal, Reopening, Unmerge }
 import ./meaning
+import ./obsolete
 import ./plans { Plan }
 import ./records { Field, FileNumber, Records, Slot, Value }
 
@@ -79,20 +80,18 @@ spec fn has_joined_files(list: [Change], live: Records) -> Bool {
   }
 }
 
-// Whether a merge joins this file to another. That may be one of the proposal's own changes, if an
-// earlier build accepted it. A merge that the proposal undoes doesn't count.
+// Whether a merge has joined this file to another. One that the changes undo doesn't count.
 spec fn is_joined(file: FileNumber, list: [Change], live: Records) -> Bool {
   live.get(Slot { file, field: :status }) is some(:status(:merged_into(_)))
     or meaning.keeps_a_duplicate(SpecMap.of(live), list, file)
-    or any change in list { change is :merge(merge) and merge.survivor == file }
 }
 
-// Whether the changes say that such a file was opened in error.
+// Whether the changes close as opened in error such a file, or one that they merge another into.
 pub spec fn has_stale_error(list: [Change], live: Records) -> Bool {
   any change in list {
     change is :close(closure)
       and closure.reason == :opened_in_error
-      and is_joined(closure.file, list, live)
+      and (is_joined(closure.file, list, live) or meaning.merges_into(list, closure.file))
   }
 }
 
@@ -149,6 +148,7 @@ pub fn verdict(list: [Change], plan: Plan, live: Records, approved: [Change]) ->
 
   claim if result is :returned(reasons) { not reasons.is_empty() }
 
+  // These return it whatever its values. The first includes an obsolete error closure.
   doubts = error_closures(list, live) + undone_merges(list, approved)
   if doubts.is_empty() and plan.all((slot, reliance) => live.get(slot) == reliance.was) {
     return :still_applies
@@ -162,11 +162,10 @@ pub fn verdict(list: [Change], plan: Plan, live: Records, approved: [Change]) ->
   reasons = differences(plan, live, :survivor) + doubts + joined_files(list, live)
   if not reasons.is_empty() { return :returned(reasons) }
 
+  // It follows the merge unless it's obsolete.
   followed = list.map(change => change.renamed(file => survivor_of(file, live)))
-  new_plan = changes.plan_for(followed, live) catch refusal {
-    // Only its author can mend it, and it mustn't hold up the merge.
-    if refusal.was_once_allowed(followed) { return :returned(differences(plan, live, :own_file)) }
-    panic("the same changes can be made to as many files with the same values")
+  new_plan = obsolete.plan_again(followed, live) catch _ {
+    return :returned(differences(plan, live, :own_file))
   }
 
   :redirected(Redirection { changes: followed, plan: new_plan })
@@ -235,13 +234,15 @@ pub fn error_closures(list: [Change], live: Records) -> List<Reason> {
   for change in list {
     :close(closure) = change else continue
     if closure.reason != :opened_in_error { continue }
-    for merge in merges_of(closure.file, list, live) { found.push(:error_closure_merged(merge)) }
+    for merge in merges_of(closure.file, list, live) + obsolete.own_merges(list, closure.file) {
+      found.push(:error_closure_merged(merge))
+    }
   }
 
   found
 }
 
-// The merges that join this file to another, in the records or among the changes.
+// The merges that have joined this file to another, apart from those that the changes undo.
 fn merges_of(file: FileNumber, list: [Change], live: Records) -> List<Merge> {
   claim result.is_empty() == not is_joined(file, list, live)
 
@@ -250,10 +251,6 @@ fn merges_of(file: FileNumber, list: [Change], live: Records) -> List<Merge> {
 
   for duplicate in kept_duplicates(file, list, live) {
     found.push(Merge { duplicate, survivor: file })
-  }
-
-  for change in list {
-    if change is :merge(merge) and merge.survivor == file { found.push(merge) }
   }
 
   found

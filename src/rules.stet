@@ -4,7 +4,7 @@ part proofs/rules
 import ./changes { Change, Unmerge, is_plan_for }
 import ./meaning {
   after_all, after_one, allows, allows_all, any_brings_back, any_relies_on, has_duplicates,
-  has_ended, is_stranded, keeps_a_duplicate, nominees_in, relies_on, status_in,
+  has_ended, is_stranded, keeps_a_duplicate, merges_into, nominees_in, relies_on, status_in,
 }
 import ./names
 import ./plans { Plan }
@@ -125,6 +125,16 @@ pub proof fn ended_files_stay_as_they_are(files: SpecMap<Slot, Value>, list: [Ch
   }
 
   if not list.is_empty() { ended_files_stay_as_they_are(files, list[..list.size - 1]) }
+}
+
+// The files never allow an error closure that a recheck would return, so none is ever approved.
+pub proof fn allowed_changes_have_no_stale_error(live: Records, list: [Change]) {
+  require allows_all(SpecMap.of(live), list)
+
+  claim not recheck.has_stale_error(list, live)
+
+  closing_ends_a_file(SpecMap.of(live), list)
+  error_closures_have_no_duplicates(SpecMap.of(live), list)
 }
 
 // Rule 8 makes no exception to rule 4: a merge into a file relies on it, and so is never unrelated

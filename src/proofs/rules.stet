@@ -130,10 +130,6 @@ proof fn closing_ends_a_file(files: SpecMap<Slot, Value>, list: [Change]) {
   if not list.is_empty() { closing_ends_a_file(files, list[..list.size - 1]) }
 }
 
-spec fn merges_into(list: [Change], file: FileNumber) -> Bool {
-  any change in list { change is :merge(merge) and merge.survivor == file }
-}
-
 spec fn merges(list: [Change], duplicate: FileNumber, survivor: FileNumber) -> Bool {
   any change in list {
     change is :merge(merge) and merge.duplicate == duplicate and merge.survivor == survivor
