@@ -37,8 +37,8 @@ pub fn approve(
   }
 
   // It looks for waiting proposals on each file that it changed, and on the survivor of each merge
-  // that it made or undid, and for returned ones on the survivor of each that it undid. It rechecks
-  // all it finds against its changes.
+  // that it made or undid, and for returned ones on the survivor of each that it undid. It passes
+  // on all that it finds, with its changes.
   claim if succeeds and result is some((done, rechecked)) {
     last proposal_store.waiting_on(_, files) returned waiting
       and last proposal_store.returned_on(_, parted) returned returned_ids
@@ -51,7 +51,7 @@ pub fn approve(
           files.has(unmerge.survivor) and parted.has(unmerge.survivor)
         }
       })
-      and (last recheck_all(_, given, made, _, _) returned outcomes
+      and (last recheck_and_tell(_, given, made, _, _) returned outcomes
         and is_permutation(given, waiting + returned_ids)
         and made == done.changes
         and outcomes == rechecked)
@@ -67,7 +67,7 @@ pub fn approve(
   }
 
   approval = outcome else {
-    _ = recheck_all(edit tx, [id], [], officer, cause: none)
+    _ = recheck_and_tell(edit tx, [id], [], officer, cause: none)
     return none
   }
 
@@ -79,11 +79,13 @@ pub fn approve(
   unmerged = proposal.changes.filter_map(change => change.unmerged_from())
   waiting = proposal_store.waiting_on(edit tx, plans.changed_files(proposal.plan) + survivors)
   others = (waiting + proposal_store.returned_on(edit tx, unmerged)).sorted()
-  (approved, recheck_all(edit tx, others, proposal.changes, officer, cause: id))
+  (approved, recheck_and_tell(edit tx, others, proposal.changes, officer, cause: id))
 }
 
-// `cause` is the proposal that has just been approved, and `made` is its changes.
-fn recheck_all(
+// Rechecks each of these proposals that's waiting, and tells each returned one of the merges that
+// were undone. `cause` is the proposal that has just been approved, and `made` is its changes. The
+// result leaves out a returned one that had nothing new to hear.
+fn recheck_and_tell(
   edit tx: Tx,
   ids: [Int],
   made: [Change],
