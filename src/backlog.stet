@@ -44,9 +44,8 @@ type Blocker =
   | supervisor         // These take the place of those two, if it brings a file back.
   | no_supervisor
   | contested(Contest)
-  // The item closes the file as opened in error, and they'd merge into it.
-  | merge_waiting(Mergers)
-  | unmerge_waiting(Mergers)  // The item names the file, and they'd undo a merge into it.
+  | merge_waiting(Rivals)    // The item closes the file as an error, and they'd merge into it.
+  | unmerge_waiting(Rivals)  // The item names the file, and they'd undo a merge into it.
   | returned(Return)
   | author_has_left  // Nobody can resubmit it, so it has to be handed over or rejected.
 
@@ -54,11 +53,10 @@ Blocker is Json { tag = :member("type") }
 
 // Approving any of these waiting proposals first would change a value that the item relies on, and
 // so return it or redirect it.
-data Contest is Row { file: FileNumber, field: Field, by: List<Int> }
+data Contest { file: FileNumber, field: Field, by: List<Int> }
 
-// These waiting proposals would make or undo a merge into this file, and approving any of them
-// first would return the item.
-data Mergers is Row { file: FileNumber, by: List<Int> }
+// Approving any of these waiting proposals first would return the item.
+data Rivals { file: FileNumber, by: List<Int> }
 
 data Return { reasons: List<Reason> }
 
@@ -94,39 +92,27 @@ fn show_village(_: Supervisor, edit tx: Tx, village: Int, paging: owned.Wanted<5
     where proposal.id in (select proposal_id from backlog where village_id = {village})
     """
   page = tx.page<ItemRow>(rows, "id", paging.page())
-  ids = page.items.map(row => row.summary.id)
-  contests = contests_of(edit tx, ids)
-  (mergers, unmergers) = (mergers_of(edit tx, ids), unmergers_of(edit tx, ids))
+  waiting =
+    page.items.filter_map(row => if row.summary.state == :waiting { row.summary.id } else { none })
+  rivalries = rivalries_of(edit tx, waiting)
   items = page.items.map(row => {
     Item {
       proposal: row.summary,
-      blocked_by: blockers_of(
-        row,
-        contests.get(row.summary.id) else [],
-        mergers.get(row.summary.id) else [],
-        unmergers.get(row.summary.id) else [],
-      ),
+      blocked_by: blockers_of(row, rivalries.get(row.summary.id) else []),
     }
   })
 
   Page { items, next: page.next }
 }
 
-fn blockers_of(
-  row: ItemRow,
-  contests: [Contest],
-  mergers: [Mergers],
-  unmergers: [Mergers],
-) -> List<Blocker> {
+fn blockers_of(row: ItemRow, rivalries: [Blocker]) -> List<Blocker> {
   var blockers = List<Blocker>()
   if row.summary.state == :returned {
     blockers.push(:returned(Return { reasons: row.return_reasons.value }))
     if not row.is_author_active { blockers.push(:author_has_left) }
   } else {
     blockers.push(approver_for(row))
-    for contest in contests { blockers.push(:contested(contest)) }
-    for each in mergers { blockers.push(:merge_waiting(each)) }
-    for each in unmergers { blockers.push(:unmerge_waiting(each)) }
+    blockers.extend(rivalries)
   }
 
   blockers
@@ -140,76 +126,95 @@ fn approver_for(row: ItemRow) -> Blocker {
   }
 }
 
-data Relied is Row { proposal_id: Int, file: FileNumber, field: Field }
+// What one waiting proposal may do that upsets another, in the order that an item lists them. It
+// may change a value, merge into a file, or undo such a merge. Those two count against the status
+// of the survivor.
+type Act = change | merge | unmerge
+Act is Row
 
-// Returns the contested values of each of these proposals that has any.
-fn contests_of(edit tx: Tx, ids: [Int]) -> Map<Int, List<Contest>> {
-  relied = tx.all<Relied>("""
-    select proposal_id, file_number as file, field from reliance
-    where proposal_id = any({ids}) order by file, field
-    """)
-  pending = tx.all<Contest>("""
-    select file_number as file, field, array_agg(proposal_id order by proposal_id) as by
-    from reliance join proposal on proposal.id = proposal_id
-    where file_number = any({Set.of(relied.map(each => copy each.file)).keys()})
-      and becomes is not null and state = 'waiting'
-    group by file, field
-    """)
-  changers = Map.of(pending, each => ((copy each.file, each.field), copy each.by))
+// A value that an item relies on. The flags are only true of a status.
+data Stake is Row {
+  proposal_id: Int,
+  file: FileNumber,
+  field: Field,
+  is_error_closure: Bool,
+  has_duplicates: Bool,
+}
 
-  var contests = Map<Int, List<Contest>>()
-  for each in relied {
-    Relied { proposal_id, file, field } = each
-    by = (changers.get((file, field)) else continue).filter(rival => rival != proposal_id)
-    if not by.is_empty() {
-      contests.get_or_insert(proposal_id, []).push(Contest { file, field, by })
+fn Stake.is_upset_by(self, act: Act) -> Bool {
+  match act {
+    :change => true
+    :merge => @is_error_closure
+    :unmerge => @has_duplicates
+  }
+}
+
+fn Stake.blocker(self, act: Act, take by: List<Int>) -> Blocker {
+  match act {
+    :change => :contested(Contest { file: @file, field: @field, by })
+    :merge => :merge_waiting(Rivals { file: @file, by })
+    :unmerge => :unmerge_waiting(Rivals { file: @file, by })
+  }
+}
+
+// Returns the blockers that other waiting proposals put on each of these that has any.
+fn rivalries_of(edit tx: Tx, ids: [Int]) -> Map<Int, List<Blocker>> {
+  stakes = tx.all<Stake>("""
+    select proposal_id, file_number as file, field,
+      field = 'status' and becomes #>> array['status', 'closed'] is not distinct from 'opened_in_error'
+        as is_error_closure,
+      field = 'status' and exists (select from pension_file where merged_into = reliance.file_number)
+        as has_duplicates
+    from reliance where proposal_id = any({ids}) order by file, field
+    """)
+  actors = waiting_acts_on(edit tx, stakes)
+
+  var rivalries = Map<Int, List<Blocker>>()
+  for act in Act.all {
+    for stake in stakes {
+      if not stake.is_upset_by(act) { continue }
+      all = actors.get((act, stake.file, stake.field)) else continue
+      by = all.filter(id => id != stake.proposal_id)
+      if not by.is_empty() {
+        rivalries.get_or_insert(stake.proposal_id, []).push(stake.blocker(act, by))
+      }
     }
   }
 
-  contests
+  rivalries
 }
 
-data MergersRow is Row { proposal_id: Int, mergers: Mergers }
+data ActRow is Row { act: Act, file: FileNumber, field: Field, by: List<Int> }
 
-// Returns the waiting merges into each file that one of these proposals closes as opened in error.
-fn mergers_of(edit tx: Tx, ids: [Int]) -> Map<Int, List<Mergers>> {
-  rows = tx.all<MergersRow>("""
-    select closure.proposal_id, file_number as file, array_agg(rival.id order by rival.id) as by
-    from reliance closure
-      join reliance other using (file_number, field)
-      join proposal rival on rival.id = other.proposal_id
-    where closure.proposal_id = any({ids})
-      and closure.becomes #>> array['status', 'closed'] = 'opened_in_error'
-      and rival.id <> closure.proposal_id and rival.state = 'waiting'
-      and rival.changes @> jsonb_build_array(
-        jsonb_build_object('type', 'merge', 'survivor', file_number))
-    group by closure.proposal_id, file order by file
+// Returns the waiting proposals that would do each act that could upset one of these stakes.
+fn waiting_acts_on(edit tx: Tx, stakes: [Stake]) -> Map<(Act, FileNumber, Field), List<Int>> {
+  on_values = tx.all<ActRow>("""
+    select 'change' as act, file_number as file, field, array_agg(proposal_id order by proposal_id) as by
+    from reliance join proposal on proposal.id = proposal_id
+    where file_number = any({files_at_stake(stakes, [:change])})
+      and becomes is not null and state = 'waiting'
+    group by file, field
     """)
-  by_proposal(rows)
-}
 
-// Returns the waiting unmerges from each file that one of these proposals names. Few files have a
-// duplicate, so asking that first saves reading most proposals' changes.
-fn unmergers_of(edit tx: Tx, ids: [Int]) -> Map<Int, List<Mergers>> {
-  rows = tx.all<MergersRow>("""
-    with named as (
-      select proposal_id, file_number as file from reliance
-      where proposal_id = any({ids}) and field = 'status'
-        and exists (select from pension_file where merged_into = reliance.file_number)),
-    rival as (
-      select distinct id, change ->> 'survivor' as file
-      from proposal, jsonb_array_elements(changes) change
-      where state = 'waiting' and change ->> 'type' = 'unmerge'
-        and id in (select proposal_id from reliance where file_number = any(array(select file from named))))
-    select proposal_id, named.file, array_agg(rival.id order by rival.id) as by
-    from named join rival on rival.file = named.file and rival.id <> proposal_id
-    group by proposal_id, named.file order by named.file
+  // Few files are at stake here, so most proposals' changes needn't be read.
+  survivors = files_at_stake(stakes, [:merge, :unmerge])
+  on_survivors = tx.all<ActRow>("""
+    select change ->> 'type' as act, change ->> 'survivor' as file, 'status' as field,
+      array_agg(distinct id order by id) as by
+    from proposal, jsonb_array_elements(changes) change
+    where id = any(array(select proposal_id from reliance where file_number = any({survivors})))
+      and state = 'waiting' and change ->> 'type' in ('merge', 'unmerge')
+      and change ->> 'survivor' = any({survivors})
+    group by act, file
     """)
-  by_proposal(rows)
+  Map.of(on_values + on_survivors, row => ((row.act, copy row.file, row.field), copy row.by))
 }
 
-fn by_proposal(take rows: List<MergersRow>) -> Map<Int, List<Mergers>> {
-  var mergers = Map<Int, List<Mergers>>()
-  for row in take rows { mergers.get_or_insert(row.proposal_id, []).push(row.mergers) }
-  mergers
+fn files_at_stake(stakes: [Stake], acts: [Act]) -> List<FileNumber> {
+  var files = Set<FileNumber>()
+  for stake in stakes {
+    if acts.any(act => stake.is_upset_by(act)) { files.add(stake.file) }
+  }
+
+  files.keys()
 }
