@@ -62,8 +62,6 @@ pub fn approving_roles() -> List<Role> { Role.all.filter(role => Int(role) >= In
 // Whether they can approve a proposal that brings a file back, and so starts a pension again.
 pub fn Role.can_restore(self) -> Bool { self == :supervisor }
 
-pub fn restoring_roles() -> List<Role> { Role.all.filter(role => role.can_restore()) }
-
 pub Official<least> is verbs.Caller<Bearer> {
   checks = ["admin"] + Role.all.filter(role => Int(role) < least).map(role => role.name)
 

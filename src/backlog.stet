@@ -6,7 +6,7 @@ import server/db { Page, Tx }
 import server/http
 import server/owned
 import server/verbs { Verbs }
-import ./access { Bearer, Supervisor }
+import ./access { AccountId, Bearer, Role, Supervisor }
 import ./changes
 import ./proposal_store { Summary }
 import ./recheck { Reason }
@@ -64,9 +64,10 @@ data ItemRow is Row {
   summary: Summary,
   return_reasons: AsText<List<Reason>>,
   is_author_active: Bool,
-  has_second_officer: Bool,
-  has_supervisor: Bool,
+  writers: List<AccountId>,
 }
+
+data Approver is Row { id: AccountId, role: Role }
 
 data Item is Json { proposal: Summary, blocked_by: List<Blocker> }
 
@@ -76,18 +77,7 @@ fn show_village(_: Supervisor, edit tx: Tx, village: Int, paging: owned.Wanted<5
   rows: sql.Rows<ItemRow> = """
     select proposal.*, author.id as author, author.name as author_name,
       author.token_hash is not null as is_author_active,
-      exists (
-        select from account other
-        where other.id <> author.id and other.token_hash is not null
-          and other.id not in (select account_id from proposal_writer where proposal_id = proposal.id)
-          and other.role = any({access.approving_roles()}::text[])
-      ) as has_second_officer,
-      exists (
-        select from account other
-        where other.id <> author.id and other.token_hash is not null
-          and other.id not in (select account_id from proposal_writer where proposal_id = proposal.id)
-          and other.role = any({access.restoring_roles()}::text[])
-      ) as has_supervisor
+      array(select account_id from proposal_writer where proposal_id = proposal.id) as writers
     from proposal join account author on author.id = proposal.author_id
     where proposal.id in (select proposal_id from backlog where village_id = {village})
     """
@@ -95,34 +85,43 @@ fn show_village(_: Supervisor, edit tx: Tx, village: Int, paging: owned.Wanted<5
   waiting =
     page.items.filter_map(row => if row.summary.state == :waiting { row.summary.id } else { none })
   rivalries = rivalries_of(edit tx, waiting)
+  approvers = tx.all<Approver>("""
+    select id, role from account
+    where token_hash is not null and role = any({access.approving_roles()}::text[])
+    """)
   items = page.items.map(row => {
-    Item {
-      proposal: row.summary,
-      blocked_by: blockers_of(row, rivalries.get(row.summary.id) else []),
-    }
+    blocked_by = blockers_of(row, approvers, rivalries.get(row.summary.id) else [])
+    Item { proposal: row.summary, blocked_by }
   })
 
   Page { items, next: page.next }
 }
 
-fn blockers_of(row: ItemRow, rivalries: [Blocker]) -> List<Blocker> {
+fn blockers_of(row: ItemRow, approvers: [Approver], rivalries: [Blocker]) -> List<Blocker> {
   var blockers = List<Blocker>()
   if row.summary.state == :returned {
     blockers.push(:returned(Return { reasons: row.return_reasons.value }))
     if not row.is_author_active { blockers.push(:author_has_left) }
   } else {
-    blockers.push(approver_for(row))
+    blockers.push(approver_for(row, approvers))
     blockers.extend(rivalries)
   }
 
   blockers
 }
 
-fn approver_for(row: ItemRow) -> Blocker {
-  if changes.restores_a_file(row.summary.changes.value) {
-    if row.has_supervisor { :supervisor } else { :no_supervisor }
+fn approver_for(row: ItemRow, approvers: [Approver]) -> Blocker {
+  needs_supervisor = changes.restores_a_file(row.summary.changes.value)
+  has_one = approvers.any(each => {
+    each.id != row.summary.author
+      and not row.writers.has(each.id)
+      and (each.role.can_restore() or not needs_supervisor)
+  })
+
+  if needs_supervisor {
+    if has_one { :supervisor } else { :no_supervisor }
   } else {
-    if row.has_second_officer { :second_officer } else { :no_second_officer }
+    if has_one { :second_officer } else { :no_second_officer }
   }
 }
 
