@@ -1,4 +1,12 @@
 // What happened to each proposal, and who did it.
+//
+// The history decides who a proposal's writers are: they're the actors of its `proposed` and
+// `resubmitted` entries. Three other things follow from it.
+// - The view `proposal_writer` is how the service reads them.
+// - `Proposal.writers` is a copy that's loaded from that view, so that the proved decisions need no
+//   SQL. It's never saved.
+// - The column `proposal.writer_id` is the last of them. Two of the database's rules check it, so
+//   each write keeps it up. The view adds it too, which only matters for a row with no history.
 import json { AsText, Json }
 import sql { Row }
 import server/db { Page, Tx }
@@ -28,6 +36,11 @@ pub data Event {
   note: Text? = none,
   from: AccountId? = none,
   to: AccountId? = none,
+}
+
+// The account that this event makes one of the proposal's writers.
+pub fn Event.writer(self) -> AccountId? {
+  if @action is :proposed | :resubmitted { @actor } else { none }
 }
 
 // `proposal` is as the event left it.

@@ -79,13 +79,16 @@ pub fn add(edit tx: Tx, author: AccountId, take list: List<Change>, take plan: P
   added
 }
 
-// A proposal's writers are read back from its history, so a resubmission's event is what adds one.
+// It's the event's entry that saves a new writer, and not `after.writers` (see src/history). So
+// each caller has to prove that the two agree.
 pub fn save(edit tx: Tx, before: Proposal, after: Proposal, event: Event) {
+  proved require after.writers
+    == if event.writer() is some(writer) { before.writers + [writer] } else { before.writers }
+
   history.record(edit tx, after, event)
-  resubmitter: AccountId? = if event.action == :resubmitted { event.actor } else { none }
   tx.must_change("""
     update proposal set author_id = {after.author},
-      writer_id = coalesce({resubmitter}, writer_id, author_id),
+      writer_id = coalesce({event.writer()}, writer_id, author_id),
       state = {after.state}, revision = {after.revision},
       changes = {AsText(after.changes)}, destinations = {destinations(after.changes)}::bigint[],
       return_reasons = {AsText(after.return_reasons)}, decided_by = {after.decided_by}

@@ -17,7 +17,7 @@ pub State is Json, Row
 pub data Proposal {
   id: Int,
   author: AccountId,
-  writers: List<AccountId>,  // whoever proposed it or ever resubmitted it, in no order
+  writers: List<AccountId>,  // as its history has them, in no order (see src/history)
   state: State = :waiting,
   revision: Int = 1,  // It goes up whenever the changes or the plan are replaced.
   changes: List<Change>,
