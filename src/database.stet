@@ -1,4 +1,38 @@
 // The tables, and the rules that the database keeps whichever route or program writes to it.
+//
+// The steps below are a history, and some undo others. These are the rules in force, under the
+// names that a refused write gives, apart from the plain keys and checks in each `create table`.
+// Keep this list up to date as you add steps.
+//
+// Files:
+// - shares_fit: a file's shares come to at most 100.
+// - files_are_kept, files_keep_their_numbers: no file is deleted or renumbered.
+// - only_supervisors_restore_files: a closed or merged file's row changes only as a supervisor
+//   approves bringing it back. It may end closed, but not merged or as opened in error.
+// - only_open_files_change_nominees: its nominees change only along with its row.
+// - survivors_are_not_errors, new_survivors_are_not_errors: no write closes a file as opened in
+//   error while it has a duplicate.
+//
+// Decisions:
+// - decided_by_someone, decided_by_another: an approved or rejected proposal says who decided it,
+//   and that isn't its author.
+// - no_writer_ever_approves: it isn't approved by anyone whom its history shows writing it.
+// - not_approved_by_writer, writers_change_by_resubmitting: nor by its last writer, in `writer_id`,
+//   who changes only when its author resubmits it.
+// - decisions_stay_final: an approved, rejected or withdrawn proposal never changes.
+//
+// Plans:
+// - rewrites_need_a_new_revision, plans_change_with_the_revision: a proposal's changes and its plan
+//   are only replaced along with a higher revision.
+// - proposals_wait_on_live_values, approvals_apply_whole, approvals_leave_nothing_stale: a new or
+//   resubmitted proposal relies on the live values. An approval leaves the records with every value
+//   in its plan, and no proposal waiting on an old one. These three are in the step
+//   proposals_agree_with_the_records.
+//
+// Handovers and the history:
+// - rewrites_need_a_new_revision, handovers_change_no_plan: a handover alters only the author.
+// - handovers_are_in_the_history: an author changes only as the last `handed_over` entry says.
+// - history_never_changes, history_is_kept: no entry is changed or deleted.
 import server/db
 import server/db_rules
 import server/idempotency_sql
@@ -52,6 +86,7 @@ pub Migrations is db.Schema {
       "pension_file",
       "(select coalesce(sum(share), 0) from nominee where file_number = pension_file.number) <= 100",
     ),
+    // Dropped below, for only_supervisors_restore_files.
     db_rules.on_update(
       "only_open_files_change",
       "pension_file",
@@ -87,6 +122,7 @@ pub Migrations is db.Schema {
         create index reliance_by_file on reliance (file_number, field)
         """,
     ),
+    // Dropped below, for decisions_stay_final.
     db_rules.on_update(
       "decisions_are_final",
       "proposal",
@@ -127,8 +163,8 @@ pub Migrations is db.Schema {
     db_rules.on_delete("files_are_kept", "pension_file", "false"),
     db_rules.on_update("files_keep_their_numbers", "pension_file", "new.number = old.number"),
     // An approval may change a file's nominees as it closes it, which a step from db_rules can't
-    // tell from a later change. `xmin` is the transaction that last wrote a row, and for a closed
-    // file that's the one that closed it.
+    // tell from a later change. `xmin` is the transaction that last wrote a row, so this asks that
+    // the file's own row was written too.
     db.step(
       "only_open_files_change_nominees",
       """
@@ -149,8 +185,7 @@ pub Migrations is db.Schema {
           for each row execute function check_nominees_can_change()
         """,
     ),
-    // A proposal that's written as waiting has to be read again, and no other write alters what it
-    // says.
+    // Dropped below, for rewrites_need_a_new_revision.
     db_rules.on_update(
       "rewrites_raise_the_revision",
       "proposal",
@@ -159,7 +194,9 @@ pub Migrations is db.Schema {
         else new.revision = old.revision and new.changes = old.changes end
         """,
     ),
-    // So by that rule, a plan is only written in the transaction that gives it a new revision.
+    // A plan is only written in a transaction that writes its proposal as waiting. By
+    // rewrites_need_a_new_revision, that's a new revision or a handover, and
+    // handovers_change_no_plan rules out the second.
     db.step(
       "plans_change_with_the_revision",
       """
@@ -262,8 +299,7 @@ pub Migrations is db.Schema {
         or not exists (select from pension_file other where other.merged_into = new.number)
         """,
     ),
-    // This takes the place of only_open_files_change. The approval has to be made in the same
-    // transaction, which a step from db_rules can't ask, or an old one would do a second time.
+    // The trigger is in force, and restored_files_can_close_again replaces its function.
     db.step(
       "only_supervisors_restore_files",
       """
@@ -287,7 +323,8 @@ pub Migrations is db.Schema {
         """,
     ),
     db_rules.drop("only_open_files_change"),
-    // Where `writer_id` is null, the author wrote the proposal.
+    // `writer_id` is the last of a proposal's writers (see src/history). Where it's null, the row
+    // is older than the column, and that's its author.
     db.step(
       "add_proposal_writer",
       """
@@ -308,9 +345,9 @@ pub Migrations is db.Schema {
       "add_history_handover",
       "alter table history add from_id bigint references account, add to_id bigint references account",
     ),
-    // These two take the place of decisions_are_final and rewrites_raise_the_revision, and let a
-    // handover through. It keeps the revision, so it may alter nothing but the author.
     db_rules.on_update("decisions_stay_final", "proposal", "old.state in ('waiting', 'returned')"),
+    // A handover keeps the revision, so it may alter nothing but the author. Any other proposal
+    // that's written as waiting has to be read again, and no other write alters what it says.
     db_rules.on_update(
       "rewrites_need_a_new_revision",
       "proposal",
@@ -358,8 +395,9 @@ pub Migrations is db.Schema {
     ),
     db_rules.on_update("history_never_changes", "history", "false"),
     db_rules.on_delete("history_is_kept", "history", "false"),
-    // A proposal may close a file that it has brought back. Its plan then needn't change the file's
-    // status, so this asks its changes.
+    // This is what only_supervisors_restore_files checks. The approval has to be made in the same
+    // transaction, which a step from db_rules can't ask, or an old one would do a second time. A
+    // proposal that closes the file again needn't change its status, so this asks its changes.
     db.step(
       "restored_files_can_close_again",
       """
@@ -392,7 +430,7 @@ pub Migrations is db.Schema {
           where proposal_id = new.id and action in ('proposed', 'resubmitted') and actor = new.decided_by)
         """,
     ),
-    // Whoever proposed a proposal or ever resubmitted it. Its own row only has the last of them.
+    // Whoever proposed a proposal or ever resubmitted it (see src/history).
     db.step(
       "create_proposal_writer",
       """
