@@ -154,6 +154,12 @@ fn Change.restored(self) -> FileNumber? {
   }
 }
 
+fn ends(changes: [Change], file: FileNumber) -> Bool {
+  claim result == meaning.any_ends(changes, file)
+
+  changes.any(change => change.ended() == file)
+}
+
 pub fn restores(changes: [Change], file: FileNumber) -> Bool {
   claim result == meaning.any_brings_back(changes, file)
 
@@ -205,11 +211,10 @@ fn make(edit draft: Draft, earlier: [Change], change: Change) {
 
   claim identical(draft.start(), (old draft).start())
 
-  // A file that was brought back can be closed again, but it can't then be called a mistake.
-  may_end_again = change is :close(closure) and closure.reason != :opened_in_error
-  if change.ended() is some(file) and restores(earlier, file) and not may_end_again {
-    fail Problem.status_reversed
-  }
+  // A change that ends a file gets this refusal before its others, and one that brings a file back
+  // gets it after them.
+  is_reversal = reverses_status(earlier, change)
+  if is_reversal and change is :close(_) | :merge(_) { fail Problem.status_reversed }
 
   match change {
     :open(opening) => open_file(edit draft, opening)
@@ -218,8 +223,22 @@ fn make(edit draft: Draft, earlier: [Change], change: Change) {
     :move(move) => move_file(edit draft, move)
     :merge(merge) => merge_files(edit draft, earlier, merge)
     :close(closure) => close_file(edit draft, closure)
-    :reopen(reopening) => reopen_file(edit draft, earlier, reopening.file)
-    :unmerge(unmerge) => unmerge_files(edit draft, earlier, unmerge)
+    :reopen(reopening) => reopen_file(edit draft, reopening.file)
+    :unmerge(unmerge) => unmerge_files(edit draft, unmerge)
+  }
+
+  if is_reversal { fail Problem.status_reversed }
+}
+
+// One proposal can't both end a file and bring it back. The exception is that a file that was
+// brought back can be closed again, so long as it isn't called a mistake.
+fn reverses_status(earlier: [Change], change: Change) -> Bool {
+  match change {
+    :close(closure) => closure.reason == :opened_in_error and restores(earlier, closure.file)
+    :merge(merge) => restores(earlier, merge.duplicate)
+    :reopen(reopening) => ends(earlier, reopening.file)
+    :unmerge(unmerge) => ends(earlier, unmerge.duplicate)
+    :open(_) | :add_nominee(_) | :remove_nominee(_) | :move(_) => false
   }
 }
 
@@ -310,15 +329,29 @@ fn close_file(edit draft: Draft, closure: Closure) {
   draft.set(Slot { file: closure.file, field: :status }, :status(:closed(closure.reason)))
 }
 
-fn reopen_file(edit draft: Draft, earlier: [Change], file: FileNumber) {
+fn reopen_file(edit draft: Draft, file: FileNumber) {
   match status_of(edit draft, file) else fail Problem.no_such_file {
     :open => fail Problem.file_not_closed
-    :closed(_) => restore(edit draft, earlier, file)
+    :closed(_) => restore(edit draft, file)
     :merged_into(_) => fail Problem.file_merged
   }
 }
 
-fn unmerge_files(edit draft: Draft, earlier: [Change], unmerge: Unmerge) {
+fn unmerge_files(edit draft: Draft, unmerge: Unmerge) {
+  // These are `make`'s claims for this one case, which is too long to prove along with the rest.
+  claim succeeds == allows(old draft.files, [], :unmerge(unmerge))
+  claim if succeeds {
+    identical(draft.files, after_one(old draft.files, :unmerge(unmerge)))
+  }
+
+  claim if succeeds {
+    every slot: Slot {
+      draft.plan.has(slot) == (relies_on(:unmerge(unmerge), slot) or (old draft.plan).has(slot))
+    }
+  }
+
+  claim identical(draft.start(), (old draft).start())
+
   Unmerge { duplicate, survivor, nominees: moving, grounds: _ } = unmerge
   duplicate_status = status_of(edit draft, duplicate) else fail Problem.no_such_file
   if status_of(edit draft, survivor) is none { fail Problem.no_such_file }
@@ -332,7 +365,7 @@ fn unmerge_files(edit draft: Draft, earlier: [Change], unmerge: Unmerge) {
     move_nominees(edit draft, moving, from: survivor, to: duplicate)
   }
 
-  restore(edit draft, earlier, duplicate)
+  restore(edit draft, duplicate)
 }
 
 fn move_nominees(edit draft: Draft, moving: [IdNumber], from: FileNumber, to: FileNumber) {
@@ -348,8 +381,7 @@ fn move_nominees(edit draft: Draft, moving: [IdNumber], from: FileNumber, to: Fi
   draft.set(Slot { file: to, field: :nominees }, :nominees(nominees))
 }
 
-fn restore(edit draft: Draft, earlier: [Change], file: FileNumber) {
-  if earlier.any(each => each.ended() == file) { fail Problem.status_reversed }
+fn restore(edit draft: Draft, file: FileNumber) {
   rely_on_whole(edit draft, file)
   draft.set(Slot { file, field: :status }, :status(:open))
 }
