@@ -1,9 +1,23 @@
 import error
+import json
 import unicode
 
 // The name of a person or a village, or another short phrase on one line. A stored one may be all
 // invisible characters, which an earlier build accepted.
 pub type Name = Text where is_name(it), "must be 1 to 100 characters on one line, and not blank"
+
+// A name that a caller sends. An invisible one is refused in the same words as a blank one, and
+// they're repeated because a `where` can't take its message from a constant.
+pub type NewName = Name
+  where is_visible(it), "must be 1 to 100 characters on one line, and not blank"
+
+// A change is both sent and stored, so its names are read as Names. This reads one that was sent
+// again, as a NewName, which then refuses it as it would in any other route.
+pub fn check_new(name: Name, field: Str) {
+  _ = json.decode<NewName>(json.quote(name)) catch e {
+    fail error.with_field(error.bad_request(e.reason_as_sentence()), field)
+  }
+}
 
 fn is_name(text: Str) -> Bool { is_phrase(text, 100) }
 
@@ -13,10 +27,6 @@ fn is_phrase(text: Str, max_chars: Int) -> Bool {
     and not text.char_list().any(c => c.is_unsafe_to_print())
 }
 
-// A name that a caller sends.
-pub type NewName = Name
-  where is_visible(it), "must be 1 to 100 characters on one line, and not blank"
-
 fn is_visible(text: Str) -> Bool {
   text.char_list().any(c => not c.is_space() and not unicode.is_default_ignorable(c))
 }
@@ -25,16 +35,6 @@ fn is_visible(text: Str) -> Bool {
 pub type Grounds = Text
   where is_phrase(it, 500) and is_visible(it),
     "must be 1 to 500 characters on one line, and not blank"
-
-// For a name that's read as part of a stored type, and so can't be a NewName.
-pub fn check_new(name: Name, field: Str) {
-  if not is_visible(name) {
-    fail error.with_field(
-      error.bad_request("must be 1 to 100 characters on one line, and not blank"),
-      field,
-    )
-  }
-}
 
 // Two names look alike if they have the same key. README.md says which differences it leaves out.
 pub fn key(name: Str) -> Text {
