@@ -9,16 +9,13 @@ import server/verbs { Verbs }
 import ./access { AccountId, Bearer, Clerk, Officer, Supervisor }
 import ./accounts
 import ./approvals { Rechecked }
-import ./changes { Change, about_change }
-import ./file_store
+import ./changes { Change }
 import ./history { Event }
-import ./names
-import ./plans { Plan }
 import ./proposal_store { Filter, Summary }
 import ./proposals { Denial, Proposal, State }
 import ./recheck { Reason }
 import ./records { Field, FileNumber, Value }
-import ./villages
+import ./submissions { Changes, checked_plan }
 
 pub fn add_routes(edit router: http.Router<Bearer>) {
   router.change("POST /proposals", add_proposal)
@@ -32,10 +29,6 @@ pub fn add_routes(edit router: http.Router<Bearer>) {
   router.change("POST /proposals/:id/hand-over", hand_over_proposal)
 }
 
-// These two limits, and the one on nominees, bound the work that one approval can set off.
-const max_waiting_on_a_file = 25
-type Changes = List<Change> where 1 <= it.size <= 10, "must have 1 to 10 changes"
-
 // Where a proposal stands after a request.
 data Receipt is Json { id: Int, state: State, revision: Int }
 
@@ -45,57 +38,10 @@ fn receipt_for(proposal: Proposal) -> Receipt {
 
 data NewProposal is Json { changes: Changes }
 
-// This is part of reading the body, so it comes before any other refusal.
-fn NewProposal.check_names(self) {
-  for index, change in @changes {
-    match change {
-      :open(opening) => names.check_new(opening.pensioner.name, "changes[{index}].pensioner.name")
-      :add_nominee(nomination) => {
-        names.check_new(nomination.nominee.name, "changes[{index}].nominee.name")
-        names.check_new(nomination.nominee.relation, "changes[{index}].nominee.relation")
-      }
-      :remove_nominee(_) | :move(_) | :merge(_) | :close(_) | :reopen(_) | :unmerge(_) => {}
-    }
-  }
-}
-
 fn add_proposal(clerk: Clerk, edit tx: Tx, new: NewProposal) -> Created<Receipt> {
-  new.check_names()
+  submissions.check_names(new.changes)
   plan = checked_plan(edit tx, new.changes)
   Created(receipt_for(proposal_store.add(edit tx, clerk.id, new.changes, plan)))
-}
-
-// Refuses changes that couldn't be approved as the records are now.
-fn checked_plan(edit tx: Tx, list: [Change]) -> Plan {
-  for index, change in list {
-    if change.destination() is some(village) and not villages.exists(edit tx, village) {
-      fail about_change(index, error.conflict("there's no such village", code: "no_such_village"))
-    }
-
-    if change is :open(opening) and opening.pensioner.born_on.start_of_day() > Clock.now() {
-      fail about_change(index, error.bad_request("the date of birth is in the future"))
-    }
-  }
-
-  files = changes.files_of(list)
-  is_full =
-    files.any(file => proposal_store.waiting_on(edit tx, [file]).size >= max_waiting_on_a_file)
-  if is_full and not is_first_death_report(edit tx, list) {
-    fail error.conflict(
-      "{max_waiting_on_a_file} proposals are waiting on one of its files",
-      code: "too_many_waiting",
-    )
-  }
-
-  live = file_store.load(edit tx, files)
-  changes.plan_for(list, live) catch refusal { fail refusal.error() }
-}
-
-// The pension runs on until a death is recorded, so other changes mustn't keep the report out.
-fn is_first_death_report(edit tx: Tx, list: [Change]) -> Bool {
-  list is [:close(closure)]
-    and closure.reason == :deceased
-    and not proposal_store.is_waiting(edit tx, list)
 }
 
 data Assent is Json { revision: Int }
@@ -155,7 +101,7 @@ fn resubmit_proposal(clerk: Clerk, edit tx: Tx, id: Int, new: NewProposal) -> Re
     entry.action == :resubmitted and entry.actor == clerk.id
   }
 
-  new.check_names()
+  submissions.check_names(new.changes)
   before = proposal_store.load(edit tx, id)
   after = before.resubmitted(
     clerk.id,
