@@ -207,7 +207,7 @@ test "whoever resubmits a proposal becomes one of its writers" {
 test "whoever proposed a change can't approve it once a colleague has resubmitted it" {
   with_devi((office, _) => {
     id = propose(office.supervisor, [nominate("A", "SON", 50)])
-    _ = office.restore([nominate("A", "WIFE", 50)])
+    _ = office.enact([nominate("A", "WIFE", 50)], by: :supervisor)
     expect hand_over(office.supervisor, id, chand_id).status() == 200
     expect resubmit(office.clerk, id, [nominate("A", "SON", 50)]).status() == 200
 
@@ -222,10 +222,10 @@ test "whoever proposed a change can't approve it once a colleague has resubmitte
 test "whoever once resubmitted a proposal can't approve it, and someone who only held it can" {
   with_devi((office, devi) => {
     id = propose(office.clerk, [nominate("A", "SON", 10)])
-    _ = office.restore([nominate("A", "WIFE", 10)])
+    _ = office.enact([nominate("A", "WIFE", 10)])
     expect hand_over(office.supervisor, id, officer_id).status() == 200
     expect resubmit(office.officer, id, [nominate("A", "SON", 10)]).status() == 200
-    _ = office.restore([nominate("A", "DAUGHTER", 10)])
+    _ = office.enact([nominate("A", "DAUGHTER", 10)])
     for colleague in [supervisor_id, devi_id] {
       expect hand_over(office.supervisor, id, colleague).status() == 200
     }

@@ -70,7 +70,7 @@ test "a file that was closed as opened in error after a merge stays so until it'
     expect office.file("A").text_at("status.closed") == "opened_in_error"
     _ = office.enact([merge("D", "C")])
 
-    _ = office.restore([reopen("A")])
+    _ = office.enact([reopen("A")], by: :supervisor)
     expect office.file("A").text_at("status") == "open"
     expect office.file("B").text_at("status.merged_into") == "A"
     expect scenes.refusal(scenes.try_to_propose(office.clerk, [close("A", :opened_in_error)]))
@@ -80,7 +80,7 @@ test "a file that was closed as opened in error after a merge stays so until it'
 
 test "a merge that an earlier build made can be undone" {
   with_old_office([files, "insert into nominee values ('A', 'SON', 'Ravi', 'son', 30)"], office => {
-    _ = office.restore([unmerge("B", "A", ["SON"])])
+    _ = office.enact([unmerge("B", "A", ["SON"])], by: :supervisor)
     expect office.file("B").text_at("status") == "open"
     expect office.file("B").text_at("nominees.0.id_number") == "SON"
     expect office.file("A").int_at("nominees.size") == 0

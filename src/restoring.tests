@@ -164,7 +164,7 @@ test "a survivor has to be open as the merge is undone, and can then be closed a
     expect refusal(try_to_propose(office.clerk, [reopen("A"), close("A"), unmerge("B", "A")]))
       == (409, "file_closed", "changes[2]")
 
-    _ = office.restore([reopen("A"), unmerge("B", "A"), close("A")])
+    _ = office.enact([reopen("A"), unmerge("B", "A"), close("A")], by: :supervisor)
     expect office.file("B").text_at("status") == "open"
       and office.file("B").json_at("nominees") == "[]"
     expect office.file("A").body == before
@@ -225,8 +225,8 @@ test "a file can be closed as opened in error once all of its merges are undone"
 
     list = [unmerge("B", "C"), unmerge("D", "C"), closing][..]
     approved_earlier = each(0..3)
-    for change in list[..approved_earlier] { _ = office.restore([change]) }
-    _ = office.restore(list[approved_earlier..])
+    for change in list[..approved_earlier] { _ = office.enact([change], by: :supervisor) }
+    _ = office.enact(list[approved_earlier..], by: :supervisor)
     expect ["B", "D"].all(file => office.file(file).text_at("status") == "open")
     expect office.file("C").text_at("status.closed") == "opened_in_error"
   })
@@ -251,7 +251,7 @@ test "a nominee is taken back from a dead stranger's file, which stays closed" {
     _ = office.enact([merge("B", "A")])
     _ = office.enact([close("A")])
 
-    _ = office.restore([reopen("A"), unmerge("B", "A", ["SON"]), close("A")])
+    _ = office.enact([reopen("A"), unmerge("B", "A", ["SON"]), close("A")], by: :supervisor)
     expect office.file("A").text_at("status.closed") == "deceased"
     expect office.file("A").json_at("nominees") == "[]"
     expect office.file("B").text_at("status") == "open"
@@ -273,7 +273,7 @@ test "a file that's brought back can be closed again, and that still takes a sup
         == (409, "status_reversed", "changes[{list.size - 1}]")
     }
 
-    _ = office.restore([reopen("C"), close("C")])
+    _ = office.enact([reopen("C"), close("C")], by: :supervisor)
     expect office.file("C").text_at("status.closed") == "deceased"
     expect office.file("C").json_at("nominees") == json.encode([nominee("WIFE", 50)])
 
@@ -299,7 +299,7 @@ test "other proposals are rechecked against the file as it's closed again" {
     expect approve(office.supervisor, idle).json_at("rechecked") == "[]"
     expect standing(office.proposal(reopening)) == (200, "waiting", 1)
 
-    _ = office.restore([reopen("A"), unmerge("B", "A"), close("A")])
+    _ = office.enact([reopen("A"), unmerge("B", "A"), close("A")], by: :supervisor)
     expect office.proposal(reopening).json_at("return_reasons")
       == `[{"type":"merge_undone","duplicate":"B","survivor":"A"}]`
   })
@@ -325,15 +325,15 @@ test "a merge isn't undone under a closure that may be the duplicate's, until th
 test "undoing a merge tells a returned proposal that names the survivor, once" {
   with_files(office => {
     id = propose(office.clerk, [nominate("B", "SON", 50)])
-    _ = office.restore([merge("B", "A")])
-    _ = office.restore([nominate("A", "WIFE", 50)])
+    _ = office.enact([merge("B", "A")])
+    _ = office.enact([nominate("A", "WIFE", 50)])
     other = propose(scenes.hire("devi", "clerk"), [move("C", 2)])
-    _ = office.restore([close("C")])
+    _ = office.enact([close("C")])
     first_reason = office.proposal(id).json_at("return_reasons.0")
     expect office.proposal(id).text_at("return_reasons.0.type") == "value_changed"
     untouched = with_history(office, other)
 
-    undone = office.restore([unmerge("B", "A")])
+    undone = office.enact([unmerge("B", "A")], by: :supervisor)
     expect undone.json_at("rechecked") == json.encode([Rechecked { id, outcome: :returned }])
     expect standing(office.proposal(id)) == (200, "returned", 2)
     expect office.proposal(id).json_at("changes") == json.encode([nominate("A", "SON", 50)])
@@ -348,8 +348,8 @@ test "undoing a merge tells a returned proposal that names the survivor, once" {
       and history.json_at("items.3.return_reasons") == reasons
 
     told = with_history(office, id)
-    _ = office.restore([merge("B", "A")])
-    expect office.restore([unmerge("B", "A")]).json_at("rechecked") == "[]"
+    _ = office.enact([merge("B", "A")])
+    expect office.enact([unmerge("B", "A")], by: :supervisor).json_at("rechecked") == "[]"
     expect with_history(office, id) == told and with_history(office, other) == untouched
   })
 }
@@ -368,7 +368,8 @@ test "an approval of two unmerges gives each proposal one entry, and lists them 
     expect scenes.withdraw(office.clerk, withdrawn).status() == 200
     newer = propose(office.clerk, [move("A", 2)])
 
-    expect office.restore([unmerge("C", "A"), unmerge("B", "A")]).json_at("rechecked")
+    expect office.enact([unmerge("C", "A"), unmerge("B", "A")], by: :supervisor)
+        .json_at("rechecked")
       == json.encode([older, returned, newer][..].map(id => Rechecked { id, outcome: :returned }))
     for (id, entries) in [(older, 2), (returned, 3), (newer, 2)] {
       expect office.proposal(id)
@@ -412,7 +413,7 @@ test "closing a file again for another reason returns a reopening of it" {
   with_files(office => {
     _ = office.enact([close("A", :deceased)])
     id = propose(office.clerk, [reopen("A")])
-    _ = office.restore([reopen("A"), close("A", :ineligible)])
+    _ = office.enact([reopen("A"), close("A", :ineligible)], by: :supervisor)
     expect standing(office.proposal(id)) == (200, "returned", 1)
     expect office.proposal(id).json_at("return_reasons")
       == `[{"type":"value_changed","file":"A","field":"status",`
@@ -424,7 +425,7 @@ test "a closed file can take in a duplicate and be closed again, which returns w
   with_files(office => {
     _ = office.enact([nominate("D", "SON", 50), close("A")])
     id = propose(office.clerk, [move("D", 2)])
-    _ = office.restore([reopen("A"), merge("D", "A"), close("A")])
+    _ = office.enact([reopen("A"), merge("D", "A"), close("A")], by: :supervisor)
     expect office.file("A").text_at("status.closed") == "deceased"
     expect office.file("A").json_at("nominees") == json.encode([nominee("SON", 50)])
     expect office.file("D").text_at("status.merged_into") == "A"

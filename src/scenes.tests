@@ -6,6 +6,7 @@ import sql
 import server/db { Db, Schema }
 import server/scenarios { Reply, TestClient, as_user }
 import server/test_db
+import ./access { Role }
 import ./changes { Change }
 import ./database
 import ./main
@@ -63,16 +64,15 @@ pub fn approve(officer: TestClient, id: Int, revision: Int = 1) -> Reply {
   officer.post("/proposals/{id}/approve", json.object().put("revision", revision).finish())
 }
 
-// The clerk proposes the changes, and the officer approves them.
-pub fn Office.enact(self, list: [Change]) -> Reply {
-  reply = approve(@officer, propose(@clerk, list))
-  expect reply.status() == 200
-  reply
-}
+// The clerk proposes the changes, and whoever has that role approves them.
+pub fn Office.enact(self, list: [Change], by: Role = :officer) -> Reply {
+  approver = match by {
+    :clerk => @clerk
+    :officer => @officer
+    :supervisor => @supervisor
+  }
 
-// The clerk proposes the changes, and the supervisor approves them.
-pub fn Office.restore(self, list: [Change]) -> Reply {
-  reply = approve(@supervisor, propose(@clerk, list))
+  reply = approve(approver, propose(@clerk, list))
   expect reply.status() == 200
   reply
 }
