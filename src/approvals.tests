@@ -9,7 +9,7 @@ import ./changes { Change, Merge }
 import ./recheck { Reason }
 import ./records { FileNumber }
 import ./samples { close, merge, move, nominate, open }
-import ./scenes { database_accepts, propose, with_office }
+import ./scenes { database_accepts, propose, refusal, with_office }
 
 with scenarios
 with Keys, keys.KeyChecks = scenes.fake_keys()
@@ -28,11 +28,11 @@ test "a merge leaves some proposals alone, redirects some and returns the rest" 
     expect reason.text_at("return_reasons.0.merged_into") == "A"
     expect reason.json_at("return_reasons.0.was") == `{"nominees":[]}`
     expect reason.text_at("return_reasons.0.now.nominees.0.id_number") == "N1"
-    expect scenes.approve(office.officer, nominating).text_at("code") == "not_waiting"
+    expect refusal(scenes.approve(office.officer, nominating)) == "409 not_waiting"
 
     // An officer who read it before the merge has to read it again.
     expect office.proposal(moving).json_at("changes") == json.encode([move("A", 2), move("C", 2)])
-    expect scenes.approve(office.officer, moving).text_at("code") == "stale_revision"
+    expect refusal(scenes.approve(office.officer, moving)) == "409 stale_revision"
     expect scenes.approve(office.officer, moving, revision: 2).json_at("rechecked")
       == json.encode([Rechecked { id: on_survivor, outcome: :still_applies }])
     expect office.file("A").int_at("village") == 2 and office.file("B").int_at("village") == 1
@@ -68,7 +68,7 @@ test "closing a file as opened in error is returned once it's the pensioner's on
       == `[{"type":"error_closure_merged","duplicate":`
         + json.quote(duplicate)
         + `,"survivor":"A"}]`
-    expect scenes.approve(office.officer, closing).text_at("code") == "not_waiting"
+    expect refusal(scenes.approve(office.officer, closing)) == "409 not_waiting"
     expect office.file("A").text_at("status") == "open"
   })
 }
@@ -89,7 +89,7 @@ test "an edit behind the service's back returns a proposal when it's approved" {
     id = propose(office.clerk, [move("A", 2), move("B", 2)])
     expect database_accepts("update pension_file set village_id = 3 where number = 'B'")
 
-    expect scenes.approve(office.officer, id).text_at("code") == "out_of_date"
+    expect refusal(scenes.approve(office.officer, id)) == "409 out_of_date"
     expect office.proposal(id).text_at("state") == "returned"
     expect office.file("A").int_at("village") == 1
   })
@@ -186,7 +186,7 @@ test "an error closure that's proposed as a merge is approved never ends up wait
     if replies[1].status() == 201 {
       expect office.proposal(replies[1].int_at("id")).text_at("state") == "returned"
     } else {
-      expect scenes.refusal(replies[1]) == (409, "file_has_duplicates", "changes[0]")
+      expect refusal(replies[1]) == "409 file_has_duplicates at changes[0]"
     }
   })
 }

@@ -1,7 +1,7 @@
 import keys
 import server/scenarios
 import ./samples { close, merge, move, nominate, open, reopen, unmerge }
-import ./scenes { Office, admin, approve, propose, reject, with_office, withdraw }
+import ./scenes { Office, admin, approve, propose, refusal, reject, with_office, withdraw }
 
 with scenarios
 with Keys, keys.KeyChecks = scenes.fake_keys()
@@ -122,8 +122,7 @@ test "the backlog says whether there's a supervisor who could bring a file back"
     _ = office.enact([open("A"), close("A")])
     id = propose(office.supervisor, [reopen("A")])
     expect blockers(office, 0) == `[{"type":"no_supervisor"}]`
-    refused = approve(office.supervisor, id)
-    expect refused.status() == 403 and refused.text_at("code") == "own_proposal"
+    expect refusal(approve(office.supervisor, id)) == "403 own_proposal"
 
     _ = scenes.hire("suma", "supervisor")
     expect blockers(office, 0) == `[{"type":"supervisor"}]`

@@ -4,7 +4,7 @@ import sql
 import server/scenarios
 import ./changes { Change }
 import ./samples { close, merge, move, nominate, open, remove, reopen }
-import ./scenes { database_accepts, propose, rule_broken_by, with_office }
+import ./scenes { database_accepts, propose, refusal, rule_broken_by, with_office }
 
 with scenarios
 with Keys, keys.KeyChecks = scenes.fake_keys()
@@ -320,7 +320,7 @@ test "the database lets nothing that an officer read change under the same revis
       "update proposal set changes = {other}, revision = 2 where id = 2",
       replan,
     ]) is none
-    expect scenes.approve(office.officer, 2).text_at("code") == "stale_revision"
+    expect refusal(scenes.approve(office.officer, 2)) == "409 stale_revision"
     expect scenes.reject(office.officer, 2, revision: 2).status() == 200
   })
 }

@@ -6,8 +6,8 @@ import server/scenarios { Reply, TestClient, wait }
 import server/test_db
 import ./samples { close, merge, move, nominate, open, reopen }
 import ./scenes {
-  Office, admin, approve, column, hand_over, hire, propose, reject, resubmit, standing, with_office,
-  withdraw,
+  Office, admin, approve, column, hand_over, hire, propose, refusal, reject, resubmit, standing,
+  with_office, withdraw,
 }
 
 with scenarios
@@ -29,8 +29,6 @@ fn with_devi(scene: fn(Office, TestClient)) {
 fn revoke(account: Int) {
   expect admin().delete("/accounts/{account}/token").status() == 204
 }
-
-fn denial(reply: Reply) -> (Int, Text) { (reply.status(), reply.text_at("code")) }
 
 // The types of what blocks the first item in village 1's backlog.
 fn blockers(office: Office) -> List<Text> {
@@ -75,7 +73,7 @@ test "a waiting proposal becomes the colleague's, and is approved as it was read
     expect office.file("A").int_at("village") == 1
     expect column(office.clerk.get("/proposals?author={devi_id}"), "id") == ["{id}"]
     expect column(office.clerk.get("/proposals?author={chand_id}"), "id") == ["1"]
-    expect denial(withdraw(office.clerk, id)) == (403, "not_author")
+    expect refusal(withdraw(office.clerk, id)) == "403 not_author"
 
     expect approve(office.officer, id, revision: 1).status() == 200
     expect office.file("A").int_at("village") == 2
@@ -99,14 +97,14 @@ test "a handover is refused for the first reason that fits" {
     expect hand_over(office.supervisor, 999999, devi_id).status() == 404
     expect hand_over(office.supervisor, 999999, 999999).status() == 404
     for nobody in [999999, 0, -1, Int.max_value()] {
-      expect denial(hand_over(office.supervisor, id, nobody)) == (409, "no_such_account")
+      expect refusal(hand_over(office.supervisor, id, nobody)) == "409 no_such_account"
     }
 
-    expect denial(hand_over(office.supervisor, id, chand_id)) == (409, "already_author")
+    expect refusal(hand_over(office.supervisor, id, chand_id)) == "409 already_author"
     revoke(chand_id)
-    expect denial(hand_over(office.supervisor, id, chand_id)) == (409, "account_revoked")
+    expect refusal(hand_over(office.supervisor, id, chand_id)) == "409 account_revoked"
     expect approve(office.officer, id).status() == 200
-    expect denial(hand_over(office.supervisor, id, 999999)) == (409, "finished")
+    expect refusal(hand_over(office.supervisor, id, 999999)) == "409 finished"
     expect column(history(office, id), "action") == [`"proposed"`, `"approved"`]
   })
 }
@@ -143,7 +141,7 @@ test "a proposal stays the colleague's when it's redirected and returned" {
     expect office.proposal(id).int_at("author") == devi_id
 
     _ = office.enact([close("A")])
-    expect denial(resubmit(office.clerk, id, [open("C")])) == (403, "not_author")
+    expect refusal(resubmit(office.clerk, id, [open("C")])) == "403 not_author"
     expect blockers(office) == ["returned"]
     revoke(devi_id)
     expect blockers(office) == ["returned", "author_has_left"]
@@ -161,13 +159,13 @@ test "handing a proposal over doesn't let whoever wrote it approve it" {
     id = propose(writer, list)
     for colleague in [devi_id, chand_id] {
       expect hand_over(office.supervisor, id, colleague).status() == 200
-      expect denial(approve(writer, id)) == (403, "own_proposal")
+      expect refusal(approve(writer, id)) == "403 own_proposal"
     }
 
     // Nor does a redirect, which gives a move a new revision.
     _ = office.enact([merge("B", "A")])
     revision = office.proposal(id).int_at("revision")
-    expect denial(approve(writer, id, revision)) == (403, "own_proposal")
+    expect refusal(approve(writer, id, revision)) == "403 own_proposal"
     expect approve(hire("suma", "supervisor"), id, revision).status() == 200
   })
 }
@@ -176,8 +174,8 @@ test "a colleague can't decide a proposal while they hold it" {
   with_devi((office, _) => {
     id = propose(office.clerk, [move("A", 2)])
     expect hand_over(office.supervisor, id, officer_id).status() == 200
-    expect denial(approve(office.officer, id)) == (403, "own_proposal")
-    expect denial(reject(office.officer, id)) == (403, "own_proposal")
+    expect refusal(approve(office.officer, id)) == "403 own_proposal"
+    expect refusal(reject(office.officer, id)) == "403 own_proposal"
 
     expect hand_over(office.supervisor, id, devi_id).status() == 200
     expect approve(office.officer, id).status() == 200
@@ -193,7 +191,7 @@ test "whoever resubmits a proposal becomes one of its writers" {
     expect hand_over(office.supervisor, id, devi_id).status() == 200
 
     for writer in [office.officer, office.supervisor] {
-      expect denial(approve(writer, id, revision: 2)) == (403, "own_proposal")
+      expect refusal(approve(writer, id, revision: 2)) == "403 own_proposal"
     }
 
     if each(true, false) {
@@ -211,8 +209,7 @@ test "whoever proposed a change can't approve it once a colleague has resubmitte
     expect hand_over(office.supervisor, id, chand_id).status() == 200
     expect resubmit(office.clerk, id, [nominate("A", "SON", 50)]).status() == 200
 
-    refused = approve(office.supervisor, id, revision: 2)
-    expect refused.status() == 403 and refused.text_at("code") == "own_proposal"
+    expect refusal(approve(office.supervisor, id, revision: 2)) == "403 own_proposal"
     revoke(officer_id)
     expect blockers(office) == ["no_second_officer"]
     expect approve(scenes.rehire("omar", officer_id), id, revision: 2).status() == 200
@@ -231,8 +228,7 @@ test "whoever once resubmitted a proposal can't approve it, and someone who only
     }
 
     expect resubmit(devi, id, [nominate("A", "SON", 20)]).status() == 200
-    refused = approve(office.officer, id, revision: 3)
-    expect refused.status() == 403 and refused.text_at("code") == "own_proposal"
+    expect refusal(approve(office.officer, id, revision: 3)) == "403 own_proposal"
     expect approve(office.supervisor, id, revision: 3).status() == 200
   })
 }

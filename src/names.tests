@@ -4,7 +4,7 @@ import random
 import server/scenarios
 import ./samples { nominate_as, open }
 import ./spellings
-import ./scenes { Office, admin, try_to_propose, with_office }
+import ./scenes { Office, admin, refusal, try_to_propose, with_office }
 
 with scenarios
 with Keys, keys.KeyChecks = scenes.fake_keys()
@@ -72,7 +72,7 @@ test "a name with nothing to see is refused just as a blank one is, and no other
 test "a name that ends in a direction mark gets 400, which says where it is" {
   with_office(office => {
     body = json.object().put("changes", [open("A", name: "?")]).finish()
-    refused = office.clerk.post("/proposals", body.replace("?", "Asha\u{200f}"))
-    expect refused.status() == 400 and refused.text_at("field") == "changes[0].pensioner.name"
+    expect refusal(office.clerk.post("/proposals", body.replace("?", "Asha\u{200f}")))
+      == "400 at changes[0].pensioner.name"
   })
 }

@@ -4,7 +4,9 @@ import keys
 import sql
 import server/scenarios
 import ./samples { close, merge, move, reopen, unmerge }
-import ./scenes { Office, approve, column, reject, resubmit, standing, with_old_office, withdraw }
+import ./scenes {
+  Office, approve, column, refusal, reject, resubmit, standing, with_old_office, withdraw,
+}
 
 with scenarios
 with Keys, keys.KeyChecks = scenes.fake_keys()
@@ -42,8 +44,7 @@ test "a waiting error closure of a file with a duplicate is never approved, but 
   with_old_office([files, late_closures], office => {
     id = each(1, 2)
     before = office.clerk.get("/files").body
-    refused = approve(office.officer, id)
-    expect refused.status() == 409 and refused.text_at("code") == "file_has_duplicates"
+    expect refusal(approve(office.officer, id)) == "409 file_has_duplicates"
     expect office.clerk.get("/files").body == before
     expect office.file("A").text_at("status") == "open"
 
@@ -73,8 +74,8 @@ test "a file that was closed as opened in error after a merge stays so until it'
     _ = office.enact([reopen("A")], by: :supervisor)
     expect office.file("A").text_at("status") == "open"
     expect office.file("B").text_at("status.merged_into") == "A"
-    expect scenes.refusal(scenes.try_to_propose(office.clerk, [close("A", :opened_in_error)]))
-      == (409, "file_has_duplicates", "changes[0]")
+    expect refusal(scenes.try_to_propose(office.clerk, [close("A", :opened_in_error)]))
+      == "409 file_has_duplicates at changes[0]"
   })
 }
 
@@ -104,8 +105,7 @@ const unmerge_from_closed: Sql = """
 // Approving proposal 1 gets this code and changes no file, and then it can be ended either way.
 fn expect_refused_until_ended(office: Office, code: Str) {
   before = office.clerk.get("/files").body
-  refused = approve(office.supervisor, 1)
-  expect refused.status() == 409 and scenes.refusal(refused) == (409, code, "changes[0]")
+  expect refusal(approve(office.supervisor, 1)) == "409 {code} at changes[0]"
   expect office.clerk.get("/files").body == before
   expect standing(office.proposal(1)) == (200, "waiting", 1)
 
@@ -155,8 +155,7 @@ test "that merge doesn't follow its survivor into another merge, or hold that up
     expect office.proposal(1).json_at("return_reasons.1")
       == `{"type":"value_changed","file":"C","field":"status",`
         + `"was":{"status":"open"},"now":{"status":{"merged_into":"F"}}}`
-    expect scenes.refusal(resubmit(office.clerk, 1, [merge("D", "F")]))
-      == (409, "names_differ", "changes[0]")
+    expect refusal(resubmit(office.clerk, 1, [merge("D", "F")])) == "409 names_differ at changes[0]"
   })
 }
 
@@ -187,8 +186,9 @@ test "villages that look alike stay usable, and their names are taken" {
       expect office.file("A").int_at("village") == 2
 
       for name in ["AMLAPUR", "Belgaon"] {
-        refused = office.supervisor.post("/villages", json.object().text("name", name).finish())
-        expect refused.status() == 409 and refused.text_at("code") == "name_taken"
+        expect refusal(
+          office.supervisor.post("/villages", json.object().text("name", name).finish())
+        ) == "409 name_taken"
       }
     },
   )
@@ -239,7 +239,7 @@ test "a proposal that an earlier build wrote can be handed over, and its writer 
     before = office.proposal(1).body
     expect standing(scenes.hand_over(office.supervisor, 1, 1)) == (200, "waiting", 1)
     expect office.proposal(1).body == before.replace(`"author":4`, `"author":1`)
-    expect approve(scenes.rehire("unseen", 4), 1).text_at("code") == "own_proposal"
+    expect refusal(approve(scenes.rehire("unseen", 4), 1)) == "403 own_proposal"
     expect approve(office.officer, 1).status() == 200
   })
 }
@@ -273,8 +273,7 @@ const approval_by_proposer: Sql = """
 
 test "whoever first proposed an old proposal can't approve it, but an approval that they gave stands" {
   with_old_office([files, resubmitted_moves, approval_by_proposer], migrations: 34, office => {
-    refused = approve(office.supervisor, 1, revision: 2)
-    expect refused.status() == 403 and refused.text_at("code") == "own_proposal"
+    expect refusal(approve(office.supervisor, 1, revision: 2)) == "403 own_proposal"
     expect approve(office.officer, 1, revision: 2).status() == 200
 
     expect standing(office.proposal(2)) == (200, "approved", 2)

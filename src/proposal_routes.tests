@@ -27,11 +27,10 @@ test "a proposal waits, shows what it would do, and leaves the live records alon
 
 test "a proposal is refused whole if one of its changes can't be made" {
   with_office(office => {
-    refused = try_to_propose(office.clerk, [open("A"), move("B", 2)])
-    expect refused.status() == 409
-    expect refused.text_at("code") == "no_such_file" and refused.text_at("field") == "changes[1]"
-    expect try_to_propose(office.clerk, [open("A", village: 9)]).text_at("code")
-      == "no_such_village"
+    expect refusal(try_to_propose(office.clerk, [open("A"), move("B", 2)]))
+      == "409 no_such_file at changes[1]"
+    expect refusal(try_to_propose(office.clerk, [open("A", village: 9)]))
+      == "409 no_such_village at changes[0]"
     expect test_db.rows("select * from proposal").is_empty()
   })
 }
@@ -70,7 +69,7 @@ test "an approval makes all of a proposal's changes, once" {
     expect office.file("A").text_at("nominees.0.id_number") == "N1"
     expect office.file("B").text_at("status.merged_into") == "A"
 
-    expect approve(office.supervisor, id).text_at("code") == "not_waiting"
+    expect refusal(approve(office.supervisor, id)) == "409 not_waiting"
     expect office.proposal(id).int_at("decided_by") == 2
   })
 }
@@ -78,8 +77,7 @@ test "an approval makes all of a proposal's changes, once" {
 test "it takes a second officer, who has read this revision" {
   with_office(office => {
     for author in [office.officer, office.supervisor] {
-      refused = approve(author, propose(author, [open("A")]))
-      expect refused.status() == 403 and refused.text_at("code") == "own_proposal"
+      expect refusal(approve(author, propose(author, [open("A")]))) == "403 own_proposal"
     }
 
     id = propose(office.clerk, [open("A")])
@@ -87,7 +85,7 @@ test "it takes a second officer, who has read this revision" {
       expect approve(caller, id).status() == 403
     }
 
-    expect approve(office.officer, id, revision: 2).text_at("code") == "stale_revision"
+    expect refusal(approve(office.officer, id, revision: 2)) == "409 stale_revision"
     expect office.officer.post("/proposals/{id}/approve", "\{}").status() == 400
     expect office.file("A").status() == 404
   })
@@ -97,16 +95,16 @@ test "only its author resubmits a returned proposal, which then relies on the ne
   with_office(office => {
     _ = office.enact([open("A")])
     id = propose(office.clerk, [nominate("A", "N1", 60)])
-    expect resubmit(office.clerk, id, [move("A", 2)]).text_at("code") == "not_returned"
+    expect refusal(resubmit(office.clerk, id, [move("A", 2)])) == "409 not_returned"
     _ = office.enact([nominate("A", "N2", 50)])
 
-    expect resubmit(office.officer, id, [nominate("A", "N1", 50)]).text_at("code") == "not_author"
-    expect resubmit(office.clerk, id, [nominate("A", "N1", 60)]).text_at("code")
-      == "shares_too_large"
+    expect refusal(resubmit(office.officer, id, [nominate("A", "N1", 50)])) == "403 not_author"
+    expect refusal(resubmit(office.clerk, id, [nominate("A", "N1", 60)]))
+      == "409 shares_too_large at changes[0]"
     expect resubmit(office.clerk, id, [nominate("A", "N1", 50)]).text_at("state") == "waiting"
     expect office.proposal(id).int_at("return_reasons.size") == 0
 
-    expect approve(office.officer, id, revision: 1).text_at("code") == "stale_revision"
+    expect refusal(approve(office.officer, id, revision: 1)) == "409 stale_revision"
     expect approve(office.officer, id, revision: 2).status() == 200
     expect office.file("A").int_at("nominees.size") == 2
   })
@@ -116,15 +114,15 @@ test "a second officer rejects a proposal, with a note for its author" {
   with_office(office => {
     id = propose(office.officer, [open("A")])
     expect reject(office.clerk, id).status() == 403
-    expect reject(office.officer, id).text_at("code") == "own_proposal"
-    expect reject(office.supervisor, id, revision: 2).text_at("code") == "stale_revision"
+    expect refusal(reject(office.officer, id)) == "403 own_proposal"
+    expect refusal(reject(office.supervisor, id, revision: 2)) == "409 stale_revision"
     expect office.supervisor.post("/proposals/{id}/reject", `{"revision":1,"note":" "}`).status()
       == 400
     expect reject(office.supervisor, id).text_at("state") == "rejected"
 
     expect office.officer.get("/proposals/{id}/history").text_at("items.1.note") == "No certificate"
     expect approve(office.supervisor, id).status() == 409
-    expect withdraw(office.officer, id).text_at("code") == "finished"
+    expect refusal(withdraw(office.officer, id)) == "409 finished"
     expect office.file("A").status() == 404
   })
 }
@@ -132,7 +130,7 @@ test "a second officer rejects a proposal, with a note for its author" {
 test "only its author withdraws a proposal" {
   with_office(office => {
     id = propose(office.clerk, [open("A")])
-    expect withdraw(office.supervisor, id).text_at("code") == "not_author"
+    expect refusal(withdraw(office.supervisor, id)) == "403 not_author"
     expect withdraw(office.clerk, id).text_at("state") == "withdrawn"
     expect approve(office.officer, id).status() == 409
       and reject(office.officer, id).status() == 409
@@ -160,8 +158,7 @@ test "proposals are found by state, author and file" {
 test "a file takes no more proposals while 25 are waiting on it" {
   with_office(office => {
     ids = List.filled_by(25, _ => propose(office.clerk, [open("A")]))
-    expect try_to_propose(office.clerk, [open("B"), open("A")]).text_at("code")
-      == "too_many_waiting"
+    expect refusal(try_to_propose(office.clerk, [open("B"), open("A")])) == "409 too_many_waiting"
     _ = withdraw(office.clerk, ids[0])
     expect try_to_propose(office.clerk, [open("B"), open("A")]).status() == 201
   })
@@ -172,13 +169,13 @@ test "a file that has taken in a duplicate can't be closed as opened in error" {
     _ = office.enact([open("A"), open("B"), open("C"), open("D")])
     _ = office.enact([merge("B", "A")])
     expect refusal(try_to_propose(office.clerk, [close("A", :opened_in_error)]))
-      == (409, "file_has_duplicates", "changes[0]")
+      == "409 file_has_duplicates at changes[0]"
     for change in [close("A", :ineligible), close("C", :opened_in_error)] {
       expect try_to_propose(office.clerk, [change]).status() == 201
     }
 
     expect refusal(try_to_propose(office.clerk, [merge("D", "C"), close("C", :opened_in_error)]))
-      == (409, "file_has_duplicates", "changes[1]")
+      == "409 file_has_duplicates at changes[1]"
   })
 }
 
@@ -189,7 +186,7 @@ test "an error closure that a merge returned can only be resubmitted with anothe
     _ = office.enact([merge("B", "A")])
 
     expect refusal(resubmit(office.clerk, id, [close("A", :opened_in_error)]))
-      == (409, "file_has_duplicates", "changes[0]")
+      == "409 file_has_duplicates at changes[0]"
     expect standing(office.proposal(id)) == (200, "returned", 1)
     expect standing(resubmit(office.clerk, id, [close("A", :left_district)])) == (200, "waiting", 2)
   })
@@ -205,14 +202,12 @@ test "a death can be reported, once, on a file that takes no other proposal" {
       [close("A", :deceased), move("B", 2)],
     ]
     for list in others {
-      refused = try_to_propose(office.clerk, list)
-      expect refused.status() == 409 and refused.text_at("code") == "too_many_waiting"
+      expect refusal(try_to_propose(office.clerk, list)) == "409 too_many_waiting"
     }
 
     report = try_to_propose(office.clerk, [close("A", :deceased)])
     expect report.status() == 201
-    second = try_to_propose(office.clerk, [close("A", :deceased)])
-    expect second.status() == 409 and second.text_at("code") == "too_many_waiting"
+    expect refusal(try_to_propose(office.clerk, [close("A", :deceased)])) == "409 too_many_waiting"
 
     expect approve(office.officer, report.int_at("id")).json_at("rechecked")
       == json.encode(moves.map(id => Rechecked { id, outcome: :returned }))
@@ -270,10 +265,10 @@ test "a merge is refused if one id number has two names, until the wrong entry i
   with_office(office => {
     _ = office.enact([open("L"), nominate_as("L", "Meena", "daughter", "123", 50)])
     _ = office.enact([open("D"), nominate("D", "123", 50), open("K"), nominate("K", "123", 40)])
-    refused = try_to_propose(office.clerk, [merge("D", "L")])
-    expect refused.status() == 409 and refusal(refused) == (409, "names_differ", "changes[0]")
+    expect refusal(try_to_propose(office.clerk, [merge("D", "L")]))
+      == "409 names_differ at changes[0]"
     expect refusal(try_to_propose(office.clerk, [merge("K", "L")]))
-      == (409, "shares_differ", "changes[0]")
+      == "409 shares_differ at changes[0]"
 
     _ = office.enact([remove("D", "123"), nominate("D", "124", 50), merge("D", "L")])
     expect [0, 1][..].map(at => office.file("L").text_at("nominees.{at}.name")) == ["Meena", "Ravi"]

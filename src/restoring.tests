@@ -32,8 +32,7 @@ test "a supervisor's approval reopens a file as it was, and what was returned st
     first = propose(office.clerk, [reopen("A", "Life certificate")])
     second = propose(office.clerk, [reopen("A")])
 
-    refused = approve(office.officer, first)
-    expect refused.status() == 403 and refused.text_at("code") == "needs_supervisor"
+    expect refusal(approve(office.officer, first)) == "403 needs_supervisor"
     expect office.file("A").contains("closed")
 
     expect approve(office.supervisor, first).json_at("rechecked")
@@ -54,8 +53,8 @@ test "later changes can use a reopened file, and they all wait for a second supe
     list = [move("B", 2), reopen("A"), move("A", 2), nominate("A", "WIFE", 50)]
     author = each(office.officer, office.supervisor)
     id = propose(author, list)
-    expect approve(author, id).text_at("code") == "own_proposal"
-    expect approve(scenes.hire("oja", "officer"), id).text_at("code") == "needs_supervisor"
+    expect refusal(approve(author, id)) == "403 own_proposal"
+    expect refusal(approve(scenes.hire("oja", "officer"), id)) == "403 needs_supervisor"
     expect office.file("B").int_at("village") == 1
 
     expect approve(scenes.hire("suma", "supervisor"), id).status() == 200
@@ -98,7 +97,7 @@ test "a change that can't bring a file back is refused, and named" {
       ([merge("D", "A"), unmerge("D", "A")], "status_reversed"),
     ]
     for (list, code) in cases {
-      expect refusal(try_to_propose(office.clerk, list)) == (409, code, "changes[{list.size - 1}]")
+      expect refusal(try_to_propose(office.clerk, list)) == "409 {code} at changes[{list.size - 1}]"
     }
 
     body = json.object().put("changes", [unmerge("B", "A", ["SON", "WIFE"])]).finish()
@@ -114,10 +113,10 @@ test "an unmerged file has its own pensioner and village, and the nominees who w
     _ = office.enact([merge("B", "A")])
     undoing = unmerge("B", "A", ["SON"])
     expect refusal(try_to_propose(office.clerk, [undoing, nominate("B", "DAUGHTER", 71)]))
-      == (409, "shares_too_large", "changes[1]")
+      == "409 shares_too_large at changes[1]"
 
     id = propose(office.clerk, [undoing, nominate("B", "DAUGHTER", 70)])
-    expect approve(office.officer, id).text_at("code") == "needs_supervisor"
+    expect refusal(approve(office.officer, id)) == "403 needs_supervisor"
     expect approve(office.supervisor, id).status() == 200
     expect office.proposal(id).json_at("changes.0")
       == `{"type":"unmerge","duplicate":"B","survivor":"A","nominees":["SON"],"grounds":"Two people"}`
@@ -144,7 +143,7 @@ test "an unmerge is returned as its survivor changes, and a later merge has to b
       == `[{"type":"value_changed","file":"A","field":"status",`
         + `"was":{"status":"open"},"now":{"status":{"merged_into":"C"}}}]`
     expect refusal(resubmit(office.clerk, id, [unmerge("B", "A")]))
-      == (409, "file_merged", "changes[0]")
+      == "409 file_merged at changes[0]"
     expect standing(resubmit(office.clerk, id, [unmerge("A", "C"), unmerge("B", "A")]))
       == (200, "waiting", 3)
 
@@ -160,9 +159,9 @@ test "a survivor has to be open as the merge is undone, and can then be closed a
     _ = office.enact([close("A")])
     before = office.file("A").body
     expect refusal(try_to_propose(office.clerk, [unmerge("B", "A", ["SON"])]))
-      == (409, "file_closed", "changes[0]")
+      == "409 file_closed at changes[0]"
     expect refusal(try_to_propose(office.clerk, [reopen("A"), close("A"), unmerge("B", "A")]))
-      == (409, "file_closed", "changes[2]")
+      == "409 file_closed at changes[2]"
 
     _ = office.enact([reopen("A"), unmerge("B", "A"), close("A")], by: :supervisor)
     expect office.file("B").text_at("status") == "open"
@@ -189,8 +188,7 @@ test "undoing a merge returns what was waiting on the survivor, even if it came 
     }
 
     expect standing(office.proposal(other)) == (200, "waiting", 1)
-    refused = approve(office.supervisor, closing, revision: 2)
-    expect refused.status() == 409 and refused.text_at("code") == "not_waiting"
+    expect refusal(approve(office.supervisor, closing, revision: 2)) == "409 not_waiting"
     expect ["A", "B"].all(file => office.file(file).text_at("status") == "open")
 
     expect standing(resubmit(office.clerk, closing, [close("B")])) == (200, "waiting", 3)
@@ -219,9 +217,9 @@ test "a file can be closed as opened in error once all of its merges are undone"
     _ = office.enact([merge("B", "C"), merge("D", "C")])
     closing = close("C", :opened_in_error)
     expect refusal(try_to_propose(office.clerk, [unmerge("D", "C"), closing]))
-      == (409, "file_has_duplicates", "changes[1]")
+      == "409 file_has_duplicates at changes[1]"
     expect refusal(try_to_propose(office.clerk, [closing, unmerge("B", "C"), unmerge("D", "C")]))
-      == (409, "file_has_duplicates", "changes[0]")
+      == "409 file_has_duplicates at changes[0]"
 
     list = [unmerge("B", "C"), unmerge("D", "C"), closing][..]
     approved_earlier = each(0..3)
@@ -270,7 +268,7 @@ test "a file that's brought back can be closed again, and that still takes a sup
     ]
     for list in reversals {
       expect refusal(try_to_propose(office.clerk, list))
-        == (409, "status_reversed", "changes[{list.size - 1}]")
+        == "409 status_reversed at changes[{list.size - 1}]"
     }
 
     _ = office.enact([reopen("C"), close("C")], by: :supervisor)
@@ -280,8 +278,7 @@ test "a file that's brought back can be closed again, and that still takes a sup
     id = propose(office.clerk, [reopen("C"), remove("C", "WIFE"), close("C")])
     expect office.supervisor.get("/backlog/1").json_at("items.0.blocked_by")
       == `[{"type":"supervisor"}]`
-    refused = approve(office.officer, id)
-    expect refused.status() == 403 and refused.text_at("code") == "needs_supervisor"
+    expect refusal(approve(office.officer, id)) == "403 needs_supervisor"
     expect approve(office.supervisor, id).status() == 200
     expect office.file("C").text_at("status.closed") == "deceased"
     expect office.file("C").json_at("nominees") == "[]"
@@ -295,7 +292,7 @@ test "other proposals are rechecked against the file as it's closed again" {
 
     // This leaves every value as it was.
     idle = propose(office.clerk, [reopen("A"), close("A")])
-    expect approve(office.officer, idle).text_at("code") == "needs_supervisor"
+    expect refusal(approve(office.officer, idle)) == "403 needs_supervisor"
     expect approve(office.supervisor, idle).json_at("rechecked") == "[]"
     expect standing(office.proposal(reopening)) == (200, "waiting", 1)
 
@@ -310,12 +307,11 @@ test "a merge isn't undone under a closure that may be the duplicate's, until th
     closing = propose(office.clerk, [close("B")])
     _ = office.enact([merge("B", "A")])
     expect approve(office.supervisor, closing, revision: 2).status() == 200
-    refused = try_to_propose(office.clerk, [unmerge("B", "A")])
-    expect refused.status() == 409 and refusal(refused) == (409, "file_closed", "changes[0]")
+    expect refusal(try_to_propose(office.clerk, [unmerge("B", "A")]))
+      == "409 file_closed at changes[0]"
 
     id = propose(office.clerk, [reopen("A"), unmerge("B", "A"), close("B")])
-    denied = approve(office.officer, id)
-    expect denied.status() == 403 and denied.text_at("code") == "needs_supervisor"
+    expect refusal(approve(office.officer, id)) == "403 needs_supervisor"
     expect approve(office.supervisor, id).status() == 200
     expect office.file("A").text_at("status") == "open"
     expect office.file("B").text_at("status.closed") == "deceased"
@@ -444,9 +440,7 @@ test "an officer is told that it takes a supervisor before hearing of any confli
     id = propose(office.clerk, [reopen("A")])
     expect scenes.withdraw(office.clerk, id).status() == 200
 
-    refused = approve(office.officer, id, revision: 9)
-    expect refused.status() == 403 and refused.text_at("code") == "needs_supervisor"
-    late = approve(office.supervisor, id, revision: 9)
-    expect late.status() == 409 and late.text_at("code") == "not_waiting"
+    expect refusal(approve(office.officer, id, revision: 9)) == "403 needs_supervisor"
+    expect refusal(approve(office.supervisor, id, revision: 9)) == "409 not_waiting"
   })
 }

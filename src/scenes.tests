@@ -142,9 +142,13 @@ pub fn rehire(name: Str, account: Int) -> TestClient {
   with_token(name, admin().post("/accounts/{account}/token", "").text_at("token"))
 }
 
-// A refusal's status, code and field.
-pub fn refusal(reply: Reply) -> (Int, Text, Text) {
-  (reply.status(), reply.text_at("code"), reply.text_at("field"))
+// A reply's status, and its code and field if it has them, as in "409 file_closed at changes[0]".
+pub fn refusal(reply: Reply) -> Text {
+  body = json.parse(reply.body)
+  var text = "{reply.status()}"
+  if body.at("code").opt_text() is some(code) { text.add(" {code}") }
+  if body.at("field").opt_text() is some(field) { text.add(" at {field}") }
+  text
 }
 
 // A reply's status, and the state and revision of the proposal in it.

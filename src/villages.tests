@@ -2,7 +2,7 @@ import keys
 import random
 import tasks
 import server/scenarios { Reply, TestClient }
-import ./scenes { admin, hire, with_server }
+import ./scenes { admin, hire, refusal, with_server }
 import ./spellings
 
 with scenarios
@@ -15,7 +15,7 @@ test "a supervisor adds villages, which the whole office sees" {
     expect officer.post("/villages", body).status() == 403
     expect admin().post("/villages", body).status() == 403
     expect supervisor.post("/villages", body).status() == 201
-    expect supervisor.post("/villages", body).text_at("code") == "name_taken"
+    expect refusal(supervisor.post("/villages", body)) == "409 name_taken"
     expect officer.get("/villages").json_at("items") == `[{"id":1,"name":"Amlapur"}]`
   })
 }
@@ -24,16 +24,12 @@ fn add(supervisor: TestClient, name: Str) -> Reply {
   supervisor.post("/villages", json.object().text("name", name).finish())
 }
 
-fn is_taken(reply: Reply) -> Bool {
-  reply.status() == 409 and reply.text_at("code") == "name_taken"
-}
-
 test "a name that only looks like a village's is taken too" {
   with_server(() => {
     supervisor = hire("sita", "supervisor")
     for name in ["Amla Pur", "Jos\u{e9}"] { expect add(supervisor, name).status() == 201 }
     for name in ["amla pur", "Amla Pur ", "Amla  Pur", "Amla Pur\u{200b}", "Jose\u{301}"] {
-      expect is_taken(add(supervisor, name))
+      expect refusal(add(supervisor, name)) == "409 name_taken"
     }
 
     for name in ["Amlapur", "Jose"] { expect add(supervisor, name).status() == 201 }
@@ -50,7 +46,7 @@ test "however it's typed, a name is added just once, and is shown as it was type
       retyped = spellings.retyped(edit rng, name)
       typed = spellings.padded(edit rng, retyped)
       if added.has(name) {
-        expect is_taken(add(supervisor, typed))
+        expect refusal(add(supervisor, typed)) == "409 name_taken"
       } else {
         expect add(supervisor, typed).status() == 201
         added[name] = typed
