@@ -12,10 +12,6 @@ fn counts(office: Office) -> List<(Int, Int)> {
   [0, 1, 2][..].map(at => (shown.int_at("items.{at}.waiting"), shown.int_at("items.{at}.returned")))
 }
 
-fn blockers(office: Office, at: Int) -> Text {
-  office.supervisor.get("/backlog/1").json_at("items.{at}.blocked_by")
-}
-
 test "a proposal is in the backlog of each village that it touches, until it's finished" {
   with_office(office => {
     _ = office.enact([open("A"), open("B")])
@@ -49,13 +45,13 @@ test "the backlog names the proposals that would upset an item, and why one was 
       _ = propose(office.clerk, [change])
     }
 
-    expect blockers(office, 0)
+    expect office.blocked_by(0)
       == `[{"type":"second_officer"},{"type":"contested","file":"A","field":"status","by":[4]},`
         + `{"type":"contested","file":"A","field":"village","by":[3]}]`
-    expect blockers(office, each(2, 3)) == `[{"type":"second_officer"}]`
+    expect office.blocked_by(each(2, 3)) == `[{"type":"second_officer"}]`
 
     _ = approve(office.officer, 4)
-    expect blockers(office, 0)
+    expect office.blocked_by(0)
       == `[{"type":"returned","reasons":[{"type":"value_changed","file":"A","field":"status",`
         + `"was":{"status":"open"},"now":{"status":{"closed":"deceased"}}}]}]`
   })
@@ -68,8 +64,8 @@ test "the backlog warns of a merge into a file that an item closes as opened in 
       _ = propose(office.clerk, [change])
     }
 
-    expect blockers(office, 0).ends_with(`{"type":"merge_waiting","file":"A","by":[4]}]`)
-    expect blockers(office, 1).ends_with(`"field":"status","by":[2]}]`)
+    expect office.blocked_by(0).ends_with(`{"type":"merge_waiting","file":"A","by":[4]}]`)
+    expect office.blocked_by(1).ends_with(`"field":"status","by":[2]}]`)
   })
 }
 
@@ -83,11 +79,11 @@ test "the backlog warns of an unmerge from a file that an item names" {
     }
 
     warning = `{"type":"unmerge_waiting","file":"A","by":[6]}]`
-    expect blockers(office, 0) == `[{"type":"second_officer"},` + warning
-    expect blockers(office, 1).ends_with(warning)
-    expect blockers(office, 2) == `[{"type":"second_officer"}]`
-    expect blockers(office, 3).starts_with(`[{"type":"supervisor"},`)
-    expect not blockers(office, 3).contains("unmerge_waiting")
+    expect office.blocked_by(0) == `[{"type":"second_officer"},` + warning
+    expect office.blocked_by(1).ends_with(warning)
+    expect office.blocked_by(2) == `[{"type":"second_officer"}]`
+    expect office.blocked_by(3).starts_with(`[{"type":"supervisor"},`)
+    expect not office.blocked_by(3).contains("unmerge_waiting")
   })
 }
 
@@ -97,8 +93,8 @@ test "the backlog names an unmerging proposal once, and doesn't take it for a me
     both = [unmerge("B", "A"), unmerge("C", "A")][..]
     _ = propose(office.clerk, both + [close("A", :opened_in_error)])
     _ = propose(office.clerk, both)
-    expect blockers(office, 0).ends_with(`{"type":"unmerge_waiting","file":"A","by":[3]}]`)
-    expect not blockers(office, 0).contains(`"merge_waiting"`)
+    expect office.blocked_by(0).ends_with(`{"type":"unmerge_waiting","file":"A","by":[3]}]`)
+    expect not office.blocked_by(0).contains(`"merge_waiting"`)
   })
 }
 
@@ -109,10 +105,10 @@ test "the backlog says when the person who's needed has left" {
     _ = office.enact([close("A")])
     _ = propose(office.supervisor, [open("B")])
     _ = admin().delete("/accounts/2/token")
-    expect blockers(office, 1) == `[{"type":"no_second_officer"}]`
+    expect office.blocked_by(1) == `[{"type":"no_second_officer"}]`
 
     _ = admin().delete("/accounts/1/token")
-    expect blockers(office, 0).ends_with(`{"type":"author_has_left"}]`)
+    expect office.blocked_by(0).ends_with(`{"type":"author_has_left"}]`)
     expect reject(office.supervisor, returned).status() == 200
   })
 }
@@ -121,13 +117,13 @@ test "the backlog says whether there's a supervisor who could bring a file back"
   with_office(office => {
     _ = office.enact([open("A"), close("A")])
     id = propose(office.supervisor, [reopen("A")])
-    expect blockers(office, 0) == `[{"type":"no_supervisor"}]`
+    expect office.blocked_by(0) == `[{"type":"no_supervisor"}]`
     expect refusal(approve(office.supervisor, id)) == "403 own_proposal"
 
     _ = scenes.hire("suma", "supervisor")
-    expect blockers(office, 0) == `[{"type":"supervisor"}]`
+    expect office.blocked_by(0) == `[{"type":"supervisor"}]`
     _ = admin().delete("/accounts/4/token")
-    expect blockers(office, 0) == `[{"type":"no_supervisor"}]`
+    expect office.blocked_by(0) == `[{"type":"no_supervisor"}]`
 
     expect reject(office.officer, id).status() == 200
     expect office.file("A").text_at("status.closed") == "deceased"
@@ -149,7 +145,7 @@ test "a waiting proposal whose author has left only needs its second officer" {
     _ = office.enact([open("L")])
     id = propose(office.clerk, [move("L", 2)])
     _ = admin().delete("/accounts/1/token")
-    expect blockers(office, 0) == `[{"type":"second_officer"}]`
+    expect office.blocked_by(0) == `[{"type":"second_officer"}]`
     expect approve(office.officer, id).status() == 200
   })
 }
@@ -163,7 +159,7 @@ test "an item's approver comes first, and then contests, merges and unmerges" {
       _ = propose(office.clerk, [change])
     }
 
-    expect blockers(office, 0)
+    expect office.blocked_by(0)
       == `[{"type":"supervisor"},{"type":"contested","file":"D","field":"status","by":[6]},`
         + `{"type":"contested","file":"L","field":"village","by":[4]},`
         + `{"type":"merge_waiting","file":"L","by":[5]},`

@@ -31,11 +31,8 @@ fn revoke(account: Int) {
 }
 
 // The types of what blocks the first item in village 1's backlog.
-fn blockers(office: Office) -> List<Text> {
-  page = office.supervisor.get("/backlog/1")
-  List.filled_by(page.int_at("items.0.blocked_by.size"), at => {
-    page.text_at("items.0.blocked_by.{at}.type")
-  })
+fn blocker_types(office: Office) -> List<Text> {
+  json.parse(office.blocked_by(0)).root().items().map(blocker => blocker.at("type").text())
 }
 
 fn history(office: Office, id: Int) -> Reply { office.supervisor.get("/proposals/{id}/history") }
@@ -45,7 +42,7 @@ test "a colleague resubmits a returned proposal whose author has left" {
     id = propose(office.clerk, [nominate("A", "SON", 50)])
     expect approve(office.officer, propose(devi, [nominate("A", "WIFE", 50)])).status() == 200
     revoke(chand_id)
-    expect blockers(office) == ["returned", "author_has_left"]
+    expect blocker_types(office) == ["returned", "author_has_left"]
     before = office.supervisor.get("/backlog/1")
 
     wait(1m)
@@ -54,7 +51,7 @@ test "a colleague resubmits a returned proposal whose author has left" {
     after = office.supervisor.get("/backlog/1")
     expect after.int_at("items.0.proposal.author") == devi_id
     expect after.text_at("items.0.proposal.author_name") == "devi"
-    expect blockers(office) == ["returned"]
+    expect blocker_types(office) == ["returned"]
     for path in ["items.0.proposal.proposed_at", "items.0.blocked_by.0.reasons"] {
       expect after.json_at(path) == before.json_at(path)
     }
@@ -142,9 +139,9 @@ test "a proposal stays the colleague's when it's redirected and returned" {
 
     _ = office.enact([close("A")])
     expect refusal(resubmit(office.clerk, id, [open("C")])) == "403 not_author"
-    expect blockers(office) == ["returned"]
+    expect blocker_types(office) == ["returned"]
     revoke(devi_id)
-    expect blockers(office) == ["returned", "author_has_left"]
+    expect blocker_types(office) == ["returned", "author_has_left"]
   })
 }
 
@@ -211,7 +208,7 @@ test "whoever proposed a change can't approve it once a colleague has resubmitte
 
     expect refusal(approve(office.supervisor, id, revision: 2)) == "403 own_proposal"
     revoke(officer_id)
-    expect blockers(office) == ["no_second_officer"]
+    expect blocker_types(office) == ["no_second_officer"]
     expect approve(scenes.rehire("omar", officer_id), id, revision: 2).status() == 200
   })
 }
@@ -237,17 +234,17 @@ test "the backlog counts neither the author nor the writer as someone who could 
   with_devi((office, _) => {
     id = propose(office.officer, [move("A", 2)])
     expect hand_over(office.supervisor, id, supervisor_id).status() == 200
-    expect blockers(office) == ["no_second_officer"]
+    expect blocker_types(office) == ["no_second_officer"]
     expect hand_over(office.supervisor, id, devi_id).status() == 200
-    expect blockers(office) == ["second_officer"]
+    expect blocker_types(office) == ["second_officer"]
 
     _ = office.enact([close("B")])
     expect reject(office.officer, id).status() == 200
     reopening = propose(office.supervisor, [reopen("B")])
     expect hand_over(office.supervisor, reopening, devi_id).status() == 200
-    expect blockers(office) == ["no_supervisor"]
+    expect blocker_types(office) == ["no_supervisor"]
     _ = hire("suma", "supervisor")
-    expect blockers(office) == ["supervisor"]
+    expect blocker_types(office) == ["supervisor"]
   })
 }
 

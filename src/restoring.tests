@@ -276,8 +276,7 @@ test "a file that's brought back can be closed again, and that still takes a sup
     expect office.file("C").json_at("nominees") == json.encode([nominee("WIFE", 50)])
 
     id = propose(office.clerk, [reopen("C"), remove("C", "WIFE"), close("C")])
-    expect office.supervisor.get("/backlog/1").json_at("items.0.blocked_by")
-      == `[{"type":"supervisor"}]`
+    expect office.blocked_by(0) == `[{"type":"supervisor"}]`
     expect refusal(approve(office.officer, id)) == "403 needs_supervisor"
     expect approve(office.supervisor, id).status() == 200
     expect office.file("C").text_at("status.closed") == "deceased"

@@ -81,6 +81,11 @@ pub fn Office.proposal(self, id: Int) -> Reply { @clerk.get("/proposals/{id}") }
 
 pub fn Office.file(self, number: Str) -> Reply { @clerk.get("/files/{number}") }
 
+// What blocks the item at this position in village 1's backlog, as JSON.
+pub fn Office.blocked_by(self, at: Int) -> Text {
+  @supervisor.get("/backlog/1").json_at("items.{at}.blocked_by")
+}
+
 // Sends statements straight to the database, in one transaction. If that's refused, returns the
 // error's last word, which is the name of the rule or constraint that they broke.
 pub fn rule_broken_by(statements: [sql.Statement]) -> Text? {
