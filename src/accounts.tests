@@ -4,8 +4,8 @@ import server/scenarios { anonymous, wait }
 import server/test_db
 import ./samples { move, open }
 import ./scenes {
-  admin, approve, hire, propose, reject, resubmit, try_to_propose, with_office, with_server,
-  with_token,
+  admin, approve, clerk_id, hire, newcomer_id, officer_id, propose, rehire, reject, resubmit,
+  revoke, supervisor_id, try_to_propose, with_office, with_server,
 }
 
 with scenarios
@@ -31,11 +31,11 @@ test "a supervisor may list the accounts, but not manage them" {
     expect anonymous().get("/accounts").status() == 401
 
     expect office.supervisor.post("/accounts", `{"name":"Mira","role":"clerk"}`).status() == 403
-    expect office.supervisor.post("/accounts/4/token", "").status() == 403
-    expect office.supervisor.delete("/accounts/4/token").status() == 403
+    expect office.supervisor.post("/accounts/{newcomer_id}/token", "").status() == 403
+    expect office.supervisor.delete("/accounts/{newcomer_id}/token").status() == 403
     expect admin().get("/accounts").body == listed.body and devi.get("/villages").status() == 200
 
-    expect admin().delete("/accounts/3/token").status() == 204
+    revoke(supervisor_id)
     expect office.supervisor.get("/accounts").status() == 401
   })
 }
@@ -43,11 +43,11 @@ test "a supervisor may list the accounts, but not manage them" {
 test "a token stops working when it's replaced or revoked" {
   with_server(() => {
     first = hire("chand", "clerk")
-    expect first.post("/accounts/1/token", "").status() == 403
-    second = with_token("chand", admin().post("/accounts/1/token", "").text_at("token"))
+    expect first.post("/accounts/{clerk_id}/token", "").status() == 403
+    second = rehire("chand", clerk_id)
     expect first.get("/villages").status() == 401 and second.get("/villages").status() == 200
 
-    expect admin().delete("/accounts/1/token").status() == 204
+    revoke(clerk_id)
     expect second.get("/villages").status() == 401
     expect admin().get("/accounts").json_at("items")
       == `[{"id":1,"name":"chand","role":"clerk","has_token":false}]`
@@ -64,7 +64,7 @@ test "a token that's replaced while its request is on the way approves nothing" 
       }
 
       wait(1s)
-      admin().post("/accounts/2/token", "").status()
+      admin().post("/accounts/{officer_id}/token", "").status()
     })
 
     expect statuses == [401, 201]
@@ -96,15 +96,18 @@ test "a write is saved only if the token that sent it is still its account's" {
           3 => resubmit(slow, returned, [move("A", 3)])
           4 => slow.post("/proposals/{returned}/withdraw", `{ }`)
           5 => slow.post("/villages", `{"name":"Dapoli"}`)
-          else => scenes.hand_over(slow, waiting, 2)
+          else => scenes.hand_over(slow, waiting, officer_id)
         }
 
         return reply.status()
       }
 
       wait(1s)
-      if is_revoked { expect admin().delete("/accounts/3/token").status() == 204 }
-      if is_replaced { expect admin().post("/accounts/3/token", "").status() == 201 }
+      if is_revoked { revoke(supervisor_id) }
+      if is_replaced {
+        expect admin().post("/accounts/{supervisor_id}/token", "").status() == 201
+      }
+
       0
     })
 
@@ -117,7 +120,7 @@ test "a write is saved only if the token that sent it is still its account's" {
 test "a write that's retried with a new token isn't done twice" {
   with_office(office => {
     first = propose(office.clerk.with_header("idempotency-key", "k"), [open("A")])
-    renewed = with_token("chand", admin().post("/accounts/1/token", "").text_at("token"))
+    renewed = rehire("chand", clerk_id)
     expect propose(renewed.with_header("idempotency-key", "k"), [open("A")]) == first
   })
 }

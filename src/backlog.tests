@@ -1,7 +1,10 @@
 import keys
 import server/scenarios
 import ./samples { close, merge, move, nominate, open, reopen, unmerge }
-import ./scenes { Office, admin, approve, propose, refusal, reject, with_office, withdraw }
+import ./scenes {
+  Office, admin, approve, clerk_id, newcomer_id, officer_id, propose, refusal, reject, revoke,
+  with_office, withdraw,
+}
 
 with scenarios
 with Keys, keys.KeyChecks = scenes.fake_keys()
@@ -104,10 +107,10 @@ test "the backlog says when the person who's needed has left" {
     returned = propose(office.clerk, [move("A", 2)])
     _ = office.enact([close("A")])
     _ = propose(office.supervisor, [open("B")])
-    _ = admin().delete("/accounts/2/token")
+    revoke(officer_id)
     expect office.blocked_by(1) == `[{"type":"no_second_officer"}]`
 
-    _ = admin().delete("/accounts/1/token")
+    revoke(clerk_id)
     expect office.blocked_by(0).ends_with(`{"type":"author_has_left"}]`)
     expect reject(office.supervisor, returned).status() == 200
   })
@@ -122,7 +125,7 @@ test "the backlog says whether there's a supervisor who could bring a file back"
 
     _ = scenes.hire("suma", "supervisor")
     expect office.blocked_by(0) == `[{"type":"supervisor"}]`
-    _ = admin().delete("/accounts/4/token")
+    revoke(newcomer_id)
     expect office.blocked_by(0) == `[{"type":"no_supervisor"}]`
 
     expect reject(office.officer, id).status() == 200
@@ -144,7 +147,7 @@ test "a waiting proposal whose author has left only needs its second officer" {
   with_office(office => {
     _ = office.enact([open("L")])
     id = propose(office.clerk, [move("L", 2)])
-    _ = admin().delete("/accounts/1/token")
+    revoke(clerk_id)
     expect office.blocked_by(0) == `[{"type":"second_officer"}]`
     expect approve(office.officer, id).status() == 200
   })

@@ -4,7 +4,10 @@ import sql
 import server/scenarios
 import ./changes { Change }
 import ./samples { close, merge, move, nominate, open, remove, reopen }
-import ./scenes { database_accepts, propose, refusal, rule_broken_by, with_office }
+import ./scenes {
+  clerk_id, database_accepts, officer_id, propose, refusal, rule_broken_by, supervisor_id,
+  with_office,
+}
 
 with scenarios
 with Keys, keys.KeyChecks = scenes.fake_keys()
@@ -12,7 +15,7 @@ with Keys, keys.KeyChecks = scenes.fake_keys()
 fn handover_entry(id: Int, from: Int, to: Int) -> sql.Statement {
   """
     insert into history (proposal_id, action, actor, from_id, to_id, revision, changes, return_reasons)
-    select id, 'handed_over', 3, {from}, {to}, revision, changes, return_reasons
+    select id, 'handed_over', {supervisor_id}, {from}, {to}, revision, changes, return_reasons
     from proposal where id = {id}
     """
 }
@@ -22,15 +25,18 @@ test "the database refuses a write that breaks a rule, whoever sends it" {
     _ = office.enact([open("A"), nominate("A", "N1", 60), open("B"), close("B")])
     _ = propose(office.clerk, [close("A")])
 
-    expect rule_broken_by(["update proposal set state = 'approved', decided_by = 1 where id = 2"])
-      == "decided_by_another"
+    expect rule_broken_by([
+      "update proposal set state = 'approved', decided_by = {clerk_id} where id = 2",
+    ]) == "decided_by_another"
     expect rule_broken_by(["update proposal set state = 'approved' where id = 2"])
       == "decided_by_someone"
     expect rule_broken_by([
-      handover_entry(2, from: 1, to: 3),
-      "update proposal set author_id = 3, revision = 2 where id = 2",
+      handover_entry(2, from: clerk_id, to: supervisor_id),
+      "update proposal set author_id = {supervisor_id}, revision = 2 where id = 2",
     ]) == "rewrites_need_a_new_revision"
-    expect database_accepts("update proposal set state = 'rejected', decided_by = 2 where id = 2")
+    expect database_accepts(
+      "update proposal set state = 'rejected', decided_by = {officer_id} where id = 2"
+    )
     expect rule_broken_by([
       "update proposal set state = 'waiting', decided_by = null, revision = 2 where id = 2",
     ]) == "decisions_stay_final"
@@ -48,13 +54,13 @@ test "the database refuses a write that breaks a rule, whoever sends it" {
 test "the database keeps who wrote a proposal" {
   with_office(office => {
     _ = propose(office.clerk, [open("A")])
-    expect rule_broken_by(["update proposal set writer_id = 3, revision = 2"])
+    expect rule_broken_by(["update proposal set writer_id = {supervisor_id}, revision = 2"])
       == "writers_change_by_resubmitting"
 
-    expect scenes.hand_over(office.supervisor, 1, 2).status() == 200
+    expect scenes.hand_over(office.supervisor, 1, officer_id).status() == 200
     expect rule_broken_by(["update proposal set writer_id = null, revision = 2"])
       == "writers_change_by_resubmitting"
-    expect rule_broken_by(["update proposal set state = 'approved', decided_by = 1"])
+    expect rule_broken_by(["update proposal set state = 'approved', decided_by = {clerk_id}"])
       == "not_approved_by_writer"
   })
 }
@@ -63,13 +69,13 @@ test "the database lets nobody approve a proposal that they ever wrote" {
   with_office(office => {
     _ = office.enact([open("A")])
     id = propose(office.supervisor, [nominate("A", "SON", 10)])
-    for (account, colleague) in [(2, office.officer), (1, office.clerk)] {
+    for (account, colleague) in [(officer_id, office.officer), (clerk_id, office.clerk)] {
       _ = office.enact([nominate("A", "N{account}", 10)])
       expect scenes.hand_over(office.supervisor, id, account).status() == 200
       expect scenes.resubmit(colleague, id, [nominate("A", "SON", 10)]).status() == 200
     }
 
-    writer = each(2, 3)
+    writer = each(officer_id, supervisor_id)
     expect rule_broken_by([
       "insert into nominee values ('A', 'SON', 'Ravi', 'son', 10)",
       "update proposal set state = 'approved', decided_by = {writer} where id = {id}",
@@ -84,16 +90,16 @@ test "the database lets a handover alter nothing but a pending proposal's author
   with_office(office => {
     _ = office.enact([open("A")])
     _ = propose(office.clerk, [move("A", 2)])
-    entry = handover_entry(2, from: 1, to: 2)
-    handing: sql.Statement = "update proposal set author_id = 2 where id = 2"
+    entry = handover_entry(2, from: clerk_id, to: officer_id)
+    handing: sql.Statement = "update proposal set author_id = {officer_id} where id = 2"
 
     other = AsText<List<Change>>([move("A", 3)])
     rewrites: List<sql.Statement> = [
-      "update proposal set author_id = 2, changes = {other} where id = 2",
-      "update proposal set author_id = 2, state = 'withdrawn' where id = 2",
-      "update proposal set author_id = 2, destinations = array[3] where id = 2",
-      "update proposal set author_id = 2, return_reasons = '[0]' where id = 2",
-      "update proposal set author_id = 2, proposed_at = '2020-01-01' where id = 2",
+      "update proposal set author_id = {officer_id}, changes = {other} where id = 2",
+      "update proposal set author_id = {officer_id}, state = 'withdrawn' where id = 2",
+      "update proposal set author_id = {officer_id}, destinations = array[3] where id = 2",
+      "update proposal set author_id = {officer_id}, return_reasons = '[0]' where id = 2",
+      "update proposal set author_id = {officer_id}, proposed_at = '2020-01-01' where id = 2",
     ]
     for rewrite in rewrites {
       expect rule_broken_by([entry, rewrite]) == "rewrites_need_a_new_revision"
@@ -109,8 +115,8 @@ test "the database lets a handover alter nothing but a pending proposal's author
     }
 
     expect rule_broken_by([
-      handover_entry(1, from: 1, to: 3),
-      "update proposal set author_id = 3 where id = 1",
+      handover_entry(1, from: clerk_id, to: supervisor_id),
+      "update proposal set author_id = {supervisor_id} where id = 1",
     ]) == "decisions_stay_final"
     expect rule_broken_by([entry, handing]) is none
   })
@@ -119,20 +125,20 @@ test "the database lets a handover alter nothing but a pending proposal's author
 test "the database has each handover in the history, and lets no entry change" {
   with_office(office => {
     id = propose(office.clerk, [open("A")])
-    handing: sql.Statement = "update proposal set author_id = 2"
+    handing: sql.Statement = "update proposal set author_id = {officer_id}"
     expect rule_broken_by([handing]) == "handovers_are_in_the_history"
-    for (from, to) in [(1, 3), (3, 2)] {
+    for (from, to) in [(clerk_id, supervisor_id), (supervisor_id, officer_id)] {
       expect rule_broken_by([handover_entry(id, from, to), handing])
         == "handovers_are_in_the_history"
     }
 
-    for to in [2, 1] {
+    for to in [officer_id, clerk_id] {
       expect scenes.hand_over(office.supervisor, id, to).status() == 200
     }
 
     expect rule_broken_by([handing]) == "handovers_are_in_the_history"
 
-    expect rule_broken_by(["update history set actor = 2"]) == "history_never_changes"
+    expect rule_broken_by(["update history set actor = {officer_id}"]) == "history_never_changes"
     expect rule_broken_by(["delete from history"]) == "history_is_kept"
   })
 }
@@ -196,13 +202,16 @@ test "the database lets a file come back only as a supervisor approves that" {
     id = propose(office.clerk, [reopen("A")])
     opening: sql.Statement = "update pension_file set close_reason = null where number = 'A'"
     by_officer: sql.Statement =
-      "update proposal set state = 'approved', decided_by = 2 where id = {id}"
+      "update proposal set state = 'approved', decided_by = {officer_id} where id = {id}"
     by_supervisor: sql.Statement =
-      "update proposal set state = 'approved', decided_by = 3 where id = {id}"
+      "update proposal set state = 'approved', decided_by = {supervisor_id} where id = {id}"
     refused: List<List<sql.Statement>> = [
       [opening],
       [opening, by_officer],
-      [opening, "update proposal set state = 'rejected', decided_by = 3 where id = {id}"],
+      [
+        opening,
+        "update proposal set state = 'rejected', decided_by = {supervisor_id} where id = {id}",
+      ],
       [opening, by_supervisor, "update pension_file set close_reason = null where number = 'B'"],
     ]
     for statements in refused {
@@ -224,9 +233,9 @@ test "the database lets a file that stays closed change only as a supervisor bri
     writing: sql.Statement = "update pension_file set name = name where number = 'A'"
     removing: sql.Statement = "delete from nominee"
     by_officer: sql.Statement =
-      "update proposal set state = 'approved', decided_by = 2 where id = {id}"
+      "update proposal set state = 'approved', decided_by = {officer_id} where id = {id}"
     by_supervisor: sql.Statement =
-      "update proposal set state = 'approved', decided_by = 3 where id = {id}"
+      "update proposal set state = 'approved', decided_by = {supervisor_id} where id = {id}"
     others: List<sql.Statement> = [
       "update pension_file set name = name where number = 'B'",
       "update pension_file set close_reason = 'opened_in_error' where number = 'A'",
@@ -250,7 +259,7 @@ test "the database lets a file that stays closed change only as a supervisor bri
     expect rule_broken_by([
       "update pension_file set close_reason = 'deceased' where number = 'C'",
       "update pension_file set village_id = 2 where number = 'C'",
-      "update proposal set state = 'approved', decided_by = 3 where id = {closing}",
+      "update proposal set state = 'approved', decided_by = {supervisor_id} where id = {closing}",
     ]) == "only_supervisors_restore_files"
   })
 }
@@ -293,8 +302,8 @@ test "the database lets nothing that an officer read change under the same revis
       "update proposal set changes = {other}, revision = 0 where id = 2",
       "update proposal set changes = {other} where id = 3",
       "update proposal set state = 'waiting' where id = 3",
-      "update proposal set changes = {other}, state = 'rejected', decided_by = 2 where id = 2",
-      "update proposal set revision = 2, state = 'rejected', decided_by = 2 where id = 2",
+      "update proposal set changes = {other}, state = 'rejected', decided_by = {officer_id} where id = 2",
+      "update proposal set revision = 2, state = 'rejected', decided_by = {officer_id} where id = 2",
     ]
     for rewrite in rewrites {
       expect rule_broken_by([rewrite]) == "rewrites_need_a_new_revision"
@@ -339,7 +348,8 @@ test "the database refuses an approval that's partly made, or leaves a proposal 
       ("update proposal set state = 'returned' where id = 3", "approvals_leave_nothing_stale"),
       ("update proposal set state = 'returned' where id = 4", "approvals_leave_nothing_stale"),
     ]
-    decide: sql.Statement = "update proposal set state = 'approved', decided_by = 2 where id = 2"
+    decide: sql.Statement =
+      "update proposal set state = 'approved', decided_by = {officer_id} where id = 2"
     for left_out, step in steps {
       var statements = steps.map(each => copy each.0)
       statements[left_out] = decide

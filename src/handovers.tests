@@ -6,28 +6,20 @@ import server/scenarios { Reply, TestClient, wait }
 import server/test_db
 import ./samples { close, merge, move, nominate, open, reopen }
 import ./scenes {
-  Office, admin, approve, column, hand_over, hire, propose, refusal, reject, resubmit, standing,
-  with_office, withdraw,
+  Office, admin, approve, clerk_id, column, hand_over, hire, newcomer_id, officer_id, propose,
+  refusal, reject, resubmit, revoke, standing, supervisor_id, with_office, withdraw,
 }
 
 with scenarios
 with Keys, keys.KeyChecks = scenes.fake_keys()
 
-const chand_id = 1
-const officer_id = 2
-const supervisor_id = 3
-const devi_id = 4
-
-// A and B are open files in village 1. The office's clerk is Chand, and the scene is given Devi.
+// A and B are open files in village 1. The scene is also given Devi, a second clerk, who is the
+// newcomer.
 fn with_devi(scene: fn(Office, TestClient)) {
   with_office(office => {
     _ = office.enact([open("A"), open("B")])
     scene(office, hire("devi", "clerk"))
   })
-}
-
-fn revoke(account: Int) {
-  expect admin().delete("/accounts/{account}/token").status() == 204
 }
 
 // The types of what blocks the first item in village 1's backlog.
@@ -41,15 +33,15 @@ test "a colleague resubmits a returned proposal whose author has left" {
   with_devi((office, devi) => {
     id = propose(office.clerk, [nominate("A", "SON", 50)])
     expect approve(office.officer, propose(devi, [nominate("A", "WIFE", 50)])).status() == 200
-    revoke(chand_id)
+    revoke(clerk_id)
     expect blocker_types(office) == ["returned", "author_has_left"]
     before = office.supervisor.get("/backlog/1")
 
     wait(1m)
-    expect hand_over(office.supervisor, id, devi_id).body
+    expect hand_over(office.supervisor, id, newcomer_id).body
       == `{"id":2,"state":"returned","revision":1}`
     after = office.supervisor.get("/backlog/1")
-    expect after.int_at("items.0.proposal.author") == devi_id
+    expect after.int_at("items.0.proposal.author") == newcomer_id
     expect after.text_at("items.0.proposal.author_name") == "devi"
     expect blocker_types(office) == ["returned"]
     for path in ["items.0.proposal.proposed_at", "items.0.blocked_by.0.reasons"] {
@@ -66,10 +58,10 @@ test "a colleague resubmits a returned proposal whose author has left" {
 test "a waiting proposal becomes the colleague's, and is approved as it was read" {
   with_devi((office, _) => {
     id = propose(office.clerk, [move("A", 2)])
-    expect standing(hand_over(office.supervisor, id, devi_id)) == (200, "waiting", 1)
+    expect standing(hand_over(office.supervisor, id, newcomer_id)) == (200, "waiting", 1)
     expect office.file("A").int_at("village") == 1
-    expect column(office.clerk.get("/proposals?author={devi_id}"), "id") == ["{id}"]
-    expect column(office.clerk.get("/proposals?author={chand_id}"), "id") == ["1"]
+    expect column(office.clerk.get("/proposals?author={newcomer_id}"), "id") == ["{id}"]
+    expect column(office.clerk.get("/proposals?author={clerk_id}"), "id") == ["1"]
     expect refusal(withdraw(office.clerk, id)) == "403 not_author"
 
     expect approve(office.officer, id, revision: 1).status() == 200
@@ -81,7 +73,7 @@ test "a handover is refused for the first reason that fits" {
   with_devi((office, _) => {
     id = propose(office.clerk, [move("A", 2)])
     for caller in [office.clerk, office.officer, admin()] {
-      expect hand_over(caller, id, devi_id).status() == 403
+      expect hand_over(caller, id, newcomer_id).status() == 403
       expect caller.post("/proposals/999999/hand-over", `{}`).status() == 403
     }
 
@@ -91,15 +83,15 @@ test "a handover is refused for the first reason that fits" {
       }
     }
 
-    expect hand_over(office.supervisor, 999999, devi_id).status() == 404
+    expect hand_over(office.supervisor, 999999, newcomer_id).status() == 404
     expect hand_over(office.supervisor, 999999, 999999).status() == 404
     for nobody in [999999, 0, -1, Int.max_value()] {
       expect refusal(hand_over(office.supervisor, id, nobody)) == "409 no_such_account"
     }
 
-    expect refusal(hand_over(office.supervisor, id, chand_id)) == "409 already_author"
-    revoke(chand_id)
-    expect refusal(hand_over(office.supervisor, id, chand_id)) == "409 account_revoked"
+    expect refusal(hand_over(office.supervisor, id, clerk_id)) == "409 already_author"
+    revoke(clerk_id)
+    expect refusal(hand_over(office.supervisor, id, clerk_id)) == "409 account_revoked"
     expect approve(office.officer, id).status() == 200
     expect refusal(hand_over(office.supervisor, id, 999999)) == "409 finished"
     expect column(history(office, id), "action") == [`"proposed"`, `"approved"`]
@@ -111,17 +103,17 @@ data Entry is json.Json { action: Text, actor: Int, from: Int? = none, to: Int? 
 test "the history shows each handover" {
   with_devi((office, _) => {
     id = propose(office.clerk, [move("A", 2)])
-    expect hand_over(office.supervisor, id, devi_id).status() == 200
+    expect hand_over(office.supervisor, id, newcomer_id).status() == 200
     earlier = history(office, id)
-    expect hand_over(office.supervisor, id, chand_id).status() == 200
+    expect hand_over(office.supervisor, id, clerk_id).status() == 200
     expect withdraw(office.clerk, id).status() == 200
 
     shown = history(office, id)
     expect json.decode<List<Entry>>(shown.json_at("items")) == [
-      Entry { action: "proposed", actor: chand_id },
-      Entry { action: "handed_over", actor: supervisor_id, from: chand_id, to: devi_id },
-      Entry { action: "handed_over", actor: supervisor_id, from: devi_id, to: chand_id },
-      Entry { action: "withdrawn", actor: chand_id },
+      Entry { action: "proposed", actor: clerk_id },
+      Entry { action: "handed_over", actor: supervisor_id, from: clerk_id, to: newcomer_id },
+      Entry { action: "handed_over", actor: supervisor_id, from: newcomer_id, to: clerk_id },
+      Entry { action: "withdrawn", actor: clerk_id },
     ]
     expect column(shown, "revision") == ["1", "1", "1", "1"]
     expect [0, 1].all(at => shown.json_at("items.{at}") == earlier.json_at("items.{at}"))
@@ -131,16 +123,16 @@ test "the history shows each handover" {
 test "a proposal stays the colleague's when it's redirected and returned" {
   with_devi((office, _) => {
     id = propose(office.clerk, [move("B", 2)])
-    expect hand_over(office.supervisor, id, devi_id).status() == 200
+    expect hand_over(office.supervisor, id, newcomer_id).status() == 200
     _ = office.enact([merge("B", "A")])
     expect standing(office.proposal(id)) == (200, "waiting", 2)
     expect office.proposal(id).text_at("changes.0.file") == "A"
-    expect office.proposal(id).int_at("author") == devi_id
+    expect office.proposal(id).int_at("author") == newcomer_id
 
     _ = office.enact([close("A")])
     expect refusal(resubmit(office.clerk, id, [open("C")])) == "403 not_author"
     expect blocker_types(office) == ["returned"]
-    revoke(devi_id)
+    revoke(newcomer_id)
     expect blocker_types(office) == ["returned", "author_has_left"]
   })
 }
@@ -154,7 +146,7 @@ test "handing a proposal over doesn't let whoever wrote it approve it" {
       (office.supervisor, [reopen("C")]),
     )
     id = propose(writer, list)
-    for colleague in [devi_id, chand_id] {
+    for colleague in [newcomer_id, clerk_id] {
       expect hand_over(office.supervisor, id, colleague).status() == 200
       expect refusal(approve(writer, id)) == "403 own_proposal"
     }
@@ -174,7 +166,7 @@ test "a colleague can't decide a proposal while they hold it" {
     expect refusal(approve(office.officer, id)) == "403 own_proposal"
     expect refusal(reject(office.officer, id)) == "403 own_proposal"
 
-    expect hand_over(office.supervisor, id, devi_id).status() == 200
+    expect hand_over(office.supervisor, id, newcomer_id).status() == 200
     expect approve(office.officer, id).status() == 200
   })
 }
@@ -185,7 +177,7 @@ test "whoever resubmits a proposal becomes one of its writers" {
     _ = office.enact([move("A", 2)])
     expect hand_over(office.supervisor, id, officer_id).status() == 200
     expect resubmit(office.officer, id, [move("A", 3)]).status() == 200
-    expect hand_over(office.supervisor, id, devi_id).status() == 200
+    expect hand_over(office.supervisor, id, newcomer_id).status() == 200
 
     for writer in [office.officer, office.supervisor] {
       expect refusal(approve(writer, id, revision: 2)) == "403 own_proposal"
@@ -203,7 +195,7 @@ test "whoever proposed a change can't approve it once a colleague has resubmitte
   with_devi((office, _) => {
     id = propose(office.supervisor, [nominate("A", "SON", 50)])
     _ = office.enact([nominate("A", "WIFE", 50)], by: :supervisor)
-    expect hand_over(office.supervisor, id, chand_id).status() == 200
+    expect hand_over(office.supervisor, id, clerk_id).status() == 200
     expect resubmit(office.clerk, id, [nominate("A", "SON", 50)]).status() == 200
 
     expect refusal(approve(office.supervisor, id, revision: 2)) == "403 own_proposal"
@@ -220,7 +212,7 @@ test "whoever once resubmitted a proposal can't approve it, and someone who only
     expect hand_over(office.supervisor, id, officer_id).status() == 200
     expect resubmit(office.officer, id, [nominate("A", "SON", 10)]).status() == 200
     _ = office.enact([nominate("A", "DAUGHTER", 10)])
-    for colleague in [supervisor_id, devi_id] {
+    for colleague in [supervisor_id, newcomer_id] {
       expect hand_over(office.supervisor, id, colleague).status() == 200
     }
 
@@ -235,13 +227,13 @@ test "the backlog counts neither the author nor the writer as someone who could 
     id = propose(office.officer, [move("A", 2)])
     expect hand_over(office.supervisor, id, supervisor_id).status() == 200
     expect blocker_types(office) == ["no_second_officer"]
-    expect hand_over(office.supervisor, id, devi_id).status() == 200
+    expect hand_over(office.supervisor, id, newcomer_id).status() == 200
     expect blocker_types(office) == ["second_officer"]
 
     _ = office.enact([close("B")])
     expect reject(office.officer, id).status() == 200
     reopening = propose(office.supervisor, [reopen("B")])
-    expect hand_over(office.supervisor, reopening, devi_id).status() == 200
+    expect hand_over(office.supervisor, reopening, newcomer_id).status() == 200
     expect blocker_types(office) == ["no_supervisor"]
     _ = hire("suma", "supervisor")
     expect blocker_types(office) == ["supervisor"]
@@ -275,7 +267,7 @@ test "a handover changes nothing but the proposal's author" {
 
     id = each(returned, waiting)
     before = all_but_the_author(id)
-    expect hand_over(office.supervisor, id, devi_id).status() == 200
+    expect hand_over(office.supervisor, id, newcomer_id).status() == 200
     expect all_but_the_author(id) == before
   })
 }
@@ -292,7 +284,7 @@ test "of a handover to an officer and that officer's approval, only one goes ahe
     is_handed_over = statuses[0] == 200
     expect statuses == if is_handed_over { [200, 403] } else { [409, 200] }
     expect office.proposal(id).int_at("author")
-      == if is_handed_over { officer_id } else { chand_id }
+      == if is_handed_over { officer_id } else { clerk_id }
     expect office.file("A").int_at("village") == if is_handed_over { 1 } else { 2 }
   })
 }
@@ -303,13 +295,13 @@ test "a handover and a redirect that come at once both take effect" {
     id = propose(office.clerk, [move("B", 2)])
     merging = propose(office.clerk, [merge("B", "A")])
     statuses = simulate(only: [], () => tasks.map_index(2, at => match at {
-      0 => hand_over(office.supervisor, id, devi_id).status()
+      0 => hand_over(office.supervisor, id, newcomer_id).status()
       else => approve(office.officer, merging).status()
     }))
 
     expect statuses == [200, 200]
     shown = office.proposal(id)
-    expect shown.int_at("author") == devi_id and shown.text_at("changes.0.file") == "A"
+    expect shown.int_at("author") == newcomer_id and shown.text_at("changes.0.file") == "A"
     expect history(office, id).int_at("items.size") == 3
   })
 }
@@ -319,10 +311,10 @@ test "whatever fails, a handover that's retried is made once, and is in the hist
   with_devi((office, _) => {
     id = propose(office.clerk, [move("A", 2)])
     supervisor = office.supervisor.with_header("idempotency-key", "k")
-    _ = simulate(() => hand_over(supervisor, id, devi_id))
+    _ = simulate(() => hand_over(supervisor, id, newcomer_id))
 
-    expect standing(hand_over(supervisor, id, devi_id)) == (200, "waiting", 1)
-    expect office.proposal(id).int_at("author") == devi_id
+    expect standing(hand_over(supervisor, id, newcomer_id)) == (200, "waiting", 1)
+    expect office.proposal(id).int_at("author") == newcomer_id
     expect column(history(office, id), "action") == [`"proposed"`, `"handed_over"`]
   })
 }

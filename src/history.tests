@@ -1,7 +1,7 @@
 import keys
 import server/scenarios
 import ./samples { merge, move, open }
-import ./scenes { propose, with_office }
+import ./scenes { clerk_id, propose, with_office }
 
 with scenarios
 with Keys, keys.KeyChecks = scenes.fake_keys()
@@ -15,7 +15,8 @@ test "the history keeps what a proposal said, and which approval redirected or r
 
     shown = office.clerk.get("/proposals/{id}/history")
     expect shown.int_at("items.size") == 3
-    expect shown.text_at("items.0.action") == "proposed" and shown.int_at("items.0.actor") == 1
+    expect shown.text_at("items.0.action") == "proposed"
+      and shown.int_at("items.0.actor") == clerk_id
     expect shown.json_at("items.0.changes") == json.encode([move("B", 2)])
     expect shown.text_at("items.1.action") == "redirected"
       and shown.int_at("items.1.cause") == merged

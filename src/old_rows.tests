@@ -1,11 +1,13 @@
 // The server on rows that only an earlier build would write, such as obsolete proposals.
+// A `do` block can't have parameters, so these rows give accounts by their numbers in src/scenes.
 import json
 import keys
 import sql
 import server/scenarios
 import ./samples { close, merge, move, reopen, unmerge }
 import ./scenes {
-  Office, approve, column, refusal, reject, resubmit, standing, with_old_office, withdraw,
+  Office, approve, clerk_id, column, newcomer_id, refusal, reject, resubmit, standing,
+  supervisor_id, with_old_office, withdraw,
 }
 
 with scenarios
@@ -222,7 +224,7 @@ test "files, accounts, villages and proposals with invisible names stay usable" 
     expect approve(office.officer, 1).status() == 200
     expect office.clerk.get("/proposals/1/history").status() == 200
 
-    id = scenes.propose(scenes.rehire("unseen", 4), [merge("E", "G")])
+    id = scenes.propose(scenes.rehire("unseen", newcomer_id), [merge("E", "G")])
     expect approve(office.officer, id).status() == 200
     expect office.file("G").text_at("nominees.0.relation") == "\u{200b}"
 
@@ -235,11 +237,13 @@ test "files, accounts, villages and proposals with invisible names stay usable" 
 }
 
 test "a proposal that an earlier build wrote can be handed over, and its writer can't approve it" {
-  with_old_office([invisible_names, "update account set role = 'officer' where id = 4"], office => {
+  promotion: Sql = "update account set role = 'officer' where id = {newcomer_id}"
+  with_old_office([invisible_names, promotion], office => {
     before = office.proposal(1).body
-    expect standing(scenes.hand_over(office.supervisor, 1, 1)) == (200, "waiting", 1)
-    expect office.proposal(1).body == before.replace(`"author":4`, `"author":1`)
-    expect refusal(approve(scenes.rehire("unseen", 4), 1)) == "403 own_proposal"
+    expect standing(scenes.hand_over(office.supervisor, 1, clerk_id)) == (200, "waiting", 1)
+    expect office.proposal(1).body
+      == before.replace("\"author\":{newcomer_id}", "\"author\":{clerk_id}")
+    expect refusal(approve(scenes.rehire("unseen", newcomer_id), 1)) == "403 own_proposal"
     expect approve(office.officer, 1).status() == 200
   })
 }
@@ -268,7 +272,7 @@ const resubmitted_moves: Sql = """
 
 const approval_by_proposer: Sql = """
   with moved as (update pension_file set village_id = 2 where number = 'D')
-  update proposal set state = 'approved', decided_by = 3 where id = 2
+  update proposal set state = 'approved', decided_by = {supervisor_id} where id = 2
   """
 
 test "whoever first proposed an old proposal can't approve it, but an approval that they gave stands" {
@@ -277,6 +281,7 @@ test "whoever first proposed an old proposal can't approve it, but an approval t
     expect approve(office.officer, 1, revision: 2).status() == 200
 
     expect standing(office.proposal(2)) == (200, "approved", 2)
-    expect office.proposal(2).int_at("decided_by") == 3 and office.file("D").int_at("village") == 2
+    expect office.proposal(2).int_at("decided_by") == supervisor_id
+      and office.file("D").int_at("village") == 2
   })
 }

@@ -3,8 +3,8 @@ import server/scenarios { anonymous }
 import server/test_db
 import ./samples { close, merge, move, nominate, nominate_as, open, remove }
 import ./scenes {
-  admin, approve, hire, propose, refusal, reject, resubmit, standing, try_to_propose, with_office,
-  withdraw,
+  admin, approve, clerk_id, hire, officer_id, propose, refusal, reject, resubmit, standing,
+  try_to_propose, with_office, withdraw,
 }
 
 with scenarios
@@ -14,7 +14,7 @@ test "a proposal waits, shows what it would do, and leaves the live records alon
   with_office(office => {
     list = [open("A"), nominate("A", "N1", 40), move("A", 2)]
     shown = office.officer.get("/proposals/{propose(office.clerk, list)}")
-    expect shown.text_at("state") == "waiting" and shown.int_at("author") == 1
+    expect shown.text_at("state") == "waiting" and shown.int_at("author") == clerk_id
     expect shown.json_at("changes") == json.encode(list)
     expect shown.json_at("relies_on.3") == `{"file":"A","field":"village","becomes":{"village":2}}`
     expect test_db.rows("select * from pension_file").is_empty()
@@ -70,7 +70,7 @@ test "an approval makes all of a proposal's changes, once" {
     expect office.file("B").text_at("status.merged_into") == "A"
 
     expect refusal(approve(office.supervisor, id)) == "409 not_waiting"
-    expect office.proposal(id).int_at("decided_by") == 2
+    expect office.proposal(id).int_at("decided_by") == officer_id
   })
 }
 
@@ -145,7 +145,7 @@ test "proposals are found by state, author and file" {
     for (query, ids) in [
       ("", "123"),
       ("state=waiting", "23"),
-      ("author=1", "12"),
+      ("author={clerk_id}", "12"),
       ("file=A&state=waiting", "3"),
     ] {
       expect scenes.column(office.clerk.get("/proposals?{query}"), "id").join("") == ids

@@ -8,7 +8,8 @@ import ./changes { Change }
 import ./records { CloseReason }
 import ./samples { close, merge, move, nominate, nominee, open, remove, reopen, unmerge }
 import ./scenes {
-  Office, approve, column, propose, refusal, resubmit, standing, try_to_propose, with_office,
+  Office, approve, column, propose, refusal, resubmit, standing, supervisor_id, try_to_propose,
+  with_office,
 }
 import ./spellings
 
@@ -339,7 +340,7 @@ test "undoing a merge tells a returned proposal that names the survivor, once" {
     history = office.clerk.get("/proposals/{id}/history")
     expect column(history, "action") == [`"proposed"`, `"redirected"`, `"returned"`, `"returned"`]
     expect history.int_at("items.3.cause") == undone.int_at("id")
-    expect history.int_at("items.3.actor") == 3
+    expect history.int_at("items.3.actor") == supervisor_id
       and history.json_at("items.3.return_reasons") == reasons
 
     told = with_history(office, id)

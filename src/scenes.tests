@@ -31,7 +31,21 @@ pub fn hire(name: Str, role: Str) -> TestClient {
   with_token(name, admin().post("/accounts", body).text_at("token"))
 }
 
-// Their accounts are 1, 2 and 3.
+// Replaces the account's token.
+pub fn rehire(name: Str, account: Int) -> TestClient {
+  with_token(name, admin().post("/accounts/{account}/token", "").text_at("token"))
+}
+
+pub fn revoke(account: Int) {
+  expect admin().delete("/accounts/{account}/token").status() == 204
+}
+
+// The accounts of the office's three, and of the first person who's hired after them.
+pub const clerk_id = 1
+pub const officer_id = 2
+pub const supervisor_id = 3
+pub const newcomer_id = 4
+
 pub data Office { clerk: TestClient, officer: TestClient, supervisor: TestClient }
 
 // Also adds the villages 1, 2 and 3.
@@ -136,15 +150,11 @@ pub fn with_old_office(rows: [Sql], migrations: Int = 18, scene: fn(Office)) {
     """
   test_db.run(main.main, database.Migrations.steps[..migrations], inserts: [office] + rows, () => {
     scene(Office {
-      clerk: rehire("chand", 1),
-      officer: rehire("omar", 2),
-      supervisor: rehire("sita", 3),
+      clerk: rehire("chand", clerk_id),
+      officer: rehire("omar", officer_id),
+      supervisor: rehire("sita", supervisor_id),
     })
   })
-}
-
-pub fn rehire(name: Str, account: Int) -> TestClient {
-  with_token(name, admin().post("/accounts/{account}/token", "").text_at("token"))
 }
 
 // A reply's status, and its code and field if it has them, as in "409 file_closed at changes[0]".

@@ -6,7 +6,7 @@ import sys
 
 sys.dont_write_bytecode = True
 sys.path.insert(0, os.path.join(os.path.dirname(os.path.abspath(__file__)), "support"))
-from office import Office, every, ok, server
+from office import CLERK_ID, SUPERVISOR_ID, Office, every, ok, server
 from largest_files import full_files, merges, timed
 
 with server():
@@ -23,7 +23,7 @@ with server():
     for path in ("/files", "/proposals", f"/proposals/{last}", "/backlog", "/backlog/1"):
         timed(path, lambda: ok(office.supervisor, "GET", path))
 
-    for to in (3, 1):
+    for to in (SUPERVISOR_ID, CLERK_ID):
         timed("a handover", lambda: ok(office.supervisor, "POST", f"/proposals/{last}/hand-over", {"to": to}))
     timed("its history", lambda: ok(office.clerk, "GET", f"/proposals/{last}/history"))
 

@@ -8,7 +8,8 @@ import sys
 
 sys.dont_write_bytecode = True
 sys.path.insert(0, os.path.join(os.path.dirname(os.path.abspath(__file__)), "support"))
-from office import PORT, Office, call, every, merge, move, nominate, ok, open_file, server, unmerge
+from office import CLERK_ID, OFFICER_ID, PORT, SUPERVISOR_ID, Office
+from office import call, every, merge, move, nominate, ok, open_file, server, unmerge
 
 FILES = [f"F{n}" for n in range(12)]
 MERGED = [f"M{n}" for n in range(4)]
@@ -51,7 +52,7 @@ def work(office, worker):
         if len(waiting) > 5:
             if token == office.supervisor and step % 2 == 0:
                 path = f"/proposals/{rng.choice(waiting)['id']}/hand-over"
-                status, reply = call(token, "POST", path, {"to": rng.randint(1, 3)}, port)
+                status, reply = call(token, "POST", path, {"to": rng.choice([CLERK_ID, OFFICER_ID, SUPERVISOR_ID])}, port)
                 assert status == 200 or reply.get("code") in ("finished", "already_author"), (status, reply)
                 handovers += status == 200
 
@@ -82,7 +83,7 @@ with server(), server(PORT + 1):
 
     undone = [each for each in approved if each["changes"][0]["type"] == "unmerge"]
     print(len(undone), "merges were undone")
-    assert all(each["decided_by"] == 3 for each in undone)
+    assert all(each["decided_by"] == SUPERVISOR_ID for each in undone)
 
     # Each handover is in the history, and starts where the last one ended. None lets a writer approve.
     recorded = 0

@@ -9,6 +9,7 @@ import urllib.request
 
 ADMIN_TOKEN = "the-admins-token-for-scripts"
 PORT = int(os.environ["PORT"])
+CLERK_ID, OFFICER_ID, SUPERVISOR_ID = 1, 2, 3  # the accounts that Office adds
 
 
 def call(token, method, path, body=None, port=PORT):
