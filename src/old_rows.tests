@@ -3,7 +3,7 @@
 import json
 import keys
 import sql
-import server/scenarios
+import server/scenarios { TestClient }
 import ./samples { close, merge, move, reopen, unmerge }
 import ./scenes {
   Office, approve, clerk_id, column, newcomer_id, refusal, reject, resubmit, standing,
@@ -42,19 +42,25 @@ const late_closures: Sql = """
   end $$
   """
 
+// Approving the proposal gets this refusal and changes no file, and then it can be ended either
+// way.
+fn expect_refused_until_ended(office: Office, approver: TestClient, id: Int, expected: Str) {
+  before = office.clerk.get("/files").body
+  expect refusal(approve(approver, id)) == expected
+  expect office.clerk.get("/files").body == before
+  expect standing(office.proposal(id)) == (200, "waiting", 1)
+
+  if each(true, false) {
+    expect standing(withdraw(office.clerk, id)) == (200, "withdrawn", 1)
+  } else {
+    expect standing(reject(office.officer, id)) == (200, "rejected", 1)
+  }
+}
+
 test "a waiting error closure of a file with a duplicate is never approved, but can be ended" {
   with_old_office([files, late_closures], office => {
-    id = each(1, 2)
-    before = office.clerk.get("/files").body
-    expect refusal(approve(office.officer, id)) == "409 file_has_duplicates"
-    expect office.clerk.get("/files").body == before
+    expect_refused_until_ended(office, office.officer, each(1, 2), "409 file_has_duplicates")
     expect office.file("A").text_at("status") == "open"
-
-    if each(true, false) {
-      expect standing(withdraw(office.clerk, id)) == (200, "withdrawn", 1)
-    } else {
-      expect standing(reject(office.officer, id)) == (200, "rejected", 1)
-    }
   })
 }
 
@@ -104,23 +110,9 @@ const unmerge_from_closed: Sql = """
   end $$
   """
 
-// Approving proposal 1 gets this code and changes no file, and then it can be ended either way.
-fn expect_refused_until_ended(office: Office, code: Str) {
-  before = office.clerk.get("/files").body
-  expect refusal(approve(office.supervisor, 1)) == "409 {code} at changes[0]"
-  expect office.clerk.get("/files").body == before
-  expect standing(office.proposal(1)) == (200, "waiting", 1)
-
-  if each(true, false) {
-    expect standing(withdraw(office.clerk, 1)) == (200, "withdrawn", 1)
-  } else {
-    expect standing(reject(office.officer, 1)) == (200, "rejected", 1)
-  }
-}
-
 test "a waiting unmerge from a closed survivor is never approved, but can be ended" {
   with_old_office([files, unmerge_from_closed], office => {
-    expect_refused_until_ended(office, "file_closed")
+    expect_refused_until_ended(office, office.supervisor, 1, "409 file_closed at changes[0]")
   })
 }
 
@@ -143,7 +135,7 @@ const merge_of_two_names: Sql = """
 
 test "a waiting merge of two names under one id number is never approved, but can be ended" {
   with_old_office([files, merge_of_two_names], office => {
-    expect_refused_until_ended(office, "names_differ")
+    expect_refused_until_ended(office, office.supervisor, 1, "409 names_differ at changes[0]")
   })
 }
 
@@ -276,12 +268,16 @@ const approval_by_proposer: Sql = """
   """
 
 test "whoever first proposed an old proposal can't approve it, but an approval that they gave stands" {
-  with_old_office([files, resubmitted_moves, approval_by_proposer], migrations: 34, office => {
-    expect refusal(approve(office.supervisor, 1, revision: 2)) == "403 own_proposal"
-    expect approve(office.officer, 1, revision: 2).status() == 200
+  with_old_office(
+    [files, resubmitted_moves, approval_by_proposer],
+    build: :with_first_handovers,
+    office => {
+      expect refusal(approve(office.supervisor, 1, revision: 2)) == "403 own_proposal"
+      expect approve(office.officer, 1, revision: 2).status() == 200
 
-    expect standing(office.proposal(2)) == (200, "approved", 2)
-    expect office.proposal(2).int_at("decided_by") == supervisor_id
-      and office.file("D").int_at("village") == 2
-  })
+      expect standing(office.proposal(2)) == (200, "approved", 2)
+      expect office.proposal(2).int_at("decided_by") == supervisor_id
+        and office.file("D").int_at("village") == 2
+    },
+  )
 }

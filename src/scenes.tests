@@ -139,22 +139,32 @@ pub fn column(page: Reply, path: Str) -> List<Text> {
   List.filled_by(page.int_at("items.size"), at => page.json_at("items.{at}.{path}"))
 }
 
-// Runs the server on rows from a build that had this many migrations. The first 18 are from before
-// the rules on duplicates and look-alike names. The office is the usual one, and its only village
-// is 1, Amlapur.
-pub fn with_old_office(rows: [Sql], migrations: Int = 18, scene: fn(Office)) {
+// Earlier builds, and how many migrations each had run.
+pub table Build         | migrations: Int {
+  before_duplicate_rule | 18  // It let a survivor be closed as opened in error, and took look-alike names.
+  with_first_handovers  | 34  // Of a proposal's writers, it barred only the last from approving it.
+}
+
+// Runs the server on rows that an earlier build wrote. The office is the usual one, and its only
+// village is 1, Amlapur.
+pub fn with_old_office(rows: [Sql], build: Build = :before_duplicate_rule, scene: fn(Office)) {
   office: Sql = """
     insert into account (name, role)
     values ('chand', 'clerk'), ('omar', 'officer'), ('sita', 'supervisor');
     insert into village (name) values ('Amlapur')
     """
-  test_db.run(main.main, database.Migrations.steps[..migrations], inserts: [office] + rows, () => {
-    scene(Office {
-      clerk: rehire("chand", clerk_id),
-      officer: rehire("omar", officer_id),
-      supervisor: rehire("sita", supervisor_id),
-    })
-  })
+  test_db.run(
+    main.main,
+    database.Migrations.steps[..build.migrations],
+    inserts: [office] + rows,
+    () => {
+      scene(Office {
+        clerk: rehire("chand", clerk_id),
+        officer: rehire("omar", officer_id),
+        supervisor: rehire("sita", supervisor_id),
+      })
+    },
+  )
 }
 
 // A reply's status, and its code and field if it has them, as in "409 file_closed at changes[0]".
