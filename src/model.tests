@@ -42,7 +42,13 @@ pub data Paper {
   partings: List<(Int, Int)> = [],  // the undone merges that its author has been told of, in order
 }
 
-pub data Model { cabinet: Cabinet = Map(), papers: List<Paper> = [] }
+pub type Post = clerk | officer | supervisor
+
+pub data Model {
+  staff: Map<Int, Post> = Map(),  // by account
+  cabinet: Cabinet = Map(),
+  papers: List<Paper> = [],
+}
 
 pub fn files_in(each: Edit) -> List<Int> {
   match each {
@@ -249,9 +255,17 @@ fn Model.has_room(self, edits: [Edit]) -> Bool {
 
 fn is_death_report(edits: [Edit]) -> Bool { edits is [:close(_, :death)] }
 
-// Person 0 is an officer, and the rest are supervisors.
-pub fn Paper.is_for(self, approver: Int) -> Bool {
-  approver != @author and not @hands.has(approver) and (approver > 0 or not @revives())
+// Everyone but the clerks.
+pub fn Model.officers(self) -> List<Int> { @staff.keys().filter(each => @staff[each] != :clerk) }
+
+// Whether it's this person's to approve, at whatever stage it is.
+pub fn Model.is_for(self, at: Int, approver: Int) -> Bool {
+  paper = @papers[at]
+  approver != paper.author and not paper.hands.has(approver) and match @staff[approver] {
+    :clerk => false
+    :officer => not paper.revives()
+    :supervisor => true
+  }
 }
 
 // Each of these returns whether the office allows it.
@@ -297,16 +311,15 @@ pub fn Model.withdraw(edit self, at: Int, caller: Int) -> Bool {
 }
 
 pub fn Model.hand_over(edit self, at: Int, caller: Int, colleague: Int) -> Bool {
+  if @staff[caller] != :supervisor { return false }
   edit paper = @papers[at]
-  if caller == 0 or not paper.is_pending() or paper.author == colleague { return false }
+  if not paper.is_pending() or paper.author == colleague { return false }
   paper.author = colleague
   true
 }
 
 pub fn Model.approve(edit self, at: Int, officer: Int, revision: Int) -> Bool {
-  if @papers[at].stage != :waiting
-      or not @papers[at].is_for(officer)
-      or @papers[at].revision != revision {
+  if @papers[at].stage != :waiting or not @is_for(at, officer) or @papers[at].revision != revision {
     return false
   }
 

@@ -141,7 +141,7 @@ pub fn column(page: Reply, path: Str) -> List<Text> {
 
 // Earlier builds, and how many migrations each had run.
 pub table Build         | migrations: Int {
-  before_duplicate_rule | 18  // It let a survivor be closed as opened in error, and took look-alike names.
+  before_duplicate_rule | 18  // It took error closures of survivors, and look-alike names.
   with_first_handovers  | 34  // Of a proposal's writers, it barred only the last from approving it.
 }
 
