@@ -36,7 +36,7 @@ spec fn closes_a_survivor(files: SpecMap<Slot, Value>, list: [Change]) -> Bool {
   }
 }
 
-// Apart from rule 9, no other value has a say in whether the changes are allowed, or in what they
+// Apart from rule 8, no other value has a say in whether the changes are allowed, or in what they
 // do.
 pub proof fn nothing_else_matters(
   a: SpecMap<Slot, Value>,
@@ -61,7 +61,7 @@ pub proof fn nothing_else_matters(
 }
 
 // Rules 2 and 3. However long a proposal has waited, if its plan still holds then its changes are
-// still allowed, and would be given the same plan now, unless rule 9 has come to forbid them.
+// still allowed, and would be given the same plan now, unless rule 8 has come to forbid them.
 pub proof fn a_plan_that_holds_is_current(plan: Plan, list: [Change], then: Records, now: Records) {
   require allows_all(SpecMap.of(then), list), is_plan_for(plan, list, then), plans.holds(plan, now)
   require not recheck.has_stale_error(list, now)
@@ -91,7 +91,7 @@ pub proof fn unrelated_changes_commute(files: SpecMap<Slot, Value>, a: [Change],
   }
 
   unrelated_changes_close_no_survivor(files, a, b)
-  unrelated_changes_close_no_survivor(files, b, a)  // Rule 9 stops neither order.
+  unrelated_changes_close_no_survivor(files, b, a)  // Rule 8 stops neither order.
   nothing_else_matters(files, after_all(files, a), b)
   nothing_else_matters(files, after_all(files, b), a)
   nothing_else_changes(files, a)  // What only the other relies on is as it was.
@@ -100,7 +100,7 @@ pub proof fn unrelated_changes_commute(files: SpecMap<Slot, Value>, a: [Change],
   nothing_else_changes(after_all(files, b), a)
 }
 
-// Nor does approving either of them send the other back, apart from rule 13.
+// Nor does approving either of them send the other back, apart from rule 12.
 pub proof fn unrelated_changes_have_unrelated_plans(
   live: Records,
   a: [Change],
@@ -159,7 +159,7 @@ pub proof fn unrelated_changes_leave_error_closures_alone(
   unrelated_changes_close_no_survivor(SpecMap.of(before), approved, waiting)
 }
 
-// Rule 9. In whatever order a merge and a closure come, no file is left merged into one that they
+// Rule 8. In whatever order a merge and a closure come, no file is left merged into one that they
 // closed as opened in error.
 pub proof fn nobody_is_stranded(files: SpecMap<Slot, Value>, list: [Change]) {
   require allows_all(files, list)
@@ -259,7 +259,7 @@ pub proof fn no_nominee_is_lost(
   }
 }
 
-// Rule 12. Each nominee ends in just the file that the unmerge says, with their entry as it was.
+// Rule 11. Each nominee ends in just the file that the unmerge says, with their entry as it was.
 pub proof fn unmerging_only_moves_nominees(
   files: SpecMap<Slot, Value>,
   earlier: [Change],
@@ -295,7 +295,7 @@ spec fn merged_files_are_empty(files: SpecMap<Slot, Value>) -> Bool {
   }
 }
 
-// So rule 12 holds of any records that approvals have made.
+// So rule 11 holds of any records that approvals have made.
 pub proof fn merged_files_stay_empty(files: SpecMap<Slot, Value>, list: [Change]) {
   require allows_all(files, list), merged_files_are_empty(files)
 
@@ -304,7 +304,7 @@ pub proof fn merged_files_stay_empty(files: SpecMap<Slot, Value>, list: [Change]
   if not list.is_empty() { merged_files_stay_empty(files, list[..list.size - 1]) }
 }
 
-// Rule 16. Both files of an unmerge are left open, unless the same changes close or merge them.
+// Rule 11. Both files of an unmerge are left open, unless the same changes close or merge them.
 pub proof fn unmerged_files_end_open(files: SpecMap<Slot, Value>, list: [Change]) {
   require allows_all(files, list)
 

@@ -1,7 +1,7 @@
 // The rules' proofs go a change at a time, and these are their steps.
 part of rules
 
-// Whether rule 9 forbids the change.
+// Whether rule 8 forbids the change.
 spec fn is_barred(files: SpecMap<Slot, Value>, change: Change) -> Bool {
   change is :close(closure)
     and closure.reason == :opened_in_error
